@@ -32,3 +32,6 @@ The ranking and the money:
 - An adopted budget's total, ladders and ranking don't change unless a director reopens it.
 
 ## Other rules
+- Nobody joins without a director's invitation.
+- A department has at most one head, and a person may head several. No two departments share a name.
+- A department is never deleted. A retired one keeps its ladders, and can't start another.

@@ -1,0 +1,62 @@
+import test_tabs { css }
+import server/scenarios { TestClient }
+import ./account { signed_in }
+import ./main { play }
+import ./people { id_of, invited }
+
+with scenarios
+
+pub fn add_department(director: TestClient, name: Name, head_id: Text?) -> Text {
+  director.send(Server.departments.add(DepartmentDetails { name, head_id }))
+}
+
+test "a director adds departments, and then gives one a head and retires another" with test_tabs {
+  play(() => {
+    ((_, ann_id), tab) = (invited("ann"), signed_in("director").open_tab("/departments"))
+    for name in ["Roads", "Parks"] {
+      tab.click("Add a department")
+      tab.type("Name", name)
+      tab.click("Add")
+    }
+
+    tab.click("Edit Parks")
+    tab.type(css("dialog select"), ann_id)
+    tab.click("Save")
+    tab.click("Edit Roads")
+    tab.click("Retired, and not asked for any more ladders")
+    tab.click("Save")
+    expect tab.texts(css("td")) == ["Parks", "ann", "Edit", "Roads Retired", "No head yet", "Edit"]
+  })
+}
+
+test "no two departments share a name, however it's typed" {
+  play(() => {
+    director = signed_in("director")
+    _ = add_department(director, "Parks", none)
+    expect add_department(director, " PARKS", none) fails e
+      and e.message == "There's already a department with that name."
+  })
+}
+
+test "a head has to be someone else, who can sign in" {
+  play(() => {
+    (director, (_, ann_id)) = (signed_in("director"), invited("ann"))
+    expect add_department(director, "Parks", id_of(director, "director")) fails e
+      and e.message == "You can't name yourself a head. Another director can."
+    director.send(Server.people.set_disabled(ann_id, true))
+    for id in [ann_id, "nobody"] {
+      expect add_department(director, "Parks", id) fails e
+        and e.message == "That person no longer has an account here."
+    }
+  })
+}
+
+test "withdrawing a head's invitation leaves their department without one" {
+  play(() => {
+    director = signed_in("director")
+    director.send(Server.people.invite("Ann", "ann@example.com", :member))
+    _ = add_department(director, "Parks", id_of(director, "ann"))
+    director.send(Server.people.withdraw(id_of(director, "ann")))
+    expect director.send(Server.departments.list())[0].details.head_id is none
+  })
+}
