@@ -35,3 +35,5 @@ The ranking and the money:
 - Nobody joins without a director's invitation.
 - A department has at most one head, and a person may head several. No two departments share a name.
 - A department is never deleted. A retired one keeps its ladders, and can't start another.
+- Each budget has its own ladders and ranking. Every head sees its name, total and due date.
+- Money is in whole units, up to a trillion. A budget's currency is chosen once, when it's opened.

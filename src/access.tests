@@ -13,6 +13,7 @@ test "each route keeps users apart" with scenarios {
   access_test.run(play, set_up_users, [
     :shared("/_calls/account/join"),
     :shared("/_calls/reset/*"),
+    :shared("/_calls/budgets/list"),  // Every head works to the same budgets.
   ])
 }
 
@@ -41,7 +42,11 @@ fn set_up_users(name: Str) -> Customer {
   Customer {
     people: [head],
     staff: [copy director],
-    staff_only: ["/_calls/people/*", "/_calls/departments/*"],
+    staff_only: [
+      "/_calls/people/*",
+      "/_calls/departments/*",
+      "/_calls/budgets/* except /_calls/budgets/list",
+    ],
     refused: [(signed_out, "/_calls/account/me")],
     leavers: [(leaver, director.new_call(Server.people.set_disabled(leaver_id, true)))],
   }

@@ -1,10 +1,13 @@
 // What the server saves. Rows are held in memory, and each change is synced to a log on disk before
 // the reply is sent.
+import time
 import unicode
 import server/members
 import server/saved_state
 import server/store
+import ../share/funding { Total }
 import ./roles { Role }
+import ./rules
 
 // A form shows the message that follows each `where`.
 pub type Name = Text
@@ -22,10 +25,20 @@ pub DepartmentIndexes is store.Indexes<Text, Department> {
   }
 }
 
+pub type Currency = Text
+  where it.size == 3 and it.bytes.all(letter => letter is 'A'..='Z'),
+    "Enter three capitals, such as USD."
+
+// `due` is the day that ladders are asked for.
+pub data Terms { name: Name, total: Total, due: time.Date? = none }
+
+pub data Budget { terms: Terms, currency: Currency }
+
 pub type State {
   // By user id. Show these to others, and not email addresses.
   pub names: store.Table<Text, Name> = store.Table(),
   pub departments: store.Table<Text, Department, store.InMemory, DepartmentIndexes> = store.Table(),
+  pub budgets: store.Table<Text, Budget> = store.Table(),
 }
 
 pub State is store.Tables
@@ -49,23 +62,27 @@ pub State is saved_state.Stored {
   // This runs after every change, whichever mutation, job or sign-up made it. If a rule is broken,
   // nothing is saved. `proved require` has `stet prove` show that no mutation breaks it.
   fn rules(before: State, after: State, edit tx: saved_state.Tx) {
-    // A new table won't compile until it's listed here.
-    State { names, departments } = after
-    is_director = roles.is_director(tx.role)
+    // A new table won't compile until it's listed here, as a reminder to give it a rule.
+    State { names: _, departments: _, budgets: _ } = after
 
-    only_own_name = names.all_changes(before.names, (id, _, _) => id == tx.user_id)
-    tx.guard_rule("only a director sets someone else's name", only_own_name or is_director)
-
-    kept_departments = tx.keeps_rule(
-      "only a director changes a department",
-      departments.all_changes(before.departments, (_, _, _) => is_director),
+    tx.guard_rule(
+      "only a director sets someone else's name",
+      rules.names_are_own(before, after, tx),
     )
-    proved require kept_departments
 
-    kept_heads = tx.keeps_rule(
+    set_up = tx.keeps_rule(
+      "only a director changes a department or a budget",
+      rules.only_directors_set_up(before, after, tx),
+    )
+    proved require set_up
+
+    heads = tx.keeps_rule(
       "nobody names themselves a head",
-      departments.all_new_values(before.departments, it => it.head_id, id => id != tx.user_id),
+      rules.heads_are_named_by_others(before, after, tx),
     )
-    proved require kept_heads
+    proved require heads
+
+    currency = tx.keeps_rule("a budget keeps its currency", rules.currency_stays(before, after))
+    proved require currency
   }
 }

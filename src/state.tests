@@ -6,7 +6,12 @@ fn sample_state() -> State {
   var db = State {}
   set_head(edit db, "parks", "ann")
   set_head(edit db, "roads", "bo")
+  db.budgets.put("2028", sample_budget())
   db
+}
+
+fn sample_budget() -> Budget {
+  Budget { terms: Terms { name: "2028", total: 1_000 }, currency: "USD" }
 }
 
 fn set_head(edit db: State, id: Name, head_id: Str) {
@@ -28,10 +33,19 @@ test "only a director sets someone else's name" {
     == "only a director sets someone else's name"
 }
 
-test "only a director changes a department" {
+test "only a director changes a department or a budget" {
   expect broken_rule("dee", db => set_head(edit db, "parks", "bo")) is none
   expect broken_rule("ann", db => set_head(edit db, "parks", "bo"))
-    == "only a director changes a department"
+    == "only a director changes a department or a budget"
+  expect broken_rule("ann", db => _ = db.budgets.update("2028", it => { it.terms.total = 2_000 }))
+    == "only a director changes a department or a budget"
+}
+
+test "a budget keeps its currency" {
+  expect broken_rule("dee", db => db.budgets.put("2028", Budget {
+    ..sample_budget(),
+    currency: "JPY",
+  })) == "a budget keeps its currency"
 }
 
 test "nobody names themselves a head" {

@@ -1,4 +1,7 @@
 // Small pieces that several screens draw.
+import locale
+
+pub fn money(amount: Int, currency: Str) -> Text { locale.money(amount, currency, decimals: 0) }
 
 // style.css has a class `color-N` for each of these.
 const color_count = 10

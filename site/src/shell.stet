@@ -17,6 +17,9 @@ pub view Shell(children: view()) in Layout {
         <Icon name={icons.chart_no_axes_column_increasing}/>"Budget Steps"
       </a>
       <nav>
+        <a href="/budgets" aria-current={if is_under("budgets") { "page" }}>
+          <Icon name={icons.calendar_range}/>"Budgets"
+        </a>
         if @me.is_director {
           <a href="/departments" aria-current={if is_under("departments") { "page" }}>
             <Icon name={icons.building}/>"Departments"

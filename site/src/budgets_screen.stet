@@ -1,0 +1,64 @@
+// The list of budgets.
+import icons { Icon }
+import locale
+import extra/data_table
+import ../../src/account
+import ../../src/budgets
+import ./budget_forms { BudgetEditor, NewBudgetDialog }
+import ./labels { money }
+import ./shell { Shell }
+
+view BudgetsScreen() at "/budgets" in Shell {
+  live me = await Server.account.me()
+  live listed = await Server.budgets.list()
+  live columns = [
+    data_table.column("terms.name", "Budget"),
+    data_table.column("terms.due", "Ladders due"),
+    data_table.column("terms.total", "Available"),
+    data_table.actions_column("Actions", width: 160),
+  ]
+  live table = data_table.table(@listed, budget => budget.id, @columns, is_paged: false)
+  var is_adding = false
+  var editing_id: Text? = none
+
+  <title>"Budgets"</title>
+  <main class="flow">
+    <header>
+      <hgroup>
+        <h1>"Budgets"</h1>
+        <p>"Each is one round of requests, with its own ladders and ranking."</p>
+      </hgroup>
+      if @me.is_director {
+        <button class="primary" on.click={@is_adding = true}>
+          <Icon name={icons.plus}/>"Open a budget"
+        </button>
+      }
+    </header>
+    <data_table.Table table={@table} label="Budgets" empty="There are no budgets to show yet.">
+      view cell(budget, field) {
+        match field {
+          "terms.name" => "{budget.terms.name}"
+          "terms.due" => if budget.terms.due is some(due) {
+            "{locale.date(due)}"
+          } else {
+            "No date"
+          }
+          "terms.total" => "{money(budget.terms.total, budget.currency)}"
+          else => if @me.is_director {
+            <button
+              class="ghost small"
+              aria-label="Edit {budget.terms.name}"
+              on.click={@editing_id = budget.id}
+            >
+              "Edit"
+            </button>
+          }
+        }
+      }
+    </data_table.Table>
+    if @is_adding { <NewBudgetDialog on.close={@is_adding = false}/> }
+    if @listed.first_where(budget => budget.id == @editing_id) is some(budget) {
+      <BudgetEditor budget={budget} on.close={@editing_id = none}/>
+    }
+  </main>
+}

@@ -1,0 +1,60 @@
+import test_tabs { css }
+import server/scenarios { TestClient, anonymous }
+import ../share/funding { Total }
+import ./account { signed_in }
+import ./departments { add_department }
+import ./main { play }
+import ./people { invited }
+import ./state { Name }
+
+with scenarios
+
+pub fn add_budget(director: TestClient, name: Name, total: Total) -> Text {
+  director.send(Server.budgets.add(Terms { name, total }, "USD"))
+}
+
+test "a director opens a budget, and changes its total" with test_tabs {
+  play(() => {
+    tab = signed_in("director").open_tab("/budgets")
+    tab.click("Open a budget")
+    tab.type("Name", "2028")
+    tab.type("Total available", "-5")
+    tab.type("Ladders due (optional)", "2027-03-15")
+    tab.click("Open it")
+    expect tab.is_visible("Enter a whole amount from 0 to a trillion.")
+    tab.type("Total available", "1,250,000")
+    tab.click("Open it")
+    expect tab.texts(css("td"))[..3] == ["2028", "Mar 15, 2027", "$1,250,000"]
+
+    tab.click("Edit 2028")
+    tab.type("Total available (USD)", "900")
+    tab.click("Save")
+    expect tab.is_visible("$900")
+  })
+}
+
+test "a total that's edited on an old screen doesn't overwrite a newer one" {
+  play(() => {
+    director = signed_in("director")
+    (id, seen) = (add_budget(director, "2028", 100), Terms { name: "2028", total: 100 })
+    _ = director.send(Server.budgets.update(id, Edit.of(seen, Terms { ..seen, total: 200 })))
+    expect director.send(Server.budgets.update(id, Edit.of(seen, Terms {
+      ..seen,
+      total: 300,
+    }))) fails e and e.code == "changed_elsewhere"
+
+    expect director.send(Server.budgets.list())[0].terms.total == 200
+  })
+}
+
+test "budgets are listed newest first, and only for directors and heads" {
+  play(() => {
+    (director, (ann, ann_id)) = (signed_in("director"), invited("ann"))
+    for name in ["2028", "2029"] { _ = add_budget(director, name, 100) }
+    expect anonymous().send(Server.budgets.list()) fails e and e.kind is :signed_out
+    expect ann.send(Server.budgets.list()).is_empty()
+    _ = add_department(director, "Parks", ann_id)
+    expect ann.send(Server.budgets.list()).map(it => it.terms.name) == ["2029", "2028"]
+    expect add_budget(ann, "Mine", 100) fails e and e.kind is :forbidden
+  })
+}
