@@ -37,3 +37,6 @@ The ranking and the money:
 - A department is never deleted. A retired one keeps its ladders, and can't start another.
 - Each budget has its own ladders and ranking. Every head sees its name, total and due date.
 - Money is in whole units, up to a trillion. A budget's currency is chosen once, when it's opened.
+- A ladder has a minimum and up to 19 extras. Each amount is at least 1, and is what that step adds to those below it.
+- Changing a ladder makes it a draft, which has to be handed in again. Saving it unchanged does nothing.
+- A department's ladders, even its drafts, pass to its next head.

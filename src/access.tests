@@ -2,9 +2,12 @@ import server/access_test { Customer }
 import server/scenarios { anonymous }
 import server/two_worlds
 import ./account { joined, signed_in }
+import ./budgets { add_budget }
 import ./departments { add_department }
 import ./main { play }
 import ./people { invited }
+import ./state { LadderId }
+import ./town { steps_of, submit }
 
 // This fails if a head can see or change what's another's, or use what's only for directors. It
 // finds each export by itself.
@@ -14,6 +17,7 @@ test "each route keeps users apart" with scenarios {
     :shared("/_calls/account/join"),
     :shared("/_calls/reset/*"),
     :shared("/_calls/budgets/list"),  // Every head works to the same budgets.
+    :shared_input("/_calls/ladders/*", "budget_id"),
   ])
 }
 
@@ -38,7 +42,12 @@ fn set_up_users(name: Str) -> Customer {
     (invited(name), joined("old-{name}"), signed_in("director"))
   expect signed_out.post("/_calls/sign_out", "").status() == 204
   (leaver, leaver_id) = invited("left-{name}", :director)
-  _ = add_department(director, "{name} works", head_id)
+  id = LadderId {
+    budget_id: add_budget(director, "Next year", 500),
+    department_id: add_department(director, "{name} works", head_id),
+  }
+
+  submit(head, id, steps_of([("{name} staff", 400), ("{name} tools", 200)]))
   Customer {
     people: [head],
     staff: [copy director],

@@ -1,8 +1,9 @@
 // The rules that every change to the saved data has to follow. `State.rules` runs them. Each looks
 // at the rows that differ between `before` and `after`.
+import server/private_rows { Private }
 import server/saved_state { Tx }
 import ./roles { is_director }
-import ./state { State }
+import ./state { Ladder, State }
 
 pub fn names_are_own(before: State, after: State, tx: Tx) -> Bool {
   after.names.all_changes(before.names, (id, _, _) => id == tx.user_id or is_director(tx.role))
@@ -14,7 +15,9 @@ pub fn only_directors_set_up(before: State, after: State, tx: Tx) -> Bool {
 }
 
 pub fn heads_are_named_by_others(before: State, after: State, tx: Tx) -> Bool {
-  after.departments.all_new_values(before.departments, it => it.head_id, id => id != tx.user_id)
+  after.departments.all_changes(before.departments, (_, was, now) => {
+    now?.head_id != tx.user_id or was?.head_id == tx.user_id
+  })
 }
 
 // Otherwise a director could change what every head's amounts mean.
@@ -22,4 +25,28 @@ pub fn currency_stays(before: State, after: State) -> Bool {
   after.budgets.all_changes(before.budgets, (_, was, now) => {
     was is none or now is none or was?.currency == now?.currency
   })
+}
+
+// ## Ladders
+
+pub fn only_heads_write(before: State, after: State, tx: Tx) -> Bool {
+  after.ladders.all_changes(before.ladders, ((_, department_id), old_row, new_row) => {
+    (was, now) = (opened(old_row), opened(new_row))
+    if was?.steps == now?.steps and was?.author_id == now?.author_id { return true }
+    before.is_head(tx.user_id, department_id)
+      and now?.author_id == tx.user_id
+      and now?.status == :draft
+  })
+}
+
+pub fn only_heads_hand_in(before: State, after: State, tx: Tx) -> Bool {
+  after.ladders.all_changes(before.ladders, ((_, department_id), _, new_row) => {
+    opened(new_row)?.status != :handed_in or before.is_head(tx.user_id, department_id)
+  })
+}
+
+// The rules look inside every ladder, but only ever answer yes or no.
+fn opened(row: Private<Ladder>?) -> Ladder? {
+  stored = try row
+  copy try stored.read(private_rows.read_as(stored.owner))
 }

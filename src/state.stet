@@ -3,9 +3,11 @@
 import time
 import unicode
 import server/members
+import server/private_rows { Private }
 import server/saved_state
 import server/store
 import ../share/funding { Total }
+import ../share/steps { Steps }
 import ./roles { Role }
 import ./rules
 
@@ -34,14 +36,44 @@ pub data Terms { name: Name, total: Total, due: time.Date? = none }
 
 pub data Budget { terms: Terms, currency: Currency }
 
+// A department has one ladder in each budget.
+pub data LadderId { budget_id: Text, department_id: Text }
+
+pub fn LadderId.key(self) -> (Text, Text) { (@budget_id, @department_id) }
+
+pub type Status = draft | handed_in | returned | accepted
+
+// `author_id` is whoever last changed the steps, and `revision` goes up with every change.
+pub data Ladder { steps: Steps, status: Status, author_id: Text, revision: Int }
+
+pub fn Ladder.with_status(self, status: Status) -> Ladder {
+  Ladder { ..self, status, revision: @revision + 1 }
+}
+
+// A private row's owner is its department, so that it passes from one head to the next.
 pub type State {
   // By user id. Show these to others, and not email addresses.
   pub names: store.Table<Text, Name> = store.Table(),
   pub departments: store.Table<Text, Department, store.InMemory, DepartmentIndexes> = store.Table(),
   pub budgets: store.Table<Text, Budget> = store.Table(),
+  pub ladders: store.Table<(Text, Text), Private<Ladder>> = store.Table(),  // by LadderId.key
 }
 
 pub State is store.Tables
+
+pub fn State.is_head(self, user_id: Str, department_id: Str) -> Bool {
+  // The rules and the code both call this, so only this claim would notice a mistake in it.
+  claim result
+    == (@departments.row(department_id) is some(department)
+      and department.head_id is some(head_id)
+      and head_id == user_id)
+
+  @departments.get(department_id)?.head_id == user_id
+}
+
+pub fn State.put_ladder(edit self, id: LadderId, take ladder: Ladder) {
+  @ladders.put(id.key(), Private(id.department_id, ladder))
+}
 
 pub const database = saved_state.Database<State>.new()
 
@@ -63,7 +95,7 @@ pub State is saved_state.Stored {
   // nothing is saved. `proved require` has `stet prove` show that no mutation breaks it.
   fn rules(before: State, after: State, edit tx: saved_state.Tx) {
     // A new table won't compile until it's listed here, as a reminder to give it a rule.
-    State { names: _, departments: _, budgets: _ } = after
+    State { names: _, departments: _, budgets: _, ladders: _ } = after
 
     tx.guard_rule(
       "only a director sets someone else's name",
@@ -84,5 +116,15 @@ pub State is saved_state.Stored {
 
     currency = tx.keeps_rule("a budget keeps its currency", rules.currency_stays(before, after))
     proved require currency
+
+    writing = tx.keeps_rule(
+      "only its head changes a ladder's steps, which makes it a draft",
+      rules.only_heads_write(before, after, tx),
+    )
+    proved require writing
+
+    handing_in =
+      tx.keeps_rule("only its head hands a ladder in", rules.only_heads_hand_in(before, after, tx))
+    proved require handing_in
   }
 }

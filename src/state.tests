@@ -1,5 +1,7 @@
 // These tests break each rule in `State.rules` on purpose. The mutations never do, so nothing else
 // would notice if a rule were weakened or removed.
+import ../share/funding { Amount }
+import ../share/steps { Step }
 
 // Ann heads Parks, and Bo heads Roads. Dee and Eve are directors.
 fn sample_state() -> State {
@@ -12,6 +14,21 @@ fn sample_state() -> State {
 
 fn sample_budget() -> Budget {
   Budget { terms: Terms { name: "2028", total: 1_000 }, currency: "USD" }
+}
+
+// Gives Parks a ladder with a minimum and one extra.
+fn set_ladder(edit db: State, status: Status, amount: Amount = 100, author_id: Str = "ann") {
+  steps = [0, 1].map(id => Step { id, title: "Mowing", amount, buys: "Short grass" })
+  db.put_ladder(
+    LadderId { budget_id: "2028", department_id: "parks" },
+    Ladder { steps, status, author_id, revision: 1 },
+  )
+}
+
+fn with_ladder(status: Status) -> State {
+  var db = sample_state()
+  set_ladder(edit db, status)
+  db
 }
 
 fn set_head(edit db: State, id: Name, head_id: Str) {
@@ -52,4 +69,23 @@ test "nobody names themselves a head" {
   expect broken_rule("eve", db => set_head(edit db, "parks", "dee")) is none
   expect broken_rule("dee", db => set_head(edit db, each("parks", "new"), "dee"))
     == "nobody names themselves a head"
+}
+
+test "only its head changes a ladder's steps, which makes it a draft" {
+  rule = "only its head changes a ladder's steps, which makes it a draft"
+  (before, other) = (with_ladder(:accepted), each("bo", "dee"))
+  expect broken_rule("ann", before, db => set_ladder(edit db, :draft, amount: 200)) is none
+  expect broken_rule("ann", before, db => set_ladder(edit db, :accepted, amount: 200)) == rule
+  expect broken_rule("ann", before, db => set_ladder(edit db, :draft, 200, author_id: other))
+    == rule
+  expect broken_rule(other, before, db => set_ladder(edit db, :draft, 200, author_id: other))
+    == rule
+  expect broken_rule(other, before, db => db.ladders.remove(("2028", "parks"))) == rule
+}
+
+test "only its head hands a ladder in" {
+  before = with_ladder(:draft)
+  expect broken_rule("ann", before, db => set_ladder(edit db, :handed_in)) is none
+  expect broken_rule(each("bo", "dee"), before, db => set_ladder(edit db, :handed_in))
+    == "only its head hands a ladder in"
 }

@@ -1,0 +1,73 @@
+// A department's ladder, which its head writes and hands in.
+import calls { Edit, Seen }
+import server/backend { User }
+import ../share/steps { Step, Steps }
+import ./access
+import ./account
+import ./budgets { ShownBudget }
+import ./state { Ladder, LadderId, State, Status }
+
+// `steps` is empty if the head hasn't started, or if they're a draft and the user isn't the head.
+pub data ShownLadder {
+  id: LadderId,
+  department: Text,
+  color: Int,
+  head_name: Text?,
+  status: Status?,
+  steps: List<Step>,
+  revision: Int,
+  may_edit: Bool,
+}
+
+pub data LadderPage { budget: ShownBudget, ladder: ShownLadder }
+
+pub fn shown(db: State, user: User, id: LadderId) -> ShownLadder {
+  department = access.department(db, user, id.department_id)
+  ladder = access.ladder(db, user, id)
+  ShownLadder {
+    id,
+    department: department.name,
+    color: department.color,
+    head_name: department.head_id.map(head_id => account.name_of(db, head_id)),
+    status: ladder?.status else if db.ladders.has(id.key()) { some(:draft) } else { none },
+    steps: ladder?.steps else [],
+    revision: ladder?.revision else 0,
+    may_edit: access.edit_refusal(db, user, id) is none,
+  }
+}
+
+export query one(user: User, db: State, budget_id: Text, department_id: Text) -> LadderPage {
+  id = LadderId { budget_id, department_id }
+  LadderPage {
+    budget: budgets.shown(budget_id, access.budget(db, user, budget_id)),
+    ladder: shown(db, user, id),
+  }
+}
+
+// Any change makes the ladder a draft again. A new ladder's Edit starts from no steps.
+export mutation save(
+  user: User,
+  edit db: State,
+  id: LadderId,
+  change: Edit<List<Step>>,
+) -> List<Step> {
+  saved = access.ladder_to_edit(db, user, id)
+  steps = Steps.of(change.over(saved?.steps else []))
+    else fail calls.invalid("A ladder has a minimum, and up to 19 different extras.")
+  if saved?.steps == steps { return steps }
+
+  revision = (saved?.revision else 0) + 1
+  db.put_ladder(id, Ladder { steps, status: :draft, author_id: user.id, revision })
+  steps
+}
+
+export mutation hand_in(user: User, edit db: State, id: LadderId, revision: Seen<Int>) {
+  saved = access.ladder_to_edit(db, user, id)
+    else fail calls.invalid("Write the ladder before you hand it in.")
+  if saved.status is :handed_in | :accepted {
+    fail calls.invalid("This ladder has already been handed in.")
+  }
+
+  revision.check_unchanged(saved.revision)
+  db.put_ladder(id, saved.with_status(:handed_in))
+}

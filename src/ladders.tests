@@ -1,0 +1,98 @@
+import server/scenarios
+import ./departments { DepartmentDetails }
+import ./main { play }
+import ./people { id_of }
+import ./town { Town, look_at, new_town, parks_steps, roads_steps, seen_by, submit, write }
+
+with scenarios
+
+test "a director only sees a ladder's steps while it's handed in" {
+  play(() => {
+    Town { director, ann, parks, .. } = new_town()
+    expect look_at(director, parks).status is none
+    write(ann, parks, parks_steps())
+    expect look_at(director, parks).status == :draft and look_at(director, parks).steps.is_empty()
+    ann.send(Server.ladders.hand_in(parks, seen_by(ann, parks)))
+    expect look_at(director, parks).steps == parks_steps()
+
+    write(ann, parks, parks_steps())
+    expect look_at(director, parks).status == :handed_in
+    write(ann, parks, roads_steps())
+    expect look_at(director, parks).status == :draft and look_at(director, parks).steps.is_empty()
+  })
+}
+
+test "neither a director nor another head can change a ladder, or hand it in" {
+  play(() => {
+    Town { director, ann, bo, parks, .. } = new_town()
+    submit(ann, parks, parks_steps())
+    expect look_at(ann, parks).may_edit and not look_at(director, parks).may_edit
+    expect look_at(bo, parks) fails e and e.kind is :not_found
+    refusals = [
+      (director, "Only the department's head can change its ladder, or hand it in."),
+      (bo, "That isn't one of your departments."),
+    ]
+    for (person, refusal) in refusals {
+      saving = Server.ladders.save(parks, Edit.of(parks_steps(), roads_steps()))
+      expect person.send(saving) fails e and e.message == refusal
+      expect person.send(Server.ladders.hand_in(parks, seen_by(ann, parks))) fails e
+        and e.message == refusal
+    }
+  })
+}
+
+test "a ladder needs a minimum, and can't repeat a step or have too many" {
+  play(() => {
+    Town { ann, parks, .. } = new_town()
+    step = copy parks_steps()[0]
+    for steps in [
+      List<Step>(),
+      List.filled(2, step),
+      List.filled_by(21, id => Step { ..step, id }),
+    ] {
+      expect write(ann, parks, steps) fails e and e.message.starts_with("A ladder has a minimum")
+    }
+
+    expect ann.send(Server.ladders.hand_in(parks, seen_by(ann, parks))) fails e
+      and e.message == "Write the ladder before you hand it in."
+    write(ann, parks, List.filled_by(20, id => Step { ..step, id }))
+  })
+}
+
+test "an old screen can't overwrite a newer ladder, or hand it in unread" {
+  play(() => {
+    Town { ann, parks, .. } = new_town()
+    write(ann, parks, parks_steps())
+    seen = seen_by(ann, parks)
+    write(ann, parks, roads_steps())
+    expect ann.send(Server.ladders.save(parks, Edit.of([], parks_steps()))) fails e
+      and e.code == "changed_elsewhere"
+    expect ann.send(Server.ladders.hand_in(parks, seen)) fails e and e.code == "changed_elsewhere"
+  })
+}
+
+fn change_parks(town: Town, make_edit: fn(edit DepartmentDetails)) {
+  was = copy town.director.send(Server.departments.list())[0].details
+  var now = copy was
+  make_edit(edit now)
+  _ = town.director.send(Server.departments.update(town.parks.department_id, Edit.of(was, now)))
+}
+
+test "a ladder passes to the department's next head" {
+  play(() => {
+    town = new_town()
+    write(town.ann, town.parks, parks_steps())
+    change_parks(town, parks => { parks.head_id = id_of(town.director, "bo") })
+    expect look_at(town.bo, town.parks).steps == parks_steps()
+    expect look_at(town.ann, town.parks) fails e and e.kind is :not_found
+  })
+}
+
+test "a retired department can't start a ladder" {
+  play(() => {
+    town = new_town()
+    change_parks(town, parks => { parks.is_retired = true })
+    expect write(town.ann, town.parks, parks_steps()) fails e
+      and e.message.contains("has been retired")
+  })
+}

@@ -1,0 +1,58 @@
+// The town that most scenes take place in, and the calls that its people often make.
+import calls { Edit, Seen }
+import server/scenarios { TestClient }
+import ../share/funding { Amount }
+import ../share/steps { Step }
+import ./account { signed_in }
+import ./budgets { add_budget }
+import ./departments { add_department }
+import ./ladders { ShownLadder }
+import ./people { invited }
+import ./state { LadderId }
+
+// Ann heads Parks, and Bo heads Roads. The budget has $1,000.
+pub data Town {
+  director: TestClient,
+  ann: TestClient,
+  bo: TestClient,
+  budget_id: Text,
+  parks: LadderId,
+  roads: LadderId,
+}
+
+pub fn new_town() -> Town {
+  (director, (ann, ann_id), (bo, bo_id)) = (signed_in("director"), invited("ann"), invited("bo"))
+  budget_id = add_budget(director, "2028", 1_000)
+  parks = LadderId { budget_id, department_id: add_department(director, "Parks", ann_id) }
+  roads = LadderId { budget_id, department_id: add_department(director, "Roads", bo_id) }
+  Town { director, ann, bo, budget_id, parks, roads }
+}
+
+pub fn steps_of(requests: [(Str, Amount)]) -> List<Step> {
+  List.filled_by(requests.size, id => {
+    (title, amount) = requests[id]
+    Step { id, title, amount, buys: "{title} for a year." }
+  })
+}
+
+pub fn parks_steps() -> List<Step> { steps_of([("Mowing", 300), ("Pool", 250), ("Flowers", 20)]) }
+pub fn roads_steps() -> List<Step> { steps_of([("Potholes", 400), ("Paving", 180)]) }
+
+pub fn address_of(id: LadderId) -> Text { "/budgets/{id.budget_id}/ladders/{id.department_id}" }
+
+pub fn look_at(person: TestClient, id: LadderId) -> ShownLadder {
+  person.send(Server.ladders.one(id.budget_id, id.department_id)).ladder
+}
+
+pub fn seen_by(person: TestClient, id: LadderId) -> Seen<Int> {
+  Seen.of(look_at(person, id).revision)
+}
+
+pub fn write(head: TestClient, id: LadderId, steps: List<Step>) {
+  _ = head.send(Server.ladders.save(id, Edit.of(look_at(head, id).steps, steps)))
+}
+
+pub fn submit(head: TestClient, id: LadderId, steps: List<Step>) {
+  write(head, id, steps)
+  head.send(Server.ladders.hand_in(id, seen_by(head, id)))
+}
