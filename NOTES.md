@@ -40,3 +40,4 @@ The ranking and the money:
 - A ladder has a minimum and up to 19 extras. Each amount is at least 1, and is what that step adds to those below it.
 - Changing a ladder makes it a draft, which has to be handed in again. Saving it unchanged does nothing.
 - A department's ladders, even its drafts, pass to its next head.
+- The due date is only a reminder, by the reader's own calendar. A late ladder can still be handed in.

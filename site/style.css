@@ -37,3 +37,18 @@ fieldset[name=code] { display: contents }
   background: var(--mark);
   print-color-adjust: exact;
 }
+
+h1 .badge { vertical-align: middle; letter-spacing: normal }
+
+.level {
+  color: var(--muted-foreground);
+  font-size: 0.75rem;
+  font-weight: 600;
+  letter-spacing: 0.04em;
+}
+
+.with-aside { display: grid; grid-template-columns: minmax(0, 1fr); gap: 2rem; align-items: start }
+
+@media screen and (min-width: 60rem) {
+  .with-aside:has(> aside > *) { grid-template-columns: minmax(0, 1fr) 21rem }
+}

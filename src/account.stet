@@ -2,17 +2,21 @@
 import calls
 import server/backend { Password, Session, User }
 import ../share/joining { anyone_may_join }
+import ./access
 import ./account_mail
 import ./roles
 import ./state { database, Name, State }
 
 pub fn name_of(db: State, user_id: Str) -> Text { db.names.get(user_id) else "" }
 
-pub data Me { id: Text, name: Name, is_director: Bool }
+pub data OwnDepartment { key id: Text, name: Text }
+pub data Me { name: Name, is_director: Bool, departments: List<OwnDepartment> }
 
 export query me(user: User, db: State) -> Me {
   name = db.names.get(user.id) else panic("every account is given a name")
-  Me { id: user.id, name, is_director: roles.is_director(user.role) }
+  departments =
+    access.own_departments(db, user).map(((id, it)) => OwnDepartment { id, name: it.name })
+  Me { name, is_director: roles.is_director(user.role), departments }
 }
 
 // The page calls this twice: the first call mails a code, and the second brings it. Without that, a

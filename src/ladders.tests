@@ -1,8 +1,13 @@
-import server/scenarios
+import test_tabs { BrowserTab, css }
+import time
+import server/scenarios { wait }
 import ./departments { DepartmentDetails }
 import ./main { play }
 import ./people { id_of }
-import ./town { Town, look_at, new_town, parks_steps, roads_steps, seen_by, submit, write }
+import ./state { Terms }
+import ./town {
+  Town, address_of, look_at, new_town, parks_steps, roads_steps, seen_by, submit, write,
+}
 
 with scenarios
 
@@ -94,5 +99,72 @@ test "a retired department can't start a ladder" {
     change_parks(town, parks => { parks.is_retired = true })
     expect write(town.ann, town.parks, parks_steps()) fails e
       and e.message.contains("has been retired")
+  })
+}
+
+// ## Through the page
+
+fn fill_in(tab: BrowserTab, level: Str, title: Str, amount: Str) {
+  tab.type("{level}: name", title)
+  tab.type("{level}: amount", amount)
+  tab.type("{level}: what it buys", "{title} for a year.")
+}
+
+test "a head writes a ladder, puts its extras in order and hands it in" with test_tabs {
+  play(() => {
+    tab = new_town().ann.open_tab("/")
+    tab.click("Start the ladder")
+    fill_in(tab, "Minimum", "Mowing", "1,200")
+    for _ in 0..3 { tab.click("Add an extra") }
+    fill_in(tab, "Extra 1", "Statue", "5")
+    fill_in(tab, "Extra 2", "Flowers", "0")
+    fill_in(tab, "Extra 3", "Pool", "500")
+    tab.click("Move Extra 3 earlier")
+    tab.click("Remove Extra 1")
+    tab.click("Save")
+    expect tab.is_visible("Enter a whole amount from 1 to a trillion.")
+
+    tab.type("Extra 2: amount", "300")
+    expect tab.texts(css("output")) == ["$1,200 in all", "$1,700 in all", "$2,000 in all"]
+    tab.click("Save")
+    expect tab.texts(css("h3")) == ["Mowing", "Pool", "Flowers"]
+    expect tab.texts(css(".figures strong")) == ["$1,200", "+$500", "+$300"]
+    expect tab.texts(css(".figures small")) == ["$1,700 in all", "$2,000 in all"]
+    expect tab.attribute(css("li:last-child .below"), "style") == "width: 85%;"
+    expect tab.attribute(css("li:last-child .added"), "style") == "width: 15%;"
+
+    tab.click("Hand in")
+    expect tab.is_visible("Handed in") and not tab.is_visible("Hand in")
+  })
+}
+
+test "a half-written ladder lasts through a reload" with test_tabs {
+  play(() => {
+    town = new_town()
+    tab = town.ann.open_tab("{address_of(town.parks)}/edit")
+    tab.click("Add an extra")
+    fill_in(tab, "Extra 1", "Pool", "500")
+    wait(5s)
+    tab.reload()
+    expect tab.value("Extra 1: name") == "Pool"
+  })
+}
+
+test "a ladder is overdue after its due date, and can still be handed in" with test_tabs {
+  play(() => {
+    Town { director, ann, parks, budget_id, .. } = new_town()
+    terms = Terms { name: "2028", total: 1_000 }
+    due_today = Terms { ..terms, due: time.Date.of(2027, 3, 1) }
+    _ = director.send(Server.budgets.update(budget_id, Edit.of(terms, due_today)))
+    write(ann, parks, parks_steps())
+    on_time = ann.open_tab("/")
+    expect on_time.is_visible("Due Mar 1, 2027")
+    on_time.close()
+
+    wait(24h)
+    late = ann.open_tab("/")
+    expect late.is_visible("Overdue since Mar 1, 2027")
+    late.click("Hand in")
+    expect late.is_visible("Due Mar 1, 2027")
   })
 }

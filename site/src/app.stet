@@ -7,6 +7,8 @@ import ./account_screen
 import ./budgets_screen
 import ./departments_screen
 import ./home_screen
+import ./ladder_editor
+import ./ladder_screen
 import ./people_screen
 import ./reset_screens
 import ./sign_in { SignInForm }

@@ -4,6 +4,7 @@ import locale
 import extra/data_table
 import ../../src/account
 import ../../src/budgets
+import ./addresses
 import ./budget_forms { BudgetEditor, NewBudgetDialog }
 import ./labels { money }
 import ./shell { Shell }
@@ -37,7 +38,7 @@ view BudgetsScreen() at "/budgets" in Shell {
     <data_table.Table table={@table} label="Budgets" empty="There are no budgets to show yet.">
       view cell(budget, field) {
         match field {
-          "terms.name" => "{budget.terms.name}"
+          "terms.name" => <a href={addresses.start(@me, budget.id)}>{budget.terms.name}</a>
           "terms.due" => if budget.terms.due is some(due) {
             "{locale.date(due)}"
           } else {

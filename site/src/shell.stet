@@ -1,45 +1,83 @@
 // The frame around every screen that needs an account.
 import avatar { Avatar }
+import drafts
 import icons { Icon }
 import router
-import ../../src/account
+import widgets/menus
+import widgets/toasts
+import ../../src/account { Me }
+import ../../src/budgets { ShownBudget }
+import ../../src/state { LadderId }
+import ./addresses
 import ./layout { Layout }
 
 pub view Shell(children: view()) in Layout {
   live me = await Server.account.me()
+  live listed = await Server.budgets.list()
+  live budget = @listed.first_where(it => it.id == router.segments().get(1)) else @listed.first()
 
   // Shows what other people have done meanwhile.
   task live { await Server.follow_changes() }
 
   <div class="shell">
     <header>
-      <a class="brand" href="/">
-        <Icon name={icons.chart_no_axes_column_increasing}/>"Budget Steps"
+      <a class="brand" href="/" aria-label="Budget Steps">
+        <Icon name={icons.chart_no_axes_column_increasing}/>
+        <span class="wide-only">"Budget Steps"</span>
       </a>
       <nav>
-        <a href="/budgets" aria-current={if is_under("budgets") { "page" }}>
-          <Icon name={icons.calendar_range}/>"Budgets"
-        </a>
+        if @budget is some(budget) { <BudgetLinks me={@me} budget={budget}/> }
         if @me.is_director {
-          <a href="/departments" aria-current={if is_under("departments") { "page" }}>
-            <Icon name={icons.building}/>"Departments"
-          </a>
-          <a href="/people" aria-current={if is_under("people") { "page" }}>
-            <Icon name={icons.users}/>"People"
-          </a>
+          <NavLink to="/departments"><Icon name={icons.building}/>"Departments"</NavLink>
+          <NavLink to="/people"><Icon name={icons.users}/>"People"</NavLink>
         }
       </nav>
       <div class="row">
-        <a class="button ghost" href="/account" aria-label="Your account">
-          <Avatar name={@me.name}/><span class="wide-only">{@me.name}</span>
-        </a>
-        <button class="ghost icon" aria-label="Sign out" on.click={Server.sign_out("/")}>
-          <Icon name={icons.log_out}/>
-        </button>
+        if @budget is some(budget) {
+          <BudgetMenu me={@me} listed={@listed} current={budget}/>
+        }
+        <AccountMenu name={@me.name}/>
       </div>
     </header>
     children()
   </div>
+  <drafts.UnsavedDrafts/>
+  <toasts.ToastList/>
 }
 
-fn is_under(segment: Str) -> Bool { router.segments().first() == segment }
+view BudgetLinks(me: Me, budget: ShownBudget) {
+  for department in me.departments {
+    <NavLink to={addresses.ladder(LadderId { budget_id: budget.id, department_id: department.id })}>
+      <Icon name={icons.layers}/>{department.name}
+    </NavLink>
+  }
+}
+
+view NavLink(to: Href, children: view()) {
+  live path = "/{router.segments().join("/")}"
+
+  <a href={to} aria-current={if @path.starts_with("{to}") { "page" }}>
+    children()
+  </a>
+}
+
+view BudgetMenu(me: Me, listed: [ShownBudget], current: ShownBudget) {
+  <menus.Menu class="budget-menu">
+    view label() {
+      <span>{current.terms.name}</span><Icon name={icons.chevron_down}/>
+    }
+    for budget in listed {
+      <menus.MenuLink href={addresses.start(me, budget.id)}>{budget.terms.name}</menus.MenuLink>
+    }
+    <hr/>
+    <menus.MenuLink href="/budgets">"All budgets"</menus.MenuLink>
+  </menus.Menu>
+}
+
+view AccountMenu(name: Str) {
+  <menus.Menu class="ghost icon" aria-label="Account">
+    view label() { <Avatar name={name}/> }
+    <menus.MenuLink href="/account">"Your account"</menus.MenuLink>
+    <menus.MenuItem on.click={Server.sign_out("/")}>"Sign out"</menus.MenuItem>
+  </menus.Menu>
+}

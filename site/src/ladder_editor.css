@@ -1,0 +1,6 @@
+.pair { display: grid; gap: 1rem }
+.add { margin-inline-end: auto }
+
+@media (min-width: 36rem) {
+  .pair { grid-template-columns: 1fr 12rem }
+}

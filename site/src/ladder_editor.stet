@@ -1,0 +1,139 @@
+// The form in which a head writes their ladder.
+import drafts
+import editing { Draft }
+import icons { Icon }
+import router
+import ../../share/steps { Step, level_name, most_steps }
+import ../../src/ladders { LadderPage }
+import ./addresses
+import ./labels { money }
+import ./layout { Field }
+import ./shell { Shell }
+
+view EditorScreen(
+  budget_id: Text,
+  department_id: Text,
+) at "/budgets/{budget_id}/ladders/{department_id}/edit" in Shell {
+  live page = await Server.ladders.one(budget_id, department_id)
+
+  <title>"Edit the ladder for {@page.ladder.department}"</title>
+  <main class="flow narrow">
+    <hgroup>
+      <h1>"The ladder for {@page.ladder.department}"</h1>
+      <p>"Put the extras in order of need. None is funded unless all the steps before it are."</p>
+    </hgroup>
+    if @page.ladder.may_edit {
+      <LadderForm page={@page}/>
+    } else {
+      <p class="empty">"You can't change this ladder."</p>
+    }
+  </main>
+}
+
+view LadderForm(page: LadderPage) {
+  live id = page.ladder.id
+  var draft =
+    Draft.of(page.ladder.steps).preset((edit new) => if new.is_empty() { new.add().id.set(0) })
+
+  <form
+    edits={edit @draft}
+    key={@id.department_id}
+    on.submit={
+      await Server.ladders.save(@id, form)
+      router.push(addresses.ladder(@id))
+    }
+  >
+    if page.ladder.status == :handed_in {
+      <p class="alert">
+        "Saving a change takes this ladder back from the director, until you hand it in again."
+      </p>
+    }
+    for level, _ in @draft {
+      <StepFields steps={edit @draft} level={level} currency={page.budget.currency}/>
+    }
+    <drafts.Autosave name="ladder"/>
+    <footer>
+      <button
+        type="button"
+        class="add"
+        disabled={@draft.size >= most_steps}
+        on.click={@draft.add().id.set(Random.below(1 << 50))}
+      >
+        <Icon name={icons.plus}/>"Add an extra"
+      </button>
+      <button
+        type="button"
+        class="ghost"
+        on.click={
+          form.reset()
+          router.push(addresses.ladder(@id))
+        }
+      >
+        "Cancel"
+      </button>
+      <button class="primary">"Save"</button>
+    </footer>
+  </form>
+}
+
+view StepFields(edit steps: Draft<List<Step>>, level: Size, currency: Str) {
+  live name = level_name(level)
+  live so_far = @steps[..level + 1].sum(step => Int(step.amount.value() else 0))
+
+  <div class="card stack" role="group" aria-label={@name}>
+    <div class="row">
+      <span class="level">{@name}</span>
+      <output class="end muted number">"{money(@so_far, currency)} in all"</output>
+      if level > 0 {
+        <div>
+          <button
+            type="button"
+            class="ghost icon small"
+            aria-label="Move {@name} earlier"
+            disabled={level == 1}
+            on.click={@steps.swap(level, level - 1)}
+          >
+            <Icon name={icons.arrow_up}/>
+          </button>
+          <button
+            type="button"
+            class="ghost icon small"
+            aria-label="Move {@name} later"
+            disabled={level + 1 == @steps.size}
+            on.click={@steps.swap(level, level + 1)}
+          >
+            <Icon name={icons.arrow_down}/>
+          </button>
+          <button
+            type="button"
+            class="ghost icon small"
+            aria-label="Remove {@name}"
+            on.click={_ = @steps.remove(level)}
+          >
+            <Icon name={icons.x}/>
+          </button>
+        </div>
+      }
+    </div>
+    <div class="pair">
+      <Field label="Name" aria-label="{@name}: name" value={edit @steps[level].title} required/>
+      <Field
+        label="Amount{if level > 0 { " added" } else { "" }} ({currency})"
+        aria-label="{@name}: amount"
+        value={edit @steps[level].amount}
+        inputmode="numeric"
+        required
+      />
+    </div>
+    <div>
+      <label>
+        "What it buys"
+        <textarea
+          aria-label="{@name}: what it buys"
+          value={edit @steps[level].buys}
+          required
+        ></textarea>
+      </label>
+    </div>
+  </div>
+}

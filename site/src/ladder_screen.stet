@@ -1,0 +1,69 @@
+// One department's ladder, for its head or a director.
+import icons { Icon }
+import ../../src/ladders { ShownLadder }
+import ./addresses
+import ./labels { DueDate, StatusBadge, color_class }
+import ./ladder_decisions { HandInForm }
+import ./ladder_steps { LadderSteps }
+import ./shell { Shell }
+
+view LadderScreen(
+  budget_id: Text,
+  department_id: Text,
+) at "/budgets/{budget_id}/ladders/{department_id}" in Shell {
+  live page = await Server.ladders.one(budget_id, department_id)
+  live ladder = @page.ladder
+  live budget = @page.budget
+
+  <title>"{@ladder.department}, {@budget.terms.name}"</title>
+  <main class="flow {color_class(@ladder.color)}">
+    <header>
+      <hgroup>
+        <h1>"{@ladder.department} " <StatusBadge status={@ladder.status}/></h1>
+        <p>
+          "{@budget.terms.name} · {@ladder.head_name else "No head yet"}"
+          <DueDate
+            due={@budget.terms.due}
+            is_awaited={@ladder.status is none | some(:draft | :returned)}
+          />
+        </p>
+      </hgroup>
+      if @ladder.may_edit and @ladder.status is not none {
+        <a class="button" href={addresses.editor(@ladder.id)}>
+          <Icon name={icons.pencil}/>"Edit ladder"
+        </a>
+      }
+    </header>
+    <div class="with-aside">
+      <div class="stack">
+        if @ladder.steps.is_empty() {
+          <NoSteps ladder={@ladder}/>
+        } else {
+          <LadderSteps page={@page}/>
+        }
+      </div>
+      <aside class="stack">
+        if @ladder.may_edit and @ladder.status is some(:draft | :returned) {
+          <HandInForm ladder={@ladder}/>
+        }
+      </aside>
+    </div>
+  </main>
+}
+
+view NoSteps(ladder: ShownLadder) {
+  <div class="empty">
+    <Icon name={icons.layers}/>
+    if ladder.may_edit {
+      <h2>"What's the least that {ladder.department} can run on?"</h2>
+      <p>
+        "Start from that minimum. Then add extras, with the most needed first, and say what each would buy."
+      </p>
+      <a class="button primary" href={addresses.editor(ladder.id)}>"Start the ladder"</a>
+    } else if ladder.status is none {
+      <p>"{ladder.department} has no ladder in this budget."</p>
+    } else {
+      <p>"This ladder is a draft, which only its head can see until it's handed in."</p>
+    }
+  </div>
+}
