@@ -41,3 +41,4 @@ The ranking and the money:
 - Changing a ladder makes it a draft, which has to be handed in again. Saving it unchanged does nothing.
 - A department's ladders, even its drafts, pass to its next head.
 - The due date is only a reminder, by the reader's own calendar. A late ladder can still be handed in.
+- Returning a ladder takes a note. A director may return one that they've accepted, and its head may hand it in again unchanged.

@@ -4,7 +4,7 @@ import calls
 import server/backend { User }
 import server/private_rows
 import ./roles { is_director }
-import ./state { Budget, Department, Ladder, LadderId, State }
+import ./state { Budget, Department, Event, Ladder, LadderId, State, Status }
 
 // The departments that the user heads, by id, in the order of their names.
 pub fn own_departments(db: State, user: User) -> List<(Text, Department)> {
@@ -46,6 +46,19 @@ pub fn ladder(db: State, user: User, id: LadderId) -> Ladder? {
   if is_shown { copy found } else { none }
 }
 
+pub fn history(db: State, user: User, id: LadderId) -> List<Event> {
+  claim result.is_empty() or is_director(user.role) or db.is_head(user.id, id.department_id)
+
+  if not is_director(user.role) and not db.is_head(user.id, id.department_id) { return [] }
+  reader = private_rows.read_as(id.department_id)
+  db.history.all()
+    .under(id.key())
+    .values()
+    .filter_map(stored => stored.read(reader).map(it => copy it))
+}
+
+// ## Changing a ladder
+
 // Returns why the user may not write this ladder, or none if they may. The page is told the answer,
 // so it offers only what the server would allow.
 pub fn edit_refusal(db: State, user: User, id: LadderId) -> Str? {
@@ -66,4 +79,28 @@ pub fn ladder_to_edit(db: State, user: User, id: LadderId) -> Ladder? {
   _ = department(db, user, id.department_id)
   if edit_refusal(db, user, id) is some(reason) { fail calls.forbidden(reason) }
   ladder(db, user, id)
+}
+
+pub type Decision = accept | send_back
+
+// The first row that matches wins.
+table decision_rules(decision: Decision, status: Status, is_author: Bool) -> Str? {
+  _       | :draft    | _    => not_handed_in
+  _       | :returned | _    => "This ladder has been returned, and hasn't been handed in again."
+  :accept | :accepted | _    => "This ladder has already been accepted."
+  :accept | _         | true => "You wrote this ladder, so another director has to accept it."
+  _       | _         | _    => none
+}
+
+const not_handed_in = "This ladder isn't handed in. Its head may be changing it."
+
+pub fn decision_refusal(db: State, user: User, id: LadderId, decision: Decision) -> Str? {
+  if not is_director(user.role) { return "Only a finance director can decide on a ladder." }
+  found = ladder(db, user, id) else return not_handed_in
+  decision_rules(decision, found.status, is_author: found.author_id == user.id)
+}
+
+pub fn ladder_to_decide(db: State, user: User, id: LadderId, decision: Decision) -> Ladder {
+  if decision_refusal(db, user, id, decision) is some(reason) { fail calls.forbidden(reason) }
+  ladder(db, user, id) else panic("decision_refusal has just found it")
 }

@@ -1,11 +1,12 @@
 // A department's ladder, which its head writes and hands in.
 import calls { Edit, Seen }
-import server/backend { User }
+import server/backend { Tx, User }
 import ../share/steps { Step, Steps }
 import ./access
 import ./account
 import ./budgets { ShownBudget }
-import ./state { Ladder, LadderId, State, Status }
+import ./history { ShownEvent }
+import ./state { Ladder, LadderId, Note, State, Status }
 
 // `steps` is empty if the head hasn't started, or if they're a draft and the user isn't the head.
 pub data ShownLadder {
@@ -17,9 +18,11 @@ pub data ShownLadder {
   steps: List<Step>,
   revision: Int,
   may_edit: Bool,
+  may_accept: Bool,
+  may_send_back: Bool,
 }
 
-pub data LadderPage { budget: ShownBudget, ladder: ShownLadder }
+pub data LadderPage { budget: ShownBudget, ladder: ShownLadder, history: List<ShownEvent> }
 
 pub fn shown(db: State, user: User, id: LadderId) -> ShownLadder {
   department = access.department(db, user, id.department_id)
@@ -33,6 +36,8 @@ pub fn shown(db: State, user: User, id: LadderId) -> ShownLadder {
     steps: ladder?.steps else [],
     revision: ladder?.revision else 0,
     may_edit: access.edit_refusal(db, user, id) is none,
+    may_accept: access.decision_refusal(db, user, id, :accept) is none,
+    may_send_back: access.decision_refusal(db, user, id, :send_back) is none,
   }
 }
 
@@ -41,6 +46,7 @@ export query one(user: User, db: State, budget_id: Text, department_id: Text) ->
   LadderPage {
     budget: budgets.shown(budget_id, access.budget(db, user, budget_id)),
     ladder: shown(db, user, id),
+    history: history.shown(db, user, id),
   }
 }
 
@@ -48,6 +54,7 @@ export query one(user: User, db: State, budget_id: Text, department_id: Text) ->
 export mutation save(
   user: User,
   edit db: State,
+  edit tx: Tx,
   id: LadderId,
   change: Edit<List<Step>>,
 ) -> List<Step> {
@@ -58,10 +65,21 @@ export mutation save(
 
   revision = (saved?.revision else 0) + 1
   db.put_ladder(id, Ladder { steps, status: :draft, author_id: user.id, revision })
+  if saved is some(earlier) and earlier.status != :draft {
+    history.record(edit db, edit tx, id, :draft, none)
+  }
+
   steps
 }
 
-export mutation hand_in(user: User, edit db: State, id: LadderId, revision: Seen<Int>) {
+export mutation hand_in(
+  user: User,
+  edit db: State,
+  edit tx: Tx,
+  id: LadderId,
+  revision: Seen<Int>,
+  note: Note?,
+) {
   saved = access.ladder_to_edit(db, user, id)
     else fail calls.invalid("Write the ladder before you hand it in.")
   if saved.status is :handed_in | :accepted {
@@ -70,4 +88,5 @@ export mutation hand_in(user: User, edit db: State, id: LadderId, revision: Seen
 
   revision.check_unchanged(saved.revision)
   db.put_ladder(id, saved.with_status(:handed_in))
+  history.record(edit db, edit tx, id, :handed_in, note)
 }

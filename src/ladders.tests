@@ -17,7 +17,7 @@ test "a director only sees a ladder's steps while it's handed in" {
     expect look_at(director, parks).status is none
     write(ann, parks, parks_steps())
     expect look_at(director, parks).status == :draft and look_at(director, parks).steps.is_empty()
-    ann.send(Server.ladders.hand_in(parks, seen_by(ann, parks)))
+    ann.send(Server.ladders.hand_in(parks, seen_by(ann, parks), none))
     expect look_at(director, parks).steps == parks_steps()
 
     write(ann, parks, parks_steps())
@@ -40,7 +40,7 @@ test "neither a director nor another head can change a ladder, or hand it in" {
     for (person, refusal) in refusals {
       saving = Server.ladders.save(parks, Edit.of(parks_steps(), roads_steps()))
       expect person.send(saving) fails e and e.message == refusal
-      expect person.send(Server.ladders.hand_in(parks, seen_by(ann, parks))) fails e
+      expect person.send(Server.ladders.hand_in(parks, seen_by(ann, parks), none)) fails e
         and e.message == refusal
     }
   })
@@ -58,7 +58,7 @@ test "a ladder needs a minimum, and can't repeat a step or have too many" {
       expect write(ann, parks, steps) fails e and e.message.starts_with("A ladder has a minimum")
     }
 
-    expect ann.send(Server.ladders.hand_in(parks, seen_by(ann, parks))) fails e
+    expect ann.send(Server.ladders.hand_in(parks, seen_by(ann, parks), none)) fails e
       and e.message == "Write the ladder before you hand it in."
     write(ann, parks, List.filled_by(20, id => Step { ..step, id }))
   })
@@ -72,7 +72,8 @@ test "an old screen can't overwrite a newer ladder, or hand it in unread" {
     write(ann, parks, roads_steps())
     expect ann.send(Server.ladders.save(parks, Edit.of([], parks_steps()))) fails e
       and e.code == "changed_elsewhere"
-    expect ann.send(Server.ladders.hand_in(parks, seen)) fails e and e.code == "changed_elsewhere"
+    expect ann.send(Server.ladders.hand_in(parks, seen, none)) fails e
+      and e.code == "changed_elsewhere"
   })
 }
 

@@ -17,8 +17,8 @@ import ./people
 import ./routes
 import ./state { database }
 
-// Only these can look inside a ladder. Those in access.stet each claim whom they do that for.
-claim never uses private_rows.read_as except [access.ladder, state.State.rules]
+// Only these can look inside a private row. Those in access.stet each claim whom they do that for.
+claim never uses private_rows.read_as except [access.ladder, access.history, state.State.rules]
 
 fn main() {
   system.private_file_modes()  // so that this machine's other users can't read what it saves

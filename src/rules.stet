@@ -45,6 +45,22 @@ pub fn only_heads_hand_in(before: State, after: State, tx: Tx) -> Bool {
   })
 }
 
+pub fn only_directors_decide(before: State, after: State, tx: Tx) -> Bool {
+  after.ladders.all_changes(before.ladders, (_, old_row, new_row) => {
+    old_status = opened(old_row)?.status
+    now = opened(new_row) else return true
+    match now.status {
+      :accepted => is_director(tx.role) and old_status == :handed_in and now.author_id != tx.user_id
+      :returned => is_director(tx.role) and old_status is some(:handed_in | :accepted)
+      :draft | :handed_in => true
+    }
+  })
+}
+
+pub fn history_stays(before: State, after: State) -> Bool {
+  after.history.all_old_rows(before.history, _ => false)
+}
+
 // The rules look inside every ladder, but only ever answer yes or no.
 fn opened(row: Private<Ladder>?) -> Ladder? {
   stored = try row

@@ -50,13 +50,20 @@ pub fn Ladder.with_status(self, status: Status) -> Ladder {
   Ladder { ..self, status, revision: @revision + 1 }
 }
 
+pub type Note = Text
+  where not it.is_blank() and it.char_count() <= 1_000, "Keep the note to 1,000 characters."
+
+// Someone gave a ladder this status.
+pub data Event { status: Status, user_id: Text, at: Moment, note: Note? }
+
 // A private row's owner is its department, so that it passes from one head to the next.
 pub type State {
   // By user id. Show these to others, and not email addresses.
   pub names: store.Table<Text, Name> = store.Table(),
   pub departments: store.Table<Text, Department, store.InMemory, DepartmentIndexes> = store.Table(),
   pub budgets: store.Table<Text, Budget> = store.Table(),
-  pub ladders: store.Table<(Text, Text), Private<Ladder>> = store.Table(),  // by LadderId.key
+  pub ladders: store.Table<(Text, Text), Private<Ladder>> = store.Table(),       // by LadderId.key
+  pub history: store.Table<(Text, Text, Text), Private<Event>> = store.Table(),  // by that and id
 }
 
 pub State is store.Tables
@@ -95,7 +102,7 @@ pub State is saved_state.Stored {
   // nothing is saved. `proved require` has `stet prove` show that no mutation breaks it.
   fn rules(before: State, after: State, edit tx: saved_state.Tx) {
     // A new table won't compile until it's listed here, as a reminder to give it a rule.
-    State { names: _, departments: _, budgets: _, ladders: _ } = after
+    State { names: _, departments: _, budgets: _, ladders: _, history: _ } = after
 
     tx.guard_rule(
       "only a director sets someone else's name",
@@ -126,5 +133,14 @@ pub State is saved_state.Stored {
     handing_in =
       tx.keeps_rule("only its head hands a ladder in", rules.only_heads_hand_in(before, after, tx))
     proved require handing_in
+
+    deciding = tx.keeps_rule(
+      "only a director decides on a ladder, and never accepts their own",
+      rules.only_directors_decide(before, after, tx),
+    )
+    proved require deciding
+
+    history = tx.keeps_rule("history is never rewritten", rules.history_stays(before, after))
+    proved require history
   }
 }

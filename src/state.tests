@@ -89,3 +89,28 @@ test "only its head hands a ladder in" {
   expect broken_rule(each("bo", "dee"), before, db => set_ladder(edit db, :handed_in))
     == "only its head hands a ladder in"
 }
+
+test "only a director decides on a ladder, and never accepts their own" {
+  rule = "only a director decides on a ladder, and never accepts their own"
+  (handed_in, decided) = (with_ladder(:handed_in), each(Status.accepted, Status.returned))
+  expect broken_rule("dee", handed_in, db => set_ladder(edit db, decided)) is none
+  expect broken_rule(each("ann", "bo"), handed_in, db => set_ladder(edit db, decided)) == rule
+  expect broken_rule("dee", with_ladder(:draft), db => set_ladder(edit db, decided)) == rule
+
+  var own = sample_state()
+  set_ladder(edit own, :handed_in, author_id: "dee")
+  expect broken_rule("dee", own, db => set_ladder(edit db, :accepted, author_id: "dee")) == rule
+}
+
+test "history is never rewritten" {
+  key = (Text("2028"), Text("parks"), Text("1"))
+  var before = sample_state()
+  before.history.put(key, Private("parks", Event {
+    status: :returned,
+    user_id: "dee",
+    at: Moment.epoch(),
+    note: none,
+  }))
+
+  expect broken_rule("dee", before, db => db.history.remove(key)) == "history is never rewritten"
+}

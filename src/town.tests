@@ -9,6 +9,7 @@ import ./departments { add_department }
 import ./ladders { ShownLadder }
 import ./people { invited }
 import ./state { LadderId }
+import ./reviews
 
 // Ann heads Parks, and Bo heads Roads. The budget has $1,000.
 pub data Town {
@@ -54,5 +55,13 @@ pub fn write(head: TestClient, id: LadderId, steps: List<Step>) {
 
 pub fn submit(head: TestClient, id: LadderId, steps: List<Step>) {
   write(head, id, steps)
-  head.send(Server.ladders.hand_in(id, seen_by(head, id)))
+  head.send(Server.ladders.hand_in(id, seen_by(head, id), none))
+}
+
+pub fn approve(director: TestClient, id: LadderId) {
+  director.send(Server.reviews.accept(id, seen_by(director, id), none))
+}
+
+pub fn reject(director: TestClient, id: LadderId) {
+  director.send(Server.reviews.send_back(id, seen_by(director, id), "That's too much."))
 }

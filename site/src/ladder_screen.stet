@@ -1,9 +1,11 @@
 // One department's ladder, for its head or a director.
+import calls
 import icons { Icon }
 import ../../src/ladders { ShownLadder }
 import ./addresses
 import ./labels { DueDate, StatusBadge, color_class }
-import ./ladder_decisions { HandInForm }
+import ./ladder_decisions { HandInForm, ReviewForm }
+import ./ladder_history { History }
 import ./ladder_steps { LadderSteps }
 import ./shell { Shell }
 
@@ -14,6 +16,9 @@ view LadderScreen(
   live page = await Server.ladders.one(budget_id, department_id)
   live ladder = @page.ladder
   live budget = @page.budget
+
+  // The forms come and go with the ladder's status, so a decision of their own would miss changes.
+  live decision = calls.deciding_on(@ladder.revision)
 
   <title>"{@ladder.department}, {@budget.terms.name}"</title>
   <main class="flow {color_class(@ladder.color)}">
@@ -44,8 +49,10 @@ view LadderScreen(
       </div>
       <aside class="stack">
         if @ladder.may_edit and @ladder.status is some(:draft | :returned) {
-          <HandInForm ladder={@ladder}/>
+          <HandInForm ladder={@ladder} decision={@decision}/>
         }
+        if @ladder.may_send_back { <ReviewForm ladder={@ladder} decision={@decision}/> }
+        if not @page.history.is_empty() { <History events={@page.history}/> }
       </aside>
     </div>
   </main>

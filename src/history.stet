@@ -1,0 +1,23 @@
+// What has happened to a ladder, with the notes that its head and the directors left each other.
+import server/backend { Tx, User }
+import server/private_rows { Private }
+import ./access
+import ./account
+import ./state { Event, LadderId, Note, State, Status }
+
+pub data ShownEvent { status: Status, by: Text, at: Moment, note: Text? }
+
+pub fn record(edit db: State, edit tx: Tx, id: LadderId, status: Status, note: Note?) {
+  event = Event { status, user_id: tx.user_id, at: tx.now, note }
+  db.history.insert((id.budget_id, id.department_id, tx.new_id()), Private(id.department_id, event))
+}
+
+// The newest comes first.
+pub fn shown(db: State, user: User, id: LadderId) -> List<ShownEvent> {
+  access.history(db, user, id).reversed().map(event => ShownEvent {
+    status: event.status,
+    by: account.name_of(db, event.user_id),
+    at: event.at,
+    note: event.note,
+  })
+}
