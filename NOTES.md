@@ -42,3 +42,4 @@ The ranking and the money:
 - A department's ladders, even its drafts, pass to its next head.
 - The due date is only a reminder, by the reader's own calendar. A late ladder can still be handed in.
 - Returning a ladder takes a note. A director may return one that they've accepted, and its head may hand it in again unchanged.
+- An accepted step waits until a director ranks it, and isn't funded meanwhile.

@@ -53,6 +53,7 @@ fn set_up_users(name: Str) -> Customer {
     staff: [copy director],
     staff_only: [
       "/_calls/people/*",
+      "/_calls/ranking/*",
       "/_calls/reviews/*",
       "/_calls/departments/*",
       "/_calls/budgets/* except /_calls/budgets/list",

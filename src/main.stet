@@ -18,7 +18,12 @@ import ./routes
 import ./state { database }
 
 // Only these can look inside a private row. Those in access.stet each claim whom they do that for.
-claim never uses private_rows.read_as except [access.ladder, access.history, state.State.rules]
+claim never uses private_rows.read_as except [
+  access.ladder,
+  access.history,
+  state.State.rules,
+  state.State.invariants,
+]
 
 fn main() {
   system.private_file_modes()  // so that this machine's other users can't read what it saves

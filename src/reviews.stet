@@ -1,33 +1,33 @@
 // A director accepts or returns each ladder.
 import calls { Seen }
-import server/backend { Staff, Tx, User }
+import server/backend { Tx, User }
 import ./access
 import ./history
 import ./state { LadderId, Note, State }
 
 export mutation accept(
-  staff: Staff,
+  user: User,
   edit db: State,
   edit tx: Tx,
   id: LadderId,
   revision: Seen<Int>,
   note: Note?,
 ) {
-  ladder = access.ladder_to_decide(db, User.of_staff(staff), id, :accept)
+  ladder = access.ladder_to_decide(db, user, id, :accept)
   revision.check_unchanged(ladder.revision)
   db.put_ladder(id, ladder.with_status(:accepted))
   history.record(edit db, edit tx, id, :accepted, note)
 }
 
 export mutation send_back(
-  staff: Staff,
+  user: User,
   edit db: State,
   edit tx: Tx,
   id: LadderId,
   revision: Seen<Int>,
   note: Note?,
 ) {
-  ladder = access.ladder_to_decide(db, User.of_staff(staff), id, :send_back)
+  ladder = access.ladder_to_decide(db, user, id, :send_back)
   revision.check_unchanged(ladder.revision)
   if note is none {
     fail calls.invalid("Tell the head what has to change.", field: "note")

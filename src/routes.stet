@@ -7,6 +7,7 @@ import ./budgets
 import ./departments
 import ./ladders
 import ./people
+import ./ranking
 import ./reset
 import ./reviews
 import ./state { database }
@@ -25,6 +26,7 @@ pub fn add(edit router: backend.Router) {
   departments.add_routes(edit router)
   ladders.add_routes(edit router)
   people.add_routes(edit router)
+  ranking.add_routes(edit router)
   reset.add_routes(edit router)
   reviews.add_routes(edit router)
   backend.add_sign_out(edit router, database)

@@ -2,6 +2,7 @@
 // at the rows that differ between `before` and `after`.
 import server/private_rows { Private }
 import server/saved_state { Tx }
+import ../share/turns { ranked_count, without }
 import ./roles { is_director }
 import ./state { Ladder, State }
 
@@ -65,4 +66,37 @@ pub fn history_stays(before: State, after: State) -> Bool {
 fn opened(row: Private<Ladder>?) -> Ladder? {
   stored = try row
   copy try stored.read(private_rows.read_as(stored.owner))
+}
+
+// ## The ranking
+
+// All that a head can do to a ranking is take their own department out of it.
+pub fn only_directors_rank(before: State, after: State, tx: Tx) -> Bool {
+  after.rankings.all_changes(before.rankings, (budget_id, _, _) => {
+    (was, now) = (before.ranking(budget_id), after.ranking(budget_id))
+    is_director(tx.role)
+      or was.any(id => before.is_head(tx.user_id, id) and now == without(was, id))
+  })
+}
+
+// This could be broken by ranking another step, or by changing a ladder that's ranked.
+pub fn only_accepted_steps_are_ranked(before: State, after: State) -> Bool {
+  new_steps_fit = after.rankings.all_changes(before.rankings, (budget_id, _, _) => {
+    (was, now) = (before.ranking(budget_id), after.ranking(budget_id))
+    now.all(
+      id => ranked_count(now, id) <= ranked_count(was, id)
+        or ranking_fits_ladder(after, budget_id, id)
+    )
+  })
+
+  new_steps_fit
+    and after.ladders.all_changes(before.ladders, ((budget_id, department_id), _, _) => {
+      ranking_fits_ladder(after, budget_id, department_id)
+    })
+}
+
+fn ranking_fits_ladder(db: State, budget_id: Str, department_id: Str) -> Bool {
+  count = ranked_count(db.ranking(budget_id), department_id)
+  ladder = opened(db.ladders.get((budget_id, department_id))) else return count == 0
+  count == 0 or (ladder.status == :accepted and count <= ladder.steps.size)
 }

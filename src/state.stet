@@ -8,6 +8,7 @@ import server/saved_state
 import server/store
 import ../share/funding { Total }
 import ../share/steps { Steps }
+import ../share/turns
 import ./roles { Role }
 import ./rules
 
@@ -62,7 +63,8 @@ pub type State {
   pub names: store.Table<Text, Name> = store.Table(),
   pub departments: store.Table<Text, Department, store.InMemory, DepartmentIndexes> = store.Table(),
   pub budgets: store.Table<Text, Budget> = store.Table(),
-  pub ladders: store.Table<(Text, Text), Private<Ladder>> = store.Table(),       // by LadderId.key
+  pub rankings: store.Table<Text, List<Text>> = store.Table(),  // each budget's turns
+  pub ladders: store.Table<(Text, Text), Private<Ladder>> = store.Table(),  // by LadderId.key
   pub history: store.Table<(Text, Text, Text), Private<Event>> = store.Table(),  // by that and id
 }
 
@@ -78,8 +80,15 @@ pub fn State.is_head(self, user_id: Str, department_id: Str) -> Bool {
   @departments.get(department_id)?.head_id == user_id
 }
 
+pub fn State.ranking(self, budget_id: Str) -> List<Text> { @rankings.get(budget_id) else [] }
+
+// Every change to a ladder takes its steps out of the ranking.
 pub fn State.put_ladder(edit self, id: LadderId, take ladder: Ladder) {
   @ladders.put(id.key(), Private(id.department_id, ladder))
+  ranking = @ranking(id.budget_id)
+  if ranking.has(id.department_id) {
+    @rankings.put(id.budget_id, turns.without(ranking, id.department_id))
+  }
 }
 
 pub const database = saved_state.Database<State>.new()
@@ -102,7 +111,7 @@ pub State is saved_state.Stored {
   // nothing is saved. `proved require` has `stet prove` show that no mutation breaks it.
   fn rules(before: State, after: State, edit tx: saved_state.Tx) {
     // A new table won't compile until it's listed here, as a reminder to give it a rule.
-    State { names: _, departments: _, budgets: _, ladders: _, history: _ } = after
+    State { names: _, departments: _, budgets: _, rankings: _, ladders: _, history: _ } = after
 
     tx.guard_rule(
       "only a director sets someone else's name",
@@ -142,5 +151,18 @@ pub State is saved_state.Stored {
 
     history = tx.keeps_rule("history is never rewritten", rules.history_stays(before, after))
     proved require history
+
+    ranking =
+      tx.keeps_rule("only a director ranks steps", rules.only_directors_rank(before, after, tx))
+    proved require ranking
+  }
+
+  // These are rules too, and a new release also tests them on all the rows that it starts with.
+  fn invariants(before: State, after: State, edit checks: saved_state.Checks) {
+    ranked = checks.keeps_rule(
+      "only the steps of accepted ladders are ranked",
+      rules.only_accepted_steps_are_ranked(before, after),
+    )
+    proved require ranked
   }
 }

@@ -1,6 +1,7 @@
 // The town that most scenes take place in, and the calls that its people often make.
 import calls { Edit, Seen }
 import server/scenarios { TestClient }
+import ../share/board { Board }
 import ../share/funding { Amount }
 import ../share/steps { Step }
 import ./account { signed_in }
@@ -9,6 +10,7 @@ import ./departments { add_department }
 import ./ladders { ShownLadder }
 import ./people { invited }
 import ./state { LadderId }
+import ./ranking
 import ./reviews
 
 // Ann heads Parks, and Bo heads Roads. The budget has $1,000.
@@ -64,4 +66,39 @@ pub fn approve(director: TestClient, id: LadderId) {
 
 pub fn reject(director: TestClient, id: LadderId) {
   director.send(Server.reviews.send_back(id, seen_by(director, id), "That's too much."))
+}
+
+pub fn accepted_town() -> Town {
+  town = new_town()
+  submit(town.ann, town.parks, parks_steps())
+  submit(town.bo, town.roads, roads_steps())
+  approve(town.director, town.parks)
+  approve(town.director, town.roads)
+  town
+}
+
+// Mowing, Potholes and Pool come to $950. Paving doesn't fit, though Flowers, which is last, would.
+pub fn ranked_town() -> Town {
+  town = accepted_town()
+  town.rank("prprp")
+  town
+}
+
+pub fn Town.board(self) -> Board { @director.send(Server.ranking.one(@budget_id)).board }
+
+// A "p" is a turn for Parks, and an "r" is one for Roads.
+pub fn Town.turns(self, letters: Str) -> List<Text> {
+  letters.bytes.map(letter => if letter == 'p' {
+    copy @parks.department_id
+  } else {
+    copy @roads.department_id
+  })
+}
+
+pub fn Town.rank(self, letters: Str) {
+  @director.send(Server.ranking.arrange(@budget_id, Seen.of(@board().basis()), @turns(letters)))
+}
+
+pub fn Town.ranked_titles(self) -> Text {
+  @board().lines().map(line => Text(line.step.title)).join(" ")
 }

@@ -42,7 +42,9 @@ pub view ReviewForm(ladder: ShownLadder, decision: calls.deciding_on<Int>) {
     <h2>
       if ladder.status == :accepted { "Second thoughts?" } else { "Your decision" }
     </h2>
-    if ladder.status == :handed_in and not ladder.may_accept {
+    if ladder.status == :accepted {
+      <p class="muted">"Returning this ladder takes all of its steps out of the ranking."</p>
+    } else if not ladder.may_accept {
       <p class="muted">"You wrote this ladder, so another director has to accept it."</p>
     }
     <NoteField label="Note to the head"/>

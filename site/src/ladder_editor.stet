@@ -43,7 +43,11 @@ view LadderForm(page: LadderPage) {
       router.push(addresses.ladder(@id))
     }
   >
-    if page.ladder.status == :handed_in {
+    if page.ladder.status == :accepted {
+      <p class="alert warning">
+        "This ladder has been accepted. Saving a change takes all of its steps out of the ranking, until you hand it in and it's accepted again."
+      </p>
+    } else if page.ladder.status == :handed_in {
       <p class="alert">
         "Saving a change takes this ladder back from the director, until you hand it in again."
       </p>

@@ -1,0 +1,65 @@
+// The one list into which a director weaves the steps of the accepted ladders.
+import calls { Seen }
+import server/backend { Staff, User }
+import ../share/board { AcceptedLadder, Basis, Board }
+import ../share/turns { ranked_count }
+import ./access
+import ./budgets { ShownBudget }
+import ./state { LadderId, State }
+
+pub data RankingPage { budget: ShownBudget, board: Board }
+
+pub fn board_of(db: State, user: User, budget_id: Str) -> Board {
+  total = access.budget(db, user, budget_id).terms.total
+  var accepted = List<AcceptedLadder>()
+  for (department_id, department) in db.departments.all_by(it => it.name).to_list() {
+    ladder = access.ladder(db, user, LadderId { budget_id, department_id }) else continue
+    if ladder.status != :accepted { continue }
+    accepted.push(AcceptedLadder {
+      department_id,
+      department: department.name,
+      color: department.color,
+      revision: ladder.revision,
+      steps: ladder.steps,
+    })
+  }
+
+  Board { turns: db.ranking(budget_id), ladders: accepted, total }
+}
+
+export query one(staff: Staff, db: State, budget_id: Text) -> RankingPage {
+  user = User.of_staff(staff)
+  RankingPage {
+    budget: budgets.shown(budget_id, access.budget(db, user, budget_id)),
+    board: board_of(db, user, budget_id),
+  }
+}
+
+// The page sends the whole ranking, so this one call adds, moves, takes out and undoes.
+export mutation arrange(
+  staff: Staff,
+  edit db: State,
+  budget_id: Text,
+  seen: Seen<Basis>,
+  turns: List<Text>,
+) {
+  user = User.of_staff(staff)
+  seen.check_unchanged(
+    board_of(db, user, budget_id).basis(),
+    message: "The ranking, a ladder or the total has just changed, so that wasn't saved. Look again.",
+  )
+
+  if not turns.all(
+    department_id => ranked_count(turns, department_id)
+      <= rankable_count(db, user, LadderId { budget_id, department_id })
+  ) {
+    fail calls.invalid("Only the steps of accepted ladders can be ranked, and each only once.")
+  }
+
+  db.rankings.put(budget_id, turns)
+}
+
+fn rankable_count(db: State, user: User, id: LadderId) -> Int {
+  ladder = access.ladder(db, user, id) else return 0
+  if ladder.status == :accepted { ladder.steps.size } else { 0 }
+}

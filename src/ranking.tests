@@ -1,0 +1,124 @@
+import calls { Edit }
+import tasks
+import server/scenarios { kill, start }
+import ./budgets { add_budget }
+import ./ladders
+import ./main { play }
+import ./town {
+  accepted_town, approve, look_at, parks_steps, ranked_town, reject, steps_of, submit, write,
+}
+
+with scenarios
+
+test "funding stops at the first step that doesn't fit, before and after a restart" {
+  play(() => {
+    town = ranked_town()
+    lines = town.board().lines()
+    expect town.ranked_titles() == "Mowing Potholes Pool Paving Flowers"
+    expect lines.map(line => line.running_total) == [300, 700, 950, 1_130, 1_150]
+    expect lines.map(line => line.is_funded) == [true, true, true, false, false]
+    kill()
+    start([])
+    expect town.board().lines() == lines
+  })
+}
+
+test "a changed amount keeps a ladder out of the ranking until it's accepted again" {
+  play(() => {
+    town = ranked_town()
+    write(town.ann, town.parks, parks_steps())
+    expect town.ranked_titles() == "Mowing Potholes Pool Paving Flowers"
+
+    submit(town.ann, town.parks, steps_of([("Mowing", 300), ("Pool", 250), ("Flowers", 19)]))
+    expect town.ranked_titles() == "Potholes Paving"
+    expect town.rank("rrp") fails e and e.message.starts_with("Only the steps of accepted ladders")
+    approve(town.director, town.parks)
+    town.rank("rrp")
+    expect town.ranked_titles() == "Potholes Paving Mowing"
+  })
+}
+
+test "returning an accepted ladder takes it out of the ranking" {
+  play(() => {
+    town = ranked_town()
+    reject(town.director, town.roads)
+    expect town.ranked_titles() == "Mowing Pool Flowers"
+  })
+}
+
+test "a ladder in another budget leaves this ranking alone" {
+  play(() => {
+    town = ranked_town()
+    next_year = LadderId { ..town.parks, budget_id: add_budget(town.director, "2029", 5) }
+    submit(town.ann, next_year, steps_of([("Goats", 5)]))
+    expect town.ranked_titles() == "Mowing Potholes Pool Paving Flowers"
+  })
+}
+
+test "a ranking can't have a step too many, or come from a head" {
+  play(() => {
+    town = accepted_town()
+    seen = Seen.of(town.board().basis())
+    expect town.rank("rrr") fails e and e.kind is :invalid
+    expect town.director.send(Server.ranking.arrange(town.budget_id, seen, ["nobody"])) fails e
+      and e.kind is :invalid
+    expect town.ann.send(Server.ranking.arrange(town.budget_id, seen, town.turns("ppp"))) fails e
+      and e.kind is :forbidden
+    expect town.ann.send(Server.ranking.one(town.budget_id)) fails e and e.kind is :forbidden
+  })
+}
+
+test "an old screen can't rank a ladder that has been changed and accepted again since" {
+  play(() => {
+    town = accepted_town()
+    seen = Seen.of(town.board().basis())
+    submit(town.ann, town.parks, steps_of([("Mowing", 900)]))
+    approve(town.director, town.parks)
+    expect town.director.send(Server.ranking.arrange(town.budget_id, seen, town.turns("p"))) fails e
+      and e.message.contains("has just changed, so that wasn't saved")
+  })
+}
+
+test "of three rankings that are sent at once, one is saved" {
+  play(() => {
+    town = accepted_town()
+    (seen, orders) = (Seen.of(town.board().basis()), ["ppprr", "rrppp", "prprp"])
+    simulate(only: [], () => {
+      replies = tasks.map_index(orders.size, i => {
+        town.director.post_call(Server.ranking.arrange(town.budget_id, seen, town.turns(orders[i])))
+      })
+
+      expect replies.count(reply => reply.status() == 200) == 1
+      winner = replies.find_where(reply => reply.status() == 200) else never
+      expect town.board().turns == town.turns(orders[winner])
+    })
+  })
+}
+
+test "if a head changes a ladder just as it's ranked, it ends up out of the ranking" {
+  play(() => {
+    town = accepted_town()
+    arranging =
+      Server.ranking.arrange(town.budget_id, Seen.of(town.board().basis()), town.turns("ppp"))
+    saving = Server.ladders.save(town.parks, Edit.of(parks_steps(), steps_of([("Mowing", 900)])))
+    simulate(only: [], () => {
+      _ = tasks.map_index(2, i => if i == 0 {
+        town.director.post_call(arranging)
+      } else {
+        town.ann.post_call(saving)
+      })
+
+      expect look_at(town.ann, town.parks).status == :draft and town.board().turns.is_empty()
+    })
+  })
+}
+
+test "a change and its removal from the ranking are saved together, even if the server crashes" {
+  play(() => {
+    town = ranked_town()
+    saving = Server.ladders.save(town.parks, Edit.of(parks_steps(), steps_of([("Mowing", 900)])))
+    _ = simulate(() => town.ann.post_call(saving))
+    is_saved = look_at(town.ann, town.parks).steps != parks_steps()
+    expect town.board().turns == town.turns(if is_saved { "rr" } else { "prprp" })
+  })
+}
