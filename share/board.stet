@@ -51,6 +51,10 @@ pub fn Board.lines(self) -> List<Line> {
   })
 }
 
+pub fn Board.funded_cost(self) -> Int {
+  @lines().last_where(line => line.is_funded)?.running_total else 0
+}
+
 fn Board.ladder_of(self, rung: Rung) -> read AcceptedLadder {
   from self
 

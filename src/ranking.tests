@@ -1,6 +1,7 @@
 import calls { Edit }
 import tasks
-import server/scenarios { kill, start }
+import test_tabs { BrowserTab, css }
+import server/scenarios { becomes_true, kill, start, wait }
 import ./budgets { add_budget }
 import ./ladders
 import ./main { play }
@@ -120,5 +121,95 @@ test "a change and its removal from the ranking are saved together, even if the 
     _ = simulate(() => town.ann.post_call(saving))
     is_saved = look_at(town.ann, town.parks).steps != parks_steps()
     expect town.board().turns == town.turns(if is_saved { "rr" } else { "prprp" })
+  })
+}
+
+// ## Through the page
+
+// The steps' names from top to bottom, with a | for the funding line.
+fn listed(tab: BrowserTab) -> Text {
+  tab.texts(css(".line .title, .funding-line strong")).join(" ").replace("Funding line", "|")
+}
+
+fn choose(tab: BrowserTab, step: Str, option: Str) {
+  tab.click("Options for {step}")
+  tab.click(option)
+}
+
+test "a director weaves the ladders together, and sees where the money runs out" with test_tabs {
+  play(() => {
+    tab = accepted_town().director.open_tab("/")
+    expect tab.is_visible("Nothing is ranked yet") and tab.is_visible("5 steps to rank")
+    tab.click("Rank the next step of Roads")
+    expect listed(tab) == "Potholes |"
+    expect tab.texts(css(".waiting small"))
+      == ["Parks", "Minimum · $300", "Roads", "Extra 1 · $180"]
+
+    tab.click("Rank them all, minimums first")
+    expect listed(tab) == "Potholes Mowing Pool | Paving Flowers"
+    expect tab.texts(css(".line .place")) == ["1", "2", "3", "4", "5"]
+    expect tab.texts(css(".line .figures strong")) == ["$400", "$300", "$250", "$180", "$20"]
+    expect tab.texts(css(".line .figures small"))
+      == ["$400", "$700", "$950", "$1,130", "$1,150"].map(sum => "{sum} so far")
+    expect tab.is_visible("$50 left of $1,000")
+  })
+}
+
+test "a moved step takes its department's others along, and that can be undone" with test_tabs {
+  play(() => {
+    town = ranked_town()
+    tab = town.director.open_tab("/")
+    choose(tab, "Flowers (Parks)", "Move up")
+    expect listed(tab) == "Mowing Potholes Pool Flowers | Paving"
+    choose(tab, "Paving (Roads)", "Move to the top")
+    expect listed(tab) == "Potholes Paving Mowing | Pool Flowers"
+    expect tab.is_visible("1 other step of Roads moved too, to keep its ladder in order.")
+    choose(tab, "Pool (Parks)", "Take out of the ranking")
+    expect listed(tab) == "Potholes Paving Mowing |"
+    tab.click("Undo")
+    choose(tab, "Paving (Roads)", "Move down")
+    expect town.ranked_titles() == "Potholes Mowing Paving Pool Flowers"
+  })
+}
+
+test "a step is dragged across the funding line, but never past its own department's"
+    with test_tabs {
+  play(() => {
+    tab = ranked_town().director.open_tab("/")
+    tab.drag(css(".place", text: "4"), css(".place", text: "3"))
+    expect listed(tab) == "Mowing Potholes Paving | Pool Flowers"
+    tab.drag(css(".place", text: "5"), css(".place", text: "4"))
+    expect tab.is_visible("A department's steps stay in the order of its ladder.")
+    tab.drag(css(".place", text: "3"), css(".place", text: "5"))
+    expect listed(tab) == "Mowing Potholes Pool Flowers | Paving"
+  })
+}
+
+test "quick changes show at once, and are saved once, whatever the network does" with test_tabs {
+  play(() => {
+    town = accepted_town()
+    tab = town.director.open_tab("/")
+    tab.set_network(each(:late_request(3s), :lost_request(1), :lost_reply(1)))
+    for department in ["Parks", "Roads", "Parks"] {
+      tab.click("Rank the next step of {department}")
+    }
+
+    expect listed(tab) == "Mowing Potholes Pool |"
+    wait(45s)
+    expect listed(tab) == "Mowing Potholes Pool |"
+      and town.ranked_titles() == "Mowing Potholes Pool"
+  })
+}
+
+test "a move that a head's change overtakes is dropped, and the director is told" with test_tabs {
+  play(() => {
+    town = ranked_town()
+    tab = town.director.open_tab("/")
+    tab.set_network(:late_request(5s), only: "/_calls/ranking/arrange")
+    choose(tab, "Flowers (Parks)", "Move up")
+    write(town.ann, town.parks, steps_of([("Mowing", 900)]))
+    expect becomes_true(20s, () => tab.has_text(css("body"), "so that wasn't saved"))
+    wait(10s)
+    expect listed(tab) == "Potholes Paving |" and town.ranked_titles() == "Potholes Paving"
   })
 }

@@ -2,11 +2,13 @@
 import ../../src/account { Me }
 import ../../src/state { LadderId }
 
+pub fn ranking(budget_id: Str) -> Href { "/budgets/{budget_id}/ranking" }
 pub fn ladder(id: LadderId) -> Href { "/budgets/{id.budget_id}/ladders/{id.department_id}" }
 pub fn editor(id: LadderId) -> Href { "/budgets/{id.budget_id}/ladders/{id.department_id}/edit" }
 
 // Where this person's work on a budget begins.
 pub fn start(me: Me, budget_id: Str) -> Href {
+  if me.is_director { return ranking(budget_id) }
   own = me.departments.first() else return "/budgets"
   ladder(LadderId { budget_id, department_id: own.id })
 }

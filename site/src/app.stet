@@ -10,6 +10,7 @@ import ./home_screen
 import ./ladder_editor
 import ./ladder_screen
 import ./people_screen
+import ./ranking_screen
 import ./reset_screens
 import ./sign_in { SignInForm }
 

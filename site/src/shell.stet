@@ -46,6 +46,9 @@ pub view Shell(children: view()) in Layout {
 }
 
 view BudgetLinks(me: Me, budget: ShownBudget) {
+  if me.is_director {
+    <NavLink to={addresses.ranking(budget.id)}><Icon name={icons.list_ordered}/>"Ranking"</NavLink>
+  }
   for department in me.departments {
     <NavLink to={addresses.ladder(LadderId { budget_id: budget.id, department_id: department.id })}>
       <Icon name={icons.layers}/>{department.name}
