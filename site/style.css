@@ -25,6 +25,7 @@ fieldset[name=code] { display: contents }
 [class*=color-] {
   --mark: light-dark(oklch(0.64 0.13 var(--hue)), oklch(0.7 0.12 var(--hue)));
   --wash: light-dark(oklch(0.93 0.035 var(--hue)), oklch(0.31 0.04 var(--hue)));
+  --hatching: repeating-linear-gradient(135deg, var(--mark) 0 1.5px, var(--wash) 1.5px 5px);
 }
 
 .department::before {

@@ -3,6 +3,8 @@
 import calls
 import server/backend { User }
 import server/private_rows
+import ../share/turns { rungs }
+import ./outcome { Outcome }
 import ./roles { is_director }
 import ./state { Budget, Department, Event, Ladder, LadderId, State, Status }
 
@@ -55,6 +57,23 @@ pub fn history(db: State, user: User, id: LadderId) -> List<Event> {
     .under(id.key())
     .values()
     .filter_map(stored => stored.read(reader).map(it => copy it))
+}
+
+// This reads the amounts in other departments' ladders, but gives out only one sum of them. It's
+// none unless the ladder is accepted.
+pub fn outcome_of(db: State, user: User, id: LadderId) -> Outcome? {
+  claim result is none or is_director(user.role) or db.is_head(user.id, id.department_id)
+
+  if ladder(db, user, id)?.status != :accepted { return none }
+  total = (try db.budgets.get(id.budget_id)).terms.total
+  ranking = db.ranking(id.budget_id)
+  amounts = rungs(ranking).map(rung => {
+    stored =
+      db.ladders.get((id.budget_id, rung.department_id)) else panic("a ranked step has a ladder")
+    (stored.read(private_rows.read_as(stored.owner)) else never).steps[rung.level].amount
+  })
+
+  outcome.of(ranking, amounts, total, id.department_id)
 }
 
 // ## Changing a ladder

@@ -6,6 +6,7 @@ import ./access
 import ./account
 import ./budgets { ShownBudget }
 import ./history { ShownEvent }
+import ./outcome { Outcome }
 import ./state { Ladder, LadderId, Note, State, Status }
 
 // `steps` is empty if the head hasn't started, or if they're a draft and the user isn't the head.
@@ -22,7 +23,12 @@ pub data ShownLadder {
   may_send_back: Bool,
 }
 
-pub data LadderPage { budget: ShownBudget, ladder: ShownLadder, history: List<ShownEvent> }
+pub data LadderPage {
+  budget: ShownBudget,
+  ladder: ShownLadder,
+  history: List<ShownEvent>,
+  outcome: Outcome?,
+}
 
 pub fn shown(db: State, user: User, id: LadderId) -> ShownLadder {
   department = access.department(db, user, id.department_id)
@@ -47,6 +53,7 @@ export query one(user: User, db: State, budget_id: Text, department_id: Text) ->
     budget: budgets.shown(budget_id, access.budget(db, user, budget_id)),
     ladder: shown(db, user, id),
     history: history.shown(db, user, id),
+    outcome: access.outcome_of(db, user, id),
   }
 }
 

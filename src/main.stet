@@ -21,6 +21,7 @@ import ./state { database }
 claim never uses private_rows.read_as except [
   access.ladder,
   access.history,
+  access.outcome_of,
   state.State.rules,
   state.State.invariants,
 ]

@@ -1,15 +1,16 @@
 // The town that most scenes take place in, and the calls that its people often make.
 import calls { Edit, Seen }
+import test_tabs { BrowserTab, css }
 import server/scenarios { TestClient }
 import ../share/board { Board }
-import ../share/funding { Amount }
+import ../share/funding { Amount, Total }
 import ../share/steps { Step }
 import ./account { signed_in }
 import ./budgets { add_budget }
 import ./departments { add_department }
 import ./ladders { ShownLadder }
 import ./people { invited }
-import ./state { LadderId }
+import ./state { LadderId, Terms }
 import ./ranking
 import ./reviews
 
@@ -102,3 +103,11 @@ pub fn Town.rank(self, letters: Str) {
 pub fn Town.ranked_titles(self) -> Text {
   @board().lines().map(line => Text(line.step.title)).join(" ")
 }
+
+pub fn Town.set_total(self, total: Total) {
+  terms = @director.send(Server.ranking.one(@budget_id)).budget.terms
+  _ = @director.send(Server.budgets.update(@budget_id, Edit.of(terms, Terms { ..terms, total })))
+}
+
+// The large figures at the top of a screen.
+pub fn figures(tab: BrowserTab) -> List<Text> { tab.texts(css(".stats dt + dd")) }

@@ -46,3 +46,8 @@ pub view DueDate(due: time.Date?, is_awaited: Bool) {
     <span>"Due {locale.date(day)}"</span>
   }
 }
+
+// One of the large figures in a `<dl class="stats">`, with a line of detail under it.
+pub view Figure(label: Str, value: Str, children: view()) {
+  <div><dt>{label}</dt><dd>{value}</dd><dd>children()</dd></div>
+}

@@ -5,6 +5,7 @@ import ../../src/ladders { ShownLadder }
 import ./addresses
 import ./labels { DueDate, StatusBadge, color_class }
 import ./ladder_decisions { HandInForm, ReviewForm }
+import ./ladder_figures { LadderFigures }
 import ./ladder_history { History }
 import ./ladder_steps { LadderSteps }
 import ./shell { Shell }
@@ -39,6 +40,7 @@ view LadderScreen(
         </a>
       }
     </header>
+    <LadderFigures page={@page}/>
     <div class="with-aside">
       <div class="stack">
         if @ladder.steps.is_empty() {

@@ -2,6 +2,7 @@
 // staircase.
 import ../../share/steps { Step, cost, level_name }
 import ../../src/ladders { LadderPage }
+import ../../src/outcome { RankedStep }
 import ./labels { money, percent }
 
 pub view LadderSteps(page: LadderPage) {
@@ -13,11 +14,15 @@ pub view LadderSteps(page: LadderPage) {
 view StepRow(page: LadderPage, level: Size, step: Step) {
   live whole = cost(page.ladder.steps)
   live below = cost(page.ladder.steps[..level])
+  live ranked = page.outcome?.ranked.get(level)
   live currency = page.budget.currency
 
-  <li>
+  <li class.unfunded={page.outcome is not none and @ranked?.is_funded != true}>
     <div>
-      <small class="level">{level_name(level)}</small>
+      <div class="row">
+        <small class="level">{level_name(level)}</small>
+        if page.outcome is not none { <Verdict ranked={@ranked}/> }
+      </div>
       <h3>{step.title}</h3>
       <p>{step.buys}</p>
     </div>
@@ -32,4 +37,14 @@ view StepRow(page: LadderPage, level: Size, step: Step) {
       <span class="added" style.width="{percent(step.amount, @whole)}%"></span>
     </div>
   </li>
+}
+
+view Verdict(ranked: RankedStep?) {
+  match ranked {
+    some(step) if step.is_funded => <span class="verdict badge success">
+      "Funded · ranked {step.place + 1}"
+    </span>
+    some(step) => <span class="verdict badge warning">"Not funded · ranked {step.place + 1}"</span>
+    none => <span class="verdict badge">"Not ranked"</span>
+  }
 }
