@@ -6,6 +6,7 @@ import ./account_mail
 import ./budgets
 import ./departments
 import ./ladders
+import ./overview
 import ./people
 import ./ranking
 import ./reset
@@ -25,6 +26,7 @@ pub fn add(edit router: backend.Router) {
   budgets.add_routes(edit router)
   departments.add_routes(edit router)
   ladders.add_routes(edit router)
+  overview.add_routes(edit router)
   people.add_routes(edit router)
   ranking.add_routes(edit router)
   reset.add_routes(edit router)

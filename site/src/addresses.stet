@@ -3,6 +3,7 @@ import ../../src/account { Me }
 import ../../src/state { LadderId }
 
 pub fn ranking(budget_id: Str) -> Href { "/budgets/{budget_id}/ranking" }
+pub fn overview(budget_id: Str) -> Href { "/budgets/{budget_id}/ladders" }
 pub fn ladder(id: LadderId) -> Href { "/budgets/{id.budget_id}/ladders/{id.department_id}" }
 pub fn editor(id: LadderId) -> Href { "/budgets/{id.budget_id}/ladders/{id.department_id}/edit" }
 

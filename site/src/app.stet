@@ -9,6 +9,7 @@ import ./departments_screen
 import ./home_screen
 import ./ladder_editor
 import ./ladder_screen
+import ./overview_screen
 import ./people_screen
 import ./ranking_screen
 import ./reset_screens

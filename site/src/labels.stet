@@ -33,14 +33,17 @@ pub view StatusBadge(status: Status?) {
   <span class="badge {tone}">{label}</span>
 }
 
+// Whether the next move is the head's.
+pub fn is_awaited(status: Status?) -> Bool { status is none | some(:draft | :returned) }
+
 // This goes at the end of a line of details.
-pub view DueDate(due: time.Date?, is_awaited: Bool) {
+pub view DueDate(due: time.Date?, is_waiting: Bool) {
   var today = locale.local_date(Clock.now())
 
   day = due else return
 
   " · "
-  if is_awaited and @today is some(today) and day < today {
+  if is_waiting and @today is some(today) and day < today {
     <span class="danger">"Overdue since {locale.date(day)}"</span>
   } else {
     <span>"Due {locale.date(day)}"</span>

@@ -3,7 +3,7 @@ import calls
 import icons { Icon }
 import ../../src/ladders { ShownLadder }
 import ./addresses
-import ./labels { DueDate, StatusBadge, color_class }
+import ./labels { DueDate, StatusBadge, color_class, is_awaited }
 import ./ladder_decisions { HandInForm, ReviewForm }
 import ./ladder_figures { LadderFigures }
 import ./ladder_history { History }
@@ -30,7 +30,7 @@ view LadderScreen(
           "{@budget.terms.name} · {@ladder.head_name else "No head yet"}"
           <DueDate
             due={@budget.terms.due}
-            is_awaited={@ladder.status is none | some(:draft | :returned)}
+            is_waiting={is_awaited(@ladder.status)}
           />
         </p>
       </hgroup>

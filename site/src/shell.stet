@@ -7,6 +7,7 @@ import widgets/menus
 import widgets/toasts
 import ../../src/account { Me }
 import ../../src/budgets { ShownBudget }
+import ../../src/overview
 import ../../src/state { LadderId }
 import ./addresses
 import ./layout { Layout }
@@ -48,12 +49,26 @@ pub view Shell(children: view()) in Layout {
 view BudgetLinks(me: Me, budget: ShownBudget) {
   if me.is_director {
     <NavLink to={addresses.ranking(budget.id)}><Icon name={icons.list_ordered}/>"Ranking"</NavLink>
+    <OverviewLink budget_id={budget.id}/>
   }
   for department in me.departments {
     <NavLink to={addresses.ladder(LadderId { budget_id: budget.id, department_id: department.id })}>
       <Icon name={icons.layers}/>{department.name}
     </NavLink>
   }
+}
+
+view OverviewLink(budget_id: Str) {
+  live page = Server.overview.one(budget_id)
+  live to_review = @page?.standings.count(it => it.status == :handed_in) else 0
+
+  <NavLink to={addresses.overview(budget_id)}>
+    <Icon name={icons.inbox}/>
+    <span>
+      "Ladders "
+      if @to_review > 0 { <span class="badge primary" title="To review">"{@to_review}"</span> }
+    </span>
+  </NavLink>
 }
 
 view NavLink(to: Href, children: view()) {

@@ -1,0 +1,53 @@
+// Where every department stands in a budget, for directors.
+import fields
+import server/backend { Staff, User }
+import ../share/steps { cost }
+import ./access
+import ./budgets { ShownBudget }
+import ./ladders
+import ./ranking
+import ./state { LadderId, State, Status }
+
+// A draft has no figures, and only an accepted ladder has `funded`.
+pub data Standing {
+  id: LadderId,
+  department: Text,
+  color: Int,
+  head_name: Text?,
+  status: Status?,
+  minimum: Int?,
+  asked: Int?,
+  funded: Int?,
+}
+
+pub Standing is fields.Fields
+
+pub data Overview { budget: ShownBudget, standings: List<Standing> }
+
+export query one(staff: Staff, db: State, budget_id: Text) -> Overview {
+  user = User.of_staff(staff)
+  funded_lines = ranking.board_of(db, user, budget_id).lines().filter(line => line.is_funded)
+  var standings = List<Standing>()
+  for (department_id, department) in db.departments.all_by(it => it.name).to_list() {
+    ladder = ladders.shown(db, user, LadderId { budget_id, department_id })
+    if department.is_retired and ladder.status is none { continue }
+    standings.push(
+      Standing(ladder, funded_lines.count(line => line.rung.department_id == department_id))
+    )
+  }
+
+  Overview { budget: budgets.shown(budget_id, access.budget(db, user, budget_id)), standings }
+}
+
+fn Standing.new(ladder: ladders.ShownLadder, funded_count: Size) -> Standing {
+  Standing {
+    id: ladder.id,
+    department: ladder.department,
+    color: ladder.color,
+    head_name: ladder.head_name,
+    status: ladder.status,
+    minimum: ladder.steps.first().map(step => Int(step.amount)),
+    asked: if ladder.steps.is_empty() { none } else { cost(ladder.steps) },
+    funded: if ladder.status == :accepted { cost(ladder.steps[..funded_count]) } else { none },
+  }
+}
