@@ -51,6 +51,8 @@ pub fn Board.lines(self) -> List<Line> {
   })
 }
 
+pub fn Board.ranked_cost(self) -> Int { @lines().last()?.running_total else 0 }
+
 pub fn Board.funded_cost(self) -> Int {
   @lines().last_where(line => line.is_funded)?.running_total else 0
 }

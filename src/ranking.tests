@@ -6,7 +6,8 @@ import ./budgets { add_budget }
 import ./ladders
 import ./main { play }
 import ./town {
-  accepted_town, approve, look_at, parks_steps, ranked_town, reject, steps_of, submit, write,
+  accepted_town, approve, figures, look_at, parks_steps, ranked_town, reject, steps_of, submit,
+  write,
 }
 
 with scenarios
@@ -211,5 +212,42 @@ test "a move that a head's change overtakes is dropped, and the director is told
     expect becomes_true(20s, () => tab.has_text(css("body"), "so that wasn't saved"))
     wait(10s)
     expect listed(tab) == "Potholes Paving |" and town.ranked_titles() == "Potholes Paving"
+  })
+}
+
+test "the figures and the bar agree with the ranking" with test_tabs {
+  play(() => {
+    tab = ranked_town().director.open_tab("/")
+    expect figures(tab) == ["$1,000", "$950", "$50", "$130"]
+    for detail in ["$1,150 is ranked", "3 of 5 ranked steps", "Would fund “Paving”"] {
+      expect tab.is_visible(detail)
+    }
+
+    // The bar is $1,150 long, so $400 is 34.78% of it, and $1,000 is 86.96%.
+    expect tab.count(css(".segment")) == 5
+      and tab.count(css(".segment:nth-child(n+4).unfunded")) == 2
+    expect tab.attribute(css(".segment:nth-child(2):not(.unfunded)"), "style") == "width: 34.78%;"
+    expect tab.attribute(css(".marker"), "style") == "inset-inline-start: 86.96%;"
+    expect tab.count(css(".minimums")) == 0
+  })
+}
+
+test "another total is only tried until the director keeps it" with test_tabs {
+  play(() => {
+    town = ranked_town()
+    tab = town.director.open_tab("/")
+    tab.type("Try another total", "690")
+    expect listed(tab) == "Mowing | Potholes Pool Paving Flowers"
+    expect figures(tab) == ["$690", "$300", "$390", "$10"]
+    expect tab.texts(css(".minimums")) == ["No minimum is funded for Roads."]
+    choose(tab, "Pool (Parks)", "Move up")
+    expect town.board().total == 1_000
+      and town.ranked_titles() == "Mowing Pool Potholes Paving Flowers"
+
+    tab.click("Put the line back")
+    expect figures(tab)[0] == "$1,000"
+    tab.type("Try another total", "1130")
+    tab.click("Make it the total")
+    expect town.board().total == 1_130 and figures(tab) == ["$1,130", "$1,130", "$0", "$20"]
   })
 }

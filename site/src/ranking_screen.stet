@@ -1,17 +1,25 @@
 // Where a director weaves the steps into one list, and sees where the money runs out.
-import calls { Seen }
+import calls { Edit, Seen }
 import widgets/toasts
 import ../../share/board { Basis, Board }
+import ../../share/funding { Total }
+import ../../src/budgets { ShownBudget }
+import ../../src/overview
 import ../../src/ranking
+import ../../src/state { Terms }
 import ./budget_forms { BudgetEditor }
+import ./funding_summary { FundingBar, FundingFigures, UnfundedMinimums }
+import ./labels { money }
 import ./ranked_list { RankedList, Rearrangement }
 import ./shell { Shell }
 import ./waiting_steps { WaitingSteps }
 
 view RankingScreen(budget_id: Text) at "/budgets/{budget_id}/ranking" in Shell {
   live page = await Server.ranking.one(budget_id)
+  live everyone = await Server.overview.one(budget_id)
   live budget = @page.budget
   var is_editing = false
+  var trial_total: Total? = none
 
   // A change shows before it's saved, unless the ladders have changed and it's bound to be refused.
   live board = match Server.ranking.arrange.pending_for(budget_id) {
@@ -21,6 +29,8 @@ view RankingScreen(budget_id: Text) at "/budgets/{budget_id}/ranking" in Shell {
     }
     else => copy @page.board
   }
+
+  live shown = Board { ..@board, total: @trial_total else @budget.terms.total }
 
   fn save(basis: Basis, turns: [Text]) {
     // allow(unchecked-edit): the list keeps changing as they work, and any move can be reversed.
@@ -44,10 +54,18 @@ view RankingScreen(budget_id: Text) at "/budgets/{budget_id}/ranking" in Shell {
         <h1>"Ranking"</h1>
         <p>"{@budget.terms.name} · Steps are funded from the top, until one doesn't fit."</p>
       </hgroup>
-      <button on.click={@is_editing = true}>"Edit budget"</button>
+      <button on.click={(@is_editing, @trial_total) = (true, none)}>"Edit budget"</button>
     </header>
+    <FundingFigures board={@shown} currency={@budget.currency}/>
+    if not @board.turns.is_empty() {
+      <div>
+        <FundingBar board={@shown} real_total={@board.total} currency={@budget.currency} on.slide={@trial_total = Total.of(value)}/>
+        <Trial budget={@budget} total={edit @trial_total}/>
+      </div>
+      <UnfundedMinimums board={@shown} standings={@everyone.standings}/>
+    }
     <div class="with-aside">
-      <RankedList board={@board} currency={@budget.currency} on.arrange={arrange(value)}/>
+      <RankedList board={@shown} currency={@budget.currency} on.arrange={arrange(value)}/>
       <aside class="stack">
         <WaitingSteps board={@board} currency={@budget.currency} on.arrange={arrange(value)}/>
       </aside>
@@ -56,4 +74,21 @@ view RankingScreen(budget_id: Text) at "/budgets/{budget_id}/ranking" in Shell {
       <BudgetEditor budget={@budget} on.close={@is_editing = false}/>
     }
   </main>
+}
+
+view Trial(budget: ShownBudget, edit total: Total?) {
+  fn keep(tried: Total) {
+    _ = await Server.budgets.update(budget.id, Edit.of(budget.terms, Terms { ..budget.terms, total: tried }))
+    @total = none
+  }
+
+  <div class="row trial">
+    if @total is some(tried) and tried != budget.terms.total {
+      <strong>"You're trying {money(tried, budget.currency)} in place of {money(budget.terms.total, budget.currency)}."</strong>
+      <button class="small end" on.click={await keep(tried)}>"Make it the total"</button>
+      <button class="small ghost" on.click={@total = none}>"Put the line back"</button>
+    } else {
+      <small class="muted end">"Slide the red line to try another total. Nobody else sees it move."</small>
+    }
+  </div>
 }

@@ -5,6 +5,7 @@ import icons { Icon }
 import router
 import widgets/menus
 import widgets/toasts
+import widgets/tooltips
 import ../../src/account { Me }
 import ../../src/budgets { ShownBudget }
 import ../../src/overview
@@ -44,6 +45,7 @@ pub view Shell(children: view()) in Layout {
   </div>
   <drafts.UnsavedDrafts/>
   <toasts.ToastList/>
+  <tooltips.Tooltips/>
 }
 
 view BudgetLinks(me: Me, budget: ShownBudget) {
