@@ -45,3 +45,4 @@ The ranking and the money:
 - An accepted step waits until a director ranks it, and isn't funded meanwhile.
 - Heads see their steps' places and funding as the ranking stands, even while a director is working on it.
 - What would reach a head's next step counts every unfunded step ahead of it, less what's left over. No amount is given for a step that isn't ranked.
+- A budget can't be adopted while a ladder awaits a decision. It can while some department has no minimum funded, which the ranking warns of.

@@ -27,6 +27,14 @@ pub fn budget(db: State, user: User, id: Str) -> Budget {
   fail calls.not_found("There's no such budget.")
 }
 
+const adopted = "This budget has been adopted, so it can't change unless a director reopens it."
+
+pub fn open_budget(db: State, user: User, id: Str) -> Budget {
+  found = budget(db, user, id)
+  if db.is_adopted(id) { fail calls.forbidden(adopted) }
+  found
+}
+
 pub fn department(db: State, user: User, id: Str) -> Department {
   if not is_director(user.role) and not db.is_head(user.id, id) {
     fail calls.not_found("That isn't one of your departments.")
@@ -85,6 +93,7 @@ pub fn edit_refusal(db: State, user: User, id: LadderId) -> Str? {
     return "Only the department's head can change its ladder, or hand it in."
   }
 
+  if db.is_adopted(id.budget_id) { return adopted }
   if db.departments.get(id.department_id)?.is_retired == true and not db.ladders.has(id.key()) {
     return "This department has been retired, so it can't start a ladder."
   }
@@ -115,6 +124,7 @@ const not_handed_in = "This ladder isn't handed in. Its head may be changing it.
 
 pub fn decision_refusal(db: State, user: User, id: LadderId, decision: Decision) -> Str? {
   if not is_director(user.role) { return "Only a finance director can decide on a ladder." }
+  if db.is_adopted(id.budget_id) { return adopted }
   found = ladder(db, user, id) else return not_handed_in
   decision_rules(decision, found.status, is_author: found.author_id == user.id)
 }

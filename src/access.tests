@@ -52,6 +52,7 @@ fn set_up_users(name: Str) -> Customer {
     people: [head],
     staff: [copy director],
     staff_only: [
+      "/_calls/adoption/*",
       "/_calls/overview/*",
       "/_calls/people/*",
       "/_calls/ranking/*",

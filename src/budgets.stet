@@ -5,12 +5,12 @@ import server/backend { Staff, Tx, User }
 import ./access
 import ./state { Budget, Currency, State, Terms }
 
-pub data ShownBudget { key id: Text, terms: Terms, currency: Currency }
+pub data ShownBudget { key id: Text, terms: Terms, currency: Currency, adopted_at: Moment? }
 
 pub ShownBudget is fields.Fields
 
 pub fn shown(id: Str, saved: Budget) -> ShownBudget {
-  ShownBudget { id, terms: saved.terms, currency: saved.currency }
+  ShownBudget { id, terms: saved.terms, currency: saved.currency, adopted_at: saved.adopted_at }
 }
 
 export query list(user: User, db: State) -> List<ShownBudget> {
@@ -29,8 +29,8 @@ export mutation add(
   id
 }
 
-export mutation update(_: Staff, edit db: State, id: Text, change: Edit<Terms>) -> Terms {
-  saved = db.budgets.get(id) else fail calls.not_found("There's no such budget.")
+export mutation update(staff: Staff, edit db: State, id: Text, change: Edit<Terms>) -> Terms {
+  saved = access.open_budget(db, User.of_staff(staff), id)
   terms = change.over(saved.terms)
   db.budgets.put(id, Budget { ..saved, terms })
   terms

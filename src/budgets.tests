@@ -24,7 +24,7 @@ test "a director opens a budget, and changes its total" with test_tabs {
     expect tab.is_visible("Enter a whole amount from 0 to a trillion.")
     tab.type("Total available", "1,250,000")
     tab.click("Open it")
-    expect tab.texts(css("td"))[..3] == ["2028", "Mar 15, 2027", "$1,250,000"]
+    expect tab.texts(css("td"))[..4] == ["2028", "Open", "Mar 15, 2027", "$1,250,000"]
 
     tab.click("Edit 2028")
     tab.type("Total available (USD)", "900")

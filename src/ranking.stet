@@ -44,6 +44,7 @@ export mutation arrange(
   turns: List<Text>,
 ) {
   user = User.of_staff(staff)
+  _ = access.open_budget(db, user, budget_id)
   seen.check_unchanged(
     board_of(db, user, budget_id).basis(),
     message: "The ranking, a ladder or the total has just changed, so that wasn't saved. Look again.",

@@ -3,6 +3,7 @@ import server/backend
 import server/http
 import ./account
 import ./account_mail
+import ./adoption
 import ./budgets
 import ./departments
 import ./ladders
@@ -23,6 +24,7 @@ pub fn config() -> http.Config {
 // A file's add_routes serves its queries and mutations.
 pub fn add(edit router: backend.Router) {
   account.add_routes(edit router)
+  adoption.add_routes(edit router)
   budgets.add_routes(edit router)
   departments.add_routes(edit router)
   ladders.add_routes(edit router)

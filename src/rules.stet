@@ -28,6 +28,15 @@ pub fn currency_stays(before: State, after: State) -> Bool {
   })
 }
 
+pub fn adopted_budgets_stay(before: State, after: State) -> Bool {
+  after.budgets.all_changes(
+    before.budgets,
+    (id, was, now) => not before.is_adopted(id) or was?.terms == now?.terms,
+  )
+    and after.ladders.all_changes(before.ladders, ((id, _), _, _) => not before.is_adopted(id))
+    and after.rankings.all_changes(before.rankings, (id, _, _) => not before.is_adopted(id))
+}
+
 // ## Ladders
 
 pub fn only_heads_write(before: State, after: State, tx: Tx) -> Bool {

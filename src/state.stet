@@ -35,7 +35,7 @@ pub type Currency = Text
 // `due` is the day that ladders are asked for.
 pub data Terms { name: Name, total: Total, due: time.Date? = none }
 
-pub data Budget { terms: Terms, currency: Currency }
+pub data Budget { terms: Terms, currency: Currency, adopted_at: Moment? = none }
 
 // A department has one ladder in each budget.
 pub data LadderId { budget_id: Text, department_id: Text }
@@ -78,6 +78,12 @@ pub fn State.is_head(self, user_id: Str, department_id: Str) -> Bool {
       and head_id == user_id)
 
   @departments.get(department_id)?.head_id == user_id
+}
+
+pub fn State.is_adopted(self, budget_id: Str) -> Bool {
+  claim result == (@budgets.row(budget_id) is some(budget) and budget.adopted_at is not none)
+
+  @budgets.get(budget_id)?.adopted_at is not none
 }
 
 pub fn State.ranking(self, budget_id: Str) -> List<Text> { @rankings.get(budget_id) else [] }
@@ -155,6 +161,10 @@ pub State is saved_state.Stored {
     ranking =
       tx.keeps_rule("only a director ranks steps", rules.only_directors_rank(before, after, tx))
     proved require ranking
+
+    adopted =
+      tx.keeps_rule("an adopted budget doesn't change", rules.adopted_budgets_stay(before, after))
+    proved require adopted
   }
 
   // These are rules too, and a new release also tests them on all the rows that it starts with.

@@ -6,7 +6,7 @@ import ../../src/account
 import ../../src/budgets
 import ./addresses
 import ./budget_forms { BudgetEditor, NewBudgetDialog }
-import ./labels { money }
+import ./labels { BudgetBadge, money }
 import ./shell { Shell }
 
 view BudgetsScreen() at "/budgets" in Shell {
@@ -14,6 +14,7 @@ view BudgetsScreen() at "/budgets" in Shell {
   live listed = await Server.budgets.list()
   live columns = [
     data_table.column("terms.name", "Budget"),
+    data_table.column("adopted_at", "Status"),
     data_table.column("terms.due", "Ladders due"),
     data_table.column("terms.total", "Available"),
     data_table.actions_column("Actions", width: 160),
@@ -39,13 +40,14 @@ view BudgetsScreen() at "/budgets" in Shell {
       view cell(budget, field) {
         match field {
           "terms.name" => <a href={addresses.start(@me, budget.id)}>{budget.terms.name}</a>
+          "adopted_at" => <BudgetBadge adopted_at={budget.adopted_at}/>
           "terms.due" => if budget.terms.due is some(due) {
             "{locale.date(due)}"
           } else {
             "No date"
           }
           "terms.total" => "{money(budget.terms.total, budget.currency)}"
-          else => if @me.is_director {
+          else => if @me.is_director and budget.adopted_at is none {
             <button
               class="ghost small"
               aria-label="Edit {budget.terms.name}"

@@ -15,9 +15,14 @@ pub view FundingFigures(board: Board, currency: Str) {
     <Figure label="Funded" value={money(@funded, currency)}>
       "{@lines.count(line => line.is_funded)} of {@lines.size.with_noun("ranked step", "ranked steps")}"
     </Figure>
-    <Figure label="Left over" value={money(board.total - @funded, currency)}>"No step is funded in part"</Figure>
+    <Figure label="Left over" value={money(board.total - @funded, currency)}>
+      "No step is funded in part"
+    </Figure>
     if @lines.first_where(line => not line.is_funded) is some(next) {
-      <Figure label="To reach the next step" value={money(next.running_total - board.total, currency)}>
+      <Figure
+        label="To reach the next step"
+        value={money(next.running_total - board.total, currency)}
+      >
         "Would fund “{next.step.title}”"
       </Figure>
     }
@@ -31,7 +36,11 @@ pub view FundingBar(board: Board, real_total: Int, currency: Str, on.slide: Size
   live scale = @widest.ceil_div(@notch) * @notch
 
   <div class="chart">
-    <div class="bar" role="img" aria-label="The ranked steps, end to end, with the funding line across them">
+    <div
+      class="bar"
+      role="img"
+      aria-label="The ranked steps, end to end, with the funding line across them"
+    >
       for line in board.lines() {
         <span
           class="segment {color_class(line.color)}"
@@ -42,7 +51,10 @@ pub view FundingBar(board: Board, real_total: Int, currency: Str, on.slide: Size
           <span>{line.department}</span>
         </span>
       }
-      <span class="marker" style.inset-inline-start="{percent(min(board.total, @scale), @scale)}%"></span>
+      <span
+        class="marker"
+        style.inset-inline-start="{percent(min(board.total, @scale), @scale)}%"
+      ></span>
     </div>
     <input
       type="range"
@@ -67,14 +79,17 @@ fn notch_for(widest: Int) -> Int {
 // A department can't run without its minimum, whatever the reason that it isn't funded.
 pub view UnfundedMinimums(board: Board, standings: [Standing]) {
   live funded = board.lines().filter(line => line.is_funded)
-  live unfunded = standings.filter(it => not @funded.any(line => line.rung.department_id == it.id.department_id))
+  live unfunded =
+    standings.filter(it => not @funded.any(line => line.rung.department_id == it.id.department_id))
 
   if @unfunded.is_empty() { return }
   <div class="alert warning minimums">
     <span>
       "No minimum is funded for "
       for i, standing in @unfunded key standing.id.department_id {
-        if i > 0 { if i + 1 == @unfunded.size { " or " } else { ", " } }
+        if i > 0 {
+          if i + 1 == @unfunded.size { " or " } else { ", " }
+        }
         <a href={addresses.ladder(standing.id)}>{standing.department}</a>
       }
       "."

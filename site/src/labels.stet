@@ -1,6 +1,6 @@
 // Small pieces that several screens draw.
 import locale
-import time
+import ../../src/budgets { ShownBudget }
 import ../../src/state { Status }
 
 pub fn money(amount: Int, currency: Str) -> Text { locale.money(amount, currency, decimals: 0) }
@@ -37,13 +37,13 @@ pub view StatusBadge(status: Status?) {
 pub fn is_awaited(status: Status?) -> Bool { status is none | some(:draft | :returned) }
 
 // This goes at the end of a line of details.
-pub view DueDate(due: time.Date?, is_waiting: Bool) {
+pub view DueDate(budget: ShownBudget, is_waiting: Bool) {
   var today = locale.local_date(Clock.now())
 
-  day = due else return
+  day = budget.terms.due else return
 
   " · "
-  if is_waiting and @today is some(today) and day < today {
+  if is_waiting and budget.adopted_at is none and @today is some(today) and day < today {
     <span class="danger">"Overdue since {locale.date(day)}"</span>
   } else {
     <span>"Due {locale.date(day)}"</span>
@@ -53,4 +53,12 @@ pub view DueDate(due: time.Date?, is_waiting: Bool) {
 // One of the large figures in a `<dl class="stats">`, with a line of detail under it.
 pub view Figure(label: Str, value: Str, children: view()) {
   <div><dt>{label}</dt><dd>{value}</dd><dd>children()</dd></div>
+}
+
+pub view BudgetBadge(adopted_at: Moment?) {
+  if adopted_at is some(at) {
+    <span class="badge success">"Adopted {locale.moment_date(at)}"</span>
+  } else {
+    <span class="badge">"Open"</span>
+  }
 }

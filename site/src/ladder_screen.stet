@@ -1,9 +1,11 @@
 // One department's ladder, for its head or a director.
 import calls
 import icons { Icon }
+import locale
+import ../../src/budgets { ShownBudget }
 import ../../src/ladders { ShownLadder }
 import ./addresses
-import ./labels { DueDate, StatusBadge, color_class, is_awaited }
+import ./labels { DueDate, StatusBadge, color_class, is_awaited, money }
 import ./ladder_decisions { HandInForm, ReviewForm }
 import ./ladder_figures { LadderFigures }
 import ./ladder_history { History }
@@ -28,10 +30,7 @@ view LadderScreen(
         <h1>"{@ladder.department} " <StatusBadge status={@ladder.status}/></h1>
         <p>
           "{@budget.terms.name} · {@ladder.head_name else "No head yet"}"
-          <DueDate
-            due={@budget.terms.due}
-            is_waiting={is_awaited(@ladder.status)}
-          />
+          <DueDate budget={@budget} is_waiting={is_awaited(@ladder.status)}/>
         </p>
       </hgroup>
       if @ladder.may_edit and @ladder.status is not none {
@@ -52,6 +51,9 @@ view LadderScreen(
       <aside class="stack">
         if @ladder.may_edit and @ladder.status is some(:draft | :returned) {
           <HandInForm ladder={@ladder} decision={@decision}/>
+        }
+        if @page.outcome is not none or @budget.adopted_at is not none {
+          <Finality budget={@budget}/>
         }
         if @ladder.may_send_back { <ReviewForm ladder={@ladder} decision={@decision}/> }
         if not @page.history.is_empty() { <History events={@page.history}/> }
@@ -75,4 +77,22 @@ view NoSteps(ladder: ShownLadder) {
       <p>"This ladder is a draft, which only its head can see until it's handed in."</p>
     }
   </div>
+}
+
+view Finality(budget: ShownBudget) {
+  live total = money(budget.terms.total, budget.currency)
+
+  <hgroup class="card">
+    if budget.adopted_at is some(at) {
+      <h2>"This is final"</h2>
+      <p>
+        "The budget was adopted on {locale.moment_date(at)}, with {@total} for all departments."
+      </p>
+    } else {
+      <h2>"Not final yet"</h2>
+      <p>
+        "There's {@total} for all departments. That and the ranking can change until the budget is adopted."
+      </p>
+    }
+  </hgroup>
 }

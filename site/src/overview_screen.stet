@@ -16,7 +16,8 @@ view OverviewScreen(budget_id: Text) at "/budgets/{budget_id}/ladders" in Shell 
     data_table.column("asked", "Asked in all"),
     data_table.column("funded", "Funded"),
   ]
-  live table = data_table.table(@page.standings, it => it.id.department_id, @columns, is_paged: false)
+  live table =
+    data_table.table(@page.standings, it => it.id.department_id, @columns, is_paged: false)
 
   <title>"Ladders, {@budget.terms.name}"</title>
   <main class="flow">
@@ -25,13 +26,19 @@ view OverviewScreen(budget_id: Text) at "/budgets/{budget_id}/ladders" in Shell 
         <h1>"Ladders"</h1>
         <p>
           {@budget.terms.name}
-          <DueDate due={@budget.terms.due} is_waiting={@page.standings.any(it => is_awaited(it.status))}/>
+          <DueDate budget={@budget} is_waiting={@page.standings.any(it => is_awaited(it.status))}/>
         </p>
       </hgroup>
     </header>
     <Totals standings={@page.standings} total={@budget.terms.total} currency={@budget.currency}/>
-    <data_table.Table table={@table} label="Ladders" empty="Each department that you add is listed here.">
-      view cell(standing, field) { <Cell standing={standing} field={field} currency={@budget.currency}/> }
+    <data_table.Table
+      table={@table}
+      label="Ladders"
+      empty="Each department that you add is listed here."
+    >
+      view cell(standing, field) {
+        <Cell standing={standing} field={field} currency={@budget.currency}/>
+      }
     </data_table.Table>
   </main>
 }
@@ -42,15 +49,23 @@ view Totals(standings: [Standing], total: Int, currency: Str) {
       "{standings.count(it => it.status == :accepted)} accepted, "
       "{standings.count(it => is_awaited(it.status))} still to come"
     </Figure>
-    <Figure label="Minimums" value={money(standings.sum(it => it.minimum else 0), currency)}>"Not counting drafts"</Figure>
-    <Figure label="Asked in all" value={money(standings.sum(it => it.asked else 0), currency)}>"With every extra"</Figure>
-    <Figure label="Available" value={money(total, currency)}>"For {standings.size.with_noun("department", "departments")}"</Figure>
+    <Figure label="Minimums" value={money(standings.sum(it => it.minimum else 0), currency)}>
+      "Not counting drafts"
+    </Figure>
+    <Figure label="Asked in all" value={money(standings.sum(it => it.asked else 0), currency)}>
+      "With every extra"
+    </Figure>
+    <Figure label="Available" value={money(total, currency)}>
+      "For {standings.size.with_noun("department", "departments")}"
+    </Figure>
   </dl>
 }
 
 view Cell(standing: Standing, field: Str, currency: Str) {
   match field {
-    "department" => <a class="row-link" href={addresses.ladder(standing.id)}><DepartmentName name={standing.department} color={standing.color}/></a>
+    "department" => <a class="row-link" href={addresses.ladder(standing.id)}>
+      <DepartmentName name={standing.department} color={standing.color}/>
+    </a>
     "status" => <StatusBadge status={standing.status}/>
     "head_name" => "{standing.head_name else "No head yet"}"
     "minimum" => "{money_or_dash(standing.minimum, currency)}"
@@ -59,4 +74,6 @@ view Cell(standing: Standing, field: Str, currency: Str) {
   }
 }
 
-fn money_or_dash(amount: Int?, currency: Str) -> Text { amount.map(it => money(it, currency)) else "–" }
+fn money_or_dash(amount: Int?, currency: Str) -> Text {
+  amount.map(it => money(it, currency)) else "–"
+}

@@ -9,6 +9,16 @@
 }
 
 .ranking :global(li):has(.unfunded) { background: var(--muted); border-style: dashed }
+.final { display: grid; gap: 0.5rem; margin: 0; padding: 0; list-style: none }
+
+.final li {
+  max-width: none;
+  margin: 0;
+  padding: 0.25rem 0.75rem;
+  border: 1px solid var(--border);
+  border-radius: var(--radius);
+}
+
 .place { color: var(--muted-foreground); text-align: end }
 .figures { display: grid; justify-items: end }
 .unfunded strong { color: var(--muted-foreground); font-weight: 400 }

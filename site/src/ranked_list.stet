@@ -11,7 +11,7 @@ import ./labels { DepartmentName, money }
 // A change that has `news` is announced, with a chance to undo it.
 pub data Rearrangement { turns: List<Text>, news: Text? = none }
 
-pub view RankedList(board: Board, currency: Str, on.arrange: Rearrangement) {
+pub view RankedList(board: Board, is_open: Bool, currency: Str, on.arrange: Rearrangement) {
   live lines = board.lines()
   live sides: List<List<Line>> = [
     @lines.filter(line => line.is_funded),
@@ -45,7 +45,9 @@ pub view RankedList(board: Board, currency: Str, on.arrange: Rearrangement) {
     <div class="empty">
       <Icon name={icons.list_ordered}/>
       <h2>"Nothing is ranked yet"</h2>
-      <p>"Once you've accepted a ladder, its steps wait here for you to rank them."</p>
+      if is_open {
+        <p>"Once you've accepted a ladder, its steps wait here for you to rank them."</p>
+      }
     </div>
     return
   }
@@ -53,17 +55,23 @@ pub view RankedList(board: Board, currency: Str, on.arrange: Rearrangement) {
   <div class="ranking">
     for side, label in ["Funded", "Not funded"] key side {
       if side == 1 { <FundingLine board={board} currency={currency}/> }
-      <sortable.Column board={@lists} index={side} label={label}>
-        view row(line) {
-          <LineSummary line={line} currency={currency}/>
-          <LineMenu
-            board={board}
-            line={line}
-            on.move={move(line, value)}
-            on.cut={on.arrange(cutting(board, line))}
-          />
-        }
-      </sortable.Column>
+      if is_open {
+        <sortable.Column board={@lists} index={side} label={label}>
+          view row(line) {
+            <LineSummary line={line} currency={currency}/>
+            <LineMenu
+              board={board}
+              line={line}
+              on.move={move(line, value)}
+              on.cut={on.arrange(cutting(board, line))}
+            />
+          }
+        </sortable.Column>
+      } else {
+        <ul class="final" aria-label={label}>
+          for line in @sides[side] { <li><LineSummary line={line} currency={currency}/></li> }
+        </ul>
+      }
     }
   </div>
 }

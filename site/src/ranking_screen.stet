@@ -7,9 +7,10 @@ import ../../src/budgets { ShownBudget }
 import ../../src/overview
 import ../../src/ranking
 import ../../src/state { Terms }
+import ./adoption_button { AdoptionButton }
 import ./budget_forms { BudgetEditor }
 import ./funding_summary { FundingBar, FundingFigures, UnfundedMinimums }
-import ./labels { money }
+import ./labels { BudgetBadge, money }
 import ./ranked_list { RankedList, Rearrangement }
 import ./shell { Shell }
 import ./waiting_steps { WaitingSteps }
@@ -18,6 +19,7 @@ view RankingScreen(budget_id: Text) at "/budgets/{budget_id}/ranking" in Shell {
   live page = await Server.ranking.one(budget_id)
   live everyone = await Server.overview.one(budget_id)
   live budget = @page.budget
+  live is_open = @budget.adopted_at is none
   var is_editing = false
   var trial_total: Total? = none
 
@@ -51,23 +53,40 @@ view RankingScreen(budget_id: Text) at "/budgets/{budget_id}/ranking" in Shell {
   <main class="flow">
     <header>
       <hgroup>
-        <h1>"Ranking"</h1>
+        <h1>"Ranking " <BudgetBadge adopted_at={@budget.adopted_at}/></h1>
         <p>"{@budget.terms.name} · Steps are funded from the top, until one doesn't fit."</p>
       </hgroup>
-      <button on.click={(@is_editing, @trial_total) = (true, none)}>"Edit budget"</button>
+      if @is_open {
+        <button on.click={(@is_editing, @trial_total) = (true, none)}>"Edit budget"</button>
+      }
+
+      // What's adopted has to be what's on the screen.
+      <AdoptionButton budget={@budget} board={@page.board} is_disabled={@shown != @page.board}/>
     </header>
     <FundingFigures board={@shown} currency={@budget.currency}/>
     if not @board.turns.is_empty() {
       <div>
-        <FundingBar board={@shown} real_total={@board.total} currency={@budget.currency} on.slide={@trial_total = Total.of(value)}/>
+        <FundingBar
+          board={@shown}
+          real_total={@board.total}
+          currency={@budget.currency}
+          on.slide={@trial_total = Total.of(value)}
+        />
         <Trial budget={@budget} total={edit @trial_total}/>
       </div>
       <UnfundedMinimums board={@shown} standings={@everyone.standings}/>
     }
     <div class="with-aside">
-      <RankedList board={@shown} currency={@budget.currency} on.arrange={arrange(value)}/>
+      <RankedList
+        board={@shown}
+        is_open={@is_open}
+        currency={@budget.currency}
+        on.arrange={arrange(value)}
+      />
       <aside class="stack">
-        <WaitingSteps board={@board} currency={@budget.currency} on.arrange={arrange(value)}/>
+        if @is_open {
+          <WaitingSteps board={@board} currency={@budget.currency} on.arrange={arrange(value)}/>
+        }
       </aside>
     </div>
     if @is_editing {
@@ -78,17 +97,27 @@ view RankingScreen(budget_id: Text) at "/budgets/{budget_id}/ranking" in Shell {
 
 view Trial(budget: ShownBudget, edit total: Total?) {
   fn keep(tried: Total) {
-    _ = await Server.budgets.update(budget.id, Edit.of(budget.terms, Terms { ..budget.terms, total: tried }))
+    _ = await Server.budgets.update(budget.id, Edit.of(budget.terms, Terms {
+      ..budget.terms,
+      total: tried,
+    }))
+
     @total = none
   }
 
   <div class="row trial">
     if @total is some(tried) and tried != budget.terms.total {
-      <strong>"You're trying {money(tried, budget.currency)} in place of {money(budget.terms.total, budget.currency)}."</strong>
-      <button class="small end" on.click={await keep(tried)}>"Make it the total"</button>
-      <button class="small ghost" on.click={@total = none}>"Put the line back"</button>
+      <strong>
+        "You're trying {money(tried, budget.currency)} in place of {money(budget.terms.total, budget.currency)}."
+      </strong>
+      <button class="small ghost end" on.click={@total = none}>"Put the line back"</button>
+      if budget.adopted_at is none {
+        <button class="small" on.click={await keep(tried)}>"Make it the total"</button>
+      }
     } else {
-      <small class="muted end">"Slide the red line to try another total. Nobody else sees it move."</small>
+      <small class="muted end">
+        "Slide the red line to try another total. Nobody else sees it move."
+      </small>
     }
   </div>
 }

@@ -3,6 +3,7 @@ import avatar { Avatar }
 import drafts
 import icons { Icon }
 import router
+import widgets/dialog
 import widgets/menus
 import widgets/toasts
 import widgets/tooltips
@@ -43,6 +44,7 @@ pub view Shell(children: view()) in Layout {
     </header>
     children()
   </div>
+  <dialog.ConfirmDialog/>
   <drafts.UnsavedDrafts/>
   <toasts.ToastList/>
   <tooltips.Tooltips/>
@@ -68,7 +70,9 @@ view OverviewLink(budget_id: Str) {
     <Icon name={icons.inbox}/>
     <span>
       "Ladders "
-      if @to_review > 0 { <span class="badge primary" title="To review">"{@to_review}"</span> }
+      if @to_review > 0 {
+        <span class="badge primary" title="To review">"{@to_review}"</span>
+      }
     </span>
   </NavLink>
 }

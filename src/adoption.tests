@@ -1,0 +1,73 @@
+import test_tabs { css }
+import server/scenarios { becomes_true, wait }
+import ./main { play }
+import ./town { Town, look_at, ranked_town, reject, roads_steps, seen_by, submit, write }
+import ./ladders
+
+with scenarios
+
+fn adopt_as_seen(town: Town) {
+  town.director.send(Server.adoption.adopt(town.budget_id, Seen.of(town.board().basis())))
+}
+
+test "an adopted budget is final until it's reopened" with test_tabs {
+  play(() => {
+    town = ranked_town()
+    (office, parks) = (town.director.open_tab("/"), town.ann.open_tab("/"))
+    expect parks.is_visible("Not final yet")
+    office.click("Adopt")
+    expect office.has_text(css("dialog"), "This funds 3 steps for $950.")
+    office.click("Adopt it")
+    expect office.count(css(".line")) == 5 and office.count(css(".ranking button")) == 0
+    expect becomes_true(15s, () => parks.is_visible("This is final"))
+      and not parks.is_visible("Edit ladder")
+
+    office.click("Reopen")
+    office.click("Reopen it")
+    expect becomes_true(15s, () => parks.is_visible("Edit ladder"))
+  })
+}
+
+test "the server refuses every change to an adopted budget" {
+  play(() => {
+    town = ranked_town()
+    reject(town.director, town.roads)
+    adopt_as_seen(town)
+    refusal = "This budget has been adopted, so it can't change unless a director reopens it."
+    expect write(town.ann, town.parks, roads_steps()) fails e and e.message == refusal
+    expect town.bo.send(
+      Server.ladders.hand_in(town.roads, seen_by(town.bo, town.roads), none)
+    ) fails e and e.message == refusal
+    expect reject(town.director, town.parks) fails e and e.message == refusal
+    expect town.rank("p") fails e and e.message == refusal
+    expect town.set_total(5) fails e and e.message == refusal
+    expect adopt_as_seen(town) fails e and e.message == refusal
+    expect not look_at(town.director, town.parks).may_send_back
+  })
+}
+
+test "a budget isn't adopted from an old screen, or while a ladder awaits a decision" {
+  play(() => {
+    town = ranked_town()
+    adopting = Server.adoption.adopt(town.budget_id, Seen.of(town.board().basis()))
+    expect town.ann.send(adopting) fails e and e.kind is :forbidden
+    submit(town.ann, town.parks, roads_steps())
+    expect town.director.send(adopting) fails e and e.code == "changed_elsewhere"
+    expect adopt_as_seen(town) fails e
+      and e.message == "Accept or return the ladder from Parks first."
+  })
+}
+
+test "a late Reopen doesn't undo a newer adoption" {
+  play(() => {
+    town = ranked_town()
+    adopt_as_seen(town)
+    adopted_at = town.director.send(Server.ranking.one(town.budget_id)).budget.adopted_at
+    reopening = Server.adoption.reopen(town.budget_id, Seen.of(adopted_at))
+    expect town.ann.send(reopening) fails e and e.kind is :forbidden
+    town.director.send(reopening)
+    wait(1m)
+    adopt_as_seen(town)
+    expect town.director.send(reopening) fails e and e.code == "changed_elsewhere"
+  })
+}
