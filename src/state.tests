@@ -114,3 +114,47 @@ test "history is never rewritten" {
 
   expect broken_rule("dee", before, db => db.history.remove(key)) == "history is never rewritten"
 }
+
+fn with_ranking() -> State {
+  var db = with_ladder(:accepted)
+  db.rankings.put("2028", ["parks", "parks"])
+  db
+}
+
+test "only a director ranks steps" {
+  rule = "only a director ranks steps"
+  expect broken_rule("dee", with_ranking(), db => db.rankings.put("2028", ["parks"])) is none
+  expect broken_rule("ann", with_ranking(), db => set_ladder(edit db, :draft, amount: 200)) is none
+  expect broken_rule("ann", with_ranking(), db => db.rankings.put("2028", ["parks"])) == rule
+  expect broken_rule("ann", with_ladder(:accepted), db => db.rankings.put("2028", ["parks"]))
+    == rule
+  expect broken_rule("bo", with_ranking(), db => db.rankings.put("2028", [])) == rule
+}
+
+test "only the steps of accepted ladders are ranked" {
+  rule = "only the steps of accepted ladders are ranked"
+  expect broken_rule("dee", with_ladder(:handed_in), db => db.rankings.put("2028", ["parks"]))
+    == rule
+  expect broken_rule("dee", with_ranking(), db => db.rankings.put("2028", [
+    "parks", "parks", each("parks", "roads"),
+  ])) == rule
+
+  stays_ranked = broken_rule("ann", with_ranking(), db => {
+    set_ladder(edit db, :draft, amount: 200)
+    db.rankings.put("2028", ["parks", "parks"])
+  })
+
+  expect stays_ranked == rule
+}
+
+test "an adopted budget doesn't change" {
+  rule = "an adopted budget doesn't change"
+  var before = with_ladder(:accepted)
+  before.budgets.put("2028", Budget { ..sample_budget(), adopted_at: Moment.epoch() })
+  expect broken_rule("ann", before, db => set_ladder(edit db, :draft, amount: 200)) == rule
+  expect broken_rule("dee", before, db => db.rankings.put("2028", ["parks"])) == rule
+  expect broken_rule("dee", before, db => _ =
+      db.budgets.update("2028", it => { it.terms.total = 5 }))
+    == rule
+  expect broken_rule("dee", before, db => db.budgets.put("2028", sample_budget())) is none
+}
