@@ -17,6 +17,7 @@ pub data ShownLadder {
   head_name: Text?,
   status: Status?,
   steps: List<Step>,
+  reviewed_steps: List<Step>,
   revision: Int,
   may_edit: Bool,
   may_accept: Bool,
@@ -40,6 +41,7 @@ pub fn shown(db: State, user: User, id: LadderId) -> ShownLadder {
     head_name: department.head_id.map(head_id => account.name_of(db, head_id)),
     status: ladder?.status else if db.ladders.has(id.key()) { some(:draft) } else { none },
     steps: ladder?.steps else [],
+    reviewed_steps: ladder?.reviewed_steps else [],
     revision: ladder?.revision else 0,
     may_edit: access.edit_refusal(db, user, id) is none,
     may_accept: access.decision_refusal(db, user, id, :accept) is none,
@@ -70,12 +72,9 @@ export mutation save(
     else fail calls.invalid("A ladder has a minimum, and up to 19 different extras.")
   if saved?.steps == steps { return steps }
 
-  revision = (saved?.revision else 0) + 1
-  db.put_ladder(id, Ladder { steps, status: :draft, author_id: user.id, revision })
-  if saved is some(earlier) and earlier.status != :draft {
-    history.record(edit db, edit tx, id, :draft, none)
-  }
-
+  earlier = saved else Ladder { steps, status: :draft, author_id: user.id }
+  db.put_ladder(id, Ladder { ..earlier.with_status(:draft), steps, author_id: user.id })
+  if earlier.status != :draft { history.record(edit db, edit tx, id, :draft, none) }
   steps
 }
 

@@ -1,5 +1,6 @@
 import test_tabs { css }
 import server/scenarios { becomes_true }
+import ../share/steps { Step }
 import ./departments { add_department }
 import ./main { play }
 import ./people { invited }
@@ -100,5 +101,30 @@ test "a director who heads a department needs another to accept its ladder" {
     expect approve(eve, finance) fails e
       and e.message == "You wrote this ladder, so another director has to accept it."
     approve(town.director, finance)
+  })
+}
+
+test "a director sees all that has changed since their last decision" with test_tabs {
+  play(() => {
+    Town { director, ann, parks, .. } = new_town()
+    [mowing, pool, flowers] = parks_steps() else never
+    submit(ann, parks, [mowing, pool, flowers, Step { ..pool, id: 3, title: "Statue" }])
+    reject(director, parks)
+    write(ann, parks, [mowing])
+    submit(ann, parks, [
+      Step { ..mowing, amount: 280 },
+      Step { ..flowers, title: "Roses", buys: "Red ones." },
+      pool,
+      Step { ..flowers, id: 4, title: "Bench" },
+    ])
+
+    expect director.open_tab(address_of(parks)).texts(css(".changes li")) == [
+      "“Mowing” went from $300 to $280.",
+      "“Roses” was called “Flowers”.",
+      "“Roses” used to say: Flowers for a year.",
+      "“Bench” was added, at $20.",
+      "“Statue” was removed.",
+      "The steps are in a new order.",
+    ]
   })
 }

@@ -7,7 +7,7 @@ import server/private_rows { Private }
 import server/saved_state
 import server/store
 import ../share/funding { Total }
-import ../share/steps { Steps }
+import ../share/steps { Step, Steps }
 import ../share/turns
 import ./roles { Role }
 import ./rules
@@ -44,11 +44,18 @@ pub fn LadderId.key(self) -> (Text, Text) { (@budget_id, @department_id) }
 
 pub type Status = draft | handed_in | returned | accepted
 
-// `author_id` is whoever last changed the steps, and `revision` goes up with every change.
-pub data Ladder { steps: Steps, status: Status, author_id: Text, revision: Int }
+pub data Ladder {
+  steps: Steps,
+  status: Status,
+  author_id: Text,                  // whoever last changed the steps
+  revision: Int = 0,                // goes up with every change
+  reviewed_steps: List<Step> = [],  // as they were when it was last accepted or returned
+}
 
 pub fn Ladder.with_status(self, status: Status) -> Ladder {
-  Ladder { ..self, status, revision: @revision + 1 }
+  var next = Ladder { ..self, status, revision: @revision + 1 }
+  if status is :accepted | :returned { next.reviewed_steps = @steps }
+  next
 }
 
 pub type Note = Text

@@ -21,7 +21,7 @@ fn set_ladder(edit db: State, status: Status, amount: Amount = 100, author_id: S
   steps = [0, 1].map(id => Step { id, title: "Mowing", amount, buys: "Short grass" })
   db.put_ladder(
     LadderId { budget_id: "2028", department_id: "parks" },
-    Ladder { steps, status, author_id, revision: 1 },
+    Ladder { steps, status, author_id },
   )
 }
 

@@ -6,6 +6,7 @@ import ../../src/budgets { ShownBudget }
 import ../../src/ladders { ShownLadder }
 import ./addresses
 import ./labels { DueDate, StatusBadge, color_class, is_awaited, money }
+import ./ladder_changes { LadderChanges }
 import ./ladder_decisions { HandInForm, ReviewForm }
 import ./ladder_figures { LadderFigures }
 import ./ladder_history { History }
@@ -42,6 +43,9 @@ view LadderScreen(
     <LadderFigures page={@page}/>
     <div class="with-aside">
       <div class="stack">
+        if @ladder.status is some(:draft | :handed_in) and not @ladder.reviewed_steps.is_empty() {
+          <LadderChanges before={@ladder.reviewed_steps} after={@ladder.steps} currency={@budget.currency}/>
+        }
         if @ladder.steps.is_empty() {
           <NoSteps ladder={@ladder}/>
         } else {
