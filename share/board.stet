@@ -9,6 +9,7 @@ pub data AcceptedLadder {
   color: Int,
   revision: Int,
   steps: List<Step>,
+  former_places: List<Size>,
 }
 
 pub data Board { turns: List<Text>, ladders: List<AcceptedLadder>, total: Size }

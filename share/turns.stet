@@ -110,3 +110,19 @@ proof fn without_goes_by_parts(top: [Text], middle: [Text], bottom: [Text], depa
 pub fn with_rest(turns: [Text], waiting: [Rung]) -> List<Text> {
   turns + waiting.sorted_by(rung => rung.level).map(rung => rung.department_id)
 }
+
+pub fn places_of(turns: [Text], department_id: Str) -> List<Size> {
+  var places = List<Size>()
+  for place, id in turns {
+    if id == department_id { places.push(place) }
+  }
+
+  places
+}
+
+// Gives a department the places that it had, or the last ones if the ranking is shorter now.
+pub fn put_back(turns: [Text], department_id: Str, places: [Size]) -> List<Text> {
+  var restored: List<Text> = turns
+  for place in places { restored.insert(min(place, restored.size), department_id) }
+  restored
+}

@@ -21,6 +21,7 @@ pub fn board_of(db: State, user: User, budget_id: Str) -> Board {
       color: department.color,
       revision: ladder.revision,
       steps: ladder.steps,
+      former_places: ladder.former_places[..min(ladder.former_places.size, ladder.steps.size)],
     })
   }
 

@@ -251,3 +251,15 @@ test "another total is only tried until the director keeps it" with test_tabs {
     expect town.board().total == 1_130 and figures(tab) == ["$1,130", "$1,130", "$0", "$20"]
   })
 }
+
+test "a ladder that's accepted again can be put back where it was" with test_tabs {
+  play(() => {
+    town = ranked_town()
+    submit(town.ann, town.parks, steps_of([("Mowing", 300), ("Pond", 100)]))
+    approve(town.director, town.parks)
+    tab = town.director.open_tab("/")
+    expect listed(tab) == "Potholes Paving |"
+    tab.click("Put the ladder back at 1, 3")
+    expect town.ranked_titles() == "Mowing Potholes Pond Paving"
+  })
+}

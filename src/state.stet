@@ -50,6 +50,7 @@ pub data Ladder {
   author_id: Text,                  // whoever last changed the steps
   revision: Int = 0,                // goes up with every change
   reviewed_steps: List<Step> = [],  // as they were when it was last accepted or returned
+  former_places: List<Size> = [],  // where its steps were when it last left the ranking
 }
 
 pub fn Ladder.with_status(self, status: Status) -> Ladder {
@@ -97,11 +98,13 @@ pub fn State.ranking(self, budget_id: Str) -> List<Text> { @rankings.get(budget_
 
 // Every change to a ladder takes its steps out of the ranking.
 pub fn State.put_ladder(edit self, id: LadderId, take ladder: Ladder) {
-  @ladders.put(id.key(), Private(id.department_id, ladder))
   ranking = @ranking(id.budget_id)
   if ranking.has(id.department_id) {
+    ladder.former_places = turns.places_of(ranking, id.department_id)
     @rankings.put(id.budget_id, turns.without(ranking, id.department_id))
   }
+
+  @ladders.put(id.key(), Private(id.department_id, ladder))
 }
 
 pub const database = saved_state.Database<State>.new()

@@ -1,7 +1,7 @@
 .waiting { --gap: 0.5rem }
 li { flex-wrap: nowrap }
 li > div { min-width: 0; overflow-wrap: anywhere }
-small { white-space: normal }
+small, .link { white-space: normal; text-align: start; justify-self: start }
 
 @media print {
   .waiting { display: none }

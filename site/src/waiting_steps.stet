@@ -2,7 +2,7 @@
 import icons { Icon }
 import ../../share/board { AcceptedLadder, Board }
 import ../../share/steps { level_name }
-import ../../share/turns { ranked_count, with_rest }
+import ../../share/turns { put_back, ranked_count, with_rest }
 import ./labels { DepartmentName, money }
 import ./ranked_list { Rearrangement }
 
@@ -32,6 +32,13 @@ pub view WaitingSteps(board: Board, currency: Str, on.arrange: Rearrangement) {
 view NextStep(board: Board, ladder: AcceptedLadder, currency: Str, on.arrange: Rearrangement) {
   live level = ranked_count(board.turns, ladder.department_id)
 
+  fn restore() {
+    on.arrange(Rearrangement {
+      turns: put_back(board.turns, ladder.department_id, ladder.former_places),
+      news: "{ladder.department} has its places back.",
+    })
+  }
+
   step = ladder.steps.get(@level) else return
 
   <li>
@@ -39,6 +46,11 @@ view NextStep(board: Board, ladder: AcceptedLadder, currency: Str, on.arrange: R
       <small><DepartmentName name={ladder.department} color={ladder.color}/></small>
       <strong>{step.title}</strong>
       <small class="number">"{level_name(@level)} · {money(step.amount, currency)}"</small>
+      if @level == 0 and not ladder.former_places.is_empty() {
+        <button class="link" on.click={restore()}>
+          "Put the ladder back at {ladder.former_places.map(place => "{place + 1}").join(", ")}"
+        </button>
+      }
     </div>
     <button
       class="small"
