@@ -263,3 +263,17 @@ test "a ladder that's accepted again can be put back where it was" with test_tab
     expect town.ranked_titles() == "Mowing Potholes Pond Paving"
   })
 }
+
+test "the spreadsheet has the ranking as it's saved, whatever total is being tried" with test_tabs {
+  play(() => {
+    tab = ranked_town().director.open_tab("/")
+    tab.type("Try another total", "0")
+    tab.click("Download")
+    sheet = tab.downloads()[0].text()
+    expect sheet.lines().size == 6
+    expect sheet.lines()[0]
+      .ends_with("Rank,Department,Level,Step,What it buys,Amount (USD),Running total,Funded")
+    expect sheet.lines()[3] == "3,Parks,Extra 1,Pool,Pool for a year.,250,950,Yes"
+    expect sheet.lines()[4] == "4,Roads,Extra 1,Paving,Paving for a year.,180,1130,No"
+  })
+}

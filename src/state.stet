@@ -50,7 +50,7 @@ pub data Ladder {
   author_id: Text,                  // whoever last changed the steps
   revision: Int = 0,                // goes up with every change
   reviewed_steps: List<Step> = [],  // as they were when it was last accepted or returned
-  former_places: List<Size> = [],  // where its steps were when it last left the ranking
+  former_places: List<Size> = [],   // where its steps were when it last left the ranking
 }
 
 pub fn Ladder.with_status(self, status: Status) -> Ladder {

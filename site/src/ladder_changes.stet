@@ -38,7 +38,10 @@ fn changes(before: [Step], after: [Step], currency: Str) -> List<Text> {
     if not has_step(after, step.id) { found.push("“{step.title}” was removed.") }
   }
 
-  if shared_ids(before, after) != shared_ids(after, before) { found.push("The steps are in a new order.") }
+  if shared_ids(before, after) != shared_ids(after, before) {
+    found.push("The steps are in a new order.")
+  }
+
   found
 }
 

@@ -44,7 +44,11 @@ view LadderScreen(
     <div class="with-aside">
       <div class="stack">
         if @ladder.status is some(:draft | :handed_in) and not @ladder.reviewed_steps.is_empty() {
-          <LadderChanges before={@ladder.reviewed_steps} after={@ladder.steps} currency={@budget.currency}/>
+          <LadderChanges
+            before={@ladder.reviewed_steps}
+            after={@ladder.steps}
+            currency={@budget.currency}
+          />
         }
         if @ladder.steps.is_empty() {
           <NoSteps ladder={@ladder}/>

@@ -1,5 +1,6 @@
 // Where a director weaves the steps into one list, and sees where the money runs out.
 import calls { Edit, Seen }
+import icons { Icon }
 import widgets/toasts
 import ../../share/board { Basis, Board }
 import ../../share/funding { Total }
@@ -12,6 +13,7 @@ import ./budget_forms { BudgetEditor }
 import ./funding_summary { FundingBar, FundingFigures, UnfundedMinimums }
 import ./labels { BudgetBadge, money }
 import ./ranked_list { RankedList, Rearrangement }
+import ./ranking_sheet
 import ./shell { Shell }
 import ./waiting_steps { WaitingSteps }
 
@@ -56,8 +58,13 @@ view RankingScreen(budget_id: Text) at "/budgets/{budget_id}/ranking" in Shell {
         <h1>"Ranking " <BudgetBadge adopted_at={@budget.adopted_at}/></h1>
         <p>"{@budget.terms.name} · Steps are funded from the top, until one doesn't fit."</p>
       </hgroup>
+      <button class="ghost" on.click={ranking_sheet.download(@budget, @page.board)}>
+        <Icon name={icons.download}/>"Download"
+      </button>
       if @is_open {
-        <button on.click={(@is_editing, @trial_total) = (true, none)}>"Edit budget"</button>
+        <button class="ghost" on.click={(@is_editing, @trial_total) = (true, none)}>
+          <Icon name={icons.pencil}/>"Edit budget"
+        </button>
       }
 
       // What's adopted has to be what's on the screen.
