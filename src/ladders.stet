@@ -59,6 +59,26 @@ export query one(user: User, db: State, budget_id: Text, department_id: Text) ->
   }
 }
 
+pub data EarlierLadder { budget_name: Text, steps: List<Step> }
+
+// Returns the department's ladder from the last budget before this one, for a head to start from.
+export query previous(
+  user: User,
+  db: State,
+  budget_id: Text,
+  department_id: Text,
+) -> EarlierLadder? {
+  currency = access.budget(db, user, budget_id).currency
+  _ = access.department(db, user, department_id)
+  for (id, budget) in access.budgets(db, user) {
+    if id >= budget_id or budget.currency != currency { continue }
+    ladder = access.ladder(db, user, LadderId { budget_id: id, department_id }) else continue
+    return EarlierLadder { budget_name: budget.terms.name, steps: ladder.steps }
+  }
+
+  none
+}
+
 // Any change makes the ladder a draft again. A new ladder's Edit starts from no steps.
 export mutation save(
   user: User,

@@ -1,6 +1,7 @@
 import test_tabs { BrowserTab, css }
 import time
 import server/scenarios { wait }
+import ./budgets { add_budget }
 import ./departments { DepartmentDetails }
 import ./main { play }
 import ./people { id_of }
@@ -167,5 +168,23 @@ test "a ladder is overdue after its due date, and can still be handed in" with t
     expect late.is_visible("Overdue since Mar 1, 2027")
     late.click("Hand in")
     expect late.is_visible("Due Mar 1, 2027")
+  })
+}
+
+test "a head starts next year's ladder from this year's" with test_tabs {
+  play(() => {
+    town = new_town()
+    write(town.ann, town.parks, parks_steps())
+    _ = add_budget(town.director, "2029", 1_000)
+    tab = town.ann.open_tab("/")
+    tab.click("Start the ladder")
+    tab.click("Start from a copy of it")
+    tab.type("Minimum: amount", "310")
+    tab.click("Save")
+    expect tab.texts(css(".figures strong")) == ["$310", "+$250", "+$20"]
+
+    tab.click("2029")
+    tab.click("2028")
+    expect tab.texts(css(".figures strong")) == ["$300", "+$250", "+$20"]
   })
 }

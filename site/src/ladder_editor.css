@@ -1,3 +1,4 @@
+form { max-width: none }
 .pair { display: grid; gap: 1rem }
 .add { margin-inline-end: auto }
 

@@ -4,9 +4,11 @@ import editing { Draft }
 import icons { Icon }
 import router
 import ../../share/steps { Step, level_name, most_steps }
-import ../../src/ladders { LadderPage }
+import ../../src/ladders { EarlierLadder, LadderPage }
+import ../../src/state { Status }
 import ./addresses
 import ./labels { money }
+import ./ladder_history { History }
 import ./layout { Field }
 import ./shell { Shell }
 
@@ -15,25 +17,52 @@ view EditorScreen(
   department_id: Text,
 ) at "/budgets/{budget_id}/ladders/{department_id}/edit" in Shell {
   live page = await Server.ladders.one(budget_id, department_id)
+  live previous = await Server.ladders.previous(budget_id, department_id)
 
   <title>"Edit the ladder for {@page.ladder.department}"</title>
-  <main class="flow narrow">
-    <hgroup>
-      <h1>"The ladder for {@page.ladder.department}"</h1>
-      <p>"Put the extras in order of need. None is funded unless all the steps before it are."</p>
-    </hgroup>
+  <main class="flow">
+    <header>
+      <hgroup>
+        <h1>"The ladder for {@page.ladder.department}"</h1><p>{@page.budget.terms.name}</p>
+      </hgroup>
+    </header>
     if @page.ladder.may_edit {
-      <LadderForm page={@page}/>
+      <div class="with-aside">
+        <LadderForm page={@page} previous={@previous}/>
+        <aside class="stack">
+          <hgroup class="card">
+            <h2>"The order matters"</h2>
+            <p>
+              "Start with the least that the department can run on. Put the extras in order of need, since none is funded unless all the steps before it are."
+            </p>
+          </hgroup>
+          if not @page.history.is_empty() { <History events={@page.history}/> }
+        </aside>
+      </div>
     } else {
       <p class="empty">"You can't change this ladder."</p>
     }
   </main>
 }
 
-view LadderForm(page: LadderPage) {
+view WhatSavingDoes(status: Status?) {
+  if status == :accepted {
+    <div class="alert warning">
+      "This ladder has been accepted. Saving a change takes all of its steps out of the ranking, until you hand it in and it's accepted again."
+    </div>
+  } else if status == :handed_in {
+    <div class="alert">
+      "Saving a change takes this ladder back from the director, until you hand it in again."
+    </div>
+  }
+}
+
+view LadderForm(page: LadderPage, previous: EarlierLadder?) {
   live id = page.ladder.id
   var draft =
     Draft.of(page.ladder.steps).preset((edit new) => if new.is_empty() { new.add().id.set(0) })
+  live is_blank =
+    @draft.all(step => "{step.title.text()}{step.amount.text()}{step.buys.text()}".is_blank())
 
   <form
     edits={edit @draft}
@@ -43,14 +72,14 @@ view LadderForm(page: LadderPage) {
       router.push(addresses.ladder(@id))
     }
   >
-    if page.ladder.status == :accepted {
-      <p class="alert warning">
-        "This ladder has been accepted. Saving a change takes all of its steps out of the ranking, until you hand it in and it's accepted again."
-      </p>
-    } else if page.ladder.status == :handed_in {
-      <p class="alert">
-        "Saving a change takes this ladder back from the director, until you hand it in again."
-      </p>
+    <WhatSavingDoes status={page.ladder.status}/>
+    if @is_blank and previous is some(earlier) {
+      <div class="alert row">
+        "There's a ladder from {earlier.budget_name}."
+        <button type="button" class="link" on.click={@draft.set(earlier.steps)}>
+          "Start from a copy of it"
+        </button>
+      </div>
     }
     for level, _ in @draft {
       <StepFields steps={edit @draft} level={level} currency={page.budget.currency}/>
