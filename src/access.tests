@@ -41,7 +41,9 @@ fn set_up_users(name: Str) -> Customer {
   ((head, head_id), signed_out, director) =
     (invited(name), joined("old-{name}"), signed_in("director"))
   expect signed_out.post("/_calls/sign_out", "").status() == 204
-  (leaver, leaver_id) = invited("left-{name}", :director)
+
+  // A director gets mail about every department, so their address can't have one user's name in it.
+  (leaver, leaver_id) = invited("left-{name[..1]}", :director)
   id = LadderId {
     budget_id: add_budget(director, "Next year", 500),
     department_id: add_department(director, "{name} works", head_id),

@@ -3,8 +3,10 @@ import calls { Seen }
 import server/backend { Staff, Tx, User }
 import ../share/board { Basis }
 import ./access
+import ./notices
+import ./overview
 import ./ranking
-import ./state { Budget, LadderId, State }
+import ./state { Budget, State }
 
 export mutation adopt(
   staff: Staff,
@@ -16,13 +18,13 @@ export mutation adopt(
   user = User.of_staff(staff)
   budget = access.open_budget(db, user, budget_id)
   seen.check_unchanged(ranking.board_of(db, user, budget_id).basis())
-  for (department_id, department) in db.departments.all().to_list() {
-    if access.ladder(db, user, LadderId { budget_id, department_id })?.status == :handed_in {
-      fail calls.invalid("Accept or return the ladder from {department.name} first.")
-    }
+  standings = overview.standings(db, user, budget_id)
+  if standings.first_where(it => it.status == :handed_in) is some(undecided) {
+    fail calls.invalid("Accept or return the ladder from {undecided.department} first.")
   }
 
   db.budgets.put(budget_id, Budget { ..budget, adopted_at: tx.now })
+  for standing in standings { notices.tell_head(db, edit tx, standing.id, :adopted) }
 }
 
 export mutation reopen(staff: Staff, edit db: State, budget_id: Text, adopted_at: Seen<Moment?>) {

@@ -6,6 +6,7 @@ import ./access
 import ./account
 import ./budgets { ShownBudget }
 import ./history { ShownEvent }
+import ./notices
 import ./outcome { Outcome }
 import ./state { Ladder, LadderId, Note, State, Status }
 
@@ -95,6 +96,7 @@ export mutation save(
   earlier = saved else Ladder { steps, status: :draft, author_id: user.id }
   db.put_ladder(id, Ladder { ..earlier.with_status(:draft), steps, author_id: user.id })
   if earlier.status != :draft { history.record(edit db, edit tx, id, :draft, none) }
+  if earlier.status == :accepted { notices.tell_directors(db, edit tx, id, :changed) }
   steps
 }
 
@@ -115,4 +117,5 @@ export mutation hand_in(
   revision.check_unchanged(saved.revision)
   db.put_ladder(id, saved.with_status(:handed_in))
   history.record(edit db, edit tx, id, :handed_in, note)
+  notices.tell_directors(db, edit tx, id, :handed_in)
 }

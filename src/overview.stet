@@ -26,17 +26,24 @@ pub data Overview { budget: ShownBudget, standings: List<Standing> }
 
 export query one(staff: Staff, db: State, budget_id: Text) -> Overview {
   user = User.of_staff(staff)
+  Overview {
+    budget: budgets.shown(budget_id, access.budget(db, user, budget_id)),
+    standings: standings(db, user, budget_id),
+  }
+}
+
+pub fn standings(db: State, user: User, budget_id: Str) -> List<Standing> {
   funded_lines = ranking.board_of(db, user, budget_id).lines().filter(line => line.is_funded)
-  var standings = List<Standing>()
+  var found = List<Standing>()
   for (department_id, department) in db.departments.all_by(it => it.name).to_list() {
     ladder = ladders.shown(db, user, LadderId { budget_id, department_id })
     if department.is_retired and ladder.status is none { continue }
-    standings.push(
+    found.push(
       Standing(ladder, funded_lines.count(line => line.rung.department_id == department_id))
     )
   }
 
-  Overview { budget: budgets.shown(budget_id, access.budget(db, user, budget_id)), standings }
+  found
 }
 
 fn Standing.new(ladder: ladders.ShownLadder, funded_count: Size) -> Standing {

@@ -3,6 +3,7 @@ import calls { Seen }
 import server/backend { Tx, User }
 import ./access
 import ./history
+import ./notices
 import ./state { LadderId, Note, State }
 
 export mutation accept(
@@ -17,6 +18,7 @@ export mutation accept(
   revision.check_unchanged(ladder.revision)
   db.put_ladder(id, ladder.with_status(:accepted))
   history.record(edit db, edit tx, id, :accepted, note)
+  notices.tell_head(db, edit tx, id, :accepted)
 }
 
 export mutation send_back(
@@ -35,4 +37,5 @@ export mutation send_back(
 
   db.put_ladder(id, ladder.with_status(:returned))
   history.record(edit db, edit tx, id, :returned, note)
+  notices.tell_head(db, edit tx, id, :returned)
 }

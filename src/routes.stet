@@ -7,6 +7,7 @@ import ./adoption
 import ./budgets
 import ./departments
 import ./ladders
+import ./notices
 import ./overview
 import ./people
 import ./ranking
@@ -36,6 +37,7 @@ pub fn add(edit router: backend.Router) {
   backend.add_sign_out(edit router, database)
   router.background(() => account_mail.send_codes(database))
   router.background(() => account_mail.send_links(database))
+  router.background(() => notices.send_all())
 }
 
 // Says who sent each request.

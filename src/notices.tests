@@ -1,0 +1,55 @@
+import calls { Seen }
+import server/scenarios { checkpoint, wait }
+import ./adoption
+import ./main { play }
+import ./people { invited }
+import ./town { address_of, approve, new_town, parks_steps, reject, roads_steps, submit, write }
+
+with scenarios
+
+// Returns the mail that `act` causes, each as its reader's name and its text on one line.
+fn mail_after(act: fn()) -> List<Text> {
+  since = checkpoint()
+  act()
+  wait(20s)
+  ["director", "ann", "bo"].flat_map(name => {
+    since.outgoing_calls("MAIL {name}@example.com")
+      .map(call => "{name} < {call.body.words().list().join(" ")}")
+  })
+}
+
+test "each move of a ladder is mailed to the other side, and to nobody else" {
+  play(() => {
+    town = new_town()
+    (director, ann, parks) = (town.director, town.ann, town.parks)
+    link = "https://app.example{address_of(parks)}"
+    expect mail_after(() => write(ann, parks, roads_steps())).is_empty()
+    expect mail_after(() => submit(ann, parks, parks_steps()))
+      == ["director < Parks: the ladder has been handed in. {link}"]
+    expect mail_after(() => reject(director, parks))
+      == ["ann < Parks: the ladder has been returned. {link}"]
+    expect mail_after(() => submit(ann, parks, roads_steps())).size == 1
+    expect mail_after(() => approve(director, parks))
+      == ["ann < Parks: the ladder has been accepted. {link}"]
+    expect mail_after(() => write(ann, parks, parks_steps()))
+      == ["director < Parks: the ladder has changed, and is out of the ranking. {link}"]
+
+    adopting = Server.adoption.adopt(town.budget_id, Seen.of(town.board().basis()))
+    expect mail_after(() => director.send(adopting)) == [
+      "ann < Parks: the budget has been adopted. {link}",
+      "bo < Roads: the budget has been adopted. https://app.example{address_of(town.roads)}",
+    ]
+  })
+}
+
+test "a director who has been disabled or demoted gets no more mail" {
+  play(() => {
+    (town, (_, eve_id)) = (new_town(), invited("eve", :director))
+    town.director.send(
+      each(Server.people.set_disabled(eve_id, true), Server.people.set_role(eve_id, :member))
+    )
+    since = checkpoint()
+    expect mail_after(() => submit(town.ann, town.parks, parks_steps())).size == 1
+    expect since.outgoing_calls("MAIL eve@example.com").is_empty()
+  })
+}
