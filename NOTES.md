@@ -47,3 +47,4 @@ The ranking and the money:
 - What would reach a head's next step counts every unfunded step ahead of it, less what's left over. No amount is given for a step that isn't ranked.
 - A budget can't be adopted while a ladder awaits a decision. It can while some department has no minimum funded, which the ranking warns of.
 - Directors get mail when a ladder is handed in, or an accepted one changes. A head gets mail when theirs is accepted or returned, or its budget is adopted. Mail has no amounts.
+- A budget can be deleted until someone starts a ladder in it. Everyone starts at the budget that was opened last.

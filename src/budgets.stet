@@ -1,5 +1,5 @@
 // A budget is one round of requests, usually a year's.
-import calls { Edit }
+import calls { Edit, Seen }
 import fields
 import server/backend { Staff, Tx, User }
 import ./access
@@ -34,4 +34,16 @@ export mutation update(staff: Staff, edit db: State, id: Text, change: Edit<Term
   terms = change.over(saved.terms)
   db.budgets.put(id, Budget { ..saved, terms })
   terms
+}
+
+// This is for a budget that was opened by mistake.
+export mutation delete(staff: Staff, edit db: State, seen: Seen<ShownBudget>) {
+  id = seen.value.id
+  seen.check_unchanged(shown(id, access.open_budget(db, User.of_staff(staff), id)))
+  if db.ladders.count_under(id) > 0 {
+    fail calls.invalid("A department has started a ladder in this budget, so it can't be deleted.")
+  }
+
+  db.budgets.remove(id)
+  db.rankings.remove(id)
 }

@@ -6,6 +6,7 @@ import ./departments { add_department }
 import ./main { play }
 import ./people { invited }
 import ./state { Name }
+import ./town { new_town, parks_steps, write }
 
 with scenarios
 
@@ -56,5 +57,21 @@ test "budgets are listed newest first, and only for directors and heads" {
     _ = add_department(director, "Parks", ann_id)
     expect ann.send(Server.budgets.list()).map(it => it.terms.name) == ["2029", "2028"]
     expect add_budget(ann, "Mine", 100) fails e and e.kind is :forbidden
+  })
+}
+
+test "a budget can only be deleted until someone starts a ladder in it" with test_tabs {
+  play(() => {
+    town = new_town()
+    write(town.ann, town.parks, parks_steps())
+    _ = add_budget(town.director, "Oops", 1)
+    tab = town.director.open_tab("/budgets")
+    for name in ["Oops", "2028"] {
+      tab.click("Delete {name}")
+      tab.click("Delete it")
+    }
+
+    expect tab.has_text(css("body"), "A department has started a ladder in this budget")
+    expect tab.texts(css("td a")) == ["2028"]
   })
 }

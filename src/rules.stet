@@ -28,6 +28,13 @@ pub fn currency_stays(before: State, after: State) -> Bool {
   })
 }
 
+pub fn ladders_keep_their_budget(before: State, after: State) -> Bool {
+  after.budgets.all_changes(
+    before.budgets,
+    (id, _, now) => now is not none or after.ladders.count_under(id) == 0,
+  )
+}
+
 pub fn adopted_budgets_stay(before: State, after: State) -> Bool {
   after.budgets.all_changes(
     before.budgets,

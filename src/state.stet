@@ -149,6 +149,12 @@ pub State is saved_state.Stored {
     currency = tx.keeps_rule("a budget keeps its currency", rules.currency_stays(before, after))
     proved require currency
 
+    in_use = tx.keeps_rule(
+      "a budget that has ladders isn't deleted",
+      rules.ladders_keep_their_budget(before, after),
+    )
+    proved require in_use
+
     writing = tx.keeps_rule(
       "only its head changes a ladder's steps, which makes it a draft",
       rules.only_heads_write(before, after, tx),

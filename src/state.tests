@@ -65,6 +65,12 @@ test "a budget keeps its currency" {
   })) == "a budget keeps its currency"
 }
 
+test "a budget that has ladders isn't deleted" {
+  expect broken_rule("dee", db => db.budgets.remove("2028")) is none
+  expect broken_rule("dee", with_ladder(:draft), db => db.budgets.remove("2028"))
+    == "a budget that has ladders isn't deleted"
+}
+
 test "nobody names themselves a head" {
   expect broken_rule("eve", db => set_head(edit db, "parks", "dee")) is none
   expect broken_rule("dee", db => set_head(edit db, each("parks", "new"), "dee"))

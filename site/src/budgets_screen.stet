@@ -1,9 +1,11 @@
 // The list of budgets.
+import calls
 import icons { Icon }
 import locale
 import extra/data_table
+import widgets/dialog
 import ../../src/account
-import ../../src/budgets
+import ../../src/budgets { ShownBudget }
 import ./addresses
 import ./budget_forms { BudgetEditor, NewBudgetDialog }
 import ./labels { BudgetBadge, money }
@@ -48,13 +50,7 @@ view BudgetsScreen() at "/budgets" in Shell {
           }
           "terms.total" => "{money(budget.terms.total, budget.currency)}"
           else => if @me.is_director and budget.adopted_at is none {
-            <button
-              class="ghost small"
-              aria-label="Edit {budget.terms.name}"
-              on.click={@editing_id = budget.id}
-            >
-              "Edit"
-            </button>
+            <BudgetButtons budget={budget} on.edit={@editing_id = budget.id}/>
           }
         }
       }
@@ -64,4 +60,20 @@ view BudgetsScreen() at "/budgets" in Shell {
       <BudgetEditor budget={budget} on.close={@editing_id = none}/>
     }
   </main>
+}
+
+view BudgetButtons(budget: ShownBudget, on.edit) {
+  live name = budget.terms.name
+  live decision = calls.deciding_on(budget)
+
+  fn delete() {
+    if await dialog.confirm("Delete {@name}?", accept: "Delete it", is_destructive: true) {
+      await Server.budgets.delete(@decision.seen)
+    }
+  }
+
+  <button class="ghost small" aria-label="Edit {@name}" on.click={on.edit()}>"Edit"</button>
+  <button class="ghost small" aria-label="Delete {@name}" on.click={await delete()}>
+    "Delete"
+  </button>
 }
