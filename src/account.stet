@@ -1,5 +1,5 @@
 // Joining, signing in, and a user's own account.
-import calls
+import calls { Edit }
 import server/backend { Password, Session, User }
 import ../share/joining { anyone_may_join }
 import ./access
@@ -9,14 +9,23 @@ import ./state { database, Name, State }
 
 pub fn name_of(db: State, user_id: Str) -> Text { db.names.get(user_id) else "" }
 
+fn own_name(db: State, user: User) -> Name {
+  db.names.get(user.id) else panic("every account is given a name")
+}
+
 pub data OwnDepartment { key id: Text, name: Text }
 pub data Me { name: Name, is_director: Bool, departments: List<OwnDepartment> }
 
 export query me(user: User, db: State) -> Me {
-  name = db.names.get(user.id) else panic("every account is given a name")
   departments =
     access.own_departments(db, user).map(((id, it)) => OwnDepartment { id, name: it.name })
-  Me { name, is_director: roles.is_director(user.role), departments }
+  Me { name: own_name(db, user), is_director: roles.is_director(user.role), departments }
+}
+
+export mutation rename(user: User, edit db: State, change: Edit<Name>) -> Name {
+  name = change.over(own_name(db, user))
+  db.names.put(user.id, name)
+  name
 }
 
 // The page calls this twice: the first call mails a code, and the second brings it. Without that, a

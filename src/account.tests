@@ -80,3 +80,13 @@ test "nobody joins without the code that was mailed to their address" with scena
     expect anonymous().send(Server.account.sign_in("bo@example.com", "a-password")) fails _
   })
 }
+
+test "the first director gives their own name" with scenarios, test_tabs {
+  play(() => {
+    tab = signed_in("director").open_tab("/account")
+    tab.type("Your name", "Dee")
+    tab.click("Change name")
+    tab.visit("/")
+    expect tab.is_visible("Welcome, Dee")
+  })
+}

@@ -1,5 +1,5 @@
 import test_tabs { open_tab }
-import server/scenarios { TestClient, anonymous, checkpoint }
+import server/scenarios { TestClient, anonymous, checkpoint, wait }
 import ./account { mailed_code, signed_in }
 import ./main { play }
 import ./people
@@ -24,6 +24,7 @@ test "a director invites someone as a director, demotes them, and disables them"
   play(() => {
     (office, since) = (signed_in("director").open_tab("/account"), checkpoint())
     office.click("People")
+    office.click("Invite someone")
     office.type("Their name", "ann")
     office.type("Their email", "ann@example.com")
     office.type("Their role", "director")
@@ -32,9 +33,11 @@ test "a director invites someone as a director, demotes them, and disables them"
 
     ann = signed_in("ann")
     expect ann.send(Server.people.list()).size == 2
-    office.click("Make ann@example.com member")
+    office.click("Options for ann@example.com")
+    office.click("Make member")
     expect ann.send(Server.people.list()) fails e and e.kind is :forbidden
-    office.click("Disable ann@example.com")
+    office.click("Options for ann@example.com")
+    office.click("Disable")
     expect ann.send(Server.people.list()) fails e and e.kind is :signed_out
   })
 }
@@ -54,5 +57,17 @@ test "a director can disable another, even the first, but not themselves" with s
     ann.send(Server.people.set_disabled(id_of(ann, "director"), true))
     expect first.send(Server.people.list()) fails e and e.kind is :signed_out
     expect ann.send(Server.people.set_disabled(ann_id, true)) fails e and e.kind is :forbidden
+  })
+}
+
+test "an invitation that has expired can be sent again" with scenarios, test_tabs {
+  play(() => {
+    signed_in("director").send(Server.people.invite("Ann", "ann@example.com", :member))
+    wait(200h)
+    (office, since) = (signed_in("director").open_tab("/people"), checkpoint())
+    office.click("Options for ann@example.com")
+    office.click("Invite again")
+    expect office.is_visible("A new link is on its way to ann@example.com.")
+    anonymous().send(Server.reset.set_password(mailed_code("ann", since), "a-password"))
   })
 }

@@ -1,41 +1,61 @@
 // A user's own account.
-import ../../src/account
+import editing { Draft }
+import widgets/toasts
+import ../../src/account { Me }
 import ./layout { Field }
 import ./shell { Shell }
 
 view AccountScreen() at "/account" in Shell {
-  var is_changed = false
+  live me = await Server.account.me()
 
   <title>"Your account"</title>
   <main class="flow narrow">
     <h1>"Your account"</h1>
-    <form
-      class="card"
-      on.submit={
-        @is_changed = false
-        await Server.account.change_password(form)
-        form.reset()
-        @is_changed = true
-      }
-    >
-      <Field
-        label="Current password"
-        name="old_password"
-        type="password"
-        required
-        autocomplete="current-password"
-      />
-      <Field
-        label="New password"
-        name="new_password"
-        type="password"
-        required
-        autocomplete="new-password"
-      />
-      <button class="primary">"Change password"</button>
-      <p role="status">
-        if @is_changed { "Your password has been changed." }
-      </p>
-    </form>
+    <NameForm me={@me}/>
+    <PasswordForm/>
   </main>
+}
+
+view NameForm(me: Me) {
+  var draft = Draft.of(me.name)
+
+  <form
+    class="card"
+    edits={edit @draft}
+    key={1}
+    on.submit={
+      await Server.account.rename(form)
+      toasts.show("Your name has been changed.", kind: :success)
+    }
+  >
+    <Field label="Your name" value={edit @draft} required autocomplete="name"/>
+    <button>"Change name"</button>
+  </form>
+}
+
+view PasswordForm() {
+  <form
+    class="card"
+    on.submit={
+      await Server.account.change_password(form)
+      form.reset()
+      toasts.show("Your password has been changed.", kind: :success)
+    }
+  >
+    <Field
+      label="Current password"
+      name="old_password"
+      type="password"
+      required
+      autocomplete="current-password"
+    />
+    <Field
+      label="New password"
+      name="new_password"
+      type="password"
+      required
+      autocomplete="new-password"
+    />
+    <button>"Change password"</button>
+  </form>
 }
