@@ -1,13 +1,17 @@
+import calls { Edit, Seen }
 import server/access_test { Customer }
-import server/scenarios { anonymous }
+import server/request_search
+import server/scenarios { Reply, TestClient, anonymous }
 import server/two_worlds
+import ../share/funding { Amount }
 import ./account { joined, signed_in }
 import ./budgets { add_budget }
 import ./departments { add_department }
+import ./ladders
 import ./main { play }
 import ./people { invited }
 import ./state { LadderId }
-import ./town { steps_of, submit }
+import ./town { new_town, approve, seen_by, steps_of, submit }
 
 // This fails if a head can see or change what's another's, or use what's only for directors. It
 // finds each export by itself.
@@ -21,8 +25,14 @@ test "each route keeps users apart" with scenarios {
   ])
 }
 
-// This plays a scene twice, changing only a secret, and fails if any route then sends an outsider
-// something different.
+test "no generated request breaks a rule, or gets a 500" (seed: request_search.Seed)
+    with scenarios {
+  set_time_limit(5m)
+  request_search.run(play, seed, set_up_users)
+}
+
+// Each of the tests below plays a scene twice, changing only a secret, and fails if any route then
+// sends an outsider something different.
 test "only a director can tell what a member's email address is" with scenarios {
   set_time_limit(5m)
   two_worlds.run(play, worlds => {
@@ -36,6 +46,45 @@ test "only a director can tell what a member's email address is" with scenarios 
   })
 }
 
+test "only its head can tell what's in a draft" with scenarios {
+  set_time_limit(5m)
+  two_worlds.run(play, worlds => {
+    town = new_town()
+    _ = worlds.secretly_either(
+      owner: town.ann,
+      outsiders: [town.director, town.bo, anonymous()],
+      () => start_ladder(town.ann, town.parks, [("Goats", 300)]),
+      () => start_ladder(town.ann, town.parks, [("Sheep", 700), ("Shears", 5)]),
+    )
+  })
+}
+
+test "another head can't tell what a ranked step is, or what was said about it" with scenarios {
+  set_time_limit(5m)
+  two_worlds.run(play, worlds => {
+    town = new_town()
+    submit(town.bo, town.roads, steps_of([("Potholes", 900)]))
+    approve(town.director, town.roads)
+    _ = worlds.secretly_either(
+      owner: town.ann,
+      outsiders: [town.bo, anonymous()],
+      () => hand_in_about(town.ann, town.parks, "Goats"),
+      () => hand_in_about(town.ann, town.parks, "Sheep"),
+    )
+    approve(town.director, town.parks)
+    town.rank("pr")
+  })
+}
+
+fn start_ladder(head: TestClient, id: LadderId, requests: [(Str, Amount)]) -> Reply {
+  head.post_call(Server.ladders.save(id, Edit.of([], steps_of(requests))))
+}
+
+fn hand_in_about(head: TestClient, id: LadderId, subject: Str) -> Reply {
+  _ = start_ladder(head, id, [(subject, 300)])
+  head.post_call(Server.ladders.hand_in(id, seen_by(head, id), "We need {subject}."))
+}
+
 // This is called for each of two users, on one server.
 fn set_up_users(name: Str) -> Customer {
   ((head, head_id), signed_out, director) =
@@ -44,6 +93,8 @@ fn set_up_users(name: Str) -> Customer {
 
   // A director gets mail about every department, so their address can't have one user's name in it.
   (leaver, leaver_id) = invited("left-{name[..1]}", :director)
+  _ = add_budget(director, "A mistake", 1)
+  director.send(Server.budgets.delete(Seen.of(director.send(Server.budgets.list())[0])))
   id = LadderId {
     budget_id: add_budget(director, "Next year", 500),
     department_id: add_department(director, "{name} works", head_id),

@@ -65,6 +65,23 @@ test "a ladder needs a minimum, and can't repeat a step or have too many" {
   })
 }
 
+test "the largest ladder can be saved, and changed" {
+  play(() => {
+    Town { ann, parks, .. } = new_town()
+    step = Step {
+      id: 0,
+      title: "🌳".repeat(80),
+      amount: 1_000_000_000_000,
+      buys: "🌳".repeat(1_000),
+    }
+
+    largest = List.filled_by(20, id => Step { ..step, id })
+    write(ann, parks, largest.reversed())
+    write(ann, parks, largest)
+    expect look_at(ann, parks).steps == largest
+  })
+}
+
 test "an old screen can't overwrite a newer ladder, or hand it in unread" {
   play(() => {
     Town { ann, parks, .. } = new_town()
