@@ -4,14 +4,17 @@ import server/request_search
 import server/scenarios { Reply, TestClient, anonymous }
 import server/two_worlds
 import ../share/funding { Amount }
+import ../share/steps { Step }
 import ./account { joined, signed_in }
+import ./adoption
 import ./budgets { add_budget }
 import ./departments { add_department }
 import ./ladders
 import ./main { play }
 import ./people { invited }
+import ./ranking
 import ./state { LadderId }
-import ./town { new_town, approve, seen_by, steps_of, submit }
+import ./town { approve, new_town, reject, seen_by, steps_of, submit }
 
 // This fails if a head can see or change what's another's, or use what's only for directors. It
 // finds each export by itself.
@@ -95,12 +98,10 @@ fn set_up_users(name: Str) -> Customer {
   (leaver, leaver_id) = invited("left-{name[..1]}", :director)
   _ = add_budget(director, "A mistake", 1)
   director.send(Server.budgets.delete(Seen.of(director.send(Server.budgets.list())[0])))
-  id = LadderId {
-    budget_id: add_budget(director, "Next year", 500),
-    department_id: add_department(director, "{name} works", head_id),
-  }
-
-  submit(head, id, steps_of([("{name} staff", 400), ("{name} tools", 200)]))
+  department_id = add_department(director, "{name} works", head_id)
+  steps = steps_of([("{name} staff", 400), ("{name} tools", 200)])
+  go_through_a_year(director, head, department_id, steps)
+  submit(head, LadderId { budget_id: add_budget(director, "Next year", 500), department_id }, steps)
   Customer {
     people: [head],
     staff: [copy director],
@@ -116,4 +117,20 @@ fn set_up_users(name: Str) -> Customer {
     refused: [(signed_out, "/_calls/account/me")],
     leavers: [(leaver, director.new_call(Server.people.set_disabled(leaver_id, true)))],
   }
+}
+
+fn go_through_a_year(director: TestClient, head: TestClient, department_id: Text, steps: [Step]) {
+  budget_id = add_budget(director, "This year", 500)
+  id = LadderId { budget_id, department_id }
+  submit(head, id, steps)
+  reject(director, id)
+  submit(head, id, steps)
+  approve(director, id)
+
+  var basis = director.send(Server.ranking.one(budget_id)).board.basis()
+  director.send(Server.ranking.arrange(budget_id, Seen.of(basis), [department_id]))
+  basis.turns = [department_id]
+  director.send(Server.adoption.adopt(budget_id, Seen.of(basis)))
+  adopted_at = director.send(Server.ranking.one(budget_id)).budget.adopted_at
+  director.send(Server.adoption.reopen(budget_id, Seen.of(adopted_at)))
 }
