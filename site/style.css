@@ -23,7 +23,7 @@ fieldset[name=code] { display: contents }
 .color-8 { --hue: 135 }
 .color-9 { --hue: 355 }
 [class*=color-] {
-  --mark: light-dark(oklch(0.64 0.13 var(--hue)), oklch(0.7 0.12 var(--hue)));
+  --mark: light-dark(oklch(0.71 0.115 var(--hue)), oklch(0.7 0.12 var(--hue)));
   --wash: light-dark(oklch(0.93 0.035 var(--hue)), oklch(0.31 0.04 var(--hue)));
   --hatching: repeating-linear-gradient(135deg, var(--mark) 0 1.5px, var(--wash) 1.5px 5px);
 }
@@ -37,6 +37,16 @@ fieldset[name=code] { display: contents }
   border-radius: 0.2em;
   background: var(--mark);
   print-color-adjust: exact;
+}
+
+.shell nav .badge { padding-block: 0; background: var(--primary); color: var(--primary-foreground) }
+.budget-menu > span { max-width: 10rem; overflow: hidden; text-overflow: ellipsis; white-space: nowrap }
+
+.stats { margin-block-end: 1.75rem }
+
+/* A figure of nine digits has to fit in half of a phone's width. */
+@media (max-width: 36rem) {
+  .stats dt + dd { font-size: 1.375rem }
 }
 
 h1 .badge { vertical-align: middle; letter-spacing: normal }

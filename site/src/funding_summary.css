@@ -1,4 +1,7 @@
-.chart { --thumb: 1.125rem }
+/* If this wrapped, the slider would jump about while it's being dragged. */
+.next { display: block; contain: inline-size; overflow: hidden; text-overflow: ellipsis; white-space: nowrap }
+
+.chart { --thumb: 1rem }
 
 .bar {
   position: relative;
@@ -42,7 +45,7 @@
   box-shadow: 0 0 0 1px var(--background);
 }
 
-/* The slider has no track of its own, and its thumb hangs from the marker. */
+/* The slider is a thumb wider than the bar, so that its thumb stays under the marker. */
 input {
   position: relative;
   display: block;
@@ -51,30 +54,7 @@ input {
   height: 2rem;
   margin-block: 0;
   margin-inline: calc(var(--thumb) / -2);
-  appearance: none;
-  background: none;
   cursor: ew-resize;
-}
-
-input::-webkit-slider-runnable-track { height: var(--thumb); background: none }
-input::-moz-range-track { background: none }
-
-input::-webkit-slider-thumb {
-  width: var(--thumb);
-  height: var(--thumb);
-  margin: 0;
-  border: 0;
-  border-radius: 50%;
-  appearance: none;
-  background: var(--destructive);
-}
-
-input::-moz-range-thumb {
-  width: var(--thumb);
-  height: var(--thumb);
-  border: 0;
-  border-radius: 50%;
-  background: var(--destructive);
 }
 
 @media print {

@@ -23,8 +23,10 @@ pub view FundingFigures(board: Board, currency: Str) {
         label="To reach the next step"
         value={money(next.running_total - board.total, currency)}
       >
-        "Would fund “{next.step.title}”"
+        <span class="next">"Would fund “{next.step.title}”"</span>
       </Figure>
+    } else if not @lines.is_empty() {
+      <Figure label="To reach the next step" value="Nothing">"Every ranked step is funded"</Figure>
     }
   </dl>
 }

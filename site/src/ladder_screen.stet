@@ -39,6 +39,9 @@ view LadderScreen(
           <Icon name={icons.pencil}/>"Edit ladder"
         </a>
       }
+      if @ladder.may_send_back and @ladder.status == :accepted {
+        <a class="button primary" href={addresses.ranking(budget_id)}>"Rank its steps"</a>
+      }
     </header>
     <LadderFigures page={@page}/>
     <div class="with-aside">

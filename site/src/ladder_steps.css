@@ -5,6 +5,7 @@
   border: 1px solid var(--border);
   border-radius: var(--radius);
   background: var(--card);
+  overflow: clip;
 }
 
 li { display: grid; grid-template-columns: minmax(0, 1fr) auto; gap: 0.75rem 1rem; padding: 1rem 1.25rem }
@@ -19,3 +20,7 @@ p { margin: 0.25rem 0 0; color: var(--muted-foreground); white-space: pre-line; 
 .below { background: var(--wash); border-start-start-radius: 3px; border-end-start-radius: 3px }
 .added { min-width: 3px; background: var(--mark); border-radius: 3px }
 .unfunded .added { background: var(--hatching) }
+
+.unfunded { background: var(--muted) }
+li:has(.cutoff) { border-top: 2px solid var(--destructive) }
+.cutoff { grid-column: 1 / -1; margin-block-start: -0.375rem; color: var(--destructive) }

@@ -18,6 +18,9 @@ view StepRow(page: LadderPage, level: Size, step: Step) {
   live currency = page.budget.currency
 
   <li class.unfunded={page.outcome is not none and @ranked?.is_funded != true}>
+    if page.outcome?.ranked.find_where(it => not it.is_funded) == level {
+      <strong class="cutoff">"The money runs out before this step"</strong>
+    }
     <div>
       <div class="row">
         <small class="level">{level_name(level)}</small>

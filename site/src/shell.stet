@@ -68,12 +68,8 @@ view OverviewLink(budget_id: Str) {
 
   <NavLink to={addresses.overview(budget_id)}>
     <Icon name={icons.inbox}/>
-    <span>
-      "Ladders "
-      if @to_review > 0 {
-        <span class="badge primary" title="To review">"{@to_review}"</span>
-      }
-    </span>
+    "Ladders"
+    if @to_review > 0 { <span class="badge" title="To review">"{@to_review}"</span> }
   </NavLink>
 }
 

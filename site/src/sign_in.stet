@@ -9,7 +9,7 @@ pub view SignInForm() {
   var is_joining = false
 
   <div class="card stack sign-in">
-    <h1>"Welcome"</h1>
+    <h2>"Welcome"</h2>
     if @is_joining {
       <JoinForm/>
     } else {
