@@ -34,6 +34,11 @@ pub fn Board.basis(self) -> Basis {
 }
 
 pub fn Board.lines(self) -> List<Line> {
+  claim result.size == @turns.size
+  claim every place, line in result {
+    line.rung == rungs(@turns)[place] and line.is_funded == (line.running_total <= @total)
+  }
+
   ranked = rungs(@turns)
   amounts = ranked.map(rung => @ladder_of(rung).steps[rung.level].amount)
   funded_count = funding.funded_count(amounts, @total)

@@ -14,6 +14,8 @@ pub table Role.rank(self) -> Int {
 
 pub fn is_director(rank: Int) -> Bool { rank >= Role.director.rank() }
 
+claim every role: Role { is_director(role.rank()) == (role is :director) }
+
 pub fn with_rank(rank: Int) -> Role {
   if is_director(rank) { :director } else { :member }
 }

@@ -111,6 +111,15 @@ pub fn only_accepted_steps_are_ranked(before: State, after: State) -> Bool {
     })
 }
 
+// What that rule adds up to, over all the rows. `State.rules` has every change proved to keep it.
+pub spec fn rankings_are_sound(db: State) -> Bool {
+  every budget_id: Text {
+    every department_id: Text { ranking_fits_ladder(db, budget_id, department_id) }
+  }
+}
+
+pub proof fn a_new_server_is_sound() { claim rankings_are_sound(State {}) }
+
 fn ranking_fits_ladder(db: State, budget_id: Str, department_id: Str) -> Bool {
   count = ranked_count(db.ranking(budget_id), department_id)
   ladder = opened(db.ladders.get((budget_id, department_id))) else return count == 0

@@ -181,6 +181,10 @@ pub State is saved_state.Stored {
     adopted =
       tx.keeps_rule("an adopted budget doesn't change", rules.adopted_budgets_stay(before, after))
     proved require adopted
+
+    if not tx.skips_proof {
+      proved require if rules.rankings_are_sound(before) { rules.rankings_are_sound(after) }
+    }
   }
 
   // These are rules too, and a new release also tests them on all the rows that it starts with.
