@@ -1,0 +1,103 @@
+#!/usr/bin/env python3
+"""Takes the built server through a large budget: 40 departments, each with the longest ladder."""
+import itertools, json, os, random, re, subprocess, time, urllib.request, uuid
+
+URL, PASSWORD = os.environ["URL"].rstrip("/"), "a-long-password"
+DEPARTMENTS, STEPS, TOTAL = 40, 20, 10**12
+
+
+def start_server():
+    settings = {"ADMIN_EMAIL": "dee@example.com", "ADMIN_PASSWORD": PASSWORD, "SMTP": "log"}
+    log = open("server.log", "a")
+    return subprocess.Popen(os.environ["PROGRAM"], env=os.environ | settings, stdout=log, stderr=log)
+
+
+def wait_for(attempt):
+    for _ in range(300):
+        try:
+            if result := attempt():
+                return result
+        except OSError:
+            pass
+        time.sleep(0.1)
+    raise TimeoutError(open("server.log").read())
+
+
+def new_client():
+    opener = urllib.request.build_opener(urllib.request.HTTPCookieProcessor())
+
+    def call(export, **arguments):
+        headers = {"Content-Type": "application/json", "Idempotency-Key": str(uuid.uuid4())}
+        body = json.dumps(arguments).encode()
+        request = urllib.request.Request(f"{URL}/_calls/{export}", body, headers)
+        return json.loads(opener.open(request, timeout=30).read() or "null")
+
+    return call
+
+
+def signed_in(email):
+    wait_for(lambda: urllib.request.urlopen(f"{URL}/healthz"))
+    client = new_client()
+    client("account/sign_in", email=email, password=PASSWORD)
+    return client
+
+
+def invite_head(director):
+    director("people/invite", name="Ann", email="ann@example.com", role="member")
+    code = wait_for(lambda: re.search(r"/reset#([\w.-]+)", open("server.log").read()))[1]
+    new_client()("reset/set_password", code=code, password=PASSWORD)
+    head_id = next(person["id"] for person in director("people/list") if person["name"] == "Ann")
+    return signed_in("ann@example.com"), head_id
+
+
+def accept_ladder(director, head, ladder_id, amounts):
+    steps = [
+        {"id": level, "title": "t" * 80, "amount": amount, "buys": "b" * 1000}
+        for level, amount in enumerate(amounts)
+    ]
+    head("ladders/save", id=ladder_id, change={"was": [], "now": steps})
+    head("ladders/hand_in", id=ladder_id, revision=1)
+    director("reviews/accept", id=ladder_id, revision=2)
+
+
+def rank_budget():
+    """Returns the budget's id, its turns, and each department's amounts."""
+    director = signed_in("dee@example.com")
+    head, head_id = invite_head(director)
+    budget_id = director("budgets/add", terms={"name": "2028", "total": TOTAL}, currency="USD")
+    amounts = {}
+    for number in range(DEPARTMENTS):
+        id = director("departments/add", details={"name": f"{number:02}", "head_id": head_id})
+        amounts[id] = [random.randint(1, TOTAL // 200) for _ in range(STEPS)]
+        accept_ladder(director, head, {"budget_id": budget_id, "department_id": id}, amounts[id])
+
+    turns = list(amounts) * STEPS
+    random.shuffle(turns)
+    seen = {"turns": [], "revisions": [[id, 3] for id in amounts], "total": TOTAL}
+    director("ranking/arrange", budget_id=budget_id, seen=seen, turns=turns)
+    return budget_id, turns, amounts
+
+
+def check_funding(budget_id, turns, amounts):
+    director, head = signed_in("dee@example.com"), signed_in("ann@example.com")
+    costs = [amounts[id][turns[:place].count(id)] for place, id in enumerate(turns)]
+    sums = list(itertools.accumulate(costs))
+    standings = director("overview/one", budget_id=budget_id)["standings"]
+    for id, standing in zip(amounts, standings, strict=True):
+        places = [place for place, turn in enumerate(turns) if turn == id]
+        assert standing["funded"] == sum(costs[place] for place in places if sums[place] <= TOTAL)
+        outcome = head("ladders/one", budget_id=budget_id, department_id=id)["outcome"]
+        assert outcome["shortfall"] == min(sums[p] - TOTAL for p in places if sums[p] > TOTAL)
+
+
+def with_server(work, *arguments):
+    server = start_server()
+    try:
+        return work(*arguments)
+    finally:
+        server.kill()
+        server.wait()
+
+
+random.seed(1)
+with_server(check_funding, *with_server(rank_budget))
