@@ -1,5 +1,6 @@
 import test_tabs { css }
 import server/scenarios { becomes_true, wait }
+import ./departments { add_department }
 import ./main { play }
 import ./town { Town, look_at, ranked_town, reject, roads_steps, seen_by, submit, write }
 import ./ladders
@@ -69,5 +70,25 @@ test "a late Reopen doesn't undo a newer adoption" {
     wait(1m)
     adopt_as_seen(town)
     expect town.director.send(reopening) fails e and e.code == "changed_elsewhere"
+  })
+}
+
+test "a director is told of unranked steps before they adopt" with test_tabs {
+  play(() => {
+    town = ranked_town()
+    town.rank("pr")
+    office = town.director.open_tab("/")
+    office.click("Adopt")
+    expect office.has_text(css("dialog"), "This funds 2 steps for $700. It leaves out 3 steps")
+  })
+}
+
+test "a department that's added later isn't listed in an adopted budget" {
+  play(() => {
+    town = ranked_town()
+    adopt_as_seen(town)
+    _ = add_department(town.director, "Zoo", none)
+    standings = town.director.send(Server.overview.one(town.budget_id)).standings
+    expect standings.map(it => it.department) == ["Parks", "Roads"]
   })
 }

@@ -37,7 +37,8 @@ pub fn standings(db: State, user: User, budget_id: Str) -> List<Standing> {
   var found = List<Standing>()
   for (department_id, department) in db.departments.all_by(it => it.name).to_list() {
     ladder = ladders.shown(db, user, LadderId { budget_id, department_id })
-    if department.is_retired and ladder.status is none { continue }
+    may_start = not department.is_retired and not db.is_adopted(budget_id)
+    if ladder.status is none and not may_start { continue }
     found.push(
       Standing(ladder, funded_lines.count(line => line.rung.department_id == department_id))
     )

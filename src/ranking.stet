@@ -51,17 +51,14 @@ export mutation arrange(
     message: "The ranking, a ladder or the total has just changed, so that wasn't saved. Look again.",
   )
 
-  if not turns.all(
-    department_id => ranked_count(turns, department_id)
-      <= rankable_count(db, user, LadderId { budget_id, department_id })
-  ) {
+  if not turns.all(id => ranked_count(turns, id) <= rankable_count(db, user, budget_id, id)) {
     fail calls.invalid("Only the steps of accepted ladders can be ranked, and each only once.")
   }
 
   db.rankings.put(budget_id, turns)
 }
 
-fn rankable_count(db: State, user: User, id: LadderId) -> Int {
-  ladder = access.ladder(db, user, id) else return 0
+fn rankable_count(db: State, user: User, budget_id: Str, department_id: Str) -> Int {
+  ladder = access.ladder(db, user, LadderId { budget_id, department_id }) else return 0
   if ladder.status == :accepted { ladder.steps.size } else { 0 }
 }

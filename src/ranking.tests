@@ -277,3 +277,16 @@ test "the spreadsheet has the ranking as it's saved, whatever total is being tri
     expect sheet.lines()[4] == "4,Roads,Extra 1,Paving,Paving for a year.,180,1130,No"
   })
 }
+
+test "a trial can still be ended once the ranking has emptied" with test_tabs {
+  play(() => {
+    town = ranked_town()
+    town.rank("p")
+    tab = town.director.open_tab("/")
+    tab.type("Try another total", "500")
+    choose(tab, "Mowing (Parks)", "Take out of the ranking")
+    expect tab.is_disabled("Adopt")
+    tab.click("Put the line back")
+    expect figures(tab) == ["$1,000", "$0", "$1,000"]
+  })
+}

@@ -13,7 +13,14 @@ pub view AdoptionButton(budget: ShownBudget, board: Board, is_disabled: Bool) {
 
   fn adopt() {
     funded = board.lines().count(line => line.is_funded).with_noun("step", "steps")
-    detail = "This funds {funded} for {money(board.funded_cost(), budget.currency)}. Nobody can then change a ladder, the ranking or the total, unless a director reopens the budget."
+    waiting = board.waiting().size
+    left_out = if waiting == 0 {
+      ""
+    } else {
+      " It leaves out {waiting.with_noun("step", "steps")} that you haven't ranked."
+    }
+
+    detail = "This funds {funded} for {money(board.funded_cost(), budget.currency)}.{left_out} Nobody can then change a ladder, the ranking or the total, unless a director reopens the budget."
     if await dialog.confirm("Adopt {budget.terms.name}?", detail, accept: "Adopt it") {
       await Server.adoption.adopt(budget.id, @adopting.seen)
     }

@@ -71,7 +71,7 @@ view RankingScreen(budget_id: Text) at "/budgets/{budget_id}/ranking" in Shell {
       <AdoptionButton budget={@budget} board={@page.board} is_disabled={@shown != @page.board}/>
     </header>
     <FundingFigures board={@shown} currency={@budget.currency}/>
-    if not @board.turns.is_empty() {
+    if not @board.turns.is_empty() or @trial_total is not none {
       <div>
         <FundingBar
           board={@shown}
