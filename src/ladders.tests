@@ -121,6 +121,17 @@ test "a retired department can't start a ladder" {
   })
 }
 
+test "a previous draft isn't shown to a director, or to another head" {
+  play(() => {
+    Town { director, ann, bo, parks, .. } = new_town()
+    write(ann, parks, parks_steps())
+    asking = Server.ladders.previous(add_budget(director, "2029", 1), parks.department_id)
+    expect ann.send(asking)?.steps == parks_steps()
+    expect director.send(asking) is none
+    expect bo.send(asking) fails e and e.kind is :not_found
+  })
+}
+
 // ## Through the page
 
 fn fill_in(tab: BrowserTab, level: Str, title: Str, amount: Str) {
