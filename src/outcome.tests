@@ -20,6 +20,7 @@ test "each head sees what's funded, and what would reach their next step" with t
     expect parks.is_visible("2 of 3 steps")
       and parks.is_visible("More in the budget would fund “Flowers”")
     expect parks.texts(css(".cutoff + div h3")) == ["Flowers"]
+    expect parks.texts(css(".unfunded h3")) == ["Flowers"]
 
     town.set_total(1_149)
     expect becomes_true(15s, () => figures(parks) == ["$300", "$570", "$550", "$1"])
