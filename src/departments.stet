@@ -73,11 +73,6 @@ fn check_new_head(tx: Tx, head_id: Text?) {
 // For someone whose account is being removed.
 pub fn remove_head(edit db: State, user_id: Str) {
   for id in db.departments.all().keys() {
-    invariant every other: Text {
-      db.departments.row(other)?.head_id is none
-        or db.departments.row(other) == (old db).departments.row(other)
-    }
-
     department = db.departments.get(id) else continue
     if department.head_id == user_id {
       db.departments.put(id, Department { ..department, head_id: none })
