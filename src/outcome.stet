@@ -11,6 +11,7 @@ pub data Outcome { ranked: List<RankedStep>, shortfall: Int? }
 pub fn of(turns: [Text], amounts: [Amount], total: Size, department_id: Str) -> Outcome {
   require amounts.size == turns.size
   claim result.ranked.size == turns.count(id => id == department_id)
+  claim every i in 1..result.ranked.size { result.ranked[i - 1].place < result.ranked[i].place }
   claim every step in result.ranked {
     turns.get(step.place) == department_id
       and step.is_funded == (amounts[..step.place + 1].sum() <= total)
