@@ -1,7 +1,9 @@
 // Ladders leave the ranking, and a director puts them back.
 import calls { Seen }
+import random
 import test_tabs { BrowserTab, css }
 import server/scenarios { TestClient }
+import ../share/funding { Amount }
 import ../share/steps { Step }
 import ./departments { add_department }
 import ./ladders
@@ -9,7 +11,7 @@ import ./main { play }
 import ./people { invited }
 import ./ranking
 import ./state { LadderId }
-import ./town { Town, approve, figures, new_town, reject, steps_of, submit }
+import ./town { Town, approve, figures, look_at, new_town, reject, steps_of, submit, write }
 
 with scenarios
 
@@ -101,5 +103,83 @@ test "two returned ladders are put back in the order that they left" with test_t
     expect city.town.ranked_titles() == first_ranking
     expect tab.is_visible("Roads has its places back.") and figures(tab)[1] == "$1,000"
     expect city.roads.shortfall() == 250 and city.library.shortfall() == 300
+  })
+}
+
+// ## Against a plain list
+
+type Who = parks | roads | library
+type Length = Int where 1 <= it <= 3
+type Action = send_back(Who) | rewrite(Who, Length) | put_back(Who) | put_back_and_undo(Who)
+type Actions = List<Action> where 8 <= it.size <= 16
+
+fn numbered_steps(who: Who, length: Length, amount: Amount) -> List<Step> {
+  List.filled_by(length, id => Step { id, title: "{who.name}{id}", amount, buys: "Something." })
+}
+
+// `order` is the director's, less the places that shorter ladders have given up.
+data Model { order: List<(Who, Int)>, out: List<Who> = [] }
+
+fn Model.ranked(self) -> List<(Who, Int)> { @order.filter(((who, _)) => not @out.has(who)) }
+
+fn Model.titles(self) -> Text {
+  @ranked().map(((who, level)) => "{who.name}{level}").join(" ")
+}
+
+fn Model.places(self, who: Who) -> Text {
+  ranked = @ranked()
+  List.filled_by(ranked.size, i => i).filter(i => ranked[i].0 == who).map(i => "{i + 1}").join(", ")
+}
+
+fn Model.with_back(self, back: Who, length: Int) -> Model {
+  Model {
+    order: @order.filter(((who, level)) => who != back or level < length),
+    out: @out.filter(who => who != back),
+  }
+}
+
+test "however ladders leave and come back, the ranked steps stay in the director's order" (
+  seed: u32,
+  actions: Actions,
+) with test_tabs {
+  set_time_limit(5m)
+  play(() => {
+    city = ranked_city()
+    (offices, tab) = (city.offices("prl"), city.town.director.open_tab("/"))
+    var turns: List<Who> = Who.all[..] + Who.all, rng = random.new(seed)
+    rng.shuffle(edit turns)
+    for who in Who.all { city.accept(offices[Int(who)], numbered_steps(who, 2, 100)) }
+    city.rank(turns.map(who => Text(who.name[..1])).join(""))
+
+    var model = Model {
+      order: List.filled_by(
+        turns.size,
+        i => (turns[i], Int(turns[..i].count(it => it == turns[i]))),
+      ),
+    }
+
+    for i, action in actions + Who.all.map(who => Action.put_back(who)) {
+      match action {
+        :send_back(who) | :rewrite(who, _) => {
+          office = offices[Int(who)]
+          if action is :rewrite(_, length) {
+            write(office.head, office.id, numbered_steps(who, length, amount: i + 1))
+          } else {
+            reject(city.town.director, office.id)
+          }
+
+          city.accept(office, look_at(office.head, office.id).steps)
+          model.out.push(who)
+        }
+        :put_back(who) | :put_back_and_undo(who) => if model.out.has(who) {
+          office = offices[Int(who)]
+          next = model.with_back(who, look_at(office.head, office.id).steps.size)
+          expect put_back(tab, office) == next.places(who)
+          if action is :put_back(_) { model = next } else { tab.click("Undo") }
+        }
+      }
+
+      expect city.town.ranked_titles() == model.titles()
+    }
   })
 }
