@@ -1,31 +1,31 @@
 # Notes
 
 ## Open questions
-- **Does new wording take a ladder out of the ranking?** The brief only says that new amounts do. Here any change to the steps does, since the director accepted those words for that money.
-- **May a head see other departments' requests?** The brief doesn't say, and here they may not. What they're told it would take to reach their next step does reveal the sum of the steps ahead of it.
-- **May a director head a department?** Here only if another director names them, and another director then has to accept what they write. Otherwise "only a head" wouldn't bind a director.
+None.
 
 ## Rules that always hold
 Who may see and do what:
 - A **finance director** opens budgets, sets the total available, adds departments, names their heads and manages accounts. They accept or return ladders, and rank the steps.
 - A **department head** writes and hands in their departments' ladders, and sees which of those steps are funded.
 - Someone who heads nothing sees no budget, and a visitor sees only the sign-in form.
-- A head never sees another department's steps, or the notes about them.
+- A head never sees another department's steps, or the notes about them. What would reach their next step does reveal the sum of those ahead of it.
 - Nobody but its head sees the steps of a draft.
 
 Ladders:
 - A ladder starts with the department's minimum, and every step says what it costs and what it buys.
 - Only a department's head can change its steps, or hand them in.
-- Nobody can name themselves a head.
+- Nobody can name themselves a head, so a director who heads a department needs another to name them.
 - Only a director accepts or returns a ladder, and only as it was handed in.
 - Nobody accepts a ladder that they wrote.
-- Changing a ladder takes all of its steps out of the ranking until it's accepted again. The other departments' steps keep their order.
+- Changing a ladder, even just its wording, takes all of its steps out of the ranking until it's accepted again. The other departments' steps keep their order.
 - A ladder's history is never rewritten.
 
 The ranking and the money:
 - Only a director ranks steps, or sets the total.
 - The ranking has only steps of accepted ladders, and has each at most once.
 - No step is ranked ahead of its department's earlier steps, or without them.
+- When ladders leave and are all put back unchanged, with no other rearranging, the ranking and its funding are exactly as before. That holds in whatever order they left and came back, and meanwhile the ranked steps are in their old order.
+- Putting a ladder back never reorders the steps that are already ranked.
 - Funding stops at the first step that doesn't fit, even if a later one would. No step is funded in part.
 - What's funded never comes to more than the total available.
 - The amount that a head is told would reach their next step is enough, and nothing less is.

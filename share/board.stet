@@ -1,5 +1,6 @@
 // The ranking as a director sees it. The page lays it out too, so that a move shows at once.
 import ./funding
+import ./lineup { Lineup }
 import ./steps { Step }
 import ./turns { Rung, ranked_count, rungs }
 
@@ -9,10 +10,10 @@ pub data AcceptedLadder {
   color: Int,
   revision: Int,
   steps: List<Step>,
-  former_places: List<Size>,
 }
 
-pub data Board { turns: List<Text>, ladders: List<AcceptedLadder>, total: Size }
+// `lineup` is as it was saved, so fit it to `turns` before putting a ladder back.
+pub data Board { turns: List<Text>, lineup: Lineup, ladders: List<AcceptedLadder>, total: Size }
 
 // What a change to the ranking rests on. It's refused if any of this has changed meanwhile.
 pub data Basis { turns: List<Text>, revisions: List<(Text, Int)>, total: Int }

@@ -119,10 +119,3 @@ pub fn places_of(turns: [Text], department_id: Str) -> List<Size> {
 
   places
 }
-
-// Gives a department the places that it had, or the last ones if the ranking is shorter now.
-pub fn put_back(turns: [Text], department_id: Str, places: [Size]) -> List<Text> {
-  var restored: List<Text> = turns
-  for place in places { restored.insert(min(place, restored.size), department_id) }
-  restored
-}

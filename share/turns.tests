@@ -36,12 +36,3 @@ test "the rest are added level by level" {
 
   expect spelled(with_rest(ranking("a"), waiting)) == "a0 b0 a1 b1 a2"
 }
-
-test "putting a department back undoes taking it out" (picks: List<u8>) {
-  turns = picks.map(pick => Text("{pick % 3}"))
-  expect put_back(without(turns, "1"), "1", places_of(turns, "1")) == turns
-}
-
-test "places beyond the end become the last ones" {
-  expect spelled(put_back(ranking("b"), "a", [0, 5, 9])) == "a0 b0 a1 a2"
-}

@@ -21,11 +21,10 @@ pub fn board_of(db: State, user: User, budget_id: Str) -> Board {
       color: department.color,
       revision: ladder.revision,
       steps: ladder.steps,
-      former_places: ladder.former_places[..min(ladder.former_places.size, ladder.steps.size)],
     })
   }
 
-  Board { turns: db.ranking(budget_id), ladders: accepted, total }
+  Board { turns: db.ranking(budget_id), lineup: db.lineup(budget_id), ladders: accepted, total }
 }
 
 export query one(staff: Staff, db: State, budget_id: Text) -> RankingPage {

@@ -42,6 +42,7 @@ pub fn adopted_budgets_stay(before: State, after: State) -> Bool {
   )
     and after.ladders.all_changes(before.ladders, ((id, _), _, _) => not before.is_adopted(id))
     and after.rankings.all_changes(before.rankings, (id, _, _) => not before.is_adopted(id))
+    and after.lineups.all_changes(before.lineups, (id, _, _) => not before.is_adopted(id))
 }
 
 // ## Ladders
@@ -92,6 +93,16 @@ pub fn only_directors_rank(before: State, after: State, tx: Tx) -> Bool {
     (was, now) = (before.ranking(budget_id), after.ranking(budget_id))
     is_director(tx.role)
       or was.any(id => before.is_head(tx.user_id, id) and now == without(was, id))
+  })
+}
+
+// All that a head can do to a lineup is mark their own department as out.
+pub fn heads_leave_places_alone(before: State, after: State, tx: Tx) -> Bool {
+  after.lineups.all_changes(before.lineups, (budget_id, _, now) => {
+    if is_director(tx.role) { return true }
+    ranking = before.ranking(budget_id)
+    was = before.lineup(budget_id).fitted_to(ranking)
+    ranking.any(id => before.is_head(tx.user_id, id) and now == was.after_leaving(id))
   })
 }
 

@@ -7,6 +7,7 @@ import server/private_rows { Private }
 import server/saved_state
 import server/store
 import ../share/funding { Total }
+import ../share/lineup { Lineup }
 import ../share/steps { Step, Steps }
 import ../share/turns
 import ./roles { Role }
@@ -74,6 +75,9 @@ pub type State {
   pub rankings: store.Table<Text, List<Text>> = store.Table(),  // each budget's turns
   pub ladders: store.Table<(Text, Text), Private<Ladder>> = store.Table(),  // by LadderId.key
   pub history: store.Table<(Text, Text, Text), Private<Event>> = store.Table(),  // by that and id
+
+  // By budget id. These keep the places of the ladders that have left the rankings.
+  pub lineups: store.Table<Text, Lineup> = store.Table(),
 }
 
 pub State is store.Tables
@@ -96,11 +100,17 @@ pub fn State.is_adopted(self, budget_id: Str) -> Bool {
 
 pub fn State.ranking(self, budget_id: Str) -> List<Text> { @rankings.get(budget_id) else [] }
 
-// Every change to a ladder takes its steps out of the ranking.
+// Rearranging the ranking leaves this as it was, so undoing a change loses no ladder's places.
+pub fn State.lineup(self, budget_id: Str) -> Lineup {
+  @lineups.get(budget_id) else Lineup { turns: @ranking(budget_id) }
+}
+
+// Every change to a ladder takes its steps out of the ranking. The lineup keeps their places.
 pub fn State.put_ladder(edit self, id: LadderId, take ladder: Ladder) {
   ranking = @ranking(id.budget_id)
   if ranking.has(id.department_id) {
-    ladder.former_places = turns.places_of(ranking, id.department_id)
+    lineup = @lineup(id.budget_id).fitted_to(ranking)
+    @lineups.put(id.budget_id, lineup.after_leaving(id.department_id))
     @rankings.put(id.budget_id, turns.without(ranking, id.department_id))
   }
 
@@ -127,7 +137,15 @@ pub State is saved_state.Stored {
   // nothing is saved. `proved require` has `stet prove` show that no mutation breaks it.
   fn rules(before: State, after: State, edit tx: saved_state.Tx) {
     // A new table won't compile until it's listed here, as a reminder to give it a rule.
-    State { names: _, departments: _, budgets: _, rankings: _, ladders: _, history: _ } = after
+    State {
+      names: _,
+      departments: _,
+      budgets: _,
+      rankings: _,
+      ladders: _,
+      history: _,
+      lineups: _,
+    } = after
 
     tx.guard_rule(
       "only a director sets someone else's name",
@@ -177,6 +195,12 @@ pub State is saved_state.Stored {
     ranking =
       tx.keeps_rule("only a director ranks steps", rules.only_directors_rank(before, after, tx))
     proved require ranking
+
+    places = tx.keeps_rule(
+      "a head changes no ladder's kept places",
+      rules.heads_leave_places_alone(before, after, tx),
+    )
+    proved require places
 
     adopted =
       tx.keeps_rule("an adopted budget doesn't change", rules.adopted_budgets_stay(before, after))

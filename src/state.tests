@@ -137,6 +137,19 @@ test "only a director ranks steps" {
   expect broken_rule("bo", with_ranking(), db => db.rankings.put("2028", [])) == rule
 }
 
+test "a head changes no ladder's kept places" {
+  rule = "a head changes no ladder's kept places"
+  other = Lineup { turns: ["parks"], out: ["parks"] }
+  expect broken_rule("dee", with_ranking(), db => db.lineups.put("2028", other)) is none
+  expect broken_rule("ann", with_ranking(), db => db.lineups.put("2028", other)) == rule
+
+  var left = with_ranking()
+  set_ladder(edit left, :returned)
+  expect broken_rule("bo", with_ranking(), db => db.lineups.put("2028", left.lineup("2028")))
+    == rule
+  expect broken_rule("ann", left, db => db.lineups.remove("2028")) == rule
+}
+
 test "only the steps of accepted ladders are ranked" {
   rule = "only the steps of accepted ladders are ranked"
   expect broken_rule("dee", with_ladder(:handed_in), db => db.rankings.put("2028", ["parks"]))
@@ -159,6 +172,8 @@ test "an adopted budget doesn't change" {
   before.budgets.put("2028", Budget { ..sample_budget(), adopted_at: Moment.epoch() })
   expect broken_rule("ann", before, db => set_ladder(edit db, :draft, amount: 200)) == rule
   expect broken_rule("dee", before, db => db.rankings.put("2028", ["parks"])) == rule
+  expect broken_rule("dee", before, db => db.lineups.put("2028", Lineup { turns: ["parks"] }))
+    == rule
   expect broken_rule("dee", before, db => _ =
       db.budgets.update("2028", it => { it.terms.total = 5 }))
     == rule

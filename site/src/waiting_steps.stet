@@ -1,13 +1,15 @@
 // The next step of each accepted ladder that isn't all in the ranking yet.
 import icons { Icon }
 import ../../share/board { AcceptedLadder, Board }
+import ../../share/lineup { Lineup }
 import ../../share/steps { level_name }
-import ../../share/turns { put_back, ranked_count, with_rest }
+import ../../share/turns { places_of, ranked_count, with_rest }
 import ./labels { DepartmentName, money }
 import ./ranked_list { Rearrangement }
 
 pub view WaitingSteps(board: Board, currency: Str, on.arrange: Rearrangement) {
   live waiting = board.waiting()
+  live lineup = board.lineup.fitted_to(board.turns)
 
   fn rank_the_rest() {
     news = "Added {@waiting.size.with_noun("step", "steps")} at the end, level by level."
@@ -22,22 +24,15 @@ pub view WaitingSteps(board: Board, currency: Str, on.arrange: Rearrangement) {
     </hgroup>
     <ul class="list">
       for ladder in board.ladders {
-        <NextStep board={board} ladder={ladder} currency={currency} on.arrange={on.arrange(value)}/>
+        <NextStep board={board} lineup={@lineup} ladder={ladder} currency={currency} on.arrange={on.arrange(value)}/>
       }
     </ul>
     <button on.click={rank_the_rest()}>"Rank them all, minimums first"</button>
   </div>
 }
 
-view NextStep(board: Board, ladder: AcceptedLadder, currency: Str, on.arrange: Rearrangement) {
+view NextStep(board: Board, lineup: Lineup, ladder: AcceptedLadder, currency: Str, on.arrange: Rearrangement) {
   live level = ranked_count(board.turns, ladder.department_id)
-
-  fn restore() {
-    on.arrange(Rearrangement {
-      turns: put_back(board.turns, ladder.department_id, ladder.former_places),
-      news: "{ladder.department} has its places back.",
-    })
-  }
 
   step = ladder.steps.get(@level) else return
 
@@ -46,10 +41,8 @@ view NextStep(board: Board, ladder: AcceptedLadder, currency: Str, on.arrange: R
       <small><DepartmentName name={ladder.department} color={ladder.color}/></small>
       <strong>{step.title}</strong>
       <small class="number">"{level_name(@level)} · {money(step.amount, currency)}"</small>
-      if @level == 0 and not ladder.former_places.is_empty() {
-        <button class="link" on.click={restore()}>
-          "Put the ladder back at {ladder.former_places.map(place => "{place + 1}").join(", ")}"
-        </button>
+      if lineup.out.has(ladder.department_id) {
+        <PutBackButton lineup={lineup} ladder={ladder} on.arrange={on.arrange(value)}/>
       }
     </div>
     <button
@@ -60,4 +53,17 @@ view NextStep(board: Board, ladder: AcceptedLadder, currency: Str, on.arrange: R
       <Icon name={icons.plus}/>"Rank"
     </button>
   </li>
+}
+
+view PutBackButton(lineup: Lineup, ladder: AcceptedLadder, on.arrange: Rearrangement) {
+  live turns = lineup.after_putting_back(ladder.department_id, ladder.steps.size).ranking()
+  live places = places_of(@turns, ladder.department_id)
+
+  fn restore() {
+    on.arrange(Rearrangement { turns: @turns, news: "{ladder.department} has its places back." })
+  }
+
+  <button class="link" on.click={restore()}>
+    "Put the ladder back at {@places.map(place => "{place + 1}").join(", ")}"
+  </button>
 }
