@@ -1,8 +1,9 @@
 // Ladders leave the ranking, and a director puts them back.
-import calls { Seen }
+import calls { Edit, Seen }
 import random
+import tasks
 import test_tabs { BrowserTab, css }
-import server/scenarios { TestClient }
+import server/scenarios { TestClient, becomes_true, kill, start, wait }
 import ../share/funding { Amount }
 import ../share/steps { Step }
 import ./departments { add_department }
@@ -78,14 +79,27 @@ fn City.accept(self, office: Office, steps: List<Step>) {
   approve(@town.director, office.id)
 }
 
+// Returns each ladder in turn, and accepts it again unchanged.
+fn City.send_round(self, letters: Str) {
+  for office in @offices(letters) {
+    reject(@town.director, office.id)
+    @accept(office, office.steps)
+  }
+}
+
+// The places that each offer names.
+fn offers(tab: BrowserTab, within: Str = ".waiting") -> List<Text> {
+  tab.texts(css("{within} .link")).map(offer => offer.replace("Put the ladder back at ", ""))
+}
+
 // Presses a department's offer, and returns the places that it named.
 fn put_back(tab: BrowserTab, office: Office) -> Text {
   tab.reload()
   row = tab.texts(css(".waiting small:first-child")).find(office.name) else panic("isn't waiting")
-  button = css(".waiting li:nth-child({row + 1}) .link")
-  offer = tab.texts(button).join("")
-  tab.click(button)
-  offer.replace("Put the ladder back at ", "")
+  item = ".waiting li:nth-child({row + 1})"
+  [places] = offers(tab, within: item) else panic("has no offer")
+  tab.click(css("{item} .link"))
+  places
 }
 
 test "two returned ladders are put back in the order that they left" with test_tabs {
@@ -103,6 +117,172 @@ test "two returned ladders are put back in the order that they left" with test_t
     expect city.town.ranked_titles() == first_ranking
     expect tab.is_visible("Roads has its places back.") and figures(tab)[1] == "$1,000"
     expect city.roads.shortfall() == 250 and city.library.shortfall() == 300
+  })
+}
+
+test "two returned ladders are put back in the other order" with test_tabs {
+  play(() => {
+    city = ranked_city()
+    city.send_round("pr")
+    tab = city.town.director.open_tab("/")
+    expect put_back(tab, city.roads) == "1, 3"
+    expect city.town.ranked_titles() == "Potholes Weekdays Paving Saturdays"
+    expect put_back(tab, city.parks) == "1, 4"
+    expect city.town.ranked_titles() == first_ranking
+  })
+}
+
+test "an emptied ranking comes back after a restart, in every order" with test_tabs {
+  set_time_limit(5m)
+  leaving = each("prl", "plr", "rpl", "rlp", "lpr", "lrp")
+  returning = each("prl", "plr", "rpl", "rlp", "lpr", "lrp")
+  play(() => {
+    city = ranked_city()
+    for office in city.offices(leaving) {
+      write(office.head, office.id, office.steps.map(step => Step { ..step, buys: "New words." }))
+    }
+
+    expect city.town.ranked_titles() == ""
+    kill()
+    start([])
+    tab = city.town.director.open_tab("/budgets/{city.town.budget_id}/ranking")
+    for office in city.offices(returning) {
+      city.accept(office, look_at(office.head, office.id).steps)
+      _ = put_back(tab, office)
+    }
+
+    expect city.town.ranked_titles() == first_ranking
+  })
+}
+
+test "a ladder leaves while another is still out" with test_tabs {
+  play(() => {
+    city = ranked_city()
+    city.send_round("pr")
+    tab = city.town.director.open_tab("/")
+    _ = put_back(tab, city.parks)
+    city.send_round("l")
+    expect put_back(tab, city.roads) == "2, 4"
+    expect city.town.ranked_titles() == "Mowing Potholes Pool Paving"
+    expect put_back(tab, city.library) == "3, 6"
+    expect city.town.ranked_titles() == first_ranking
+  })
+}
+
+test "a shorter ladder gives up its last place, and a longer one's new step waits" with test_tabs {
+  play(() => {
+    city = ranked_city()
+    city.accept(city.parks, steps_of([("Mowing", 300)]))
+    city.accept(city.roads, steps_of([("Potholes", 400), ("Paving", 250), ("Signs", 30)]))
+    tab = city.town.director.open_tab("/")
+    for office in city.offices(each("pr", "rp")) { _ = put_back(tab, office) }
+    expect city.town.ranked_titles() == "Mowing Potholes Weekdays Paving Saturdays"
+    expect tab.texts(css(".waiting strong")) == ["Signs"] and offers(tab).is_empty()
+    expect figures(tab)[1] == "$900" and city.roads.shortfall() == 150
+  })
+}
+
+test "putting a ladder back is undone, and it keeps its places" with test_tabs {
+  play(() => {
+    city = ranked_city()
+    city.send_round("pr")
+    tab = city.town.director.open_tab("/")
+    _ = put_back(tab, city.parks)
+    tab.click("Undo")
+    expect city.town.ranked_titles() == "Weekdays Saturdays"
+    for office in city.offices("rp") { _ = put_back(tab, office) }
+    expect city.town.ranked_titles() == first_ranking
+  })
+}
+
+test "ranking the waiting steps is undone, and their ladders keep their places" with test_tabs {
+  play(() => {
+    city = ranked_city()
+    city.send_round("pr")
+    tab = city.town.director.open_tab("/")
+    tab.click("Rank them all, minimums first")
+    tab.click("Undo")
+    for office in city.offices("pr") { _ = put_back(tab, office) }
+    expect city.town.ranked_titles() == first_ranking
+  })
+}
+
+test "after a move, a ladder takes the places that it's offered" with test_tabs {
+  play(() => {
+    city = ranked_city()
+    city.send_round("p")
+    city.rank("rllr")
+    expect put_back(city.town.director.open_tab("/"), city.parks) == "1, 4"
+    expect city.town.ranked_titles() == "Mowing Potholes Weekdays Pool Saturdays Paving"
+  })
+}
+
+test "ladders that leave after a move come back to the ranking as it was moved" with test_tabs {
+  play(() => {
+    city = ranked_city()
+    city.send_round("p")
+    city.rank("lrrl")
+    city.send_round("rl")
+    tab = city.town.director.open_tab("/")
+    for office in city.offices(each("rl", "lr")) { _ = put_back(tab, office) }
+    expect city.town.ranked_titles() == "Weekdays Potholes Paving Saturdays"
+  })
+}
+
+test "steps that a director takes out by hand aren't offered their places" with test_tabs {
+  play(() => {
+    city = ranked_city()
+    city.send_round("r")
+    city.rank("ll")
+    tab = city.town.director.open_tab("/")
+    expect tab.texts(css(".waiting strong")) == ["Mowing", "Potholes"] and offers(tab) == ["1, 3"]
+  })
+}
+
+test "an offer follows a press that hasn't been saved yet" with test_tabs {
+  play(() => {
+    city = ranked_city()
+    city.send_round("pl")
+    tab = city.town.director.open_tab("/")
+    tab.set_network(each(:late_request(3s), :lost_request(1), :lost_reply(1)))
+    expect offers(tab) == ["2, 4", "1, 3"]
+    tab.click("Put the ladder back at 1, 3")
+    tab.click("Put the ladder back at 3, 6")
+    wait(45s)
+    expect city.town.ranked_titles() == first_ranking
+  })
+}
+
+test "a press that another ladder's leaving overtakes is refused, and loses no places"
+    with test_tabs {
+  play(() => {
+    city = ranked_city()
+    city.send_round("p")
+    tab = city.town.director.open_tab("/")
+    tab.set_network(:late_request(5s), only: "/_calls/ranking/arrange")
+    tab.click("Put the ladder back at 1, 4")
+    city.send_round("r")
+    expect becomes_true(20s, () => tab.has_text(css("body"), "so that wasn't saved"))
+    tab.set_network(:ok)
+    wait(10s)
+    expect city.town.ranked_titles() == "Weekdays Saturdays"
+    for office in city.offices("pr") { _ = put_back(tab, office) }
+    expect city.town.ranked_titles() == first_ranking
+  })
+}
+
+test "ladders that leave at once all keep their places, even if the server crashes" {
+  set_time_limit(5m)
+  play(() => {
+    city = ranked_city()
+    (offices, before) = (city.offices("prl"), city.town.board().turns)
+    _ = simulate(() => tasks.map_index(offices.size, i => {
+      change = Edit.of(offices[i].steps, steps_of([("Less", 1), ("More", 2)]))
+      offices[i].head.post_call(Server.ladders.save(offices[i].id, change))
+    }))
+
+    board = city.town.board()
+    expect board.lineup.fitted_to(board.turns).turns == before
   })
 }
 
