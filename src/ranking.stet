@@ -5,6 +5,7 @@ import ../share/board { AcceptedLadder, Basis, Board }
 import ../share/turns { ranked_count }
 import ./access
 import ./budgets { ShownBudget }
+import ./former_places
 import ./state { LadderId, State }
 
 pub data RankingPage { budget: ShownBudget, board: Board }
@@ -24,7 +25,8 @@ pub fn board_of(db: State, user: User, budget_id: Str) -> Board {
     })
   }
 
-  Board { turns: db.ranking(budget_id), lineup: db.lineup(budget_id), ladders: accepted, total }
+  lineup = former_places.added_to_lineup(db, user, budget_id)
+  Board { turns: db.ranking(budget_id), lineup, ladders: accepted, total }
 }
 
 export query one(staff: Staff, db: State, budget_id: Text) -> RankingPage {
@@ -45,8 +47,9 @@ export mutation arrange(
 ) {
   user = User.of_staff(staff)
   _ = access.open_budget(db, user, budget_id)
+  board = board_of(db, user, budget_id)
   seen.check_unchanged(
-    board_of(db, user, budget_id).basis(),
+    board.basis(),
     message: "The ranking, a ladder or the total has just changed, so that wasn't saved. Look again.",
   )
 
@@ -54,6 +57,8 @@ export mutation arrange(
     fail calls.invalid("Only the steps of accepted ladders can be ranked, and each only once.")
   }
 
+  // Numbered places would mean something else in the new ranking, so save what they stand for now.
+  if board.lineup != db.lineup(budget_id) { db.lineups.put(budget_id, board.lineup) }
   db.rankings.put(budget_id, turns)
 }
 

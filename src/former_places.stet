@@ -1,0 +1,42 @@
+// A ladder that left the ranking before there were lineups has only the numbers of its places.
+import server/backend { User }
+import ../share/lineup { Lineup }
+import ./access
+import ./state { LadderId, State }
+
+data Departure { at: Moment, department_id: Text, places: List<Size> }
+
+// Returns the budget's lineup, with those of such ladders that the user can see.
+pub fn added_to_lineup(db: State, user: User, budget_id: Str) -> Lineup {
+  var lineup = db.lineup(budget_id)
+  var departures = List<Departure>()
+  for (_, department_id) in db.ladders.all().under(budget_id).keys() {
+    if lineup.turns.has(department_id) { continue }
+    departures.push(departure_of(db, user, LadderId { budget_id, department_id }) else continue)
+  }
+
+  // A ladder's numbers count the steps of those that left later, so those are added first.
+  for departure in departures.sorted_by(it => it.at).reversed() {
+    lineup.out.push(departure.department_id)
+    for place in departure.places {
+      lineup.turns.insert(min(place, lineup.turns.size), departure.department_id)
+    }
+  }
+
+  lineup
+}
+
+fn departure_of(db: State, user: User, id: LadderId) -> Departure? {
+  places = (try access.ladder(db, user, id)).former_places
+  if places.is_empty() { return none }
+
+  // It left with the event that followed an acceptance.
+  events = access.history(db, user, id)
+  for i in reverse 1..events.size {
+    if events[i - 1].status == :accepted {
+      return Departure { at: events[i].at, department_id: id.department_id, places }
+    }
+  }
+
+  none
+}
