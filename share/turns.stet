@@ -112,6 +112,11 @@ pub fn with_rest(turns: [Text], waiting: [Rung]) -> List<Text> {
 }
 
 pub fn places_of(turns: [Text], department_id: Str) -> List<Size> {
+  claim result.size == ranked_count(turns, department_id)
+  claim every level, place in result {
+    place < turns.size and turns[place] == department_id and level_at(turns, place) == level
+  }
+
   var places = List<Size>()
   for place, id in turns {
     if id == department_id { places.push(place) }
