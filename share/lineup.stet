@@ -160,8 +160,4 @@ proof fn kept_turn_is_next(turns: [Text], out: [Text], place: Size) {
     or all_but(turns, out).get(all_but(turns[..place], out).size) == turns[place]
 
   prove turns == turns[..place] + [turns[place]] + turns[place + 1..]
-  prove all_but(turns, out)
-    == all_but(turns[..place], out)
-      + all_but([turns[place]], out)
-      + all_but(turns[place + 1..], out)
 }
