@@ -78,6 +78,24 @@ def rank_budget():
     return budget_id, turns, amounts
 
 
+def return_and_put_back(budget_id, turns, amounts):
+    """Returns every ladder, and then puts each back by the lineup, as the page would."""
+    director, head = signed_in("dee@example.com"), signed_in("ann@example.com")
+    for id in random.sample(list(amounts), DEPARTMENTS):
+        ladder_id = {"budget_id": budget_id, "department_id": id}
+        director("reviews/send_back", id=ladder_id, revision=3, note="Look again.")
+        head("ladders/hand_in", id=ladder_id, revision=4)
+        director("reviews/accept", id=ladder_id, revision=5)
+
+    for id in amounts:
+        board = director("ranking/one", budget_id=budget_id)["board"]
+        assert board["lineup"]["turns"] == turns and id in board["lineup"]["out"]
+        back = {id, *board["turns"]}
+        seen = {"turns": board["turns"], "revisions": [[it, 6] for it in amounts], "total": TOTAL}
+        restored = [turn for turn in turns if turn in back]
+        director("ranking/arrange", budget_id=budget_id, seen=seen, turns=restored)
+
+
 def check_funding(budget_id, turns, amounts):
     director, head = signed_in("dee@example.com"), signed_in("ann@example.com")
     costs = [amounts[id][turns[:place].count(id)] for place, id in enumerate(turns)]
@@ -100,4 +118,7 @@ def with_server(work, *arguments):
 
 
 random.seed(1)
-with_server(check_funding, *with_server(rank_budget))
+budget = with_server(rank_budget)
+with_server(check_funding, *budget)
+with_server(return_and_put_back, *budget)
+with_server(check_funding, *budget)
