@@ -43,7 +43,7 @@ The ranking and the money:
 - The due date is only a reminder, by the reader's own calendar. A late ladder can still be handed in.
 - Returning a ladder takes a note. A director may return one that they've accepted, and its head may hand it in again unchanged.
 - An accepted step waits until a director ranks it, and isn't funded meanwhile. That goes for a ladder that's accepted again too, though one press gives it back its old places.
-- A ladder that has left is offered its places while none of its steps is ranked. Taking steps out by hand keeps no places for them.
+- A ladder that has left is offered its places while none of its steps is ranked, so Undo brings the offer back. They're forgotten if it's in the ranking when any ladder next leaves. Taking steps out by hand saves no places for them.
 - A ladder that left under a release that only saved the numbers of its places is still offered them. Its order among the others that were out then is worked out from their histories, and can be a guess.
 - Heads see their steps' places and funding as the ranking stands, even while a director is working on it.
 - What would reach a head's next step counts every unfunded step ahead of it, less what's left over. No amount is given for a step that isn't ranked.
