@@ -24,14 +24,26 @@ pub view WaitingSteps(board: Board, currency: Str, on.arrange: Rearrangement) {
     </hgroup>
     <ul class="list">
       for ladder in board.ladders {
-        <NextStep board={board} lineup={@lineup} ladder={ladder} currency={currency} on.arrange={on.arrange(value)}/>
+        <NextStep
+          board={board}
+          lineup={@lineup}
+          ladder={ladder}
+          currency={currency}
+          on.arrange={on.arrange(value)}
+        />
       }
     </ul>
     <button on.click={rank_the_rest()}>"Rank them all, minimums first"</button>
   </div>
 }
 
-view NextStep(board: Board, lineup: Lineup, ladder: AcceptedLadder, currency: Str, on.arrange: Rearrangement) {
+view NextStep(
+  board: Board,
+  lineup: Lineup,
+  ladder: AcceptedLadder,
+  currency: Str,
+  on.arrange: Rearrangement,
+) {
   live level = ranked_count(board.turns, ladder.department_id)
 
   step = ladder.steps.get(@level) else return
