@@ -53,6 +53,9 @@ pub fn Lineup.fitted_to(self, ranking: [Text]) -> Lineup {
 }
 
 pub fn Lineup.after_leaving(self, department_id: Str) -> Lineup {
+  claim result.turns == @turns
+  claim every id: Text { result.out.has(id) == (@out.has(id) or id == department_id) }
+
   Lineup { turns: @turns, out: @out + [Text(department_id)] }
 }
 

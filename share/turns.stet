@@ -25,6 +25,9 @@ fn level_at(turns: [Text], place: Size) -> Size {
 }
 
 pub fn ranked_count(turns: [Text], department_id: Str) -> Size {
+  // The rules and the code both call this, so only this claim would notice a mistake in it.
+  claim result == turns.filter(id => id == department_id).size
+
   turns.count(id => id == department_id)
 }
 
@@ -63,12 +66,21 @@ pub fn without(turns: [Text], department_id: Str) -> List<Text> {
     ranked_count(result, id) == if id == department_id { 0 } else { ranked_count(turns, id) }
   }
 
+  // The others keep their order: each moves up by as many steps as were taken out ahead of it.
+  claim result.size == turns.size - ranked_count(turns, department_id)
+  claim every place, id in turns {
+    id == department_id or result.get(place - ranked_count(turns[..place], department_id)) == id
+  }
+
   turns.filter(id => id != department_id)
 }
 
 // Takes out the step at `place`, and its department's later steps.
 pub fn cut_at(turns: [Text], place: Size) -> List<Text> {
   require place < turns.size
+  claim result.size >= place and result[..place] == turns[..place]
+  claim ranked_count(result, turns[place]) == level_at(turns, place)
+  claim without(result, turns[place]) == without(turns, turns[place])
 
   turns[..place] + without(turns[place..], turns[place])
 }
@@ -79,6 +91,10 @@ pub fn moved(turns: [Text], from: Size, to: Size) -> List<Text> {
   require from < turns.size and to < turns.size
   claim every id: Text { ranked_count(result, id) == ranked_count(turns, id) }
   claim without(result, turns[from]) == without(turns, turns[from])
+  claim result.size == turns.size and result[to] == turns[from]
+  claim every place, id in turns {
+    min(from, to) <= place <= max(from, to) or result[place] == id
+  }
 
   (start, end) = (min(from, to), max(from, to) + 1)
   passed = turns[start..end]
@@ -108,6 +124,12 @@ proof fn without_goes_by_parts(top: [Text], middle: [Text], bottom: [Text], depa
 
 // Adds the steps that are waiting, with every minimum first, then every first extra, and so on.
 pub fn with_rest(turns: [Text], waiting: [Rung]) -> List<Text> {
+  claim result.size == turns.size + waiting.size and result[..turns.size] == turns
+  claim every id: Text {
+    ranked_count(result, id)
+      == ranked_count(turns, id) + waiting.count(it => it.department_id == id)
+  }
+
   turns + waiting.sorted_by(rung => rung.level).map(rung => rung.department_id)
 }
 
