@@ -34,10 +34,34 @@ pub fn Board.basis(self) -> Basis {
   Basis { turns: @turns, revisions, total: @total }
 }
 
+// The step that a place stands for: the first of its ladder that no earlier turn has taken.
+pub spec fn Board.step_at(self, place: Int) -> Step? {
+  id = try @turns.get(place)
+  ladder = try @ladders.first_where(it => it.department_id == id)
+  ladder.steps.get(@turns[..place].count(it => it == id))
+}
+
+// What each ranked step costs.
+pub spec fn Board.amounts(self) -> [Int] {
+  range_list(0, @turns.size).map(place => @step_at(place)?.amount else 0)
+}
+
 pub fn Board.lines(self) -> List<Line> {
   claim result.size == @turns.size
   claim every place, line in result {
     line.rung == rungs(@turns)[place] and line.is_funded == (line.running_total <= @total)
+  }
+
+  claim every place, line in result {
+    line.place == place
+      and @step_at(place) == line.step
+      and line.running_total == @amounts()[..place + 1].sum()
+  }
+
+  claim every line in result {
+    any ladder in @ladders {
+      ladder.department_id == line.rung.department_id and ladder.department == line.department
+    }
   }
 
   ranked = rungs(@turns)
@@ -58,9 +82,17 @@ pub fn Board.lines(self) -> List<Line> {
   })
 }
 
-pub fn Board.ranked_cost(self) -> Int { @lines().last()?.running_total else 0 }
+pub fn Board.ranked_cost(self) -> Int {
+  claim result == @amounts().sum()
+
+  @lines().last()?.running_total else 0
+}
 
 pub fn Board.funded_cost(self) -> Int {
+  claim result <= @total
+  claim result == 0 or any line in @lines() { line.running_total == result }
+  claim every line in @lines() { line.is_funded == (line.running_total <= result) }
+
   @lines().last_where(line => line.is_funded)?.running_total else 0
 }
 
@@ -73,6 +105,13 @@ fn Board.ladder_of(self, rung: Rung) -> read AcceptedLadder {
 
 // The accepted steps that aren't ranked yet.
 pub fn Board.waiting(self) -> List<Rung> {
+  claim every rung: Rung {
+    result.has(rung) == any ladder in @ladders {
+      ladder.department_id == rung.department_id
+        and ranked_count(@turns, rung.department_id) <= rung.level < ladder.steps.size
+    }
+  }
+
   var waiting = List<Rung>()
   for ladder in @ladders {
     for level in ranked_count(@turns, ladder.department_id)..ladder.steps.size {

@@ -49,6 +49,12 @@ pub fn ladder(db: State, user: User, id: LadderId) -> Ladder? {
     db.is_head(user.id, id.department_id) or (is_director(user.role) and shown.status != :draft)
   }
 
+  // It's the ladder that was asked for, and it isn't kept from anyone who may see it.
+  spec saved = db.saved_ladder(id.budget_id, id.department_id)
+  claim result is none or result == saved
+  claim if db.is_head(user.id, id.department_id) { result == saved }
+  claim if is_director(user.role) and saved?.status != :draft { result == saved }
+
   stored = try db.ladders.get(id.key())
   found = try stored.read(private_rows.read_as(stored.owner))
   is_shown =
@@ -70,7 +76,17 @@ pub fn history(db: State, user: User, id: LadderId) -> List<Event> {
 // This reads the amounts in other departments' ladders, but gives out only one sum of them. It's
 // none unless the ladder is accepted.
 pub fn outcome_of(db: State, user: User, id: LadderId) -> Outcome? {
-  claim result is none or is_director(user.role) or db.is_head(user.id, id.department_id)
+  spec may_ask = is_director(user.role) or db.is_head(user.id, id.department_id)
+  spec is_accepted = db.saved_ladder(id.budget_id, id.department_id)?.status == :accepted
+  claim (result is not none) == (may_ask and is_accepted and db.budgets.has(id.budget_id))
+  claim if result is some(told) and db.budgets.row(id.budget_id) is some(found) {
+    told.is_right(
+      db.ranking(id.budget_id),
+      db.ranked_amounts(id.budget_id),
+      found.terms.total,
+      id.department_id,
+    )
+  }
 
   if ladder(db, user, id)?.status != :accepted { return none }
   total = (try db.budgets.get(id.budget_id)).terms.total

@@ -1,5 +1,6 @@
 // What a head is told about the ranking.
 import ../share/funding { Amount }
+import ../share/turns { places_of }
 
 pub data RankedStep { place: Size, is_funded: Bool }
 
@@ -7,28 +8,41 @@ pub data RankedStep { place: Size, is_funded: Bool }
 // how much more money would fund the first of them that isn't funded.
 pub data Outcome { ranked: List<RankedStep>, shortfall: Int? }
 
-// `amounts` has what each of the ranking's turns costs.
-pub fn of(turns: [Text], amounts: [Amount], total: Size, department_id: Str) -> Outcome {
-  require amounts.size == turns.size
-  claim result.ranked.size == turns.count(id => id == department_id)
-  claim every i in 1..result.ranked.size { result.ranked[i - 1].place < result.ranked[i].place }
-  claim every step in result.ranked {
+// Says that this is the truth for a department. `amounts` has what each of the turns costs.
+pub spec fn Outcome.is_right(
+  self,
+  turns: [Text],
+  amounts: [Int],
+  total: Int,
+  department_id: Str,
+) -> Bool {
+  has_each_step = @ranked.size == turns.count(id => id == department_id)
+    and every i in 1..@ranked.size { @ranked[i - 1].place < @ranked[i].place }
+  funding_is_right = every level, step in @ranked {
     turns.get(step.place) == department_id
+      and turns[..step.place].count(id => id == department_id) == level
       and step.is_funded == (amounts[..step.place + 1].sum() <= total)
   }
 
-  claim if result.ranked.first_where(step => not step.is_funded) is some(next) {
-    result.shortfall is some(needed) and total + needed == amounts[..next.place + 1].sum()
+  shortfall_is_right = if @ranked.first_where(step => not step.is_funded) is some(next) {
+    @shortfall is some(needed) and total + needed == amounts[..next.place + 1].sum()
   } else {
-    result.shortfall is none
+    @shortfall is none
   }
 
+  has_each_step and funding_is_right and shortfall_is_right
+}
+
+pub fn of(turns: [Text], amounts: [Amount], total: Size, department_id: Str) -> Outcome {
+  require amounts.size == turns.size
+  claim result.is_right(turns, amounts, total, department_id)
+
   funded_count = funding.funded_count(amounts, total)
-  var ranked = List<RankedStep>()
-  for place, id in turns {
-    if id == department_id {
-      ranked.push(RankedStep { place, is_funded: place < funded_count })
-    }
+  ranked = places_of(turns, department_id)
+    .map(place => RankedStep { place, is_funded: place < funded_count })
+  prove every step in ranked { step.is_funded == (amounts[..step.place + 1].sum() <= total) }
+  prove every level, step in ranked {
+    turns[..step.place].count(id => id == department_id) == level
   }
 
   shortfall = ranked

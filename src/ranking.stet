@@ -6,11 +6,35 @@ import ../share/turns { ranked_count }
 import ./access
 import ./budgets { ShownBudget }
 import ./former_places
+import ./roles { is_director }
 import ./state { LadderId, State }
 
 pub data RankingPage { budget: ShownBudget, board: Board }
 
+pub spec fn is_as_saved(board: Board, db: State, budget_id: Str) -> Bool {
+  board.turns == db.ranking(budget_id)
+    and db.budgets.row(budget_id) is some(budget)
+    and board.total == budget.terms.total
+    and every ladder in board.ladders {
+      db.saved_ladder(budget_id, ladder.department_id) is some(saved)
+        and saved.status == :accepted
+        and ladder.steps == saved.steps
+        and ladder.revision == saved.revision
+    }
+}
+
 pub fn board_of(db: State, user: User, budget_id: Str) -> Board {
+  claim if succeeds { is_as_saved(result, db, budget_id) }
+
+  // A director gets every accepted ladder.
+  claim if succeeds and is_director(user.role) {
+    every id: Text {
+      if db.departments.has(id) and db.saved_ladder(budget_id, id)?.status == :accepted {
+        any ladder in result.ladders { ladder.department_id == id }
+      }
+    }
+  }
+
   total = access.budget(db, user, budget_id).terms.total
   var accepted = List<AcceptedLadder>()
   for (department_id, department) in db.departments.all_by(it => it.name).to_list() {

@@ -98,7 +98,28 @@ pub fn State.is_adopted(self, budget_id: Str) -> Bool {
   @budgets.get(budget_id)?.adopted_at is not none
 }
 
-pub fn State.ranking(self, budget_id: Str) -> List<Text> { @rankings.get(budget_id) else [] }
+pub fn State.ranking(self, budget_id: Str) -> List<Text> {
+  claim if @rankings.row(budget_id) is some(saved) { result == saved } else { result.is_empty() }
+
+  @rankings.get(budget_id) else []
+}
+
+// The ladder that's saved, whoever may see it. Only a claim can call this.
+pub spec fn State.saved_ladder(self, budget_id: Str, department_id: Str) -> Ladder? {
+  stored = try @ladders.row((budget_id, department_id))
+  copy try stored.read(private_rows.read_as(stored.owner))
+}
+
+// The step that a place stands for: the first of its ladder that no earlier turn has taken.
+pub spec fn State.ranked_step(self, budget_id: Str, place: Int) -> Step? {
+  ranking = @ranking(budget_id)
+  id = try ranking.get(place)
+  (try @saved_ladder(budget_id, id)).steps.get(ranking[..place].count(it => it == id))
+}
+
+pub spec fn State.ranked_amounts(self, budget_id: Str) -> [Int] {
+  range_list(0, @ranking(budget_id).size).map(place => @ranked_step(budget_id, place)?.amount else 0)
+}
 
 // Rearranging the ranking leaves this as it was, so undoing a change loses no ladder's places.
 pub fn State.lineup(self, budget_id: Str) -> Lineup {
