@@ -8,17 +8,26 @@ data Departure { at: Moment, department_id: Text, places: List<Size> }
 
 // Returns the budget's lineup, with those of such ladders that the user can see.
 pub fn added_to_lineup(db: State, user: User, budget_id: Str) -> Lineup {
+  spec saved = db.lineup(budget_id)
+  claim result.includes(saved)
+
   var lineup = db.lineup(budget_id)
   var departures = List<Departure>()
   for (_, department_id) in db.ladders.all().under(budget_id).keys() {
+    invariant every departure in departures { not saved.turns.has(departure.department_id) }
+
     if lineup.turns.has(department_id) { continue }
     departures.push(departure_of(db, user, LadderId { budget_id, department_id }) else continue)
   }
 
   // A ladder's numbers count the steps of those that left later, so those are added first.
   for departure in departures.sorted_by(it => it.at).reversed() {
+    invariant lineup.includes(saved)
+
     lineup.out.push(departure.department_id)
     for place in departure.places {
+      invariant lineup.includes(saved)
+
       lineup.turns.insert(min(place, lineup.turns.size), departure.department_id)
     }
   }
@@ -27,6 +36,8 @@ pub fn added_to_lineup(db: State, user: User, budget_id: Str) -> Lineup {
 }
 
 fn departure_of(db: State, user: User, id: LadderId) -> Departure? {
+  claim if result is some(found) { found.department_id == id.department_id }
+
   places = (try access.ladder(db, user, id)).former_places
   if places.is_empty() { return none }
 

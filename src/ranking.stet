@@ -25,6 +25,7 @@ pub spec fn is_as_saved(board: Board, db: State, budget_id: Str) -> Bool {
 
 pub fn board_of(db: State, user: User, budget_id: Str) -> Board {
   claim if succeeds { is_as_saved(result, db, budget_id) }
+  claim if succeeds { result.lineup.includes(db.lineup(budget_id)) }
 
   // A director gets every accepted ladder.
   claim if succeeds and is_director(user.role) {

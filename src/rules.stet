@@ -106,6 +106,28 @@ pub fn heads_leave_places_alone(before: State, after: State, tx: Tx) -> Bool {
   })
 }
 
+// Whoever changes or returns a ladder, the lineup is then the one that share/lineup.stet has proofs
+// about.
+pub fn leaving_keeps_places(before: State, after: State) -> Bool {
+  after.ladders.all_changes(before.ladders, ((budget_id, id), _, _) => {
+    (was, now) = (before.ranking(budget_id), after.ranking(budget_id))
+    if not was.has(id) { return now == was }
+    without(now, id) == without(was, id)
+      and after.lineup(budget_id) == before.lineup(budget_id).fitted_to(was).after_leaving(id)
+  })
+}
+
+// Unless a ladder is leaving, not even a director's change moves or drops a place in a lineup.
+pub fn kept_places_stay(before: State, after: State) -> Bool {
+  after.lineups.all_changes(before.lineups, (budget_id, _, _) => {
+    (was, now) = (before.lineup(budget_id), after.lineup(budget_id))
+    if now.includes(was) { return true }
+    (ranking, remaining) = (before.ranking(budget_id), after.ranking(budget_id))
+    fitted = was.fitted_to(ranking)
+    ranking.any(id => not remaining.has(id) and now == fitted.after_leaving(id))
+  })
+}
+
 // This could be broken by ranking another step, or by changing a ladder that's ranked.
 pub fn only_accepted_steps_are_ranked(before: State, after: State) -> Bool {
   new_steps_fit = after.rankings.all_changes(before.rankings, (budget_id, _, _) => {

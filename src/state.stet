@@ -118,11 +118,14 @@ pub spec fn State.ranked_step(self, budget_id: Str, place: Int) -> Step? {
 }
 
 pub spec fn State.ranked_amounts(self, budget_id: Str) -> [Int] {
-  range_list(0, @ranking(budget_id).size).map(place => @ranked_step(budget_id, place)?.amount else 0)
+  range_list(0, @ranking(budget_id).size)
+    .map(place => @ranked_step(budget_id, place)?.amount else 0)
 }
 
 // Rearranging the ranking leaves this as it was, so undoing a change loses no ladder's places.
 pub fn State.lineup(self, budget_id: Str) -> Lineup {
+  claim if @lineups.row(budget_id) is some(saved) { result == saved } else { result.out.is_empty() }
+
   @lineups.get(budget_id) else Lineup { turns: @ranking(budget_id) }
 }
 
@@ -223,6 +226,18 @@ pub State is saved_state.Stored {
       rules.heads_leave_places_alone(before, after, tx),
     )
     proved require places
+
+    leaving = tx.keeps_rule(
+      "a ladder that leaves has its places kept, and moves no other's steps",
+      rules.leaving_keeps_places(before, after),
+    )
+    proved require leaving
+
+    kept = tx.keeps_rule(
+      "kept places only change when a ladder leaves",
+      rules.kept_places_stay(before, after),
+    )
+    proved require kept
 
     adopted =
       tx.keeps_rule("an adopted budget doesn't change", rules.adopted_budgets_stay(before, after))

@@ -16,9 +16,13 @@ fn sample_budget() -> Budget {
   Budget { terms: Terms { name: "2028", total: 1_000 }, currency: "USD" }
 }
 
+fn two_steps(amount: Amount) -> List<Step> {
+  [0, 1].map(id => Step { id, title: "Mowing", amount, buys: "Short grass" })
+}
+
 // Gives Parks a ladder with a minimum and one extra.
 fn set_ladder(edit db: State, status: Status, amount: Amount = 100, author_id: Str = "ann") {
-  steps = [0, 1].map(id => Step { id, title: "Mowing", amount, buys: "Short grass" })
+  steps = two_steps(amount)
   db.put_ladder(
     LadderId { budget_id: "2028", department_id: "parks" },
     Ladder { steps, status, author_id },
@@ -140,7 +144,9 @@ test "only a director ranks steps" {
 test "a head changes no ladder's kept places" {
   rule = "a head changes no ladder's kept places"
   other = Lineup { turns: ["parks"], out: ["parks"] }
-  expect broken_rule("dee", with_ranking(), db => db.lineups.put("2028", other)) is none
+  longer = Lineup { turns: ["parks", "roads", "parks"], out: ["roads"] }
+  expect broken_rule("dee", with_ranking(), db => db.lineups.put("2028", longer)) is none
+  expect broken_rule("ann", with_ranking(), db => db.lineups.put("2028", longer)) == rule
   expect broken_rule("ann", with_ranking(), db => db.lineups.put("2028", other)) == rule
 
   var left = with_ranking()
@@ -148,6 +154,57 @@ test "a head changes no ladder's kept places" {
   expect broken_rule("bo", with_ranking(), db => db.lineups.put("2028", left.lineup("2028")))
     == rule
   expect broken_rule("ann", left, db => db.lineups.remove("2028")) == rule
+}
+
+// Roads has a ladder like that of Parks, and they take turns.
+fn with_both_ranked() -> State {
+  var db = with_ladder(:accepted)
+  db.put_ladder(
+    LadderId { budget_id: "2028", department_id: "roads" },
+    Ladder { steps: two_steps(100), status: :accepted, author_id: "bo" },
+  )
+
+  db.rankings.put("2028", ["parks", "roads", "parks", "roads"])
+  db
+}
+
+test "a ladder that leaves has its places kept, and moves no other's steps" {
+  rule = "a ladder that leaves has its places kept, and moves no other's steps"
+  (user_id, status) = each(("ann", Status.draft), ("dee", Status.returned))
+  expect broken_rule(user_id, with_both_ranked(), db => set_ladder(edit db, status)) is none
+
+  loses_places = broken_rule(user_id, with_both_ranked(), db => {
+    set_ladder(edit db, status)
+    db.lineups.remove("2028")
+  })
+
+  keeps_other_places = broken_rule("dee", with_both_ranked(), db => {
+    set_ladder(edit db, :returned)
+    _ = db.lineups.update("2028", lineup => lineup.turns.reverse())
+  })
+
+  cuts_another = broken_rule("dee", with_both_ranked(), db => {
+    set_ladder(edit db, :returned)
+    db.rankings.put("2028", ["roads"])
+  })
+
+  expect loses_places == rule and keeps_other_places == rule and cuts_another == rule
+}
+
+test "kept places only change when a ladder leaves" {
+  rule = "kept places only change when a ladder leaves"
+  var left = with_both_ranked()
+  set_ladder(edit left, :returned)
+  kept = left.lineup("2028")
+  expect broken_rule("dee", left, db => db.rankings.put("2028", [])) is none
+  expect broken_rule("dee", left, db => db.lineups.remove("2028")) == rule
+
+  other = each(
+    Lineup { ..kept, turns: kept.turns.reversed() },
+    Lineup { ..kept, turns: ["parks"] },
+    Lineup { ..kept, out: [] },
+  )
+  expect broken_rule("dee", left, db => db.lineups.put("2028", other)) == rule
 }
 
 test "only the steps of accepted ladders are ranked" {
