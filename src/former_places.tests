@@ -1,7 +1,15 @@
+import system
+import test_tabs
 import server/backend { fake_user }
 import server/private_rows { Private }
-import ./state { Department, Event, Ladder, Name, Status }
-import ./town { steps_of }
+import server/rules
+import server/saved_state
+import server/scenarios { kill, start, stored_rows, wait }
+import ../share/turns { places_of }
+import ./main { scene_settings }
+import ./putting_back { City, first_ranking, put_back, ranked_city }
+import ./state { database, Department, Event, Ladder, Name, Status }
+import ./town { steps_of, write }
 
 // Saves what a release without lineups did for one of Ann's ladders that was returned.
 fn add_returned(edit db: State, id: Name, after: Duration, former_places: List<Size>) {
@@ -52,4 +60,73 @@ test "a ladder isn't added if it's in the lineup already, or was never ranked" {
   add_returned(edit db, "p", 1h, [0, 1])
   add_returned(edit db, "r", 2h, [])
   expect spelled(db) == "lp p"
+}
+
+// ## Through the server
+
+// Gives the first department's ladder the numbers of its places in this ranking, as a release
+// without lineups did when it left.
+fn save_numbered_places(ranking: [Text]) {
+  id = ranking[0]
+  with saved_state.Store = database.open(state.store_options) {
+    database.change(rules.no_caller(), (db, _) => {
+      key = (db.budgets.all().keys()[0], id)
+      stored = db.ladders.get(key) else never
+      var ladder = (stored.read(private_rows.read_as(id)) else never).with_status(:draft)
+      ladder.former_places = places_of(ranking, id)
+      db.ladders.put(key, Private(id, ladder))
+    })
+  }
+}
+
+// This is the server, unless it's started with a ranking that a ladder has left.
+fn either_release() -> u8 {
+  ranking = Env.get("FORMER_RANKING") else ""
+  if ranking.is_empty() { return main.main() }
+  save_numbered_places(ranking.split(',').list().map(id => Text(id))) catch e { panic("{e}") }
+  0
+}
+
+// Plays a scene in which the ladders at the top of the ranking left under the earlier release, and
+// have been accepted again under this one.
+fn play_after_upgrade(leaving: Str, scene: fn(City)) {
+  scenarios.run(either_release, settings: scene_settings(), () => {
+    city = ranked_city()
+    var letters = "prlprl"
+    for i, office in city.offices(leaving) {
+      ranking = city.town.board().turns
+      letters = letters.replace(leaving[i..i + 1], "")
+      city.rank(letters)  // Taking it out by hand saves no lineup.
+      write(office.head, office.id, steps_of([("Less", 1)]))
+      kill()
+      start(["FORMER_RANKING={ranking.join(",")}"])
+      wait(1s)
+      start(["FORMER_RANKING="])
+    }
+
+    for office in city.offices(leaving) { city.accept(office, office.steps) }
+    expect stored_rows("lineups").is_empty()
+    scene(city)
+  })
+}
+
+// Pool's number was 4, but only Mowing and Weekdays are left of the steps that were ahead of it.
+test "numbered places are saved as a lineup before the ranking changes" with scenarios, test_tabs {
+  play_after_upgrade("p", city => {
+    expect city.town.ranked_titles() == "Potholes Weekdays Paving Saturdays"
+    city.rank("ll")
+    expect put_back(city.town.director.open_tab("/"), city.parks) == "1, 3"
+    expect city.town.ranked_titles() == "Mowing Weekdays Pool Saturdays"
+  })
+}
+
+test "ladders that left under either release come back in order" with scenarios, test_tabs {
+  set_time_limit(5m)
+  returning = each("prl", "plr", "rpl", "rlp", "lpr", "lrp")
+  play_after_upgrade("pr", city => {
+    city.send_round("l")
+    tab = city.town.director.open_tab("/")
+    for office in city.offices(returning) { _ = put_back(tab, office) }
+    expect city.town.ranked_titles() == first_ranking
+  })
 }
