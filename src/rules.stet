@@ -4,7 +4,7 @@ import server/private_rows { Private }
 import server/saved_state { Tx }
 import ../share/turns { ranked_count, without }
 import ./roles { is_director }
-import ./state { Ladder, State }
+import ./state { Ladder, State, Status }
 
 pub fn names_are_own(before: State, after: State, tx: Tx) -> Bool {
   after.names.all_changes(before.names, (id, _, _) => id == tx.user_id or is_director(tx.role))
@@ -75,12 +75,44 @@ pub fn only_directors_decide(before: State, after: State, tx: Tx) -> Bool {
   })
 }
 
+// A screen that's out of date is told apart by the revision that it shows.
+pub fn revisions_go_up(before: State, after: State) -> Bool {
+  after.ladders.all_changes(before.ladders, (_, old_row, new_row) => {
+    was = opened(old_row) else return true
+    opened(new_row) is some(now) and now.revision > was.revision
+  })
+}
+
+// ## History
+
+// A ladder that's being started counts as a draft already.
+pub fn status_changes_are_recorded(before: State, after: State) -> Bool {
+  after.ladders.all_changes(before.ladders, (key, old_row, new_row) => {
+    status_of(old_row) == status_of(new_row)
+      or after.history.count_under(key) == before.history.count_under(key) + 1
+  })
+}
+
+pub fn new_events_are_true(before: State, after: State, tx: Tx) -> Bool {
+  after.history.all_changes(before.history, ((budget_id, department_id, _), _, new_row) => {
+    event = opened(new_row) else return true
+    new_row?.owner == department_id
+      and event.status == status_of(after.ladders.get((budget_id, department_id)))
+      and event.status != status_of(before.ladders.get((budget_id, department_id)))
+      and event.user_id == tx.user_id
+      and event.at == tx.now
+      and (event.status != :returned or event.note is not none)
+  })
+}
+
 pub fn history_stays(before: State, after: State) -> Bool {
   after.history.all_old_rows(before.history, _ => false)
 }
 
-// The rules look inside every ladder, but only ever answer yes or no.
-fn opened(row: Private<Ladder>?) -> Ladder? {
+fn status_of(row: Private<Ladder>?) -> Status { opened(row)?.status else :draft }
+
+// The rules look inside every private row, but only ever answer yes or no.
+fn opened<T: Copy + Owned>(row: Private<T>?) -> T? {
   stored = try row
   copy try stored.read(private_rows.read_as(stored.owner))
 }

@@ -214,8 +214,24 @@ pub State is saved_state.Stored {
     )
     proved require deciding
 
+    revisions =
+      tx.keeps_rule("a changed ladder has a later revision", rules.revisions_go_up(before, after))
+    proved require revisions
+
     history = tx.keeps_rule("history is never rewritten", rules.history_stays(before, after))
     proved require history
+
+    recorded = tx.keeps_rule(
+      "each change of a ladder's status is in its history",
+      rules.status_changes_are_recorded(before, after),
+    )
+    proved require recorded
+
+    events = tx.keeps_rule(
+      "an event says what happened, who did it and when",
+      rules.new_events_are_true(before, after, tx),
+    )
+    proved require events
 
     ranking =
       tx.keeps_rule("only a director ranks steps", rules.only_directors_rank(before, after, tx))

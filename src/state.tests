@@ -20,12 +20,18 @@ fn two_steps(amount: Amount) -> List<Step> {
   [0, 1].map(id => Step { id, title: "Mowing", amount, buys: "Short grass" })
 }
 
+fn parks_ladder(db: State) -> Ladder? {
+  stored = try db.ladders.get(("2028", "parks"))
+  copy try stored.read(private_rows.read_as(stored.owner))
+}
+
 // Gives Parks a ladder with a minimum and one extra.
 fn set_ladder(edit db: State, status: Status, amount: Amount = 100, author_id: Str = "ann") {
   steps = two_steps(amount)
+  revision = (parks_ladder(db)?.revision else 0) + 1
   db.put_ladder(
     LadderId { budget_id: "2028", department_id: "parks" },
-    Ladder { steps, status, author_id },
+    Ladder { steps, status, author_id, revision },
   )
 }
 
@@ -39,8 +45,27 @@ fn set_head(edit db: State, id: Name, head_id: Str) {
   db.departments.put(id, Department { name: id, head_id: Text(head_id), color: 0 })
 }
 
-// Returns the name of the first rule that `user_id` would break by this edit.
+fn event_by(user_id: Str, status: Status) -> Event {
+  Event { status, user_id, at: Moment.epoch(), note: "A note." }
+}
+
+fn record(edit db: State, event: Event, id: Str = "1", owner: Str = "parks") {
+  db.history.put(("2028", "parks", id), Private(owner, event))
+}
+
+// Returns the name of the first rule that `user_id` would break by this edit, once any new status
+// of Parks has been recorded.
 fn broken_rule(user_id: Str, before: State = sample_state(), make_edit: fn(edit State)) -> Text? {
+  broken_unrecorded(user_id, before, db => {
+    make_edit(edit db)
+    status = parks_ladder(db)?.status else Status.draft
+    if status != (parks_ladder(before)?.status else :draft) {
+      record(edit db, event_by(user_id, status))
+    }
+  })
+}
+
+fn broken_unrecorded(user_id: Str, before: State, make_edit: fn(edit State)) -> Text? {
   role = if user_id is "dee" | "eve" { Role.director } else { Role.member }
   var after = copy before, tx = saved_state.fake_tx(user_id, Moment.epoch(), role.rank())
   make_edit(edit after)
@@ -110,6 +135,57 @@ test "only a director decides on a ladder, and never accepts their own" {
   var own = sample_state()
   set_ladder(edit own, :handed_in, author_id: "dee")
   expect broken_rule("dee", own, db => set_ladder(edit db, :accepted, author_id: "dee")) == rule
+}
+
+test "a changed ladder has a later revision" {
+  before = with_ladder(:draft)
+  var changed = parks_ladder(before) else never
+  changed.steps = two_steps(200)
+  changed.revision -= each(0, 1)
+  expect broken_rule(
+    "ann",
+    before,
+    db => db.ladders.put(("2028", "parks"), Private("parks", changed)),
+  ) == "a changed ladder has a later revision"
+}
+
+test "each change of a ladder's status is in its history" {
+  rule = "each change of a ladder's status is in its history"
+  (user_id, was, now) = each(
+    ("ann", Status.draft, Status.handed_in),
+    ("dee", Status.handed_in, Status.accepted),
+    ("dee", Status.handed_in, Status.returned),
+    ("ann", Status.accepted, Status.draft),
+  )
+
+  times = each(0, 1, 2)
+  broken = broken_unrecorded(user_id, with_ladder(was), db => {
+    set_ladder(edit db, now)
+    for i in 0..times { record(edit db, event_by(user_id, now), id: "{i}") }
+  })
+
+  if times == 1 { expect broken is none } else { expect broken == rule }
+}
+
+test "an event says what happened, who did it and when" {
+  rule = "an event says what happened, who did it and when"
+  returned = event_by("dee", :returned)
+  expect broken_rule("dee", with_ladder(:returned), db => record(edit db, returned)) == rule
+
+  (event, owner) = each(
+    (Event { ..returned, status: :accepted }, "parks"),
+    (Event { ..returned, user_id: "eve" }, "parks"),
+    (Event { ..returned, at: Moment.epoch() + 1s }, "parks"),
+    (Event { ..returned, note: none }, "parks"),
+    (returned, "roads"),
+  )
+
+  broken = broken_unrecorded("dee", with_ladder(:handed_in), db => {
+    set_ladder(edit db, :returned)
+    record(edit db, event, owner: owner)
+  })
+
+  expect broken == rule
 }
 
 test "history is never rewritten" {
