@@ -1,7 +1,9 @@
+import calls { Edit }
 import test_tabs { css }
 import server/scenarios { becomes_true, wait }
-import ./departments { add_department }
+import ./departments { DepartmentDetails, add_department }
 import ./main { play }
+import ./people { id_of }
 import ./town { Town, look_at, ranked_town, reject, roads_steps, seen_by, submit, write }
 import ./ladders
 
@@ -90,5 +92,19 @@ test "a department that's added later isn't listed in an adopted budget" {
     _ = add_department(town.director, "Zoo", none)
     standings = town.director.send(Server.overview.one(town.budget_id)).standings
     expect standings.map(it => it.department) == ["Parks", "Roads"]
+  })
+}
+
+test "even a retired department's ladder has to be decided on, and the first by name is named" {
+  play(() => {
+    town = ranked_town()
+    details = DepartmentDetails { name: "archive", head_id: id_of(town.director, "ann") }
+    department_id = town.director.send(Server.departments.add(details))
+    submit(town.ann, LadderId { budget_id: town.budget_id, department_id }, roads_steps())
+    submit(town.ann, town.parks, roads_steps())
+    retiring = Edit.of(details, DepartmentDetails { ..details, head_id: none, is_retired: true })
+    _ = town.director.send(Server.departments.update(department_id, retiring))
+    expect adopt_as_seen(town) fails e
+      and e.message == "Accept or return the ladder from archive first."
   })
 }

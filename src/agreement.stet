@@ -5,6 +5,8 @@ import ../share/board { Board, Line }
 import ./ladders
 import ./outcome { Outcome }
 import ./ranking
+import ./roles { is_director }
+import ./rules
 import ./state { State }
 
 pub fn head_and_director_agree(
@@ -19,7 +21,10 @@ pub fn head_and_director_agree(
   (page, board) = (
     ladders.one(head, db, budget_id, department_id),
     ranking.one(director, db, budget_id).board,
-  ) catch _ { return proof_only(true) }
+  ) catch _ {
+    return proof_only(true)
+  }
+
   told = page.outcome else return proof_only(true)
   lines = board.lines()
   proof amounts_are_as_saved(board, db, budget_id)
@@ -50,4 +55,22 @@ pub proof fn amounts_are_as_saved(board: Board, db: State, budget_id: Str) {
   }
 
   claim board.amounts() == db.ranked_amounts(budget_id)
+}
+
+// A step's amount is always there to be looked up, in the store and on a director's board.
+pub fn every_ranked_step_is_found(
+  db: State,
+  user: User,
+  budget_id: Text,
+  place: Size,
+) -> ProofOnly<Bool> fails nothing {
+  claim result
+
+  board = ranking.board_of(db, user, budget_id) catch _ { return proof_only(true) }
+  if not is_director(user.role) or place >= board.turns.size { return proof_only(true) }
+  proof_only(
+    if rules.rankings_are_sound(db) and rules.ladders_are_sound(db) {
+      db.ranked_step(budget_id, place) is some(step) and board.step_at(place) == step
+    }
+  )
 }

@@ -45,7 +45,30 @@ pub fn adopted_budgets_stay(before: State, after: State) -> Bool {
     and after.lineups.all_changes(before.lineups, (id, _, _) => not before.is_adopted(id))
 }
 
+// This could be broken by adopting a budget, or by handing in a ladder.
+pub fn adopted_budgets_are_decided(before: State, after: State) -> Bool {
+  adoptions_fit = after.budgets.all_changes(before.budgets, (id, _, _) => {
+    not after.is_adopted(id)
+      or after.ladders.all()
+        .under(id)
+        .keys()
+        .all(key => status_of(after.ladders.get(key)) != :handed_in)
+  })
+
+  adoptions_fit and after.ladders.all_changes(before.ladders, ((id, _), _, now) => {
+    not after.is_adopted(id) or status_of(now) != :handed_in
+  })
+}
+
 // ## Ladders
+
+// A director's screens find the ladders by their departments, so a stray one would go unseen.
+pub fn ladders_have_departments(before: State, after: State) -> Bool {
+  after.departments.all_changes(before.departments, (_, _, now) => now is not none)
+    and after.ladders.all_changes(before.ladders, ((_, id), was, _) => {
+      was is not none or after.departments.has(id)
+    })
+}
 
 pub fn only_heads_write(before: State, after: State, tx: Tx) -> Bool {
   after.ladders.all_changes(before.ladders, ((_, department_id), old_row, new_row) => {
@@ -176,17 +199,32 @@ pub fn only_accepted_steps_are_ranked(before: State, after: State) -> Bool {
     })
 }
 
-// What that rule adds up to, over all the rows. `State.rules` has every change proved to keep it.
+fn ranking_fits_ladder(db: State, budget_id: Str, department_id: Str) -> Bool {
+  count = ranked_count(db.ranking(budget_id), department_id)
+  ladder = opened(db.ladders.get((budget_id, department_id))) else return count == 0
+  count == 0 or (ladder.status == :accepted and count <= ladder.steps.size)
+}
+
+// ## What the invariants add up to
+
+// These are about all the rows. `State.rules` has every change proved to keep them.
 pub spec fn rankings_are_sound(db: State) -> Bool {
   every budget_id: Text {
     every department_id: Text { ranking_fits_ladder(db, budget_id, department_id) }
   }
 }
 
-pub proof fn a_new_server_is_sound() { claim rankings_are_sound(State {}) }
+pub spec fn ladders_are_sound(db: State) -> Bool {
+  every budget_id: Text {
+    every department_id: Text {
+      if db.saved_ladder(budget_id, department_id) is some(ladder) {
+        db.departments.has(department_id)
+          and not (db.is_adopted(budget_id) and ladder.status == :handed_in)
+      }
+    }
+  }
+}
 
-fn ranking_fits_ladder(db: State, budget_id: Str, department_id: Str) -> Bool {
-  count = ranked_count(db.ranking(budget_id), department_id)
-  ladder = opened(db.ladders.get((budget_id, department_id))) else return count == 0
-  count == 0 or (ladder.status == :accepted and count <= ladder.steps.size)
+pub proof fn a_new_server_is_sound() {
+  claim rankings_are_sound(State {}) and ladders_are_sound(State {})
 }

@@ -261,6 +261,7 @@ pub State is saved_state.Stored {
 
     if not tx.skips_proof {
       proved require if rules.rankings_are_sound(before) { rules.rankings_are_sound(after) }
+      proved require if rules.ladders_are_sound(before) { rules.ladders_are_sound(after) }
     }
   }
 
@@ -271,5 +272,17 @@ pub State is saved_state.Stored {
       rules.only_accepted_steps_are_ranked(before, after),
     )
     proved require ranked
+
+    decided = checks.keeps_rule(
+      "an adopted budget has no ladder awaiting a decision",
+      rules.adopted_budgets_are_decided(before, after),
+    )
+    proved require decided
+
+    departments = checks.keeps_rule(
+      "a ladder has a department, which is never deleted",
+      rules.ladders_have_departments(before, after),
+    )
+    proved require departments
   }
 }

@@ -312,3 +312,27 @@ test "an adopted budget doesn't change" {
     == rule
   expect broken_rule("dee", before, db => db.budgets.put("2028", sample_budget())) is none
 }
+
+test "an adopted budget has no ladder awaiting a decision" {
+  rule = "an adopted budget has no ladder awaiting a decision"
+  adopted = Budget { ..sample_budget(), adopted_at: Moment.epoch() }
+  settled = with_ladder(each(Status.draft, Status.returned, Status.accepted))
+  expect broken_rule("dee", settled, db => db.budgets.put("2028", adopted)) is none
+  expect broken_rule("dee", with_ladder(:handed_in), db => db.budgets.put("2029", adopted)) is none
+  expect broken_rule("dee", with_ladder(:handed_in), db => db.budgets.put("2028", adopted)) == rule
+
+  var own = with_ladder(:draft)
+  set_head(edit own, "parks", "dee")
+  does_both = broken_rule("dee", own, db => {
+    set_ladder(edit db, :handed_in)
+    db.budgets.put("2028", adopted)
+  })
+
+  expect does_both == rule
+}
+
+test "a ladder has a department, which is never deleted" {
+  before = each(sample_state(), with_ladder(:draft))
+  expect broken_rule("dee", before, db => db.departments.remove("parks"))
+    == "a ladder has a department, which is never deleted"
+}
