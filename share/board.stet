@@ -30,6 +30,10 @@ pub data Line {
 }
 
 pub fn Board.basis(self) -> Basis {
+  claim every ladder in @ladders {
+    result.revisions.has((ladder.department_id, ladder.revision))
+  }
+
   revisions = @ladders.map(ladder => (copy ladder.department_id, ladder.revision))
   Basis { turns: @turns, revisions, total: @total }
 }

@@ -105,6 +105,11 @@ pub fn outcome_of(db: State, user: User, id: LadderId) -> Outcome? {
 // Returns why the user may not write this ladder, or none if they may. The page is told the answer,
 // so it offers only what the server would allow.
 pub fn edit_refusal(db: State, user: User, id: LadderId) -> Str? {
+  claim (result is none)
+    == (db.is_head(user.id, id.department_id)
+      and not db.is_adopted(id.budget_id)
+      and (db.ladders.has(id.key()) or db.departments.row(id.department_id)?.is_retired == false))
+
   if not db.is_head(user.id, id.department_id) {
     return "Only the department's head can change its ladder, or hand it in."
   }
@@ -139,6 +144,15 @@ table decision_rules(decision: Decision, status: Status, is_author: Bool) -> Str
 const not_handed_in = "This ladder isn't handed in. Its head may be changing it."
 
 pub fn decision_refusal(db: State, user: User, id: LadderId, decision: Decision) -> Str? {
+  spec is_ready = db.saved_ladder(id.budget_id, id.department_id) is some(saved)
+    and match decision {
+      :accept => saved.status == :handed_in and saved.author_id != user.id
+      :send_back => saved.status is :handed_in | :accepted
+    }
+
+  claim (result is none)
+    == (is_ready and is_director(user.role) and not db.is_adopted(id.budget_id))
+
   if not is_director(user.role) { return "Only a finance director can decide on a ladder." }
   if db.is_adopted(id.budget_id) { return adopted }
   found = ladder(db, user, id) else return not_handed_in

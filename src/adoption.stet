@@ -17,6 +17,10 @@ export mutation adopt(
   budget_id: Text,
   seen: Seen<Basis>,
 ) {
+  claim if succeeds {
+    db.is_adopted(budget_id) and ranking.is_current(seen.value, db, budget_id)
+  }
+
   user = User.of_staff(staff)
   budget = access.open_budget(db, user, budget_id)
   seen.check_unchanged(ranking.board_of(db, user, budget_id).basis())

@@ -30,6 +30,10 @@ export mutation add(
 }
 
 export mutation update(staff: Staff, edit db: State, id: Text, change: Edit<Terms>) -> Terms {
+  claim if succeeds {
+    (old db).budgets.row(id) is some(was) and db.budgets.row(id)?.terms == change.over(was.terms)
+  }
+
   saved = access.open_budget(db, User.of_staff(staff), id)
   terms = change.over(saved.terms)
   db.budgets.put(id, Budget { ..saved, terms })

@@ -88,6 +88,11 @@ export mutation save(
   id: LadderId,
   change: Edit<List<Step>>,
 ) -> List<Step> {
+  spec was = (old db).saved_ladder(id.budget_id, id.department_id)?.steps else []
+  claim if succeeds {
+    db.saved_ladder(id.budget_id, id.department_id) is some(now) and now.steps == change.over(was)
+  }
+
   saved = access.ladder_to_edit(db, user, id)
   steps = Steps.of(change.over(saved?.steps else []))
     else fail calls.invalid("A ladder has a minimum, and up to 19 different extras.")
@@ -108,6 +113,8 @@ export mutation hand_in(
   revision: Seen<Int>,
   note: Note?,
 ) {
+  claim if succeeds { db.gave_status(old db, id, revision.value, :handed_in) }
+
   saved = access.ladder_to_edit(db, user, id)
     else fail calls.invalid("Write the ladder before you hand it in.")
   if saved.status is :handed_in | :accepted {

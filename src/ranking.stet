@@ -23,6 +23,14 @@ pub spec fn is_as_saved(board: Board, db: State, budget_id: Str) -> Bool {
     }
 }
 
+// Says that nothing which a director was shown has changed since.
+pub spec fn is_current(seen: Basis, db: State, budget_id: Str) -> Bool {
+  seen.turns == db.ranking(budget_id)
+    and db.budgets.row(budget_id) is some(budget)
+    and seen.total == budget.terms.total
+    and every shown in seen.revisions { db.saved_ladder(budget_id, shown.0)?.revision == shown.1 }
+}
+
 pub fn board_of(db: State, user: User, budget_id: Str) -> Board {
   claim if succeeds { is_as_saved(result, db, budget_id) }
   claim if succeeds { result.lineup.includes(db.lineup(budget_id)) }
@@ -70,6 +78,10 @@ export mutation arrange(
   seen: Seen<Basis>,
   turns: List<Text>,
 ) {
+  claim if succeeds {
+    db.ranking(budget_id) == turns and is_current(seen.value, old db, budget_id)
+  }
+
   user = User.of_staff(staff)
   _ = access.open_budget(db, user, budget_id)
   board = board_of(db, user, budget_id)

@@ -14,6 +14,8 @@ export mutation accept(
   revision: Seen<Int>,
   note: Note?,
 ) {
+  claim if succeeds { db.gave_status(old db, id, revision.value, :accepted) }
+
   ladder = access.ladder_to_decide(db, user, id, :accept)
   revision.check_unchanged(ladder.revision)
   db.put_ladder(id, ladder.with_status(:accepted))
@@ -29,6 +31,8 @@ export mutation send_back(
   revision: Seen<Int>,
   note: Note?,
 ) {
+  claim if succeeds { db.gave_status(old db, id, revision.value, :returned) }
+
   ladder = access.ladder_to_decide(db, user, id, :send_back)
   revision.check_unchanged(ladder.revision)
   if note is none {

@@ -110,6 +110,21 @@ pub spec fn State.saved_ladder(self, budget_id: Str, department_id: Str) -> Ladd
   copy try stored.read(private_rows.read_as(stored.owner))
 }
 
+// Says that a ladder has been given this status, and that `before` had the revision that was seen.
+pub spec fn State.gave_status(
+  self,
+  before: State,
+  id: LadderId,
+  seen: Int,
+  status: Status,
+) -> Bool {
+  before.saved_ladder(id.budget_id, id.department_id) is some(was)
+    and @saved_ladder(id.budget_id, id.department_id) is some(now)
+    and was.revision == seen
+    and now.steps == was.steps
+    and now.status == status
+}
+
 // The step that a place stands for: the first of its ladder that no earlier turn has taken.
 pub spec fn State.ranked_step(self, budget_id: Str, place: Int) -> Step? {
   ranking = @ranking(budget_id)
