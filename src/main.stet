@@ -15,6 +15,7 @@ import server/saved_state
 import ./access
 import ./agreement
 import ./people
+import ./privacy
 import ./routes
 import ./state { database }
 

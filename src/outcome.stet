@@ -50,3 +50,21 @@ pub fn of(turns: [Text], amounts: [Amount], total: Size, department_id: Str) -> 
     .map(step => funding.shortfall(amounts, total, step.place))
   Outcome { ranked, shortfall }
 }
+
+// So `is_right` leaves nothing open.
+pub proof fn only_one_is_right(
+  one: Outcome,
+  other: Outcome,
+  turns: [Text],
+  amounts: [Int],
+  total: Int,
+  department_id: Str,
+) {
+  require amounts.size == turns.size
+  require one.is_right(turns, amounts, total, department_id)
+  require other.is_right(turns, amounts, total, department_id)
+  claim one == other
+
+  prove every level, step in one.ranked { step.place == other.ranked[level].place }
+  prove one.ranked == other.ranked
+}
