@@ -11,10 +11,14 @@ import ./budgets { add_budget }
 import ./departments { add_department }
 import ./ladders
 import ./main { play }
-import ./people { invited }
+import ./people { id_of, invited }
 import ./ranking
+import ./reviews
 import ./state { LadderId }
-import ./town { approve, new_town, reject, seen_by, steps_of, submit }
+import ./town {
+  Town, accepted_town, approve, new_town, parks_steps, ranked_town, reject, seen_by, steps_of,
+  submit,
+}
 
 // This fails if a head can see or change what's another's, or use what's only for directors. It
 // finds each export by itself.
@@ -46,6 +50,13 @@ test "only a director can tell what a member's email address is" with scenarios 
       () => director.post_call(Server.people.invite("Ann", "ann@example.com", :member)),
       () => director.post_call(Server.people.invite("Ann", "amy@example.com", :member)),
     )
+
+    _ = add_budget(director, "2028", 1_000)
+    budget = copy director.send(Server.budgets.list())[0]
+    for outsider in [bo, anonymous()] {
+      _ = outsider.post_call(Server.budgets.add(budget.terms, "USD"))
+      _ = outsider.post_call(Server.budgets.delete(Seen.of(budget)))
+    }
   })
 }
 
@@ -59,6 +70,69 @@ test "only its head can tell what's in a draft" with scenarios {
       () => start_ladder(town.ann, town.parks, [("Goats", 300)]),
       () => start_ladder(town.ann, town.parks, [("Sheep", 700), ("Shears", 5)]),
     )
+    try_to_decide(town, [town.director, town.bo, anonymous()])
+  })
+}
+
+test "only its head can tell how a ranked ladder is being changed" with scenarios {
+  set_time_limit(5m)
+  two_worlds.run(play, worlds => {
+    town = ranked_town()
+    _ = worlds.secretly_either(
+      owner: town.ann,
+      outsiders: [town.director, town.bo, anonymous()],
+      () => change_parks(town, [("Goats", 300)]),
+      () => change_parks(town, [("Sheep", 700), ("Shears", 5)]),
+    )
+    _ = add_budget(town.director, "2029", 1_000)
+    try_to_decide(town, [town.director, town.bo, anonymous()])
+  })
+}
+
+test "another head can't tell that a ladder was returned, or why" with scenarios {
+  set_time_limit(5m)
+  two_worlds.run(play, worlds => {
+    town = accepted_town()
+    town.rank("rr")
+    returning = Server.reviews.send_back(town.parks, seen_by(town.director, town.parks), "No pool.")
+    _ = worlds.secretly(
+      owner: town.director,
+      outsiders: [town.bo, anonymous()],
+      () => town.director.post_call(returning),
+    )
+    try_to_decide(town, [town.bo, anonymous()])
+  })
+}
+
+test "only a director can tell that a head's invitation was withdrawn" with scenarios {
+  set_time_limit(5m)
+  two_worlds.run(play, worlds => {
+    town = ranked_town()
+    cy_id = invite_only(town.director, "cy")
+    _ = add_department(town.director, "Library", cy_id)
+    _ = worlds.secretly(
+      owner: town.director,
+      outsiders: [town.bo, anonymous()],
+      () => town.director.post_call(Server.people.withdraw(cy_id)),
+    )
+    for outsider in [town.bo, anonymous()] { _ = outsider.post_call(Server.people.withdraw(cy_id)) }
+  })
+}
+
+test "another head can only tell the sum of the amounts that are ahead of their step"
+    with scenarios {
+  set_time_limit(5m)
+  two_worlds.run(play, worlds => {
+    town = accepted_town()
+    _ = worlds.secretly_either(
+      owner: town.ann,
+      outsiders: [town.bo, anonymous()],
+      () => change_parks(town, [("Goats", 300), ("Hay", 200), ("Bells", 9)]),
+      () => change_parks(town, [("Goats", 450), ("Hay", 50), ("Bells", 80)]),
+    )
+    town.ann.send(Server.ladders.hand_in(town.parks, seen_by(town.ann, town.parks), none))
+    approve(town.director, town.parks)
+    town.rank("prprp")
   })
 }
 
@@ -79,6 +153,29 @@ test "another head can't tell what a ranked step is, or what was said about it" 
   })
 }
 
+// The comparison can't make up a revision, or an invitation that's still open.
+fn try_to_decide(town: Town, outsiders: [TestClient]) {
+  cy_id = invite_only(town.director, "cy")
+  for outsider in outsiders {
+    for revision in 0..=4 {
+      _ = outsider.post_call(Server.reviews.accept(town.parks, Seen.of(revision), none))
+      _ = outsider.post_call(Server.reviews.send_back(town.parks, Seen.of(revision), "No."))
+    }
+
+    _ = outsider.post_call(Server.people.withdraw(cy_id))
+  }
+}
+
+// Returns the id of someone who hasn't used their link.
+fn invite_only(director: TestClient, name: Str) -> Text {
+  director.send(Server.people.invite(name, "{name}@example.com", :member))
+  id_of(director, name)
+}
+
+fn change_parks(town: Town, requests: [(Str, Amount)]) -> Reply {
+  town.ann.post_call(Server.ladders.save(town.parks, Edit.of(parks_steps(), steps_of(requests))))
+}
+
 fn start_ladder(head: TestClient, id: LadderId, requests: [(Str, Amount)]) -> Reply {
   head.post_call(Server.ladders.save(id, Edit.of([], steps_of(requests))))
 }
@@ -96,12 +193,17 @@ fn set_up_users(name: Str) -> Customer {
 
   // A director gets mail about every department, so their address can't have one user's name in it.
   (leaver, leaver_id) = invited("left-{name[..1]}", :director)
+  mistaken_id = invite_only(director, "wrong-{name[..1]}")
+  _ = invite_only(director, "late-{name[..1]}")
   _ = add_budget(director, "A mistake", 1)
   director.send(Server.budgets.delete(Seen.of(director.send(Server.budgets.list())[0])))
   department_id = add_department(director, "{name} works", head_id)
   steps = steps_of([("{name} staff", 400), ("{name} tools", 200)])
   go_through_a_year(director, head, department_id, steps)
-  submit(head, LadderId { budget_id: add_budget(director, "Next year", 500), department_id }, steps)
+  budget_id = add_budget(director, "Next year", 500)
+  submit(head, LadderId { budget_id, department_id }, steps)
+  expect head.send(Server.ladders.previous(budget_id, department_id))?.steps == steps
+  director.send(Server.people.withdraw(mistaken_id))
   Customer {
     people: [head],
     staff: [copy director],
