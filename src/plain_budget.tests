@@ -1,0 +1,319 @@
+// Compares the server with a plain model of NOTES.md, which shares no code with it. In each round,
+// people look at the same state and then act at once, and some order of their calls has to explain
+// every reply and everything that's shown afterward.
+import calls { Edit, Seen }
+import tasks
+import server/scenarios { Call, TestClient, kill, set_disk_fault, start, wait }
+import ../share/funding { Amount }
+import ../share/steps { Step }
+import ./adoption
+import ./budgets
+import ./ladders
+import ./main { play }
+import ./overview
+import ./ranking
+import ./reviews
+import ./state { LadderId, Status, Terms }
+import ./town { Town, look_at, new_town, seen_by }
+
+with scenarios
+
+// The numbers are small, so that a step often fits exactly.
+type Price = Int where 1 <= it <= 4
+type Prices = List<Price> where 1 <= it.size <= 3
+type Money = Int where 0 <= it <= 12
+
+type Who = parks | roads
+type Order = List<Who> where it.size <= 5
+
+type Move =
+  | write(Who, Prices)
+  | hand_in(Who)
+  | accept(Who)
+  | send_back(Who)
+  | rank(Order)
+  | set_total(Money)
+  | adopt
+  | reopen
+
+// ## The model
+
+data Request { prices: List<Price> = [], history: List<Status> = [], changes: Int = 0 }
+
+fn Request.status(self) -> Status { @history.last() else :draft }
+
+data Model {
+  requests: List<Request> = [Request {}, Request {}],
+  ranking: List<(Who, Int)> = [],  // each step's department and level
+  total: Int = 1_000,
+  adoption: Int? = none,  // which one is in force
+  adoptions: Int = 0,
+}
+
+fn Model.of(self, who: Who) -> Request { @requests[Int(who)] }
+
+// Returns none if the move is refused. `seen` is what its screen showed.
+fn Model.after(self, move: Move, seen: Model) -> Model? {
+  if not @allows(move) or not @is_as_seen(move, seen) { return none }
+  var next = copy self
+  match move {
+    :write(who, prices) => if prices != @of(who).prices {
+      next.requests[Int(who)].prices = prices
+      next.change(who, :draft)
+    }
+    :hand_in(who) => next.change(who, :handed_in)
+    :accept(who) => next.change(who, :accepted)
+    :send_back(who) => next.change(who, :returned)
+    :rank(order) => next.ranking =
+      List.filled_by(order.size, i => (order[i], Int(order[..i].count(it => it == order[i]))))
+    :set_total(total) => next.total = total
+    :adopt => (next.adoption, next.adoptions) = (some(@adoptions), @adoptions + 1)
+    :reopen => next.adoption = none
+  }
+
+  next
+}
+
+fn Model.change(edit self, who: Who, status: Status) {
+  edit request = @requests[Int(who)]
+  if request.status() != status { request.history.push(status) }
+  request.changes += 1
+  @ranking.retain(((other, _)) => other != who)
+}
+
+fn Model.allows(self, move: Move) -> Bool {
+  if @adoption is not none { return move is :reopen }
+  match move {
+    :hand_in(who) => not @of(who).prices.is_empty() and @of(who).status() is :draft | :returned
+    :accept(who) => @of(who).status() is :handed_in
+    :send_back(who) => @of(who).status() is :handed_in | :accepted
+    :rank(order) => order.all(who => {
+      @of(who).status() is :accepted and order.count(it => it == who) <= @of(who).prices.size
+    })
+    :adopt => @requests.all(it => it.status() != :handed_in)
+    :write(_, _) | :set_total(_) | :reopen => true
+  }
+}
+
+fn Model.is_as_seen(self, move: Move, seen: Model) -> Bool {
+  match move {
+    :write(who, _) => @of(who).prices == seen.of(who).prices
+    :hand_in(who) | :accept(who) | :send_back(who) => @of(who) == seen.of(who)
+    :rank(_) | :adopt =>
+      @ranking == seen.ranking and @total == seen.total and @accepted() == seen.accepted()
+    :set_total(_) => @total == seen.total
+    :reopen => @adoption == seen.adoption
+  }
+}
+
+fn Model.accepted(self) -> List<Request?> {
+  @requests.map(it => if it.status() is :accepted { some(copy it) } else { none })
+}
+
+// All that's shown of a department. The director sees `funded`, and the head sees the rest.
+data Told {
+  prices: List<Int>,
+  status: Status,
+  history: List<Status>,
+  ranked: List<(Int, Bool)> = [],  // each step's place, and whether it's funded
+  shortfall: Int? = none,
+  funded: Int = 0,
+}
+
+data Screens { told: List<Told>, lines: List<(Who, Int, Bool)>, total: Int, is_adopted: Bool }
+
+fn Model.screens(self) -> Screens {
+  var told = @requests.map(it => Told {
+    prices: it.prices.map(price => Int(price)),
+    status: it.status(),
+    history: it.history,
+  })
+
+  var lines = List<(Who, Int, Bool)>(), left = @total
+  for place, (who, level) in @ranking {
+    edit own = told[Int(who)]
+    price = own.prices[level]
+    left -= price
+    lines.push((who, price, left >= 0))
+    own.ranked.push((place, left >= 0))
+    if left >= 0 { own.funded += price } else if own.shortfall is none { own.shortfall = -left }
+  }
+
+  Screens { told, lines, total: @total, is_adopted: @adoption is not none }
+}
+
+// ## The server
+
+fn office(town: Town, who: Who) -> (TestClient, LadderId) {
+  if who is :parks { (town.ann, town.parks) } else { (town.bo, town.roads) }
+}
+
+// Returns the call that a screen which was loaded just now would make.
+fn call_for(town: Town, move: Move) -> Call {
+  Town { director, budget_id, .. } = town
+  page = director.send(Server.ranking.one(budget_id))
+  match move {
+    :write(who, prices) => {
+      (head, id) = office(town, who)
+      steps = List.filled_by(prices.size, i => Step {
+        id: i,
+        title: "Work",
+        amount: Amount(prices[i]),
+        buys: "Work.",
+      })
+
+      head.new_call(Server.ladders.save(id, Edit.of(look_at(head, id).steps, steps)))
+    }
+    :hand_in(who) => {
+      (head, id) = office(town, who)
+      head.new_call(Server.ladders.hand_in(id, seen_by(head, id), none))
+    }
+    :accept(who) => {
+      (head, id) = office(town, who)
+      director.new_call(Server.reviews.accept(id, seen_by(head, id), none))
+    }
+    :send_back(who) => {
+      (head, id) = office(town, who)
+      director.new_call(Server.reviews.send_back(id, seen_by(head, id), "No."))
+    }
+    :rank(order) => {
+      turns = order.map(who => office(town, who).1.department_id)
+      director.new_call(Server.ranking.arrange(budget_id, Seen.of(page.board.basis()), turns))
+    }
+    :set_total(total) => {
+      terms = page.budget.terms
+      director.new_call(Server.budgets.update(budget_id, Edit.of(terms, Terms { ..terms, total })))
+    }
+    :adopt => director.new_call(Server.adoption.adopt(budget_id, Seen.of(page.board.basis())))
+    :reopen => director.new_call(Server.adoption.reopen(budget_id, Seen.of(page.budget.adopted_at)))
+  }
+}
+
+fn screens_of(town: Town) -> Screens {
+  everyone = town.director.send(Server.overview.one(town.budget_id))
+  told = Who.all.map(who => {
+    (head, id) = office(town, who)
+    page = head.send(Server.ladders.one(id.budget_id, id.department_id))
+    Told {
+      prices: page.ladder.steps.map(step => Int(step.amount)),
+      status: page.ladder.status else :draft,
+      history: page.history.reversed().map(event => event.status),
+      ranked: (page.outcome?.ranked else []).map(step => (Int(step.place), step.is_funded)),
+      shortfall: page.outcome?.shortfall,
+      funded: everyone.standings[Int(who)].funded else 0,
+    }
+  })
+
+  lines = town.board().lines().map(line => {
+    who = Who.from_name(line.department.lower_ascii()) else never
+    (who, Int(line.step.amount), line.is_funded)
+  })
+
+  Screens {
+    told,
+    lines,
+    total: everyone.budget.terms.total,
+    is_adopted: everyone.budget.adopted_at is not none,
+  }
+}
+
+// ## Comparing them
+
+// Sends the moves `gap` apart, without waiting for replies, and brings the model up to date.
+fn play_round(town: Town, edit model: Model, moves: [Move], gap: Duration = 0s) {
+  prepared = moves.map(move => call_for(town, move))
+  statuses = tasks.map_index(prepared.size, i => {
+    wait(gap * i)
+    prepared[i].send().status()
+  })
+
+  expect statuses.all(status => status == 200 or 400 <= status < 500)
+  results = List.filled_by(moves.size, i => (copy moves[i], statuses[i] == 200))
+  (possible, shown) = (explanations(model, model, results), screens_of(town))
+  expect possible.map(it => it.screens()).has(shown)
+  model = possible.first_where(it => it.screens() == shown) else never
+  wait(1s)
+}
+
+// Returns where each order of the moves ends, if it accepts and refuses the same ones.
+fn explanations(model: Model, seen: Model, results: [(Move, Bool)]) -> List<Model> {
+  if results.is_empty() { return [model] }
+  var found = List<Model>()
+  for i, (move, was_accepted) in results {
+    next = model.after(move, seen)
+    if (next is not none) != was_accepted { continue }
+    found += explanations(next else model, seen, results[..i] + results[i + 1..])
+  }
+
+  found
+}
+
+// Parks is ranked, and can afford two of its three steps. Roads has a draft.
+const opening: List<Move> = [
+  :set_total(5), :write(:parks, [3, 2, 1]), :hand_in(:parks), :accept(:parks),
+  :rank([:parks, :parks, :parks]), :write(:roads, [4, 1]),
+]
+
+// Each of these leads on from the one before.
+const later: List<Move> = [
+  :hand_in(:roads),
+  :accept(:roads),
+  :rank([:parks, :roads, :parks, :roads]),
+  :adopt,
+]
+
+type Stage = Int where 0 <= it <= later.size
+
+fn town_at(stage: Stage) -> (Town, Model) {
+  town = new_town()
+  var model = Model {}
+  for move in opening + later[..stage] { play_round(town, edit model, [move]) }
+  (town, model)
+}
+
+type Round = List<Move> where 1 <= it.size <= 3
+type Rounds = List<Round> where 8 <= it.size <= 16
+
+test "whatever people do at once, the server agrees with the model" (stage: Stage, rounds: Rounds) {
+  set_time_limit(5m)
+  play(() => {
+    var (town, model) = town_at(stage)
+    for moves in rounds { play_round(town, edit model, moves) }
+    kill()
+    start([])
+    expect screens_of(town) == model.screens()
+  })
+}
+
+// Each pair conflicts, though either would be accepted alone at that stage.
+const conflicts: List<(Stage, Move, Move)> = [
+  (0, :hand_in(:roads), :adopt),
+  (0, :hand_in(:roads), :write(:roads, [1])),
+  (0, :write(:roads, [2]), :write(:roads, [1])),
+  (1, :accept(:roads), :write(:roads, [1])),
+  (1, :accept(:roads), :send_back(:roads)),
+  (1, :accept(:roads), :rank([:parks])),
+  (2, :rank([:roads, :roads]), :write(:roads, [1])),
+  (2, :rank([:roads, :roads]), :send_back(:roads)),
+  (2, :rank([:roads, :roads]), :rank([:parks])),
+  (2, :rank([:roads, :roads]), :set_total(9)),
+  (3, :adopt, :write(:roads, [1])),
+  (3, :adopt, :send_back(:roads)),
+  (3, :adopt, :rank([:roads])),
+  (3, :adopt, :set_total(9)),
+  (3, :send_back(:roads), :write(:roads, [1])),
+  (4, :reopen, :reopen),
+]
+
+test "of two calls that conflict, either may arrive while the other is being saved" {
+  set_time_limit(5m)
+  (stage, one, other) = conflicts[each(0..conflicts.size)]
+  moves: List<Move> = each([one, other], [other, one])
+  gap = each(0ms, 5ms)
+  play(() => {
+    var (town, model) = town_at(stage)
+    expect moves.all(move => model.after(move, model) is not none)
+    set_disk_fault(:slow(20ms))
+    simulate(only: [], () => play_round(town, edit model, moves, gap))
+  })
+}
