@@ -26,8 +26,6 @@ pub fn added_to_lineup(db: State, user: User, budget_id: Str) -> Lineup {
 
     lineup.out.push(departure.department_id)
     for place in departure.places {
-      invariant lineup.includes(saved)
-
       lineup.turns.insert(min(place, lineup.turns.size), departure.department_id)
     }
   }

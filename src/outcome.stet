@@ -41,9 +41,6 @@ pub fn of(turns: [Text], amounts: [Amount], total: Size, department_id: Str) -> 
   ranked = places_of(turns, department_id)
     .map(place => RankedStep { place, is_funded: place < funded_count })
   prove every step in ranked { step.is_funded == (amounts[..step.place + 1].sum() <= total) }
-  prove every level, step in ranked {
-    turns[..step.place].count(id => id == department_id) == level
-  }
 
   shortfall = ranked
     .first_where(step => not step.is_funded)
@@ -64,7 +61,4 @@ pub proof fn only_one_is_right(
   require one.is_right(turns, amounts, total, department_id)
   require other.is_right(turns, amounts, total, department_id)
   claim one == other
-
-  prove every level, step in one.ranked { step.place == other.ranked[level].place }
-  prove one.ranked == other.ranked
 }

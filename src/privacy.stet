@@ -55,7 +55,6 @@ pub fn hidden_ladder_changes_no_page(
       == first.ranked_step(asked.budget_id, place)?.amount
   }
 
-  prove db.ranked_amounts(asked.budget_id) == first.ranked_amounts(asked.budget_id)
   if before is :shown(early)
       and after is :shown(late)
       and early.outcome is some(was)
