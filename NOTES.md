@@ -18,7 +18,7 @@ Ladders:
 - Only a director accepts or returns a ladder, and only as it was handed in.
 - Nobody accepts a ladder that they wrote.
 - Changing a ladder, even just its wording, takes all of its steps out of the ranking until it's accepted again. The other departments' steps keep their order.
-- A ladder's history is never rewritten.
+- Each change of a ladder's status is in its history, with who made it and when. That history is never rewritten.
 
 The ranking and the money:
 - Only a director ranks steps, or sets the total.
@@ -29,6 +29,8 @@ The ranking and the money:
 - Funding stops at the first step that doesn't fit, even if a later one would. No step is funded in part.
 - What's funded never comes to more than the total available.
 - The amount that a head is told would reach their next step is enough, and nothing less is.
+- A head and a director are told the same about each step's funding.
+- An adopted budget has no ladder awaiting a decision.
 - An adopted budget's total, ladders and ranking don't change unless a director reopens it.
 
 ## Other rules
@@ -44,9 +46,9 @@ The ranking and the money:
 - Returning a ladder takes a note. A director may return one that they've accepted, and its head may hand it in again unchanged.
 - An accepted step waits until a director ranks it, and isn't funded meanwhile. That goes for a ladder that's accepted again too, though one press gives it back its old places.
 - A ladder that has left is offered its places while none of its steps is ranked, so Undo brings the offer back. They're forgotten if it's in the ranking when any ladder next leaves. Taking steps out by hand saves no places for them.
-- A ladder that left under a release that only saved the numbers of its places is still offered them. Its order among the others that were out then is worked out from their histories, and can be a guess.
+- A ladder that left under a release that only saved the numbers of its places is still offered them. Its order among the others that were out then is worked out from their histories, and can be a guess. It keeps those numbers until it next leaves, so it may be offered them again after it's been put back and taken out by hand.
 - Heads see their steps' places and funding as the ranking stands, even while a director is working on it.
 - What would reach a head's next step counts every unfunded step ahead of it, less what's left over. No amount is given for a step that isn't ranked.
-- A budget can't be adopted while a ladder awaits a decision. It can while some department has no minimum funded, which the ranking warns of.
+- A budget can be adopted while some department has no minimum funded, which the ranking warns of.
 - Directors get mail when a ladder is handed in, or an accepted one changes. A head gets mail when theirs is accepted or returned, or its budget is adopted. Mail has no amounts.
 - A budget can be deleted until someone starts a ladder in it. Everyone starts at the budget that was opened last.
