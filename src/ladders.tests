@@ -95,7 +95,7 @@ test "an old screen can't overwrite a newer ladder, or hand it in unread" {
   })
 }
 
-fn change_parks(town: Town, make_edit: fn(edit DepartmentDetails)) {
+pub fn change_parks(town: Town, make_edit: fn(edit DepartmentDetails)) {
   was = copy town.director.send(Server.departments.list())[0].details
   var now = copy was
   make_edit(edit now)

@@ -2,6 +2,7 @@ import test_tabs { css }
 import server/scenarios { becomes_true }
 import ../share/steps { Step }
 import ./departments { add_department }
+import ./ladders { change_parks }
 import ./main { play }
 import ./people { invited }
 import ./town {
@@ -101,6 +102,22 @@ test "a director who heads a department needs another to accept its ladder" {
     expect approve(eve, finance) fails e
       and e.message == "You wrote this ladder, so another director has to accept it."
     approve(town.director, finance)
+  })
+}
+
+test "a director who takes over a department needs another to accept the ladder that it had"
+    with test_tabs {
+  play(() => {
+    (town, (eve, eve_id)) = (new_town(), invited("eve", :director))
+    submit(town.ann, town.parks, parks_steps())
+    change_parks(town, parks => { parks.head_id = eve_id })
+    reject(town.director, town.parks)
+    tab = eve.open_tab(address_of(town.parks))
+    tab.click("Hand in")
+    expect approve(eve, town.parks) fails e and e.kind is :forbidden
+    expect tab.has_text(css("form"), "another director has to accept it")
+      and not tab.is_visible("Accept")
+    approve(town.director, town.parks)
   })
 }
 
