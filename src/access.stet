@@ -146,7 +146,9 @@ const not_handed_in = "This ladder isn't handed in. Its head may be changing it.
 pub fn decision_refusal(db: State, user: User, id: LadderId, decision: Decision) -> Str? {
   spec is_ready = db.saved_ladder(id.budget_id, id.department_id) is some(saved)
     and match decision {
-      :accept => saved.status == :handed_in and saved.author_id != user.id
+      :accept => saved.status == :handed_in
+        and saved.author_id != user.id
+        and not db.is_head(user.id, id.department_id)
       :send_back => saved.status is :handed_in | :accepted
     }
 

@@ -87,11 +87,12 @@ pub fn only_heads_hand_in(before: State, after: State, tx: Tx) -> Bool {
 }
 
 pub fn only_directors_decide(before: State, after: State, tx: Tx) -> Bool {
-  after.ladders.all_changes(before.ladders, (_, old_row, new_row) => {
+  after.ladders.all_changes(before.ladders, ((_, department_id), old_row, new_row) => {
     old_status = opened(old_row)?.status
     now = opened(new_row) else return true
+    is_own = now.author_id == tx.user_id or before.is_head(tx.user_id, department_id)
     match now.status {
-      :accepted => is_director(tx.role) and old_status == :handed_in and now.author_id != tx.user_id
+      :accepted => is_director(tx.role) and old_status == :handed_in and not is_own
       :returned => is_director(tx.role) and old_status is some(:handed_in | :accepted)
       :draft | :handed_in => true
     }

@@ -135,6 +135,11 @@ test "only a director decides on a ladder, and never accepts their own" {
   var own = sample_state()
   set_ladder(edit own, :handed_in, author_id: "dee")
   expect broken_rule("dee", own, db => set_ladder(edit db, :accepted, author_id: "dee")) == rule
+
+  var inherited = with_ladder(:handed_in)
+  set_head(edit inherited, "parks", "dee")
+  expect broken_rule("dee", inherited, db => set_ladder(edit db, :accepted)) == rule
+  expect broken_rule("eve", inherited, db => set_ladder(edit db, :accepted)) is none
 }
 
 test "a changed ladder has a later revision" {
