@@ -16,7 +16,7 @@ Ladders:
 - Only a department's head can change its steps, or hand them in.
 - Nobody can name themselves a head, so a director who heads a department needs another to name them.
 - Only a director accepts or returns a ladder, and only as it was handed in.
-- Nobody accepts a ladder that they wrote.
+- Nobody accepts a ladder if they head its department, or were the last to change its steps.
 - Changing a ladder, even just its wording, takes all of its steps out of the ranking until it's accepted again. The other departments' steps keep their order.
 - Each change of a ladder's status is in its history, with who made it and when. That history is never rewritten.
 

@@ -133,11 +133,11 @@ pub fn ladder_to_edit(db: State, user: User, id: LadderId) -> Ladder? {
 pub type Decision = accept | send_back
 
 // The first row that matches wins.
-table decision_rules(decision: Decision, status: Status, is_author: Bool) -> Str? {
+table decision_rules(decision: Decision, status: Status, is_own: Bool) -> Str? {
   _       | :draft    | _    => not_handed_in
   _       | :returned | _    => "This ladder has been returned, and hasn't been handed in again."
   :accept | :accepted | _    => "This ladder has already been accepted."
-  :accept | _         | true => "You wrote this ladder, so another director has to accept it."
+  :accept | _         | true => "This ladder is your own, so another director has to accept it."
   _       | _         | _    => none
 }
 
@@ -158,7 +158,8 @@ pub fn decision_refusal(db: State, user: User, id: LadderId, decision: Decision)
   if not is_director(user.role) { return "Only a finance director can decide on a ladder." }
   if db.is_adopted(id.budget_id) { return adopted }
   found = ladder(db, user, id) else return not_handed_in
-  decision_rules(decision, found.status, is_author: found.author_id == user.id)
+  is_own = found.author_id == user.id or db.is_head(user.id, id.department_id)
+  decision_rules(decision, found.status, is_own)
 }
 
 pub fn ladder_to_decide(db: State, user: User, id: LadderId, decision: Decision) -> Ladder {

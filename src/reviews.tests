@@ -100,7 +100,7 @@ test "a director who heads a department needs another to accept its ladder" {
     submit(eve, finance, roads_steps())
     expect not look_at(eve, finance).may_accept
     expect approve(eve, finance) fails e
-      and e.message == "You wrote this ladder, so another director has to accept it."
+      and e.message == "This ladder is your own, so another director has to accept it."
     approve(town.director, finance)
   })
 }

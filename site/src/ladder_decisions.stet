@@ -45,7 +45,7 @@ pub view ReviewForm(ladder: ShownLadder, decision: calls.deciding_on<Int>) {
     if ladder.status == :accepted {
       <p class="muted">"Returning this ladder takes all of its steps out of the ranking."</p>
     } else if not ladder.may_accept {
-      <p class="muted">"You wrote this ladder, so another director has to accept it."</p>
+      <p class="muted">"This ladder is your own, so another director has to accept it."</p>
     }
     <NoteField label="Note to the head"/>
     <footer>
