@@ -65,6 +65,9 @@ pub fn ladder(db: State, user: User, id: LadderId) -> Ladder? {
 pub fn history(db: State, user: User, id: LadderId) -> List<Event> {
   claim result.is_empty() or is_director(user.role) or db.is_head(user.id, id.department_id)
 
+  // A head can make a history as long as they like, so nothing reads all of one.
+  claim result.size <= 50
+
   if not is_director(user.role) and not db.is_head(user.id, id.department_id) { return [] }
   reader = private_rows.read_as(id.department_id)
   db.history.all()
