@@ -42,6 +42,7 @@ The ranking and the money:
 - A ladder has a minimum and up to 19 extras. Each amount is at least 1, and is what that step adds to those below it.
 - Changing a ladder makes it a draft, which has to be handed in again. Saving it unchanged does nothing.
 - A department's ladders, even its drafts, pass to its next head.
+- A ladder's history is shown 50 events at a time, with the newest first.
 - The due date is only a reminder, by the reader's own calendar. A late ladder can still be handed in.
 - Returning a ladder takes a note. A director may return one that they've accepted, and its head may hand it in again unchanged.
 - An accepted step waits until a director ranks it, and isn't funded meanwhile. That goes for a ladder that's accepted again too, though one press gives it back its old places.

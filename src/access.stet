@@ -3,6 +3,7 @@
 import calls
 import server/backend { User }
 import server/private_rows
+import server/store
 import ../share/turns { rungs }
 import ./outcome { Outcome }
 import ./roles { is_director }
@@ -62,18 +63,22 @@ pub fn ladder(db: State, user: User, id: LadderId) -> Ladder? {
   if is_shown { copy found } else { none }
 }
 
-pub fn history(db: State, user: User, id: LadderId) -> List<Event> {
-  claim result.is_empty() or is_director(user.role) or db.is_head(user.id, id.department_id)
+// Returns a page of a ladder's events, with the newest first. The first page's cursor is "".
+pub fn history(db: State, user: User, id: LadderId, cursor: Str) -> store.Page<Event> {
+  claim result.items.is_empty() or is_director(user.role) or db.is_head(user.id, id.department_id)
 
   // A head can make a history as long as they like, so nothing reads all of one.
-  claim result.size <= 50
+  claim result.items.size <= 50
 
-  if not is_director(user.role) and not db.is_head(user.id, id.department_id) { return [] }
+  if not is_director(user.role) and not db.is_head(user.id, id.department_id) {
+    return store.Page {}
+  }
+
   reader = private_rows.read_as(id.department_id)
   db.history.all()
     .under(id.key())
-    .values()
-    .filter_map(stored => stored.read(reader).map(it => copy it))
+    .reversed()
+    .page(cursor, 50, (_, stored) => stored.read(reader).map(it => copy it))
 }
 
 // This reads the amounts in other departments' ladders, but gives out only one sum of them. It's

@@ -150,6 +150,7 @@ test "another head can't tell what a ranked step is, or what was said about it" 
     )
     approve(town.director, town.parks)
     town.rank("pr")
+    _ = town.bo.post_call(Server.ladders.earlier_events(town.parks, ""))
   })
 }
 
@@ -228,6 +229,7 @@ fn go_through_a_year(director: TestClient, head: TestClient, department_id: Text
   reject(director, id)
   submit(head, id, steps)
   approve(director, id)
+  expect head.send(Server.ladders.earlier_events(id, "")).events.size == 4
 
   var basis = director.send(Server.ranking.one(budget_id)).board.basis()
   director.send(Server.ranking.arrange(budget_id, Seen.of(basis), [department_id]))

@@ -39,11 +39,11 @@ fn departure_of(db: State, user: User, id: LadderId) -> Departure? {
   places = (try access.ladder(db, user, id)).former_places
   if places.is_empty() { return none }
 
-  // It left with the event that followed an acceptance.
-  events = access.history(db, user, id)
-  for i in reverse 1..events.size {
-    if events[i - 1].status == :accepted {
-      return Departure { at: events[i].at, department_id: id.department_id, places }
+  // It left with the event that followed an acceptance. Failing that, go by the page's oldest.
+  events = access.history(db, user, id, "").items
+  for i, event in events {
+    if events.get(i + 1)?.status is none | some(:accepted) {
+      return Departure { at: event.at, department_id: id.department_id, places }
     }
   }
 

@@ -7,17 +7,22 @@ import ./state { Event, LadderId, Note, State, Status }
 
 pub data ShownEvent { status: Status, by: Text, at: Moment, note: Text? }
 
+// The newest event comes first. `earlier` is the cursor for those before these, if there are any.
+pub data HistoryPage { events: List<ShownEvent>, earlier: Text? }
+
 pub fn record(edit db: State, edit tx: Tx, id: LadderId, status: Status, note: Note?) {
   event = Event { status, user_id: tx.user_id, at: tx.now, note }
   db.history.insert((id.budget_id, id.department_id, tx.new_id()), Private(id.department_id, event))
 }
 
-// The newest comes first.
-pub fn shown(db: State, user: User, id: LadderId) -> List<ShownEvent> {
-  access.history(db, user, id).reversed().map(event => ShownEvent {
+pub fn shown(db: State, user: User, id: LadderId, cursor: Str = "") -> HistoryPage {
+  page = access.history(db, user, id, cursor)
+  events = page.items.map(event => ShownEvent {
     status: event.status,
     by: account.name_of(db, event.user_id),
     at: event.at,
     note: event.note,
   })
+
+  HistoryPage { events, earlier: page.next }
 }

@@ -5,7 +5,7 @@ import ../share/steps { Step, Steps }
 import ./access
 import ./account
 import ./budgets { ShownBudget }
-import ./history { ShownEvent }
+import ./history { HistoryPage }
 import ./notices
 import ./outcome { Outcome }
 import ./state { Ladder, LadderId, Note, State, Status }
@@ -28,7 +28,7 @@ pub data ShownLadder {
 pub data LadderPage {
   budget: ShownBudget,
   ladder: ShownLadder,
-  history: List<ShownEvent>,
+  history: HistoryPage,
   outcome: Outcome?,
 }
 
@@ -58,6 +58,11 @@ export query one(user: User, db: State, budget_id: Text, department_id: Text) ->
     history: history.shown(db, user, id),
     outcome: access.outcome_of(db, user, id),
   }
+}
+
+export query earlier_events(user: User, db: State, id: LadderId, cursor: Text) -> HistoryPage {
+  _ = access.department(db, user, id.department_id)
+  history.shown(db, user, id, cursor: cursor)
 }
 
 pub data EarlierLadder { budget_name: Text, steps: List<Step> }

@@ -197,7 +197,7 @@ fn screens_of(town: Town) -> Screens {
     Told {
       prices: page.ladder.steps.map(step => Int(step.amount)),
       status: page.ladder.status else :draft,
-      history: page.history.reversed().map(event => event.status),
+      history: page.history.events.reversed().map(event => event.status),
       ranked: (page.outcome?.ranked else []).map(step => (Int(step.place), step.is_funded)),
       shortfall: page.outcome?.shortfall,
       funded: everyone.standings[Int(who)].funded else 0,

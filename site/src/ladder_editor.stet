@@ -36,7 +36,7 @@ view EditorScreen(
               "Start with the least that the department can run on. Put the extras in order of need, since none is funded unless all the steps before it are."
             </p>
           </hgroup>
-          if not @page.history.is_empty() { <History events={@page.history}/> }
+          <History id={@page.ladder.id} latest={@page.history}/>
         </aside>
       </div>
     } else {

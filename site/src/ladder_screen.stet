@@ -67,7 +67,7 @@ view LadderScreen(
           <Finality budget={@budget}/>
         }
         if @ladder.may_send_back { <ReviewForm ladder={@ladder} decision={@decision}/> }
-        if not @page.history.is_empty() { <History events={@page.history}/> }
+        <History id={@page.ladder.id} latest={@page.history}/>
       </aside>
     </div>
   </main>
