@@ -71,3 +71,18 @@ test "an invitation that has expired can be sent again" with scenarios, test_tab
     anonymous().send(Server.reset.set_password(mailed_code("ann", since), "a-password"))
   })
 }
+
+test "a late Invite again doesn't bring back an invitation that was withdrawn"
+    with scenarios, test_tabs {
+  play(() => {
+    (director, (eve, _)) = (signed_in("director"), invited("eve", :director))
+    director.send(Server.people.invite("Cy", "cy@example.com", :director))
+    office = director.open_tab("/people")
+    office.set_network(:late_request(5s))
+    office.click("Options for cy@example.com")
+    office.click("Invite again")
+    eve.send(Server.people.withdraw(id_of(eve, "cy")))
+    wait(20s)
+    expect not eve.send(Server.people.list()).any(it => it.name == "Cy")
+  })
+}
