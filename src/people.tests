@@ -72,17 +72,33 @@ test "an invitation that has expired can be sent again" with scenarios, test_tab
   })
 }
 
-test "a late Invite again doesn't bring back an invitation that was withdrawn"
+type Meanwhile = nothing | new_role | disabled | withdrawn | invited_anew | joined
+
+test "Invite again changes nobody's account, whatever has happened to it meanwhile"
     with scenarios, test_tabs {
+  set_time_limit(5m)
+  (role, other_role) = each((Role.director, Role.member), (Role.member, Role.director))
+  meanwhile = Meanwhile.all[each(0..Meanwhile.all.size)]
   play(() => {
     (director, (eve, _)) = (signed_in("director"), invited("eve", :director))
-    director.send(Server.people.invite("Cy", "cy@example.com", :director))
+    since = checkpoint()
+    director.send(Server.people.invite("Cy", "cy@example.com", role))
+    (cy_id, code) = (id_of(eve, "cy"), mailed_code("cy", since))
     office = director.open_tab("/people")
     office.set_network(:late_request(5s))
     office.click("Options for cy@example.com")
     office.click("Invite again")
-    eve.send(Server.people.withdraw(id_of(eve, "cy")))
+    match meanwhile {
+      :nothing => {}
+      :new_role => eve.send(Server.people.set_role(cy_id, other_role))
+      :disabled => eve.send(Server.people.set_disabled(cy_id, true))
+      :withdrawn => eve.send(Server.people.withdraw(cy_id))
+      :invited_anew => eve.send(Server.people.invite("Cyril", "cy@example.com", other_role))
+      :joined => anonymous().send(Server.reset.set_password(code, "a-password"))
+    }
+
+    everyone = eve.send(Server.people.list())
     wait(20s)
-    expect not eve.send(Server.people.list()).any(it => it.name == "Cy")
+    expect eve.send(Server.people.list()) == everyone
   })
 }
