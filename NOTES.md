@@ -34,7 +34,7 @@ The ranking and the money:
 - An adopted budget's total, ladders and ranking don't change unless a director reopens it.
 
 ## Other rules
-- Nobody joins without a director's invitation.
+- Nobody joins without a director's invitation. "Invite again" only sends a new link, and changes no account.
 - A department has at most one head, and a person may head several. No two departments share a name.
 - A department is never deleted. A retired one keeps its ladders, and can't start another.
 - Each budget has its own ladders and ranking. Every head sees its name, total and due date.

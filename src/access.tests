@@ -163,6 +163,7 @@ fn try_to_decide(town: Town, outsiders: [TestClient]) {
       _ = outsider.post_call(Server.reviews.send_back(town.parks, Seen.of(revision), "No."))
     }
 
+    _ = outsider.post_call(Server.people.invite_again(cy_id))
     _ = outsider.post_call(Server.people.withdraw(cy_id))
   }
 }
@@ -195,7 +196,7 @@ fn set_up_users(name: Str) -> Customer {
   // A director gets mail about every department, so their address can't have one user's name in it.
   (leaver, leaver_id) = invited("left-{name[..1]}", :director)
   mistaken_id = invite_only(director, "wrong-{name[..1]}")
-  _ = invite_only(director, "late-{name[..1]}")
+  director.send(Server.people.invite_again(invite_only(director, "late-{name[..1]}")))
   _ = add_budget(director, "A mistake", 1)
   director.send(Server.budgets.delete(Seen.of(director.send(Server.budgets.list())[0])))
   department_id = add_department(director, "{name} works", head_id)

@@ -3,6 +3,7 @@
 //
 // Nothing here sets a password or an address, since whoever can do that can sign in as anyone, and
 // read what's private to them. People choose their own passwords, by a link that's mailed to them.
+import calls
 import fields
 import server/backend { After, Staff, Tx }
 import server/members
@@ -64,6 +65,26 @@ Invitation is backend.Change {
     member = password_reset.invite(edit tx, @email, members.as_staff(staff), database)
     members.set_role(edit tx, member.id, @role.rank(), members.as_staff(staff), database)
     db.names.put(member.id, @name)
+  }
+}
+
+// Mails a new link. This takes only an id, so an old screen can't bring back an account or a role.
+export mutation invite_again(_: Staff, id: Text) -> After<NewLink, ()> {
+  account_mail.check_can_send()
+  After(NewLink { id })
+}
+
+data NewLink { id: Text }
+
+NewLink is backend.Change {
+  fn save(self, staff: Staff, edit _db: State, edit tx: Tx) {
+    member = tx.members.get(@id) else fail calls.not_found("That invitation has been withdrawn.")
+    if not member.invited {
+      fail calls.invalid("They've already accepted their invitation.")
+    }
+
+    if member.disabled { fail calls.invalid("Enable their account first.") }
+    _ = password_reset.invite(edit tx, member.name, members.as_staff(staff), database)
   }
 }
 

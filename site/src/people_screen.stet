@@ -60,7 +60,7 @@ view PeopleScreen() at "/people" in Shell {
 
 view PersonMenu(person: Person) {
   fn invite_again() {
-    await Server.people.invite(person.name, person.email, person.role)
+    await Server.people.invite_again(person.id)
     toasts.show("A new link is on its way to {person.email}.")
   }
 
