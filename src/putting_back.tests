@@ -263,6 +263,7 @@ test "a press that another ladder's leaving overtakes is refused, and loses no p
     tab.click("Put the ladder back at 1, 4")
     city.send_round("r")
     expect becomes_true(20s, () => tab.has_text(css("body"), "so that wasn't saved"))
+    expect not tab.is_visible("Parks has its places back.")
     tab.set_network(:ok)
     wait(10s)
     expect city.town.ranked_titles() == "Weekdays Saturdays"
