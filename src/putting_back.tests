@@ -272,6 +272,29 @@ test "a press that another ladder's leaving overtakes is refused, and loses no p
   })
 }
 
+test "a change keeps its news and its Undo only if it's saved" with test_tabs {
+  set_time_limit(5m)
+  presses: List<Text> = each(
+    ["Put the ladder back at 1, 4"],
+    ["Rank them all, minimums first"],
+    ["Options for Paving (Roads)", "Move to the top"],
+    ["Options for Paving (Roads)", "Take out of the ranking"],
+    ["Rank the next step of Parks", "Rank them all, minimums first"],
+  )
+  is_overtaken = each(false, true)
+  play(() => {
+    city = ranked_city()
+    city.send_round("p")
+    tab = city.town.director.open_tab("/")
+    tab.set_network(:late_request(1s), only: "/_calls/ranking/arrange")
+    for press in presses { tab.click(press) }
+    if is_overtaken { city.town.set_total(900) }
+    wait(3s)
+    expect tab.has_text(css("body"), "so that wasn't saved") == is_overtaken
+    expect tab.is_visible("Undo") != is_overtaken
+  })
+}
+
 test "ladders that leave at once all keep their places, even if the server crashes" {
   set_time_limit(5m)
   play(() => {
