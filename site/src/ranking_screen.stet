@@ -36,9 +36,14 @@ view RankingScreen(budget_id: Text) at "/budgets/{budget_id}/ranking" in Shell {
 
   live shown = Board { ..@board, total: @trial_total else @budget.terms.total }
 
-  fn save(basis: Basis, turns: [Text]) {
+  action save(basis: Basis, turns: List<Text>) {
+    overlap if running
+
     // allow(unchecked-edit): the list keeps changing as they work, and any move can be reversed.
-    Server.ranking.arrange(budget_id, Seen.of(basis), turns)
+    await Server.ranking.arrange(budget_id, Seen.of(basis), turns) catch error {
+      arrange.stop()  // This takes down the news of it, or of a later change that was made on top.
+      fail error
+    }
   }
 
   action arrange(change: Rearrangement) {
