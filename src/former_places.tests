@@ -88,7 +88,7 @@ fn either_release() -> u8 {
 }
 
 // Plays a scene in which the ladders at the top of the ranking left under the earlier release, and
-// have been accepted again under this one.
+// are still drafts.
 fn play_after_upgrade(leaving: Str, scene: fn(City)) {
   scenarios.run(either_release, settings: scene_settings(), () => {
     city = ranked_city()
@@ -104,7 +104,6 @@ fn play_after_upgrade(leaving: Str, scene: fn(City)) {
       start(["FORMER_RANKING="])
     }
 
-    for office in city.offices(leaving) { city.accept(office, office.steps) }
     expect stored_rows("lineups").is_empty()
     scene(city)
   })
@@ -113,6 +112,7 @@ fn play_after_upgrade(leaving: Str, scene: fn(City)) {
 // Pool's number was 4, but only Mowing and Weekdays are left of the steps that were ahead of it.
 test "numbered places are saved as a lineup before the ranking changes" with scenarios, test_tabs {
   play_after_upgrade("p", city => {
+    city.accept(city.parks, city.parks.steps)
     expect city.town.ranked_titles() == "Potholes Weekdays Paving Saturdays"
     city.rank("ll")
     expect put_back(city.town.director.open_tab("/"), city.parks) == "1, 3"
@@ -120,10 +120,24 @@ test "numbered places are saved as a lineup before the ranking changes" with sce
   })
 }
 
+test "a ladder gets its numbered places back while another is still a draft"
+    with scenarios, test_tabs {
+  play_after_upgrade("pr", city => {
+    tab = city.town.director.open_tab("/")
+    for office in city.offices("pr") {
+      city.accept(office, office.steps)
+      _ = put_back(tab, office)
+    }
+
+    expect city.town.ranked_titles() == first_ranking
+  })
+}
+
 test "ladders that left under either release come back in order" with scenarios, test_tabs {
   set_time_limit(5m)
   returning = each("prl", "plr", "rpl", "rlp", "lpr", "lrp")
   play_after_upgrade("pr", city => {
+    for office in city.offices("pr") { city.accept(office, office.steps) }
     city.send_round("l")
     tab = city.town.director.open_tab("/")
     for office in city.offices(returning) { _ = put_back(tab, office) }
