@@ -9,7 +9,7 @@ import ../share/turns { places_of }
 import ./main { scene_settings }
 import ./putting_back { City, first_ranking, put_back, ranked_city }
 import ./state { database, Department, Event, Ladder, Name, Status }
-import ./town { steps_of, write }
+import ./town { approve, reject, steps_of, submit, write }
 
 // Saves what a release without lineups did for one of Ann's ladders that was returned.
 fn add_returned(edit db: State, id: Name, after: Duration, former_places: List<Size>) {
@@ -92,12 +92,16 @@ fn either_release() -> u8 {
 fn play_after_upgrade(leaving: Str, scene: fn(City)) {
   scenarios.run(either_release, settings: scene_settings(), () => {
     city = ranked_city()
-    var letters = "prlprl"
+    var letters = "prlprl", rankings = List<List<Text>>()
     for i, office in city.offices(leaving) {
-      ranking = city.town.board().turns
+      rankings.push(city.town.board().turns)
       letters = letters.replace(leaving[i..i + 1], "")
       city.rank(letters)  // Taking it out by hand saves no lineup.
       write(office.head, office.id, steps_of([("Less", 1)]))
+    }
+
+    // This comes last, since the server would turn the numbers into a lineup at its next ranking.
+    for ranking in rankings {
       kill()
       start(["FORMER_RANKING={ranking.join(",")}"])
       wait(1s)
@@ -120,11 +124,20 @@ test "numbered places are saved as a lineup before the ranking changes" with sce
   })
 }
 
-test "a ladder gets its numbered places back while another is still a draft"
+test "a ladder gets its numbered places back, whatever the status of the others that are out"
     with scenarios, test_tabs {
-  play_after_upgrade("pr", city => {
+  set_time_limit(5m)
+  returning = each("prl", "plr", "rpl", "rlp", "lpr", "lrp")
+  status = each(Status.draft, Status.handed_in, Status.returned, Status.accepted)
+  play_after_upgrade("prl", city => {
+    for office in city.offices("prl") {
+      if status != :draft { submit(office.head, office.id, steps_of([("Less", 1)])) }
+      if status == :returned { reject(city.town.director, office.id) }
+      if status == :accepted { approve(city.town.director, office.id) }
+    }
+
     tab = city.town.director.open_tab("/")
-    for office in city.offices("pr") {
+    for office in city.offices(returning) {
       city.accept(office, office.steps)
       _ = put_back(tab, office)
     }
