@@ -6,7 +6,7 @@ import ./state { LadderId, State }
 
 data Departure { at: Moment, department_id: Text, places: List<Size> }
 
-// Returns the budget's lineup, with those of such ladders that the user can see.
+// Returns the budget's lineup, with those of such places that the user may see.
 pub fn added_to_lineup(db: State, user: User, budget_id: Str) -> Lineup {
   spec saved = db.lineup(budget_id)
   claim result.includes(saved)
@@ -33,10 +33,16 @@ pub fn added_to_lineup(db: State, user: User, budget_id: Str) -> Lineup {
   lineup
 }
 
+// A ladder's history only shows when it left until it's accepted again, so call this before that.
+pub fn keep_if_out(edit db: State, user: User, id: LadderId) {
+  if db.ranking(id.budget_id).has(id.department_id) or departure_of(db, user, id) is none { return }
+  db.lineups.put(id.budget_id, added_to_lineup(db, user, id.budget_id))
+}
+
 fn departure_of(db: State, user: User, id: LadderId) -> Departure? {
   claim if result is some(found) { found.department_id == id.department_id }
 
-  places = (try access.ladder(db, user, id)).former_places
+  places = access.former_places(db, user, id)
   if places.is_empty() { return none }
 
   // It left with the event that followed an acceptance. Failing that, go by the page's oldest.

@@ -116,9 +116,9 @@ fn play_after_upgrade(leaving: Str, scene: fn(City)) {
 // Pool's number was 4, but only Mowing and Weekdays are left of the steps that were ahead of it.
 test "numbered places are saved as a lineup before the ranking changes" with scenarios, test_tabs {
   play_after_upgrade("p", city => {
-    city.accept(city.parks, city.parks.steps)
     expect city.town.ranked_titles() == "Potholes Weekdays Paving Saturdays"
     city.rank("ll")
+    city.accept(city.parks, city.parks.steps)
     expect put_back(city.town.director.open_tab("/"), city.parks) == "1, 3"
     expect city.town.ranked_titles() == "Mowing Weekdays Pool Saturdays"
   })
