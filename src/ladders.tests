@@ -199,6 +199,17 @@ test "a ladder is overdue after its due date, and can still be handed in" with t
   })
 }
 
+test "a retired department isn't told that a ladder is overdue" with test_tabs {
+  play(() => {
+    town = new_town()
+    terms = Terms { name: "2028", total: 1_000 }
+    overdue = Terms { ..terms, due: time.Date.of(2027, 2, 1) }
+    _ = town.director.send(Server.budgets.update(town.budget_id, Edit.of(terms, overdue)))
+    change_parks(town, parks => { parks.is_retired = true })
+    expect not town.ann.open_tab("/").is_visible("Overdue since Feb 1, 2027")
+  })
+}
+
 test "a head starts next year's ladder from this year's" with test_tabs {
   play(() => {
     town = new_town()
