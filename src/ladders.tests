@@ -7,7 +7,8 @@ import ./main { play }
 import ./people { id_of }
 import ./state { Terms }
 import ./town {
-  Town, address_of, look_at, new_town, parks_steps, roads_steps, seen_by, submit, write,
+  Town, address_of, approve, look_at, new_town, parks_steps, reject, roads_steps, seen_by, submit,
+  write,
 }
 
 with scenarios
@@ -199,14 +200,22 @@ test "a ladder is overdue after its due date, and can still be handed in" with t
   })
 }
 
-test "a retired department isn't told that a ladder is overdue" with test_tabs {
+test "a head is told that a ladder is overdue just when they can start it or hand it in"
+    with test_tabs {
+  (moves, is_retired) = (each(0..=4), each(false, true))
   play(() => {
     town = new_town()
+    if moves >= 1 { write(town.ann, town.parks, parks_steps()) }
+    if moves >= 2 { submit(town.ann, town.parks, parks_steps()) }
+    if moves >= 3 { approve(town.director, town.parks) }
+    if moves >= 4 { reject(town.director, town.parks) }
     terms = Terms { name: "2028", total: 1_000 }
     overdue = Terms { ..terms, due: time.Date.of(2027, 2, 1) }
     _ = town.director.send(Server.budgets.update(town.budget_id, Edit.of(terms, overdue)))
-    change_parks(town, parks => { parks.is_retired = true })
-    expect not town.ann.open_tab("/").is_visible("Overdue since Feb 1, 2027")
+    change_parks(town, parks => { parks.is_retired = is_retired })
+    tab = town.ann.open_tab("/")
+    expect tab.is_visible("Overdue since Feb 1, 2027")
+      == (tab.is_visible("Start the ladder") or tab.is_visible("Hand in"))
   })
 }
 
