@@ -20,6 +20,7 @@ pub data ShownLadder {
   steps: List<Step>,
   reviewed_steps: List<Step>,
   revision: Int,
+  takes_part: Bool,  // The department has a ladder, or may yet start one.
   may_edit: Bool,
   may_accept: Bool,
   may_send_back: Bool,
@@ -35,6 +36,7 @@ pub data LadderPage {
 pub fn shown(db: State, user: User, id: LadderId) -> ShownLadder {
   department = access.department(db, user, id.department_id)
   ladder = access.ladder(db, user, id)
+  may_start = not department.is_retired and not db.is_adopted(id.budget_id)
   ShownLadder {
     id,
     department: department.name,
@@ -44,6 +46,7 @@ pub fn shown(db: State, user: User, id: LadderId) -> ShownLadder {
     steps: ladder?.steps else [],
     reviewed_steps: ladder?.reviewed_steps else [],
     revision: ladder?.revision else 0,
+    takes_part: db.ladders.has(id.key()) or may_start,
     may_edit: access.edit_refusal(db, user, id) is none,
     may_accept: access.decision_refusal(db, user, id, :accept) is none,
     may_send_back: access.decision_refusal(db, user, id, :send_back) is none,

@@ -35,10 +35,9 @@ export query one(staff: Staff, db: State, budget_id: Text) -> Overview {
 pub fn standings(db: State, user: User, budget_id: Str) -> List<Standing> {
   funded_lines = ranking.board_of(db, user, budget_id).lines().filter(line => line.is_funded)
   var found = List<Standing>()
-  for (department_id, department) in db.departments.all_by(it => it.name).to_list() {
+  for (department_id, _) in db.departments.all_by(it => it.name).to_list() {
     ladder = ladders.shown(db, user, LadderId { budget_id, department_id })
-    may_start = not department.is_retired and not db.is_adopted(budget_id)
-    if ladder.status is none and not may_start { continue }
+    if not ladder.takes_part { continue }
     found.push(
       Standing(ladder, funded_lines.count(line => line.rung.department_id == department_id))
     )

@@ -31,7 +31,7 @@ view LadderScreen(
         <h1>"{@ladder.department} " <StatusBadge status={@ladder.status}/></h1>
         <p>
           "{@budget.terms.name} · {@ladder.head_name else "No head yet"}"
-          <DueDate budget={@budget} is_waiting={is_awaited(@ladder.status)}/>
+          <DueDate budget={@budget} is_waiting={@ladder.takes_part and is_awaited(@ladder.status)}/>
         </p>
       </hgroup>
       if @ladder.may_edit and @ladder.status is not none {
