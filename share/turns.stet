@@ -96,6 +96,12 @@ pub fn moved(turns: [Text], from: Size, to: Size) -> List<Text> {
     min(from, to) <= place <= max(from, to) or result[place] == id
   }
 
+  // The step itself passes the others, and not just the one of its ladder that lands at `to`.
+  spec together = ranked_count(turns[min(from, to)..max(from, to) + 1], turns[from])
+  claim every place in min(from, to)..=max(from, to) {
+    (result[place] == turns[from]) == ((place - to).abs() < together)
+  }
+
   (start, end) = (min(from, to), max(from, to) + 1)
   passed = turns[start..end]
   between = gathered(passed, turns[from], at_top: to < from)
@@ -109,6 +115,11 @@ pub fn moved(turns: [Text], from: Size, to: Size) -> List<Text> {
 fn gathered(turns: [Text], department_id: Str, at_top: Bool) -> List<Text> {
   claim every id: Text { ranked_count(result, id) == ranked_count(turns, id) }
   claim without(result, department_id) == without(turns, department_id)
+  claim result.size == turns.size
+  claim every place, id in result {
+    depth = if at_top { place } else { turns.size - 1 - place }
+    (id == department_id) == (depth < ranked_count(turns, department_id))
+  }
 
   own = turns.filter(id => id == department_id)
   others = without(turns, department_id)
