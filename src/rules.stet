@@ -86,6 +86,13 @@ pub fn only_heads_hand_in(before: State, after: State, tx: Tx) -> Bool {
   })
 }
 
+pub fn only_heads_take_back(before: State, after: State, tx: Tx) -> Bool {
+  after.ladders.all_changes(before.ladders, ((_, department_id), old_row, new_row) => {
+    is_taken_back = status_of(old_row) != :draft and status_of(new_row) == :draft
+    not is_taken_back or before.is_head(tx.user_id, department_id)
+  })
+}
+
 pub fn only_directors_decide(before: State, after: State, tx: Tx) -> Bool {
   after.ladders.all_changes(before.ladders, ((_, department_id), old_row, new_row) => {
     old_status = opened(old_row)?.status
@@ -96,6 +103,15 @@ pub fn only_directors_decide(before: State, after: State, tx: Tx) -> Bool {
       :returned => is_director(tx.role) and old_status is some(:handed_in | :accepted)
       :draft | :handed_in => true
     }
+  })
+}
+
+// A director is told what has changed since the last decision by comparing with these steps.
+pub fn reviewed_steps_are_true(before: State, after: State) -> Bool {
+  after.ladders.all_changes(before.ladders, (_, old_row, new_row) => {
+    now = opened(new_row) else return true
+    if now.status is :accepted | :returned { return now.reviewed_steps == now.steps }
+    now.reviewed_steps == (opened(old_row)?.reviewed_steps else [])
   })
 }
 

@@ -223,11 +223,23 @@ pub State is saved_state.Stored {
       tx.keeps_rule("only its head hands a ladder in", rules.only_heads_hand_in(before, after, tx))
     proved require handing_in
 
+    taking_back = tx.keeps_rule(
+      "only its head makes a ladder a draft again",
+      rules.only_heads_take_back(before, after, tx),
+    )
+    proved require taking_back
+
     deciding = tx.keeps_rule(
       "only a director decides on a ladder, and never accepts their own",
       rules.only_directors_decide(before, after, tx),
     )
     proved require deciding
+
+    reviewed = tx.keeps_rule(
+      "a ladder remembers the steps that were last decided on",
+      rules.reviewed_steps_are_true(before, after),
+    )
+    proved require reviewed
 
     revisions =
       tx.keeps_rule("a changed ladder has a later revision", rules.revisions_go_up(before, after))

@@ -29,9 +29,15 @@ fn parks_ladder(db: State) -> Ladder? {
 fn set_ladder(edit db: State, status: Status, amount: Amount = 100, author_id: Str = "ann") {
   steps = two_steps(amount)
   revision = (parks_ladder(db)?.revision else 0) + 1
+  reviewed_steps = if status is :accepted | :returned {
+    copy steps
+  } else {
+    parks_ladder(db)?.reviewed_steps else []
+  }
+
   db.put_ladder(
     LadderId { budget_id: "2028", department_id: "parks" },
-    Ladder { steps, status, author_id, revision },
+    Ladder { steps, status, author_id, revision, reviewed_steps },
   )
 }
 
@@ -125,6 +131,13 @@ test "only its head hands a ladder in" {
     == "only its head hands a ladder in"
 }
 
+test "only its head makes a ladder a draft again" {
+  before = with_ladder(each(Status.handed_in, Status.returned, Status.accepted))
+  expect broken_rule("ann", before, db => set_ladder(edit db, :draft)) is none
+  expect broken_rule(each("bo", "dee"), before, db => set_ladder(edit db, :draft))
+    == "only its head makes a ladder a draft again"
+}
+
 test "only a director decides on a ladder, and never accepts their own" {
   rule = "only a director decides on a ladder, and never accepts their own"
   (handed_in, decided) = (with_ladder(:handed_in), each(Status.accepted, Status.returned))
@@ -140,6 +153,27 @@ test "only a director decides on a ladder, and never accepts their own" {
   set_head(edit inherited, "parks", "dee")
   expect broken_rule("dee", inherited, db => set_ladder(edit db, :accepted)) == rule
   expect broken_rule("eve", inherited, db => set_ladder(edit db, :accepted)) is none
+}
+
+test "a ladder remembers the steps that were last decided on" {
+  (user_id, was, status, amount, reviewed_steps) = each(
+    ("ann", Status.accepted, Status.draft, Amount(200), two_steps(200)),
+    ("dee", Status.handed_in, Status.accepted, Amount(100), List<Step>()),
+  )
+
+  ladder = Ladder {
+    steps: two_steps(amount),
+    status,
+    author_id: "ann",
+    revision: 9,
+    reviewed_steps,
+  }
+
+  broken = broken_rule(user_id, with_ladder(was), db => {
+    db.ladders.put(("2028", "parks"), Private("parks", ladder))
+  })
+
+  expect broken == "a ladder remembers the steps that were last decided on"
 }
 
 test "a changed ladder has a later revision" {
