@@ -55,6 +55,11 @@ pub fn hidden_ladder_changes_no_page(
       == first.ranked_step(asked.budget_id, place)?.amount
   }
 
+  if before is :shown(early) and after is :shown(late) {
+    prove identical(early.ladder, late.ladder)
+    prove identical(early.history, late.history)
+  }
+
   if before is :shown(early)
       and after is :shown(late)
       and early.outcome is some(was)
