@@ -1,18 +1,58 @@
 // People paste links, and some languages have long words. Neither has a space to break a line at.
+import calls { Edit }
 import test_tabs { css }
-import server/scenarios
+import server/scenarios { TestClient }
 import ../share/steps { Step }
+import ./account
+import ./budgets { add_budget }
+import ./departments { add_department }
 import ./main { play }
-import ./town { address_of, approve, new_town, parks_steps, submit }
+import ./people { id_of }
+import ./state { LadderId }
+import ./town { Town, address_of, approve, new_town, parks_steps, submit }
 
 const long_step = Step { id: 0, title: "t".repeat(80), amount: 900, buys: "b".repeat(1_000) }
 
-test "a long word in a ladder's changes doesn't run off the screen" with scenarios, test_tabs {
+test "no long word runs off a screen" with scenarios, test_tabs {
+  set_time_limit(5m)
   play(() => {
     town = new_town()
-    submit(town.ann, town.parks, [long_step])
-    approve(town.director, town.parks)
-    submit(town.ann, town.parks, parks_steps())
-    expect not town.director.open_tab(address_of(town.parks)).overflows_horizontally(css("html"))
+    _ = town.ann.send(Server.account.rename(Edit.of("ann", "a".repeat(60))))
+    budget_id = add_budget(town.director, "y".repeat(60), 500)
+    [ranked, changed] = ["r", "c"].map(letter => {
+      department_id = add_department(town.director, letter.repeat(60), id_of(town.director, "ann"))
+      LadderId { budget_id, department_id }
+    }) else never
+
+    for id in [ranked, changed] {
+      submit(town.ann, id, [long_step, Step { ..long_step, id: 1 }])
+      approve(town.director, id)
+    }
+
+    submit(town.ann, changed, parks_steps())
+    Town { ..town, budget_id, parks: ranked }.rank("p")
+    screens: List<(TestClient, Text)> = [
+      (town.director, "/budgets"),
+      (town.director, "/budgets/{budget_id}/ranking"),
+      (town.director, "/budgets/{budget_id}/ladders"),
+      (town.director, address_of(changed)),
+      (town.director, "/departments"),
+      (town.director, "/people"),
+      (town.ann, address_of(ranked)),
+      (town.ann, "{address_of(ranked)}/edit"),
+    ]
+
+    var too_wide = List<(Text, Int)>()
+    for (person, address) in screens {
+      tab = person.open_tab(address)
+      for width in [1_280, 390] {
+        tab.resize(width, 800)
+        if tab.overflows_horizontally(css("html")) { too_wide.push((address, width)) }
+      }
+
+      tab.close()
+    }
+
+    expect too_wide.is_empty()
   })
 }
