@@ -42,6 +42,11 @@ fieldset[name=code] { display: contents }
 .shell nav .badge { padding-block: 0; background: var(--primary); color: var(--primary-foreground) }
 .budget-menu > span { max-width: 10rem; overflow: hidden; text-overflow: ellipsis; white-space: nowrap }
 
+/* A head has a link for each of their departments. */
+.shell nav { min-width: 0; overflow-x: auto; scrollbar-width: thin }
+.shell nav a { outline-offset: -2px }
+.shell .brand { flex: none }
+
 .stats { margin-block-end: 1.75rem }
 
 /* A figure of nine digits has to fit in half of a phone's width. */
@@ -63,3 +68,7 @@ h1 .badge { vertical-align: middle; letter-spacing: normal }
 @media screen and (min-width: 60rem) {
   .with-aside:has(> aside > *) { grid-template-columns: minmax(0, 1fr) 21rem }
 }
+
+/* People type long links and names, with no space to break a line at. */
+main { overflow-wrap: break-word }
+.alert, hgroup { overflow-wrap: anywhere }
