@@ -1,7 +1,10 @@
 # Notes
 
 ## Open questions
-None.
+- **Should a director be stopped from standing in for a head?** Today one can invite a second address of their own, name it the head, read the draft, change the amounts, accept them and name the real head again. That head gets no mail, and since anyone can take any name, the history can show theirs. The app could instead mail a head who's replaced and record it, or need a second director to agree.
+- **May a director accept the ladder of a department that they used to head?** Today they may, unless they were the last to change its steps. So they can hand in an inherited ladder, step down and accept it, or accept their own amounts once the next head has changed a word. The app could instead refuse anyone who has ever written or handed in that ladder.
+- **Should a head's hand-ins be limited?** Today they aren't. A script can hand in hundreds of times a second, and each time mails every director and adds to a history that's kept for good. A daily limit would stop that, but could turn a head away on the due date.
+- **Is a ladder still out that left before lineups were saved?** If not, src/former_places.stet can go, along with the guess and the repeated offer in the rule below. If so, ending that offer takes a new saved field.
 
 ## Rules that always hold
 Who may see and do what:
@@ -36,7 +39,7 @@ The ranking and the money:
 ## Other rules
 - Nobody joins without a director's invitation. "Invite again" only sends a new link, and changes no account.
 - A department has at most one head, and a person may head several. No two departments share a name.
-- A department is never deleted. A retired one keeps its ladders, and can't start another.
+- A department is never deleted. A retired one keeps its ladders. It can't start another, and isn't told that one is overdue.
 - Each budget has its own ladders and ranking. Every head sees its name, total and due date.
 - Money is in whole units, up to a trillion. A budget's currency is chosen once, when it's opened.
 - A ladder has a minimum and up to 19 extras. Each amount is at least 1, and is what that step adds to those below it.
