@@ -154,7 +154,7 @@ test "another head can't tell what a ranked step is, or what was said about it" 
   })
 }
 
-// The comparison can't make up a revision, or an invitation that's still open.
+// The comparison can't make up a revision or an open invitation, and may miss a ladder's two ids.
 fn try_to_decide(town: Town, outsiders: [TestClient]) {
   cy_id = invite_only(town.director, "cy")
   for outsider in outsiders {
@@ -163,6 +163,8 @@ fn try_to_decide(town: Town, outsiders: [TestClient]) {
       _ = outsider.post_call(Server.reviews.send_back(town.parks, Seen.of(revision), "No."))
     }
 
+    _ = outsider.post_call(Server.ladders.one(town.budget_id, town.parks.department_id))
+    _ = outsider.post_call(Server.ladders.earlier_events(town.parks, ""))
     _ = outsider.post_call(Server.people.invite_again(cy_id))
     _ = outsider.post_call(Server.people.withdraw(cy_id))
   }
