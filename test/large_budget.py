@@ -1,45 +1,9 @@
 #!/usr/bin/env python3
 """Takes the built server through a large budget: 40 departments, each with the longest ladder."""
-import itertools, json, os, random, re, subprocess, time, urllib.request, uuid
+import itertools, random, re
+from served import PASSWORD, new_client, signed_in, wait_for, with_server
 
-URL, PASSWORD = os.environ["URL"].rstrip("/"), "a-long-password"
 DEPARTMENTS, STEPS, TOTAL = 40, 20, 10**12
-
-
-def start_server():
-    settings = {"ADMIN_EMAIL": "dee@example.com", "ADMIN_PASSWORD": PASSWORD, "SMTP": "log"}
-    log = open("server.log", "a")
-    return subprocess.Popen(os.environ["PROGRAM"], env=os.environ | settings, stdout=log, stderr=log)
-
-
-def wait_for(attempt):
-    for _ in range(300):
-        try:
-            if result := attempt():
-                return result
-        except OSError:
-            pass
-        time.sleep(0.1)
-    raise TimeoutError(open("server.log").read())
-
-
-def new_client():
-    opener = urllib.request.build_opener(urllib.request.HTTPCookieProcessor())
-
-    def call(export, **arguments):
-        headers = {"Content-Type": "application/json", "Idempotency-Key": str(uuid.uuid4())}
-        body = json.dumps(arguments).encode()
-        request = urllib.request.Request(f"{URL}/_calls/{export}", body, headers)
-        return json.loads(opener.open(request, timeout=30).read() or "null")
-
-    return call
-
-
-def signed_in(email):
-    wait_for(lambda: urllib.request.urlopen(f"{URL}/healthz"))
-    client = new_client()
-    client("account/sign_in", email=email, password=PASSWORD)
-    return client
 
 
 def invite_head(director):
@@ -106,15 +70,6 @@ def check_funding(budget_id, turns, amounts):
         assert standing["funded"] == sum(costs[place] for place in places if sums[place] <= TOTAL)
         outcome = head("ladders/one", budget_id=budget_id, department_id=id)["outcome"]
         assert outcome["shortfall"] == min(sums[p] - TOTAL for p in places if sums[p] > TOTAL)
-
-
-def with_server(work, *arguments):
-    server = start_server()
-    try:
-        return work(*arguments)
-    finally:
-        server.kill()
-        server.wait()
 
 
 random.seed(1)

@@ -1,0 +1,64 @@
+#!/usr/bin/env python3
+"""Starts the built server on earlier_data.zip, which the release of saved/0002 wrote.
+
+Dee and Eve are directors, and Ann heads every department. Under that release:
+- Mowing (Parks), Potholes (Roads) and Pool (Parks) were ranked, and then Dee returned Parks.
+- Ann handed in Library. Eve changed it as its head, and then Ann changed it and handed it in five times.
+- Eve started a draft for Museum as its head, which left no event.
+"""
+import os, pathlib, zipfile
+from served import signed_in, with_server
+
+
+def ladder_ids(director):
+    [budget] = director("budgets/list")
+    return {
+        department["details"]["name"]: {"budget_id": budget["id"], "department_id": department["id"]}
+        for department in director("departments/list")
+    }
+
+
+def act(person, export, id, **arguments):
+    person(export, id=id, revision=person("ladders/one", **id)["ladder"]["revision"], **arguments)
+
+
+def check_ladders():
+    ann, ids = signed_in("ann@example.com"), ladder_ids(signed_in("dee@example.com"))
+    found = {}
+    for name, id in ids.items():
+        page = ann("ladders/one", **id)
+        steps = [(step["title"], step["amount"]) for step in page["ladder"]["steps"]]
+        events = [f"{event['by']} {event['status']}" for event in reversed(page["history"]["events"])]
+        found[name] = (page["ladder"]["status"], page["ladder"]["revision"], steps, events)
+
+    accepted = ["Ann handed_in", "Dee accepted"]
+    reworked = ["Ann handed_in", "Eve draft", "Ann handed_in"] + ["Ann draft", "Ann handed_in"] * 4
+    assert found == {
+        "Parks": ("returned", 4, [("Mowing", 300), ("Pool", 100)], accepted + ["Dee returned"]),
+        "Roads": ("accepted", 3, [("Potholes", 400)], accepted),
+        "Library": ("handed_in", 13, [("Books", 7)], reworked),
+        "Museum": ("draft", 1, [("Guides", 5)], []),
+    }, found
+
+
+def put_parks_back():
+    ann, dee = signed_in("ann@example.com"), signed_in("dee@example.com")
+    ids = ladder_ids(dee)
+    parks, roads = ids["Parks"]["department_id"], ids["Roads"]["department_id"]
+    act(ann, "ladders/hand_in", ids["Parks"])
+    act(dee, "reviews/accept", ids["Parks"])
+
+    budget_id = ids["Parks"]["budget_id"]
+    board = dee("ranking/one", budget_id=budget_id)["board"]
+    assert board["turns"] == [roads]
+    assert board["lineup"] == {"turns": [parks, roads, parks], "out": [parks]}
+
+    seen = {"turns": [roads], "revisions": [[parks, 6], [roads, 3]], "total": 1000}
+    dee("ranking/arrange", budget_id=budget_id, seen=seen, turns=board["lineup"]["turns"])
+    assert [step["place"] for step in ann("ladders/one", **ids["Parks"])["outcome"]["ranked"]] == [0, 2]
+
+
+os.umask(0o077)
+zipfile.ZipFile(pathlib.Path(__file__).with_suffix(".zip")).extractall("data")
+with_server(check_ladders)
+with_server(put_parks_back)
