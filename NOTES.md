@@ -4,7 +4,6 @@
 - **Should a director be stopped from standing in for a head?** Today one can invite a second address of their own, name it the head, read the draft, change the amounts, accept them and name the real head again. That head gets no mail, and since anyone can take any name, the history can show theirs. The app could instead mail a head who's replaced and record it, or need a second director to agree.
 - **May a director accept the ladder of a department that they used to head?** Today they may, unless they were the last to change its steps. So they can hand in an inherited ladder, step down and accept it, or accept their own amounts once the next head has changed a word. The app could instead refuse anyone who has ever written or handed in that ladder.
 - **Should a head's hand-ins be limited?** Today they aren't. A script can hand in hundreds of times a second, and each time mails every director and adds to a history that's kept for good. A daily limit would stop that, but could turn a head away on the due date.
-- **Is a ladder still out that left before lineups were saved?** If not, src/former_places.stet can go, along with the guess and the repeated offer in the rule below. If so, ending that offer takes a new saved field.
 
 ## Rules that always hold
 Who may see and do what:
@@ -50,7 +49,6 @@ The ranking and the money:
 - Returning a ladder takes a note. A director may return one that they've accepted, and its head may hand it in again unchanged.
 - An accepted step waits until a director ranks it, and isn't funded meanwhile. That goes for a ladder that's accepted again too, though one press gives it back its old places.
 - A ladder that has left is offered its places while none of its steps is ranked, so Undo brings the offer back. They're forgotten if it's in the ranking when any ladder next leaves. Taking steps out by hand saves no places for them.
-- A ladder that left under a release that only saved the numbers of its places is still offered them. Its order among the others that were out then is worked out from their histories, and can be a guess. It keeps those numbers until it next leaves, so it may be offered them again after it's been put back and taken out by hand.
 - Heads see their steps' places and funding as the ranking stands, even while a director is working on it.
 - What would reach a head's next step counts every unfunded step ahead of it, less what's left over. No amount is given for a step that isn't ranked.
 - A budget can be adopted while some department has no minimum funded, which the ranking warns of.

@@ -16,11 +16,6 @@ fn all_but(ids: [Text], others: [Text]) -> List<Text> {
   ids.filter(id => not others.has(id))
 }
 
-// Says that this has all of another's places, in their order, and only adds other departments'.
-pub fn Lineup.includes(self, other: Lineup) -> Bool {
-  @turns.filter(id => other.turns.has(id)) == other.turns and other.out.all(id => @out.has(id))
-}
-
 // Says that nobody has rearranged the ranking: it's these turns, less the ladders that are still
 // out.
 pub spec fn Lineup.agrees_with(self, ranking: [Text]) -> Bool {

@@ -63,20 +63,6 @@ pub fn ladder(db: State, user: User, id: LadderId) -> Ladder? {
   if is_shown { copy found } else { none }
 }
 
-// A director chose these places, so they aren't hidden with the steps of a draft.
-pub fn former_places(db: State, user: User, id: LadderId) -> List<Size> {
-  spec may_ask = is_director(user.role) or db.is_head(user.id, id.department_id)
-  claim if may_ask and db.saved_ladder(id.budget_id, id.department_id) is some(saved) {
-    result == saved.former_places
-  } else {
-    result.is_empty()
-  }
-
-  if not is_director(user.role) and not db.is_head(user.id, id.department_id) { return [] }
-  stored = db.ladders.get(id.key()) else return []
-  (stored.read(private_rows.read_as(stored.owner)) else never).former_places
-}
-
 // Returns a page of a ladder's events, with the newest first. The first page's cursor is "".
 pub fn history(db: State, user: User, id: LadderId, cursor: Str) -> store.Page<Event> {
   claim result.items.is_empty() or is_director(user.role) or db.is_head(user.id, id.department_id)

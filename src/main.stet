@@ -22,7 +22,6 @@ import ./state { database }
 // Only these can look inside a private row. Those in access.stet each claim whom they do that for.
 claim never uses private_rows.read_as except [
   access.ladder,
-  access.former_places,
   access.history,
   access.outcome_of,
   state.State.rules,

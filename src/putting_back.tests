@@ -17,18 +17,18 @@ import ./town { Town, approve, figures, look_at, new_town, reject, steps_of, sub
 with scenarios
 
 // A department, with the ladder that it first hands in.
-pub data Office { name: Text, head: TestClient, id: LadderId, steps: List<Step> }
+data Office { name: Text, head: TestClient, id: LadderId, steps: List<Step> }
 
 fn Office.shortfall(self) -> Int? {
   @head.send(Server.ladders.one(@id.budget_id, @id.department_id)).outcome?.shortfall
 }
 
-pub data City { town: Town, parks: Office, roads: Office, library: Office }
+data City { town: Town, parks: Office, roads: Office, library: Office }
 
-pub const first_ranking = "Mowing Potholes Weekdays Pool Paving Saturdays"
+const first_ranking = "Mowing Potholes Weekdays Pool Paving Saturdays"
 
 // The first four steps take all of the $1,000.
-pub fn ranked_city() -> City {
+fn ranked_city() -> City {
   (town, (cy, cy_id)) = (new_town(), invited("cy"))
   library_id = add_department(town.director, "Library", cy_id)
   city = City {
@@ -59,7 +59,7 @@ pub fn ranked_city() -> City {
 }
 
 // Each letter is a department's first.
-pub fn City.offices(self, letters: Str) -> List<Office> {
+fn City.offices(self, letters: Str) -> List<Office> {
   letters.bytes.map(letter => match letter {
     'p' => copy @parks
     'r' => copy @roads
@@ -67,20 +67,20 @@ pub fn City.offices(self, letters: Str) -> List<Office> {
   })
 }
 
-pub fn City.rank(self, letters: Str) {
+fn City.rank(self, letters: Str) {
   turns = @offices(letters).map(office => copy office.id.department_id)
   @town.director.send(
     Server.ranking.arrange(@town.budget_id, Seen.of(@town.board().basis()), turns)
   )
 }
 
-pub fn City.accept(self, office: Office, steps: List<Step>) {
+fn City.accept(self, office: Office, steps: List<Step>) {
   submit(office.head, office.id, steps)
   approve(@town.director, office.id)
 }
 
 // Returns each ladder in turn, and accepts it again unchanged.
-pub fn City.send_round(self, letters: Str) {
+fn City.send_round(self, letters: Str) {
   for office in @offices(letters) {
     reject(@town.director, office.id)
     @accept(office, office.steps)
@@ -93,7 +93,7 @@ fn offers(tab: BrowserTab, within: Str = ".waiting") -> List<Text> {
 }
 
 // Presses a department's offer, and returns the places that it named.
-pub fn put_back(tab: BrowserTab, office: Office) -> Text {
+fn put_back(tab: BrowserTab, office: Office) -> Text {
   tab.reload()
   row = tab.texts(css(".waiting small:first-child")).find(office.name) else panic("isn't waiting")
   item = ".waiting li:nth-child({row + 1})"

@@ -5,7 +5,6 @@ import ../share/board { AcceptedLadder, Basis, Board }
 import ../share/turns { ranked_count }
 import ./access
 import ./budgets { ShownBudget }
-import ./former_places
 import ./roles { is_director }
 import ./state { LadderId, State }
 
@@ -33,7 +32,7 @@ pub spec fn is_current(seen: Basis, db: State, budget_id: Str) -> Bool {
 
 pub fn board_of(db: State, user: User, budget_id: Str) -> Board {
   claim if succeeds { is_as_saved(result, db, budget_id) }
-  claim if succeeds { result.lineup.includes(db.lineup(budget_id)) }
+  claim if succeeds { result.lineup == db.lineup(budget_id) }
 
   // A director gets every accepted ladder.
   claim if succeeds and is_director(user.role) {
@@ -58,8 +57,7 @@ pub fn board_of(db: State, user: User, budget_id: Str) -> Board {
     })
   }
 
-  lineup = former_places.added_to_lineup(db, user, budget_id)
-  Board { turns: db.ranking(budget_id), lineup, ladders: accepted, total }
+  Board { turns: db.ranking(budget_id), lineup: db.lineup(budget_id), ladders: accepted, total }
 }
 
 export query one(staff: Staff, db: State, budget_id: Text) -> RankingPage {
@@ -84,9 +82,8 @@ export mutation arrange(
 
   user = User.of_staff(staff)
   _ = access.open_budget(db, user, budget_id)
-  board = board_of(db, user, budget_id)
   seen.check_unchanged(
-    board.basis(),
+    board_of(db, user, budget_id).basis(),
     message: "The ranking, a ladder or the total has just changed, so that wasn't saved. Look again.",
   )
 
@@ -94,8 +91,6 @@ export mutation arrange(
     fail calls.invalid("Only the steps of accepted ladders can be ranked, and each only once.")
   }
 
-  // Numbered places would mean something else in the new ranking, so save what they stand for now.
-  if board.lineup != db.lineup(budget_id) { db.lineups.put(budget_id, board.lineup) }
   db.rankings.put(budget_id, turns)
 }
 

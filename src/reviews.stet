@@ -2,7 +2,6 @@
 import calls { Seen }
 import server/backend { Tx, User }
 import ./access
-import ./former_places
 import ./history
 import ./notices
 import ./state { LadderId, Note, State }
@@ -19,7 +18,6 @@ export mutation accept(
 
   ladder = access.ladder_to_decide(db, user, id, :accept)
   revision.check_unchanged(ladder.revision)
-  former_places.keep_if_out(edit db, user, id)
   db.put_ladder(id, ladder.with_status(:accepted))
   history.record(edit db, edit tx, id, :accepted, note)
   notices.tell_head(db, edit tx, id, :accepted)

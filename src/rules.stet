@@ -189,11 +189,10 @@ pub fn leaving_keeps_places(before: State, after: State) -> Bool {
   })
 }
 
-// Unless a ladder is leaving, not even a director's change moves or drops a place in a lineup.
+// Unless a ladder is leaving, not even a director's change adds, moves or drops a kept place.
 pub fn kept_places_stay(before: State, after: State) -> Bool {
   after.lineups.all_changes(before.lineups, (budget_id, _, _) => {
     (was, now) = (before.lineup(budget_id), after.lineup(budget_id))
-    if now.includes(was) { return true }
     (ranking, remaining) = (before.ranking(budget_id), after.ranking(budget_id))
     fitted = was.fitted_to(ranking)
     ranking.any(id => not remaining.has(id) and now == fitted.after_leaving(id))

@@ -51,8 +51,9 @@ pub data Ladder {
   author_id: Text,                  // whoever last changed the steps
   revision: Int = 0,                // goes up with every change
   reviewed_steps: List<Step> = [],  // as they were when it was last accepted or returned
-  former_places: List<Size> = [],   // only in old rows (see former_places.stet)
 }
+
+pub Ladder is store.Row { removed = ["former_places"] }
 
 pub fn Ladder.with_status(self, status: Status) -> Ladder {
   var next = Ladder { ..self, status, revision: @revision + 1 }
@@ -148,7 +149,6 @@ pub fn State.lineup(self, budget_id: Str) -> Lineup {
 pub fn State.put_ladder(edit self, id: LadderId, take ladder: Ladder) {
   ranking = @ranking(id.budget_id)
   if ranking.has(id.department_id) {
-    ladder.former_places = []
     lineup = @lineup(id.budget_id).fitted_to(ranking)
     @lineups.put(id.budget_id, lineup.after_leaving(id.department_id))
     @rankings.put(id.budget_id, turns.without(ranking, id.department_id))

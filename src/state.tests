@@ -260,7 +260,6 @@ test "a head changes no ladder's kept places" {
   rule = "a head changes no ladder's kept places"
   other = Lineup { turns: ["parks"], out: ["parks"] }
   longer = Lineup { turns: ["parks", "roads", "parks"], out: ["roads"] }
-  expect broken_rule("dee", with_ranking(), db => db.lineups.put("2028", longer)) is none
   expect broken_rule("ann", with_ranking(), db => db.lineups.put("2028", longer)) == rule
   expect broken_rule("ann", with_ranking(), db => db.lineups.put("2028", other)) == rule
 
@@ -318,6 +317,7 @@ test "kept places only change when a ladder leaves" {
     Lineup { ..kept, turns: kept.turns.reversed() },
     Lineup { ..kept, turns: ["parks"] },
     Lineup { ..kept, out: [] },
+    Lineup { turns: kept.turns + ["library"], out: kept.out + ["library"] },
   )
   expect broken_rule("dee", left, db => db.lineups.put("2028", other)) == rule
 }
@@ -330,12 +330,11 @@ test "only the steps of accepted ladders are ranked" {
     "parks", "parks", each("parks", "roads"),
   ])) == rule
 
-  stays_ranked = broken_rule("ann", with_ranking(), db => {
-    set_ladder(edit db, :draft, amount: 200)
-    db.rankings.put("2028", ["parks", "parks"])
-  })
-
-  expect stays_ranked == rule
+  // A rule about kept places would refuse this first, so it's put straight to this one.
+  var stays_ranked = with_ranking()
+  set_ladder(edit stays_ranked, :draft, amount: 200)
+  stays_ranked.rankings.put("2028", ["parks", "parks"])
+  expect not rules.only_accepted_steps_are_ranked(with_ranking(), stays_ranked)
 }
 
 test "an adopted budget doesn't change" {
@@ -344,12 +343,15 @@ test "an adopted budget doesn't change" {
   before.budgets.put("2028", Budget { ..sample_budget(), adopted_at: Moment.epoch() })
   expect broken_rule("ann", before, db => set_ladder(edit db, :draft, amount: 200)) == rule
   expect broken_rule("dee", before, db => db.rankings.put("2028", ["parks"])) == rule
-  expect broken_rule("dee", before, db => db.lineups.put("2028", Lineup { turns: ["parks"] }))
-    == rule
   expect broken_rule("dee", before, db => _ =
       db.budgets.update("2028", it => { it.terms.total = 5 }))
     == rule
   expect broken_rule("dee", before, db => db.budgets.put("2028", sample_budget())) is none
+
+  // A rule about kept places would refuse this first, so it's put straight to this one.
+  var after = copy before
+  after.lineups.put("2028", Lineup { turns: ["parks"] })
+  expect not rules.adopted_budgets_stay(before, after)
 }
 
 test "an adopted budget has no ladder awaiting a decision" {
