@@ -1,0 +1,80 @@
+// A town with two directors, for scenes in which Parks passes from one head to another.
+import calls { Edit }
+import test_tabs { css }
+import server/scenarios { Checkpoint, TestClient, wait }
+import ../share/funding { Amount }
+import ../share/steps { Step }
+import ./account
+import ./departments { DepartmentDetails }
+import ./people { id_of, invited }
+import ./state { Name }
+import ./town { Town, address_of, new_town, steps_of }
+
+pub data Account { client: TestClient, id: Text, email: Text }
+
+// Dee and Eve are directors, Ann heads Parks, and Bo heads Roads. `twin` is called Ann too.
+pub data Council {
+  town: Town,
+  dee: Account,
+  eve: Account,
+  ann: Account,
+  bo: Account,
+  twin: Account,
+}
+
+pub fn new_council() -> Council {
+  town = new_town()
+  Council {
+    town,
+    dee: called(town, town.director, "director", "Dee"),
+    eve: called(town, invited("eve", :director).0, "eve", "Eve"),
+    ann: called(town, town.ann, "ann", "Ann"),
+    bo: called(town, town.bo, "bo", "Bo"),
+    twin: called(town, invited("twin").0, "twin", "Ann"),
+  }
+}
+
+fn called(town: Town, client: TestClient, mailbox: Str, name: Name) -> Account {
+  person = Account { client, id: id_of(town.director, mailbox), email: "{mailbox}@example.com" }
+  person.rename(name)
+  person
+}
+
+pub fn Account.rename(self, name: Name) {
+  _ = @client.send(Server.account.rename(Edit.of(@client.send(Server.account.me()).name, name)))
+}
+
+pub fn mowing(amount: Amount, title: Str = "Mowing") -> List<Step> { steps_of([(title, amount)]) }
+
+pub fn Council.change_parks(self, director: Account, make_edit: fn(edit DepartmentDetails)) {
+  id = @town.parks.department_id
+  listed = director.client.send(Server.departments.list())
+  was = copy (listed.first_where(it => it.id == id) else never).details
+  var now = copy was
+  make_edit(edit now)
+  _ = director.client.send(Server.departments.update(id, Edit.of(was, now)))
+}
+
+pub fn Council.name_head(self, director: Account, head: Account?) {
+  @change_parks(director, parks => { parks.head_id = head?.id })
+}
+
+// Returns the first line of each mail, once they've all had time to come.
+pub fn Account.mail(self, since: Checkpoint) -> List<Text> {
+  wait(20s)
+  since.outgoing_calls("MAIL {@email}").map(call => Text(call.body.lines()[0]))
+}
+
+// What the page for Parks says of who changed the ladder. The oldest event comes first.
+pub data Said { events: List<Text>, warns: Bool }
+
+pub fn Council.said_to(self, reader: Account) -> Said {
+  tab = reader.client.open_tab(address_of(@town.parks))
+  said = Said {
+    events: tab.texts(css(".history p")).reversed(),
+    warns: tab.is_visible("These steps were last changed by someone other than the current head."),
+  }
+
+  tab.close()
+  said
+}
