@@ -1,8 +1,13 @@
 // Parks passes from one head to another, and everyone can tell.
+import calls { Edit }
+import tasks
 import test_tabs
-import server/scenarios { checkpoint }
+import server/scenarios { checkpoint, kill, set_peer, start, wait }
 import ./council { Council, Said, mowing, new_council }
+import ./departments { DepartmentDetails }
 import ./main { play }
+import ./people { id_of }
+import ./state { Name }
 import ./town { approve, look_at, submit, write }
 
 with scenarios, test_tabs
@@ -65,5 +70,74 @@ test "a head is mailed when her department is left with none, but not when it's 
     council.name_head(dee, none)
     expect ann.mail(since) == ["Dee has removed you as head of Gardens."]
     expect [dee, eve, bo].all(person => person.mail(since).is_empty())
+  })
+}
+
+test "no name keeps the mail from a head who is replaced" (name: Name) {
+  set_time_limit(5m)
+  play(() => {
+    council = new_council()
+    Council { dee, ann, bo, .. } = council
+    dee.rename(name)
+    council.change_parks(dee, parks => { parks.name = "Parks{name.first_bytes(50)}" })
+    since = checkpoint()
+    council.name_head(dee, bo)
+    expect ann.mail(since).size == 1
+  })
+}
+
+type Trick = line_breaks | new_name | disabling_first | crash
+
+test "a director can't hide from a head that she has been replaced" {
+  trick = Trick.all[each(0..Trick.all.size)]
+  play(() => {
+    council = new_council()
+    Council { dee, ann, bo, .. } = council
+    if trick is :line_breaks { dee.rename("Dee\r\n\t\0") }
+    if trick is :disabling_first { dee.client.send(Server.people.set_disabled(ann.id, true)) }
+    if trick is :crash { set_peer("smtp", :down) }
+    since = checkpoint()
+    council.change_parks(dee, parks => {
+      parks.head_id = bo.id
+      if trick is :new_name { parks.name = "Nothing of yours" }
+    })
+
+    if trick is :crash {
+      kill()
+      set_peer("smtp", :ok)
+      start([])
+      wait(10m)
+    }
+
+    expect ann.mail(since).map(it => it.words().list().join(" "))
+      == ["Dee has replaced you as head of Parks."]
+  })
+}
+
+test "a head whom two directors replace at once gets one mail" {
+  play(() => {
+    Council { town, dee, eve, ann, bo, twin } = new_council()
+    (was, since) = (DepartmentDetails { name: "Parks", head_id: ann.id }, checkpoint())
+    prepared = [(dee, bo), (eve, twin)].map(((director, head)) => {
+      change = Edit.of(was, DepartmentDetails { ..was, head_id: head.id })
+      director.client.new_call(Server.departments.update(town.parks.department_id, change))
+    })
+
+    expect tasks.map_index(2, i => prepared[i].send().status()).sorted() == [200, 400]
+    expect ann.mail(since).size == 1 and bo.mail(since).is_empty() and twin.mail(since).is_empty()
+  })
+}
+
+test "withdrawing a head's invitation sends no mail" {
+  play(() => {
+    council = new_council()
+    council.dee.client.send(Server.people.invite("Cy", "cy@example.com", :member))
+    cy_id = id_of(council.dee.client, "cy")
+    council.change_parks(council.dee, parks => { parks.head_id = cy_id })
+    wait(20s)
+    since = checkpoint()
+    council.dee.client.send(Server.people.withdraw(cy_id))
+    wait(20s)
+    expect since.outgoing_calls("MAIL").is_empty()
   })
 }

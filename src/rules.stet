@@ -73,7 +73,7 @@ pub fn ladders_have_departments(before: State, after: State) -> Bool {
 pub fn only_heads_write(before: State, after: State, tx: Tx) -> Bool {
   after.ladders.all_changes(before.ladders, ((_, department_id), old_row, new_row) => {
     (was, now) = (opened(old_row), opened(new_row))
-    if was?.steps == now?.steps and was?.author_id == now?.author_id { return true }
+    if was?.steps == now?.steps { return was?.author_id == now?.author_id }
     before.is_head(tx.user_id, department_id)
       and now?.author_id == tx.user_id
       and now?.status == :draft

@@ -124,6 +124,13 @@ test "only its head changes a ladder's steps, which makes it a draft" {
   expect broken_rule(other, before, db => db.ladders.remove(("2028", "parks"))) == rule
 }
 
+test "a ladder's author only changes with its steps" {
+  var before = sample_state()
+  set_ladder(edit before, :draft, author_id: "bo")
+  expect broken_rule("ann", before, db => set_ladder(edit db, :draft, author_id: "ann"))
+    == "only its head changes a ladder's steps, which makes it a draft"
+}
+
 test "only its head hands a ladder in" {
   before = with_ladder(:draft)
   expect broken_rule("ann", before, db => set_ladder(edit db, :handed_in)) is none
