@@ -1,7 +1,6 @@
 # Notes
 
 ## Open questions
-- **Should a director be stopped from standing in for a head?** Today one can invite a second address of their own, name it the head, read the draft, change the amounts, accept them and name the real head again. That head gets no mail, and since anyone can take any name, the history can show theirs. The app could instead mail a head who's replaced and record it, or need a second director to agree.
 - **May a director accept the ladder of a department that they used to head?** Today they may, unless they were the last to change its steps. So they can hand in an inherited ladder, step down and accept it, or accept their own amounts once the next head has changed a word. The app could instead refuse anyone who has ever written or handed in that ladder.
 - **Should a head's hand-ins be limited?** Today they aren't. A script can hand in hundreds of times a second, and each time mails every director and adds to a history that's kept for good. A daily limit would stop that, but could turn a head away on the due date.
 
@@ -10,7 +9,7 @@ Who may see and do what:
 - A **finance director** opens budgets, sets the total available, adds departments, names their heads and manages accounts. They accept or return ladders, and rank the steps.
 - A **department head** writes and hands in their departments' ladders, and sees which of those steps are funded.
 - Someone who heads nothing sees no budget, and a visitor sees only the sign-in form.
-- A head never sees another department's steps, or the notes about them. What would reach their next step does reveal the sum of those ahead of it.
+- A head never sees another department's steps, or the notes about them, or anyone else's email address. What would reach their next step does reveal the sum of those ahead of it.
 - Nobody but its head sees the steps of a draft.
 
 Ladders:
@@ -20,6 +19,7 @@ Ladders:
 - Only a director accepts or returns a ladder, and only as it was handed in.
 - Nobody accepts a ladder if they head its department, or were the last to change its steps.
 - Changing a ladder, even just its wording, takes all of its steps out of the ranking until it's accepted again. The other departments' steps keep their order.
+- A head can always see when the steps were last changed by another account.
 - Each change of a ladder's status is in its history, with who made it and when. That history is never rewritten.
 
 The ranking and the money:
@@ -45,6 +45,8 @@ The ranking and the money:
 - Changing a ladder makes it a draft, which has to be handed in again. Saving it unchanged does nothing.
 - A department's ladders, even its drafts, pass to its next head.
 - A ladder's history is shown 50 events at a time, with the newest first.
+- In a history, each change or hand-in by an account that doesn't head the department now is marked "not the current head". That goes by account, since names may be shared.
+- If such an account was the last to change the steps, even of a draft, the ladder's page says so to whoever can see them.
 - The due date is only a reminder, by the reader's own calendar. A late ladder can still be handed in.
 - Returning a ladder takes a note. A director may return one that they've accepted, and its head may hand it in again unchanged.
 - An accepted step waits until a director ranks it, and isn't funded meanwhile. That goes for a ladder that's accepted again too, though one press gives it back its old places.
@@ -53,4 +55,5 @@ The ranking and the money:
 - What would reach a head's next step counts every unfunded step ahead of it, less what's left over. No amount is given for a step that isn't ranked.
 - A budget can be adopted while some department has no minimum funded, which the ranking warns of.
 - Directors get mail when a ladder is handed in, or an accepted one changes. A head gets mail when theirs is accepted or returned, or its budget is adopted. Mail has no amounts.
+- When a director replaces a department's head, or leaves it with none, the outgoing head gets one mail, unless they are that director. It has the director's name, and the department's from before that edit. It goes even to an account that's disabled, which mail about ladders doesn't. Withdrawing an invitation sends none, and nor does any other edit of a department.
 - A budget can be deleted until someone starts a ladder in it. Everyone starts at the budget that was opened last.

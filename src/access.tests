@@ -89,6 +89,22 @@ test "only its head can tell how a ranked ladder is being changed" with scenario
   })
 }
 
+test "only its head can tell who last changed a draft" with scenarios {
+  set_time_limit(5m)
+  two_worlds.run(play, worlds => {
+    (town, (flo, flo_id)) = (new_town(), invited("flo"))
+    _ = start_ladder(town.ann, town.parks, [("Goats", 300)])
+    ladders.change_parks(town, parks => { parks.head_id = flo_id })
+    change = Edit.of(steps_of([("Goats", 300)]), steps_of([("Goats", 200)]))
+    _ = worlds.secretly(
+      owner: flo,
+      outsiders: [town.director, town.ann, town.bo, anonymous()],
+      () => flo.post_call(Server.ladders.save(town.parks, change)),
+    )
+    try_to_decide(town, [town.director, town.ann, town.bo, anonymous()])
+  })
+}
+
 test "another head can't tell that a ladder was returned, or why" with scenarios {
   set_time_limit(5m)
   two_worlds.run(play, worlds => {

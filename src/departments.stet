@@ -4,6 +4,7 @@ import fields
 import unicode
 import server/backend { Staff, Tx }
 import ./account
+import ./notices
 import ./state { Department, Name, State }
 
 pub data DepartmentDetails { name: Name, head_id: Text?, is_retired: Bool = false }
@@ -49,6 +50,7 @@ export mutation update(
   check_name(db, id, name)
   if head_id != saved.head_id { check_new_head(tx, head_id) }
   db.departments.put(id, Department { ..saved, name, head_id, is_retired })
+  notices.tell_outgoing_head(db, edit tx, saved, head_id)
   details
 }
 

@@ -5,7 +5,9 @@ import ./access
 import ./account
 import ./state { Event, LadderId, Note, State, Status }
 
-pub data ShownEvent { status: Status, by: Text, at: Moment, note: Text? }
+// `is_by_former_head` marks a change or a hand-in by an account that doesn't head the department
+// now.
+pub data ShownEvent { status: Status, by: Text, is_by_former_head: Bool, at: Moment, note: Text? }
 
 // The newest event comes first. `earlier` is the cursor for those before these, if there are any.
 pub data HistoryPage { events: List<ShownEvent>, earlier: Text? }
@@ -20,6 +22,8 @@ pub fn shown(db: State, user: User, id: LadderId, cursor: Str = "") -> HistoryPa
   events = page.items.map(event => ShownEvent {
     status: event.status,
     by: account.name_of(db, event.user_id),
+    is_by_former_head: event.status is :draft | :handed_in
+      and not db.is_head(event.user_id, id.department_id),
     at: event.at,
     note: event.note,
   })

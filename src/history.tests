@@ -1,8 +1,8 @@
 import calls { Edit, Seen }
 import test_tabs { css }
-import server/scenarios
+import server/scenarios { becomes_true }
 import ../share/funding { Amount }
-import ./ladders
+import ./ladders { change_parks }
 import ./main { play }
 import ./town { Town, address_of, new_town, steps_of }
 
@@ -43,5 +43,17 @@ test "every note of a long history can be read, a page at a time" with test_tabs
     expect tab.texts(css("blockquote")) == notes[..25]
     expect town.bo.send(Server.ladders.earlier_events(town.parks, "")) fails e
       and e.kind is :not_found
+  })
+}
+
+test "the marks on an earlier page follow a change of head" with test_tabs {
+  play(() => {
+    town = new_town()
+    hand_in_rounds(town, 30)
+    tab = town.director.open_tab(address_of(town.parks))
+    tab.click("Earlier")
+    expect tab.count(css(".history li")) == 9 and tab.count(css(".history .badge")) == 0
+    change_parks(town, parks => { parks.head_id = none })
+    expect becomes_true(15s, () => tab.count(css(".history .badge")) == 9)
   })
 }

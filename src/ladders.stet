@@ -20,6 +20,7 @@ pub data ShownLadder {
   steps: List<Step>,
   reviewed_steps: List<Step>,
   revision: Int,
+  is_by_former_head: Bool,  // The steps shown were last changed by an account that isn't the head.
   takes_part: Bool,  // The department has a ladder, or may yet start one.
   may_edit: Bool,
   may_accept: Bool,
@@ -46,6 +47,7 @@ pub fn shown(db: State, user: User, id: LadderId) -> ShownLadder {
     steps: ladder?.steps else [],
     reviewed_steps: ladder?.reviewed_steps else [],
     revision: ladder?.revision else 0,
+    is_by_former_head: ladder is some(found) and not db.is_head(found.author_id, id.department_id),
     takes_part: db.ladders.has(id.key()) or may_start,
     may_edit: access.edit_refusal(db, user, id) is none,
     may_accept: access.decision_refusal(db, user, id, :accept) is none,
@@ -54,6 +56,12 @@ pub fn shown(db: State, user: User, id: LadderId) -> ShownLadder {
 }
 
 export query one(user: User, db: State, budget_id: Text, department_id: Text) -> LadderPage {
+  // A head is told just when the steps were last changed by another account.
+  claim if succeeds and db.is_head(user.id, department_id) {
+    result.ladder.is_by_former_head
+      == (db.saved_ladder(budget_id, department_id) is some(saved) and saved.author_id != user.id)
+  }
+
   id = LadderId { budget_id, department_id }
   LadderPage {
     budget: budgets.shown(budget_id, access.budget(db, user, budget_id)),

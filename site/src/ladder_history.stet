@@ -1,4 +1,5 @@
 // Who did what to a ladder, and what they said.
+import calls
 import widgets/relative_time { RelativeTime }
 import ../../src/history { HistoryPage }
 import ../../src/ladders
@@ -12,28 +13,41 @@ table deed(status: Status) -> Str {
 }
 
 pub view History(id: LadderId, latest: HistoryPage) {
-  var older: HistoryPage? = none
-  live shown = @older else latest
-
-  fn go_back() {
-    cursor = @shown.earlier else return
-    @older = await Server.ladders.earlier_events(id, cursor)
-  }
-
   if latest.events.is_empty() { return }
   <h2>"History"</h2>
-  if latest.earlier is not none {
-    <div class="row">
-      <button class="small" disabled={@older is none} on.click={@older = none}>"Latest"</button>
-      <button class="small" disabled={@shown.earlier is none} on.click={await go_back()}>
-        "Earlier"
-      </button>
-    </div>
+  if latest.earlier is none {
+    <Events page={latest}/>
+  } else {
+    <LongHistory id={id} latest={latest}/>
   }
+}
+
+// Whichever page is showing comes from a query, so that its marks follow a change of head.
+view LongHistory(id: LadderId, latest: HistoryPage) {
+  var cursor = ""
+  live asked = Server.ladders.earlier_events(id, @cursor)
+  live kept = calls.keep_previous(@asked)
+  live shown = @kept.value else latest
+
+  fn go_back() { @cursor = @shown.earlier else return }
+
+  <div class="row">
+    <button class="small" disabled={@cursor.is_empty()} on.click={@cursor = ""}>"Latest"</button>
+    <button class="small" disabled={@shown.earlier is none} on.click={go_back()}>"Earlier"</button>
+  </div>
+  if @asked.failure is some(failure) { <p class="alert danger">{failure.message}</p> }
+  <Events page={@shown}/>
+}
+
+view Events(page: HistoryPage) {
   <ol class="history">
-    for i, entry in @shown.events key i {
+    for i, entry in page.events key i {
       <li class="to-{entry.status.name}">
-        <p>"{entry.by} {deed(entry.status)}"</p>
+        <p>
+          <bdi>{entry.by}</bdi>
+          " {deed(entry.status)}"
+          if entry.is_by_former_head { " " <span class="badge warning">"not the current head"</span> }
+        </p>
         <small class="muted"><RelativeTime at={entry.at} is_past={true}/></small>
         if entry.note is some(note) { <blockquote>{note}</blockquote> }
       </li>

@@ -46,6 +46,11 @@ view LadderScreen(
     <LadderFigures page={@page}/>
     <div class="with-aside">
       <div class="stack">
+        if @ladder.is_by_former_head {
+          <div class="alert warning">
+            "These steps were last changed by someone other than the current head."
+          </div>
+        }
         if @ladder.status is some(:draft | :handed_in) and not @ladder.reviewed_steps.is_empty() {
           <LadderChanges
             before={@ladder.reviewed_steps}
