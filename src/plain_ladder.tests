@@ -1,6 +1,6 @@
 // Compares the server with a plain model of one ladder, which shares no code with it. The ladder
 // passes among four accounts, of which two are directors and two share a name. After each move, the
-// model says what mail everyone gets, and what the ladder's page tells them.
+// model says what mail everyone gets, what the ladder's page tells them, and who may decide on it.
 import calls { CallError }
 import random
 import test_tabs
@@ -10,7 +10,7 @@ import ./council { Account, Council, Said, mowing, new_council }
 import ./ladders
 import ./main { play }
 import ./state { Status }
-import ./town { approve, reject, seen_by, write }
+import ./town { approve, look_at, reject, seen_by, write }
 
 with scenarios, test_tabs
 
@@ -50,8 +50,10 @@ fn Model.allows(self, move: Move) -> Bool {
     :name_head(director, head) => head != director or @head == head
     :write(_) => @head is not none
     :hand_in => @head is not none and @status() is :draft | :returned
-    :accept(director) =>
-      @status() is :handed_in and @head != director and @writers.last() != director
+    :accept(director) => @status() is :handed_in
+      and @head != director
+      and not @writers.has(director)
+      and not @events.has((director, :handed_in))
     :send_back(_) => @status() is :handed_in | :accepted
     :remove_head(_) | :retire_or_restore(_) | :restart => true
   }
@@ -164,6 +166,12 @@ fn play_move(council: Council, edit model: Model, move: Move) {
   mail = if is_done { model.make(move) } else { [] }
   expect Who.all.flat_map(who => account_of(council, who).mail(since).map(it => (who, copy it)))
     == mail
+
+  for who in [Who.dee, Who.eve] {
+    shown = look_at(account_of(council, who).client, council.town.parks)
+    expect shown.may_accept == model.allows(:accept(who))
+    expect shown.may_send_back == model.allows(:send_back(who))
+  }
 }
 
 // There are few prices, so that a ladder is often saved unchanged.

@@ -6,7 +6,7 @@ Dee and Eve are directors, and Ann heads every department. Under that release:
 - Ann handed in Library. Eve changed it as its head, and then Ann changed it and handed it in five times.
 - Eve started a draft for Museum as its head, which left no event.
 """
-import os, pathlib, zipfile
+import os, pathlib, urllib.error, zipfile
 from served import signed_in, with_server
 
 
@@ -58,7 +58,27 @@ def put_parks_back():
     assert [step["place"] for step in ann("ladders/one", **ids["Parks"])["outcome"]["ranked"]] == [0, 2]
 
 
+def change_and_hand_in(head, id):
+    was = head("ladders/one", **id)["ladder"]["steps"]
+    head("ladders/save", id=id, change={"was": was, "now": [was[0] | {"amount": 99}]})
+    act(head, "ladders/hand_in", id)
+
+
+def check_who_accepts():
+    ann, dee, eve = (signed_in(f"{name}@example.com") for name in ["ann", "dee", "eve"])
+    ids = ladder_ids(dee)
+    for id in [ids["Library"], ids["Museum"]]:
+        change_and_hand_in(ann, id)
+        try:
+            act(eve, "reviews/accept", id)
+            raise AssertionError("Eve accepted a ladder that she had changed")
+        except urllib.error.HTTPError as refusal:
+            assert b"This ladder is your own" in refusal.read()
+        act(dee, "reviews/accept", id)
+
+
 os.umask(0o077)
 zipfile.ZipFile(pathlib.Path(__file__).with_suffix(".zip")).extractall("data")
 with_server(check_ladders)
 with_server(put_parks_back)
+with_server(check_who_accepts)
