@@ -1,7 +1,6 @@
 # Notes
 
 ## Open questions
-- **May a director accept the ladder of a department that they used to head?** Today they may, unless they were the last to change its steps. So they can hand in an inherited ladder, step down and accept it, or accept their own amounts once the next head has changed a word. The app could instead refuse anyone who has ever written or handed in that ladder.
 - **Should a head's hand-ins be limited?** Today they aren't. A script can hand in hundreds of times a second, and each time mails every director and adds to a history that's kept for good. A daily limit would stop that, but could turn a head away on the due date.
 
 ## Rules that always hold
@@ -17,7 +16,7 @@ Ladders:
 - Only a department's head can change its steps, or hand them in.
 - Nobody can name themselves a head, so a director who heads a department needs another to name them.
 - Only a director accepts or returns a ladder, and only as it was handed in.
-- Nobody accepts a ladder if they head its department, or were the last to change its steps.
+- Nobody accepts a ladder if they head its department, or have ever changed its steps or handed it in.
 - Changing a ladder, even just its wording, takes all of its steps out of the ranking until it's accepted again. The other departments' steps keep their order.
 - A head can always see when the steps were last changed by another account.
 - Each change of a ladder's status is in its history, with who made it and when. That history is never rewritten.
@@ -48,6 +47,8 @@ The ranking and the money:
 - In a history, each change or hand-in by an account that doesn't head the department now is marked "not the current head". That goes by account, since names may be shared.
 - If such an account was the last to change the steps, even of a draft, the ladder's page says so to whoever can see them.
 - The due date is only a reminder, by the reader's own calendar. A late ladder can still be handed in.
+- Someone who can't accept a ladder may still return it, and rank its steps once another director has accepted it. Saving it unchanged doesn't count against them, and nor does the department's ladder in another budget. If every director has had a hand in it, it takes a new director to accept it.
+- For a ladder that an earlier release saved, those who count are whoever last changed it then, and everyone that its history shows changing it or handing it in. Its acceptance stands.
 - Returning a ladder takes a note. A director may return one that they've accepted, and its head may hand it in again unchanged.
 - An accepted step waits until a director ranks it, and isn't funded meanwhile. That goes for a ladder that's accepted again too, though one press gives it back its old places.
 - A ladder that has left is offered its places while none of its steps is ranked, so Undo brings the offer back. They're forgotten if it's in the ranking when any ladder next leaves. Taking steps out by hand saves no places for them.

@@ -156,6 +156,8 @@ pub fn decision_refusal(db: State, user: User, id: LadderId, decision: Decision)
     and match decision {
       :accept => saved.status == :handed_in
         and saved.author_id != user.id
+        and not saved.earlier_author_ids.has(user.id)
+        and not db.history_shows_work(user.id, id.budget_id, id.department_id)
         and not db.is_head(user.id, id.department_id)
       :send_back => saved.status is :handed_in | :accepted
     }
@@ -166,7 +168,9 @@ pub fn decision_refusal(db: State, user: User, id: LadderId, decision: Decision)
   if not is_director(user.role) { return "Only a finance director can decide on a ladder." }
   if db.is_adopted(id.budget_id) { return adopted }
   found = ladder(db, user, id) else return not_handed_in
-  is_own = found.author_id == user.id or db.is_head(user.id, id.department_id)
+  is_own = db.is_head(user.id, id.department_id)
+    or found.has_author(user.id)
+    or db.history_shows_work(user.id, id.budget_id, id.department_id)
   decision_rules(decision, found.status, is_own)
 }
 

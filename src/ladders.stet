@@ -115,7 +115,7 @@ export mutation save(
   if saved?.steps == steps { return steps }
 
   earlier = saved else Ladder { steps, status: :draft, author_id: user.id }
-  db.put_ladder(id, Ladder { ..earlier.with_status(:draft), steps, author_id: user.id })
+  db.put_ladder(id, earlier.with_steps(steps, user.id))
   if earlier.status != :draft { history.record(edit db, edit tx, id, :draft, none) }
   if earlier.status == :accepted { notices.tell_directors(db, edit tx, id, :changed) }
   steps

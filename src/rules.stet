@@ -94,15 +94,28 @@ pub fn only_heads_take_back(before: State, after: State, tx: Tx) -> Bool {
 }
 
 pub fn only_directors_decide(before: State, after: State, tx: Tx) -> Bool {
-  after.ladders.all_changes(before.ladders, ((_, department_id), old_row, new_row) => {
+  after.ladders.all_changes(before.ladders, ((budget_id, department_id), old_row, new_row) => {
     old_status = opened(old_row)?.status
     now = opened(new_row) else return true
-    is_own = now.author_id == tx.user_id or before.is_head(tx.user_id, department_id)
+    is_own = before.is_head(tx.user_id, department_id)
+      or now.has_author(tx.user_id)
+      or before.history_shows_work(tx.user_id, budget_id, department_id)
     match now.status {
       :accepted => is_director(tx.role) and old_status == :handed_in and not is_own
       :returned => is_director(tx.role) and old_status is some(:handed_in | :accepted)
       :draft | :handed_in => true
     }
+  })
+}
+
+// Nobody who has changed the steps is forgotten, and nobody else is counted among them.
+pub fn authors_are_remembered(before: State, after: State) -> Bool {
+  after.ladders.all_changes(before.ladders, (_, old_row, new_row) => {
+    now = opened(new_row) else return true
+    was = opened(old_row) else return now.earlier_author_ids.is_empty()
+    now.has_author(was.author_id)
+      and was.earlier_author_ids.all(id => now.has_author(id))
+      and now.earlier_author_ids.all(id => was.has_author(id))
   })
 }
 

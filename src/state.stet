@@ -51,6 +51,9 @@ pub data Ladder {
   author_id: Text,                  // whoever last changed the steps
   revision: Int = 0,                // goes up with every change
   reviewed_steps: List<Step> = [],  // as they were when it was last accepted or returned
+
+  // Whoever changed the steps before that. Changing a draft adds no event, so a history can't tell.
+  earlier_author_ids: List<Text> = [],
 }
 
 pub Ladder is store.Row { removed = ["former_places"] }
@@ -61,11 +64,31 @@ pub fn Ladder.with_status(self, status: Status) -> Ladder {
   next
 }
 
+pub fn Ladder.with_steps(self, steps: Steps, author_id: Str) -> Ladder {
+  var next = Ladder { ..@with_status(:draft), steps, author_id }
+  if not next.has_author(@author_id) { next.earlier_author_ids.push(@author_id) }
+  next
+}
+
+pub fn Ladder.has_author(self, user_id: Str) -> Bool {
+  @author_id == user_id or @earlier_author_ids.has(user_id)
+}
+
 pub type Note = Text
   where not it.is_blank() and it.char_count() <= 1_000, "Keep the note to 1,000 characters."
 
 // Someone gave a ladder this status.
 pub data Event { status: Status, user_id: Text, at: Moment, note: Note? }
+
+// Finds a ladder's changes and hand-ins by who made them, since a history is too long to search.
+pub type EventIndexes { work: store.Index<(Text, Text, Text)> }  // by LadderId.key and user id
+
+pub EventIndexes is store.Indexes<(Text, Text, Text), Private<Event>> {
+  fn add_keys(edit self, key: (Text, Text, Text), stored: Private<Event>) {
+    event = stored.read_for_index(@work)
+    if event.status is :draft | :handed_in { @work.add((key.0, key.1, event.user_id)) }
+  }
+}
 
 // A private row's owner is its department, so that it passes from one head to the next.
 pub type State {
@@ -73,9 +96,12 @@ pub type State {
   pub names: store.Table<Text, Name> = store.Table(),
   pub departments: store.Table<Text, Department, store.InMemory, DepartmentIndexes> = store.Table(),
   pub budgets: store.Table<Text, Budget> = store.Table(),
-  pub rankings: store.Table<Text, List<Text>> = store.Table(),  // each budget's turns
+  pub rankings: store.Table<Text, List<Text>> = store.Table(),              // each budget's turns
   pub ladders: store.Table<(Text, Text), Private<Ladder>> = store.Table(),  // by LadderId.key
-  pub history: store.Table<(Text, Text, Text), Private<Event>> = store.Table(),  // by that and id
+
+  // By LadderId.key and the event's id.
+  pub history: store.Table<(Text, Text, Text), Private<Event>, store.InMemory, EventIndexes> =
+    store.Table(),
 
   // By budget id. These keep the places of the ladders that have left the rankings.
   pub lineups: store.Table<Text, Lineup> = store.Table(),
@@ -109,6 +135,19 @@ pub fn State.ranking(self, budget_id: Str) -> List<Text> {
 pub spec fn State.saved_ladder(self, budget_id: Str, department_id: Str) -> Ladder? {
   stored = try @ladders.row((budget_id, department_id))
   copy try stored.read(private_rows.read_as(stored.owner))
+}
+
+// Says that the user changed this ladder or handed it in, anywhere in its history.
+pub fn State.history_shows_work(self, user_id: Str, budget_id: Str, department_id: Str) -> Bool {
+  // The rules and the code both call this, so only this claim would notice a mistake in it.
+  claim result == any event_id: Text {
+    @history.row((budget_id, department_id, event_id)) is some(stored)
+      and stored.read(private_rows.read_as(stored.owner)) is some(event)
+      and event.user_id == user_id
+      and event.status is :draft | :handed_in
+  }
+
+  @history.count_by(it => it.work, (budget_id, department_id, user_id)) > 0
 }
 
 // Says that a ladder has been given this status, and that `before` had the revision that was seen.
@@ -234,6 +273,12 @@ pub State is saved_state.Stored {
       rules.only_directors_decide(before, after, tx),
     )
     proved require deciding
+
+    authors = tx.keeps_rule(
+      "a ladder remembers just those who have changed its steps",
+      rules.authors_are_remembered(before, after),
+    )
+    proved require authors
 
     reviewed = tx.keeps_rule(
       "a ladder remembers the steps that were last decided on",

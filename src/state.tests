@@ -162,6 +162,60 @@ test "only a director decides on a ladder, and never accepts their own" {
   expect broken_rule("eve", inherited, db => set_ladder(edit db, :accepted)) is none
 }
 
+test "nobody accepts a ladder whose history shows them changing it or handing it in" {
+  status = each(Status.draft, Status.handed_in, Status.returned, Status.accepted)
+  var before = with_ladder(:handed_in)
+  record(edit before, event_by("dee", status), id: "0")
+  broken = broken_rule("dee", before, db => set_ladder(edit db, :accepted))
+  if status is :draft | :handed_in {
+    expect broken == "only a director decides on a ladder, and never accepts their own"
+  } else {
+    expect broken is none
+  }
+
+  expect broken_rule("dee", before, db => set_ladder(edit db, :returned)) is none
+  expect broken_rule("eve", before, db => set_ladder(edit db, :accepted)) is none
+}
+
+fn put_parks(edit db: State, ladder: Ladder) {
+  db.ladders.put(("2028", "parks"), Private("parks", ladder))
+}
+
+test "nobody accepts a ladder of which they were an earlier author" {
+  ladder = Ladder {
+    steps: two_steps(100),
+    status: :handed_in,
+    author_id: "ann",
+    earlier_author_ids: ["bo", "dee"],
+  }
+
+  var before = sample_state()
+  put_parks(edit before, ladder)
+  expect broken_rule("eve", before, db => put_parks(edit db, ladder.with_status(:accepted))) is none
+  expect broken_rule("dee", before, db => put_parks(edit db, ladder.with_status(:accepted)))
+    == "only a director decides on a ladder, and never accepts their own"
+}
+
+test "a ladder remembers just those who have changed its steps" {
+  rule = "a ladder remembers just those who have changed its steps"
+  was = Ladder {
+    steps: two_steps(100),
+    status: :draft,
+    author_id: "bo",
+    earlier_author_ids: ["dee"],
+  }
+
+  var before = sample_state()
+  put_parks(edit before, was)
+  now = was.with_steps(two_steps(200), "ann")
+  expect broken_rule("ann", before, db => put_parks(edit db, now)) is none
+
+  earlier_author_ids: List<Text> = each(["dee"], ["bo"], ["dee", "bo", "eve"])
+  wrong = Ladder { ..now, earlier_author_ids }
+  expect broken_rule("ann", before, db => put_parks(edit db, wrong)) == rule
+  expect broken_rule("ann", db => put_parks(edit db, now)) == rule
+}
+
 test "a ladder remembers the steps that were last decided on" {
   (user_id, was, status, amount, reviewed_steps) = each(
     ("ann", Status.accepted, Status.draft, Amount(200), two_steps(200)),
@@ -176,9 +230,7 @@ test "a ladder remembers the steps that were last decided on" {
     reviewed_steps,
   }
 
-  broken = broken_rule(user_id, with_ladder(was), db => {
-    db.ladders.put(("2028", "parks"), Private("parks", ladder))
-  })
+  broken = broken_rule(user_id, with_ladder(was), db => put_parks(edit db, ladder))
 
   expect broken == "a ladder remembers the steps that were last decided on"
 }
@@ -188,11 +240,8 @@ test "a changed ladder has a later revision" {
   var changed = parks_ladder(before) else never
   changed.steps = two_steps(200)
   changed.revision -= each(0, 1)
-  expect broken_rule(
-    "ann",
-    before,
-    db => db.ladders.put(("2028", "parks"), Private("parks", changed)),
-  ) == "a changed ladder has a later revision"
+  expect broken_rule("ann", before, db => put_parks(edit db, changed))
+    == "a changed ladder has a later revision"
 }
 
 test "each change of a ladder's status is in its history" {
