@@ -59,10 +59,14 @@ pub fn Council.name_head(self, director: Account, head: Account?) {
   @change_parks(director, parks => { parks.head_id = head?.id })
 }
 
-// Returns the first line of each mail, once they've all had time to come.
+// Returns each mail once they've all had time to come, without its last line, which is a link or
+// is always the same.
 pub fn Account.mail(self, since: Checkpoint) -> List<Text> {
   wait(20s)
-  since.outgoing_calls("MAIL {@email}").map(call => Text(call.body.lines()[0]))
+  since.outgoing_calls("MAIL {@email}").map(call => {
+    lines = call.body.lines().filter(line => not line.is_blank())
+    lines[..lines.size - 1].join(" ")
+  })
 }
 
 // What the page for Parks says of who changed the ladder. The oldest event comes first.

@@ -1,9 +1,13 @@
 import calls { Seen }
-import server/scenarios { checkpoint, wait }
+import server/scenarios { checkpoint, kill, start, wait }
 import ./adoption
+import ./council { Council, mowing, new_council }
+import ./ladders
 import ./main { play }
 import ./people { invited }
-import ./town { address_of, approve, new_town, parks_steps, reject, roads_steps, submit, write }
+import ./town {
+  address_of, approve, new_town, parks_steps, reject, roads_steps, seen_by, submit, write,
+}
 
 with scenarios
 
@@ -51,5 +55,42 @@ test "a director who has been disabled or demoted gets no more mail" {
     since = checkpoint()
     expect mail_after(() => submit(town.ann, town.parks, parks_steps())).size == 1
     expect since.outgoing_calls("MAIL eve@example.com").is_empty()
+  })
+}
+
+const handed_in = "Parks: the ladder has been handed in."
+
+const last_handed_in =
+  "{handed_in} No more mail will come about this ladder until a director has decided on it."
+
+test "only a ladder's first five hand-ins since a decision are mailed" {
+  play(() => {
+    Council { town, dee, eve, ann, bo, .. } = new_council()
+    for round in 1..=7 {
+      since = checkpoint()
+      submit(ann.client, town.parks, mowing(round))
+      expected: List<Text> = match round {
+        1..=4 => [handed_in]
+        5 => [last_handed_in]
+        else => []
+      }
+
+      expect dee.mail(since) == expected and eve.mail(since) == expected
+      if round == 3 {
+        kill()
+        start([])
+      }
+    }
+
+    events = ann.client.send(Server.ladders.earlier_events(town.parks, "")).events
+    expect events.count(event => event.status == :handed_in) == 7
+
+    since = checkpoint()
+    submit(bo.client, town.roads, roads_steps())
+    reject(dee.client, town.parks)
+    submit(ann.client, town.parks, mowing(7))
+    for director in [dee, eve] {
+      expect director.mail(since).sorted() == [handed_in, "Roads: the ladder has been handed in."]
+    }
   })
 }
