@@ -61,8 +61,8 @@ pub fn Council.name_head(self, director: Account, head: Account?) {
 
 // Returns each mail once they've all had time to come, without its last line, which is a link or
 // is always the same.
-pub fn Account.mail(self, since: Checkpoint) -> List<Text> {
-  wait(20s)
+pub fn Account.mail(self, since: Checkpoint, after: Duration = 20s) -> List<Text> {
+  wait(after)
   since.outgoing_calls("MAIL {@email}").map(call => {
     lines = call.body.lines().filter(line => not line.is_blank())
     lines[..lines.size - 1].join(" ")

@@ -1,4 +1,5 @@
 import calls { Seen }
+import tasks
 import server/scenarios { checkpoint, kill, start, wait }
 import ./adoption
 import ./council { Council, mowing, new_council }
@@ -58,9 +59,9 @@ test "a director who has been disabled or demoted gets no more mail" {
   })
 }
 
-const handed_in = "Parks: the ladder has been handed in."
+pub const handed_in = "Parks: the ladder has been handed in."
 
-const last_handed_in =
+pub const last_handed_in =
   "{handed_in} No more mail will come about this ladder until a director has decided on it."
 
 test "only a ladder's first five hand-ins since a decision are mailed" {
@@ -91,6 +92,30 @@ test "only a ladder's first five hand-ins since a decision are mailed" {
     submit(ann.client, town.parks, mowing(7))
     for director in [dee, eve] {
       expect director.mail(since).sorted() == [handed_in, "Roads: the ladder has been handed in."]
+    }
+  })
+}
+
+// The notes are as large as they can be, and each hand-in is sent twice at once.
+test "no run of hand-ins sends a director more than five mails, whoever makes them" {
+  set_time_limit(5m)
+  play(() => {
+    council = new_council()
+    Council { town, dee, eve, ann, twin, .. } = council
+    since = checkpoint()
+    for round in 1..=60 {
+      head = if round % 2 == 0 { ann } else { twin }
+      council.name_head(dee, head)
+      write(head.client, town.parks, mowing(round))
+      call =
+        Server.ladders.hand_in(town.parks, seen_by(head.client, town.parks), "🌳".repeat(1_000))
+      prepared = [head.client.new_call(call), head.client.new_call(call)]
+      expect tasks.map_index(2, i => prepared[i].send().status()).sorted() == [200, 400]
+    }
+
+    for director in [dee, eve] {
+      expect director.mail(since).sorted()
+        == [handed_in, handed_in, handed_in, handed_in, last_handed_in]
     }
   })
 }

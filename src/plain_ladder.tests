@@ -9,6 +9,7 @@ import ../share/funding { Amount }
 import ./council { Account, Council, Said, mowing, new_council }
 import ./ladders
 import ./main { play }
+import ./notices { handed_in, last_handed_in }
 import ./state { Status }
 import ./town { approve, look_at, reject, seen_by, write }
 
@@ -39,6 +40,7 @@ data Model {
   price: Amount = 1,
   writers: List<Who> = [:ann],  // one for each change of the steps
   events: List<(Who, Status)> = [],
+  hand_ins: Int = 0,  // since the last decision
 }
 
 type Mail = (Who, Text)
@@ -76,14 +78,21 @@ fn Model.make(edit self, move: Move) -> List<Mail> {
     :hand_in => {
       head = @head else never
       @events.push((head, :handed_in))
-      to_directors(head, "Parks: the ladder has been handed in.")
+      @hand_ins += 1
+      match @hand_ins {
+        1..=4 => to_directors(head, handed_in)
+        5 => to_directors(head, last_handed_in)
+        else => []
+      }
     }
     :accept(director) => {
       @events.push((director, :accepted))
+      @hand_ins = 0
       @to_head(director, "Parks: the ladder has been accepted.")
     }
     :send_back(director) => {
       @events.push((director, :returned))
+      @hand_ins = 0
       @to_head(director, "Parks: the ladder has been returned.")
     }
     :retire_or_restore(_) | :restart => []
@@ -164,8 +173,11 @@ fn play_move(council: Council, edit model: Model, move: Move) {
 
   expect is_done == model.allows(move)
   mail = if is_done { model.make(move) } else { [] }
-  expect Who.all.flat_map(who => account_of(council, who).mail(since).map(it => (who, copy it)))
-    == mail
+  wait(20s)
+  for who in Who.all {
+    expect account_of(council, who).mail(since, after: 0s)
+      == mail.filter(((to, _)) => to == who).map(((_, text)) => copy text)
+  }
 
   for who in [Who.dee, Who.eve] {
     shown = look_at(account_of(council, who).client, council.town.parks)
@@ -195,8 +207,15 @@ test "whoever heads a department, the mail and the page agree with the model" (s
     council = new_council()
     var model = Model {}, rng = random.new(seed)
     write(council.ann.client, council.town.parks, mowing(1))
-    for _ in 0..5 {
+    for _ in 0..4 {
       for _ in 0..8 { play_move(council, edit model, draw(edit rng)) }
+
+      // Single moves would seldom get as far as a sixth hand-in.
+      for _ in 0..rng.below(5) {
+        play_move(council, edit model, :write(model.price % 3 + 1))
+        play_move(council, edit model, :hand_in)
+      }
+
       for reader in Who.all {
         if not reader.is_director and reader != model.head { continue }
         expect council.said_to(account_of(council, reader)) == model.said_to(reader)

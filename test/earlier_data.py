@@ -7,7 +7,7 @@ Dee and Eve are directors, and Ann heads every department. Under that release:
 - Eve started a draft for Museum as its head, which left no event.
 """
 import os, pathlib, urllib.error, zipfile
-from served import signed_in, with_server
+from served import signed_in, wait_for, with_server
 
 
 def ladder_ids(director):
@@ -64,7 +64,7 @@ def change_and_hand_in(head, id):
     act(head, "ladders/hand_in", id)
 
 
-def check_who_accepts():
+def check_acceptance_and_mail():
     ann, dee, eve = (signed_in(f"{name}@example.com") for name in ["ann", "dee", "eve"])
     ids = ladder_ids(dee)
     for id in [ids["Library"], ids["Museum"]]:
@@ -76,9 +76,15 @@ def check_who_accepts():
             assert b"This ladder is your own" in refusal.read()
         act(dee, "reviews/accept", id)
 
+    # Library had been handed in six times already, and Museum never.
+    log = pathlib.Path("server.log")
+    wait_for(lambda: "Museum: the ladder has been handed in" in log.read_text())
+    wait_for(lambda: "Museum: the ladder has been accepted" in log.read_text())
+    assert "Library: the ladder has been handed in" not in log.read_text()
+
 
 os.umask(0o077)
 zipfile.ZipFile(pathlib.Path(__file__).with_suffix(".zip")).extractall("data")
 with_server(check_ladders)
 with_server(put_parks_back)
-with_server(check_who_accepts)
+with_server(check_acceptance_and_mail)
