@@ -1,7 +1,7 @@
 # Notes
 
 ## Open questions
-- **Should a head's hand-ins be limited?** Today they aren't. A script can hand in hundreds of times a second, and each time mails every director and adds to a history that's kept for good. A daily limit would stop that, but could turn a head away on the due date.
+None.
 
 ## Rules that always hold
 Who may see and do what:
@@ -20,6 +20,7 @@ Ladders:
 - Changing a ladder, even just its wording, takes all of its steps out of the ranking until it's accepted again. The other departments' steps keep their order.
 - A head can always see when the steps were last changed by another account.
 - Each change of a ladder's status is in its history, with who made it and when. That history is never rewritten.
+- Between decisions, one ladder's hand-ins send each director five mails at most.
 
 The ranking and the money:
 - Only a director ranks steps, or sets the total.
@@ -56,5 +57,6 @@ The ranking and the money:
 - What would reach a head's next step counts every unfunded step ahead of it, less what's left over. No amount is given for a step that isn't ranked.
 - A budget can be adopted while some department has no minimum funded, which the ranking warns of.
 - Directors get mail when a ladder is handed in, or an accepted one changes. A head gets mail when theirs is accepted or returned, or its budget is adopted. Mail has no amounts.
+- Only a ladder's first five hand-ins since it was started, accepted or returned send mail, and the fifth says that no more will come until a director has decided on it. Those made before a restart, or under an earlier release, count too. No hand-in is refused for this.
 - When a director replaces a department's head, or leaves it with none, the outgoing head gets one mail, unless they are that director. It has the director's name, and the department's from before that edit. It goes even to an account that's disabled, which mail about ladders doesn't. Withdrawing an invitation sends none, and nor does any other edit of a department.
 - A budget can be deleted until someone starts a ladder in it. Everyone starts at the budget that was opened last.

@@ -17,6 +17,14 @@ pub fn record(edit db: State, edit tx: Tx, id: LadderId, status: Status, note: N
   db.history.insert((id.budget_id, id.department_id, tx.new_id()), Private(id.department_id, event))
 }
 
+// Counts the hand-ins since the last decision, as far back as a page goes. Until there's a decision
+// every other event is a hand-in, so that counts up to 25.
+pub fn recent_hand_ins(db: State, user: User, id: LadderId) -> Size {
+  events = access.history(db, user, id, "").items
+  decision = events.find_where(event => event.status is :accepted | :returned) else events.size
+  events[..decision].count(event => event.status is :handed_in)
+}
+
 pub fn shown(db: State, user: User, id: LadderId, cursor: Str = "") -> HistoryPage {
   page = access.history(db, user, id, cursor)
   events = page.items.map(event => ShownEvent {

@@ -140,5 +140,5 @@ export mutation hand_in(
   revision.check_unchanged(saved.revision)
   db.put_ladder(id, saved.with_status(:handed_in))
   history.record(edit db, edit tx, id, :handed_in, note)
-  notices.tell_directors(db, edit tx, id, :handed_in)
+  notices.tell_of_hand_in(db, edit tx, id, history.recent_hand_ins(db, user, id))
 }

@@ -13,13 +13,21 @@ import ./state { database, Department, LadderId, State }
 
 pub table News | words: Str {
   handed_in    | "the ladder has been handed in"
+  last_hand_in | "the ladder has been handed in"
   accepted     | "the ladder has been accepted"
   returned     | "the ladder has been returned"
   changed      | "the ladder has changed, and is out of the ranking"
   adopted      | "the budget has been adopted"
 }
 
-data Notice { user_id: Text, subject: Text, budget_id: Text, department_id: Text }
+data Notice {
+  user_id: Text,
+  subject: Text,
+  budget_id: Text,
+  department_id: Text,
+  is_last: Bool = false,
+}
+
 Notice is Json { is_saved = true }
 
 data Notices {}
@@ -39,25 +47,37 @@ pub fn tell_directors(db: State, edit tx: Tx, id: LadderId, news: News) {
   for director in directors { tell(db, edit tx, director.id, id, news) }
 }
 
+const most_mailed_hand_ins = 5
+const no_more = "No more mail will come about this ladder until a director has decided on it."
+
+// `count` is how many there have been since the last decision, including this one.
+pub fn tell_of_hand_in(db: State, edit tx: Tx, id: LadderId, count: Size) {
+  if count > most_mailed_hand_ins { return }
+  news = if count == most_mailed_hand_ins { News.last_hand_in } else { News.handed_in }
+  tell_directors(db, edit tx, id, news)
+}
+
 // The notice is saved with the change that it's about, so neither happens without the other.
 fn tell(db: State, edit tx: Tx, user_id: Str, id: LadderId, news: News) {
   if user_id == tx.user_id { return }
   LadderId { budget_id, department_id } = id
   department = db.departments.get(department_id) else panic("a ladder has a department")
   subject = "{department.name}: {news.words}"
-  Notices {}.add(edit tx, user_id, Notice { user_id, subject, budget_id, department_id })
+  is_last = news is :last_hand_in
+  Notices {}.add(edit tx, user_id, Notice { user_id, subject, budget_id, department_id, is_last })
 }
 
 // Sends the notices until the server stops. `account_mail` logs what's wrong with the settings.
 pub fn send_all() {
   (mailer, site_url) = (mail_settings.mailer(), mail_settings.site_url()) catch _ { return }
   Notices {}.run_calls(database, :one_peer, job => {
-    Notice { user_id, subject, budget_id, department_id } = job.value
+    Notice { user_id, subject, budget_id, department_id, is_last } = job.value
     member = database.members().get(user_id) else return
     if member.disabled { return }
 
     link: Href = "{site_url}/budgets/{budget_id}/ladders/{department_id}"
-    send(mailer, job.idempotency_key, member.name, subject, link)
+    details = if is_last { "{no_more}\n\n{link}" } else { "{link}" }
+    send(mailer, job.idempotency_key, member.name, subject, details)
   })
 }
 
