@@ -175,6 +175,8 @@ pub fn decision_refusal(db: State, user: User, id: LadderId, decision: Decision)
 }
 
 pub fn ladder_to_decide(db: State, user: User, id: LadderId, decision: Decision) -> Ladder {
+  claim if succeeds { db.saved_ladder(id.budget_id, id.department_id) == result }
+
   if decision_refusal(db, user, id, decision) is some(reason) { fail calls.forbidden(reason) }
   ladder(db, user, id) else panic("decision_refusal has just found it")
 }
