@@ -21,7 +21,7 @@ pub data ShownLadder {
   reviewed_steps: List<Step>,
   revision: Int,
   is_by_former_head: Bool,  // The steps shown were last changed by an account that isn't the head.
-  takes_part: Bool,  // The department has a ladder, or may yet start one.
+  takes_part: Bool,         // The department has a ladder, or may yet start one.
   may_edit: Bool,
   may_accept: Bool,
   may_send_back: Bool,

@@ -28,6 +28,9 @@ claim never uses private_rows.read_as except [
   state.State.invariants,
 ]
 
+// What an index holds isn't private, so only this one is built from private rows.
+claim never uses private_rows.Private.read_for_index except [state.EventIndexes.add_keys]
+
 fn main() {
   system.private_file_modes()  // so that this machine's other users can't read what it saves
   host = settings.host("HOST") else "127.0.0.1"

@@ -46,7 +46,9 @@ view Events(page: HistoryPage) {
         <p>
           <bdi>{entry.by}</bdi>
           " {deed(entry.status)}"
-          if entry.is_by_former_head { " " <span class="badge warning">"not the current head"</span> }
+          if entry.is_by_former_head {
+            " " <span class="badge warning">"not the current head"</span>
+          }
         </p>
         <small class="muted"><RelativeTime at={entry.at} is_past={true}/></small>
         if entry.note is some(note) { <blockquote>{note}</blockquote> }
