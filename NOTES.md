@@ -1,7 +1,7 @@
 # Notes
 
 ## Open questions
-None.
+- **Should a head whose account is disabled be mailed when they're replaced?** Today they are, since a director could otherwise disable a head, stand in for them and enable them again, with no mail. So someone who has left gets that one mail too.
 
 ## Rules that always hold
 Who may see and do what:
