@@ -1,11 +1,11 @@
 # Notes
 
 ## Open questions
-- **Should a head whose account is disabled be mailed when they're replaced?** Today they are, since a director could otherwise disable a head, stand in for them and enable them again, with no mail. So someone who has left gets that one mail too.
+There are none.
 
 ## Rules that always hold
 Who may see and do what:
-- A **finance director** opens budgets, sets the total available, adds departments, names their heads and manages accounts. They accept or return ladders, and rank the steps.
+- A **finance director** opens budgets, sets the total available, adds departments, names their heads and manages accounts. They accept or return ladders, rank the steps, and keep and publish scenarios.
 - A **department head** writes and hands in their departments' ladders, and sees which of those steps are funded.
 - Someone who heads nothing sees no budget, and a visitor sees only the sign-in form.
 - A head never sees another department's steps, or the notes about them, or anyone else's email address. What would reach their next step does reveal the sum of those ahead of it.
@@ -35,6 +35,14 @@ The ranking and the money:
 - An adopted budget has no ladder awaiting a decision.
 - An adopted budget's total, ladders and ranking don't change unless a director reopens it.
 
+Scenarios, where "live" is the budget's own total, ranking and kept places:
+- Until a scenario is published, nothing done to it changes the live budget, or anything that someone who isn't a director can see, even that it exists.
+- A scenario has its own total, ranking and kept places, and no amounts. Every rule about ranking and funding holds in it, but adopting its budget doesn't stop it from changing.
+- A ladder that's changed or returned leaves every scenario at once, and each keeps its own places for it.
+- Publishing funds exactly the steps that the director was shown. It replaces the live total, ranking and kept places all at once, and keeps what they were as "Before publishing".
+- "Before publishing" only changes when a ladder leaves it, or the next publishing replaces it.
+- A budget has at most ten scenarios besides that one, and they go when it's deleted.
+
 ## Other rules
 - Nobody joins without a director's invitation. "Invite again" only sends a new link, and changes no account.
 - A department has at most one head, and a person may head several. No two departments share a name.
@@ -53,10 +61,18 @@ The ranking and the money:
 - Returning a ladder takes a note. A director may return one that they've accepted, and its head may hand it in again unchanged.
 - An accepted step waits until a director ranks it, and isn't funded meanwhile. That goes for a ladder that's accepted again too, though one press gives it back its old places.
 - A ladder that has left is offered its places while none of its steps is ranked, so Undo brings the offer back. They're forgotten if it's in the ranking when any ladder next leaves. Taking steps out by hand saves no places for them.
-- Heads see their steps' places and funding as the ranking stands, even while a director is working on it.
+- Heads see their steps' places and funding as the live ranking stands, even while a director is working on it.
 - What would reach a head's next step counts every unfunded step ahead of it, less what's left over. No amount is given for a step that isn't ranked.
 - A budget can be adopted while some department has no minimum funded, which the ranking warns of.
 - Directors get mail when a ladder is handed in, or an accepted one changes. A head gets mail when theirs is accepted or returned, or its budget is adopted. Mail has no amounts.
 - Only a ladder's first five hand-ins since it was started, accepted or returned send mail, and the fifth says that no more will come until a director has decided on it. Those made before a restart, or under an earlier release, count too. No hand-in is refused for this.
 - When a director replaces a department's head, or leaves it with none, the outgoing head gets one mail, unless they are that director. It has the director's name, and the department's from before that edit. It goes even to an account that's disabled, which mail about ladders doesn't. Withdrawing an invitation sends none, and nor does any other edit of a department.
 - A budget can be deleted until someone starts a ladder in it. Everyone starts at the budget that was opened last.
+- A scenario starts as a copy of live or of another in its budget, as that is when the request arrives. Any director can open, change, rename or delete any of them. Deleting asks first, and is refused if the scenario has changed since it was shown.
+- A scenario's name follows the departments' rules, within its budget, so capitals and outer spaces don't make it another name. "Before publishing" is reserved, even while there's none.
+- A scenario's page works as the ranking's does, with Publish in place of Adopt. Putting a ladder back there does nothing to live or the others. A move is refused if that scenario's ranking or total, or the accepted ladders, have changed since they were shown.
+- "Before publishing" can be compared, copied, deleted and published. Other totals can be tried on its page, but not kept. It offers no ladder its places back, though a copy of it does.
+- The comparison has live and then the scenarios by name, and a row for each department with an accepted ladder. Its spreadsheet has a column for each difference. A step that isn't ranked counts as unfunded, and a lost minimum is marked.
+- Publishing is refused while the budget is adopted, or if the scenario (even its name), live or the accepted ladders aren't as they were shown. So a move that has been undone doesn't stop it, and nor does a new name or due date for the budget, which are kept.
+- A published scenario stays, and later changes to it or to live don't reach the other. Publishing one that's the same as live still replaces "Before publishing".
+- Scenarios and publishing send no mail.
