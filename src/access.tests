@@ -233,6 +233,7 @@ fn set_up_users(name: Str) -> Customer {
       "/_calls/people/*",
       "/_calls/ranking/*",
       "/_calls/reviews/*",
+      "/_calls/scenario/*",
       "/_calls/departments/*",
       "/_calls/budgets/* except /_calls/budgets/list",
     ],

@@ -50,4 +50,5 @@ export mutation delete(staff: Staff, edit db: State, seen: Seen<ShownBudget>) {
 
   db.budgets.remove(id)
   db.rankings.remove(id)
+  _ = db.scenarios.remove_range(:under(id))
 }

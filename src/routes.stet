@@ -13,6 +13,7 @@ import ./people
 import ./ranking
 import ./reset
 import ./reviews
+import ./scenario
 import ./state { database }
 
 // To keep one user from filling the server, add `calls_per_tenant` (`stet doc OVERLOAD`).
@@ -34,6 +35,7 @@ pub fn add(edit router: backend.Router) {
   ranking.add_routes(edit router)
   reset.add_routes(edit router)
   reviews.add_routes(edit router)
+  scenario.add_routes(edit router)
   backend.add_sign_out(edit router, database)
   router.background(() => account_mail.send_codes(database))
   router.background(() => account_mail.send_links(database))

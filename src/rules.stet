@@ -4,7 +4,7 @@ import server/private_rows { Private }
 import server/saved_state { Tx }
 import ../share/turns { ranked_count, without }
 import ./roles { is_director }
-import ./state { Ladder, State, Status }
+import ./state { Ladder, State, Status, most_scenarios }
 
 pub fn names_are_own(before: State, after: State, tx: Tx) -> Bool {
   after.names.all_changes(before.names, (id, _, _) => id == tx.user_id or is_director(tx.role))
@@ -229,9 +229,67 @@ pub fn only_accepted_steps_are_ranked(before: State, after: State) -> Bool {
 }
 
 fn ranking_fits_ladder(db: State, budget_id: Str, department_id: Str) -> Bool {
-  count = ranked_count(db.ranking(budget_id), department_id)
+  turns_fit_ladder(db.ranking(budget_id), db, budget_id, department_id)
+}
+
+fn turns_fit_ladder(turns: [Text], db: State, budget_id: Str, department_id: Str) -> Bool {
+  count = ranked_count(turns, department_id)
   ladder = opened(db.ladders.get((budget_id, department_id))) else return count == 0
   count == 0 or (ladder.status == :accepted and count <= ladder.steps.size)
+}
+
+// ## Scenarios
+
+// All that a head can do to a scenario is take their own department out of it.
+pub fn only_directors_change_scenarios(before: State, after: State, tx: Tx) -> Bool {
+  after.scenarios.all_changes(before.scenarios, (_, old_row, now) => {
+    if is_director(tx.role) { return true }
+    was = old_row else return false
+    was.plan.turns.any(id => before.is_head(tx.user_id, id) and now == was.after_leaving(id))
+  })
+}
+
+pub fn ladders_leave_every_scenario(before: State, after: State) -> Bool {
+  after.ladders.all_changes(before.ladders, ((budget_id, id), _, _) => {
+    before.scenarios.all().under(budget_id).keys().all(key => {
+      after.scenarios.get(key) == before.scenarios.get(key)?.after_leaving(id)
+    })
+  })
+}
+
+pub fn scenarios_are_few(before: State, after: State) -> Bool {
+  after.scenarios.all_changes(before.scenarios, ((budget_id, _), was, _) => {
+    was is not none or after.scenarios.count_under(budget_id) <= most_scenarios
+  })
+}
+
+// This could be broken by ranking another step, or by changing a ladder that's ranked.
+pub fn scenarios_rank_accepted_steps(before: State, after: State) -> Bool {
+  new_steps_fit = after.scenarios.all_changes(before.scenarios, ((budget_id, _), old_row, new_row) => {
+    (was, now) = (old_row?.plan.turns else [], new_row?.plan.turns else [])
+    now.all(id => {
+      ranked_count(now, id) <= ranked_count(was, id) or turns_fit_ladder(now, after, budget_id, id)
+    })
+  })
+
+  new_steps_fit and after.ladders.all_changes(before.ladders, ((budget_id, id), _, _) => {
+    after.scenarios.all()
+      .under(budget_id)
+      .values()
+      .all(scenario => turns_fit_ladder(scenario.plan.turns, after, budget_id, id))
+  })
+}
+
+// This could be broken by making a scenario, or by deleting a budget.
+pub fn scenarios_have_budgets(before: State, after: State) -> Bool {
+  after.scenarios.all_changes(
+    before.scenarios,
+    ((id, _), was, _) => was is not none or after.budgets.has(id),
+  )
+    and after.budgets.all_changes(
+      before.budgets,
+      (id, _, now) => now is not none or after.scenarios.count_under(id) == 0,
+    )
 }
 
 // ## What the invariants add up to

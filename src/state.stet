@@ -90,6 +90,37 @@ pub EventIndexes is store.Indexes<(Text, Text, Text), Private<Event>> {
   }
 }
 
+// A total, and the ranking that it funds. The budget's own is called live.
+pub data Plan { total: Total, turns: List<Text>, lineup: Lineup }
+
+// Another plan for a budget, which only directors see. Its amounts are those of the ladders.
+pub data Scenario { name: Name, plan: Plan }
+
+pub fn Scenario.after_leaving(self, department_id: Str) -> Scenario {
+  if not @plan.turns.has(department_id) { return self }
+  plan = Plan {
+    total: @plan.total,
+    turns: turns.without(@plan.turns, department_id),
+    lineup: @plan.lineup.fitted_to(@plan.turns).after_leaving(department_id),
+  }
+
+  Scenario { ..self, plan }
+}
+
+pub data ScenarioId { budget_id: Text, scenario_id: Text }
+
+pub fn ScenarioId.key(self) -> (Text, Text) { (@budget_id, @scenario_id) }
+
+pub data ScenarioIndexes { name: store.Index<(Text, Text)> }  // by budget id and name
+
+pub ScenarioIndexes is store.Indexes<(Text, Text), Scenario> {
+  fn add_keys(edit self, key: (Text, Text), scenario: Scenario) {
+    @name.add_unique((key.0, unicode.name_key(scenario.name)))
+  }
+}
+
+pub const most_scenarios = 10
+
 // A private row's owner is its department, so that it passes from one head to the next.
 pub type State {
   // By user id. Show these to others, and not email addresses.
@@ -105,6 +136,10 @@ pub type State {
 
   // By budget id. These keep the places of the ladders that have left the rankings.
   pub lineups: store.Table<Text, Lineup> = store.Table(),
+
+  // By ScenarioId.key.
+  pub scenarios: store.Table<(Text, Text), Scenario, store.InMemory, ScenarioIndexes> =
+    store.Table(),
 }
 
 pub State is store.Tables
@@ -184,13 +219,26 @@ pub fn State.lineup(self, budget_id: Str) -> Lineup {
   @lineups.get(budget_id) else Lineup { turns: @ranking(budget_id) }
 }
 
-// Every change to a ladder takes its steps out of the ranking. The lineup keeps their places.
+pub fn State.live_plan(self, budget_id: Str) -> Plan? {
+  total = (try @budgets.get(budget_id)).terms.total
+  Plan { total, turns: @ranking(budget_id), lineup: @lineup(budget_id) }
+}
+
+// Every change to a ladder takes its steps out of the ranking, and out of each scenario's. Their
+// lineups keep the places.
 pub fn State.put_ladder(edit self, id: LadderId, take ladder: Ladder) {
   ranking = @ranking(id.budget_id)
   if ranking.has(id.department_id) {
     lineup = @lineup(id.budget_id).fitted_to(ranking)
     @lineups.put(id.budget_id, lineup.after_leaving(id.department_id))
     @rankings.put(id.budget_id, turns.without(ranking, id.department_id))
+  }
+
+  for key in @scenarios.all().under(id.budget_id).keys() {
+    scenario = @scenarios.get(key) else never
+    if scenario.plan.turns.has(id.department_id) {
+      @scenarios.put(key, scenario.after_leaving(id.department_id))
+    }
   }
 
   @ladders.put(id.key(), Private(id.department_id, ladder))
@@ -224,6 +272,7 @@ pub State is saved_state.Stored {
       ladders: _,
       history: _,
       lineups: _,
+      scenarios: _,
     } = after
 
     tx.guard_rule(
@@ -331,6 +380,24 @@ pub State is saved_state.Stored {
       tx.keeps_rule("an adopted budget doesn't change", rules.adopted_budgets_stay(before, after))
     proved require adopted
 
+    trying = tx.keeps_rule(
+      "only a director changes a scenario",
+      rules.only_directors_change_scenarios(before, after, tx),
+    )
+    proved require trying
+
+    everywhere = tx.keeps_rule(
+      "a ladder leaves every scenario, and has its places kept in each",
+      rules.ladders_leave_every_scenario(before, after),
+    )
+    proved require everywhere
+
+    few = tx.keeps_rule(
+      "a budget has ten scenarios at most",
+      rules.scenarios_are_few(before, after),
+    )
+    proved require few
+
     if not tx.skips_proof {
       proved require if rules.rankings_are_sound(before) { rules.rankings_are_sound(after) }
       proved require if rules.ladders_are_sound(before) { rules.ladders_are_sound(after) }
@@ -356,5 +423,15 @@ pub State is saved_state.Stored {
       rules.ladders_have_departments(before, after),
     )
     proved require departments
+
+    tried = checks.keeps_rule(
+      "a scenario ranks only the steps of accepted ladders",
+      rules.scenarios_rank_accepted_steps(before, after),
+    )
+    proved require tried
+
+    budgets =
+      checks.keeps_rule("a scenario has a budget", rules.scenarios_have_budgets(before, after))
+    proved require budgets
   }
 }

@@ -433,3 +433,83 @@ test "a ladder has a department, which is never deleted" {
   expect broken_rule("dee", before, db => db.departments.remove("parks"))
     == "a ladder has a department, which is never deleted"
 }
+
+// ## Scenarios
+
+const cut: (Text, Text) = ("2028", "cut")
+
+fn copy_live(edit db: State, id: Name) {
+  db.scenarios.put(("2028", id), Scenario { name: id, plan: db.live_plan("2028") else never })
+}
+
+// Parks and Roads are only ranked in the scenario.
+fn with_scenario() -> State {
+  var db = with_both_ranked()
+  copy_live(edit db, "cut")
+  db.rankings.remove("2028")
+  db
+}
+
+fn change_cut(edit db: State, make_edit: fn(edit Plan)) {
+  _ = db.scenarios.update(cut, scenario => make_edit(edit scenario.plan))
+}
+
+test "only a director changes a scenario" {
+  (rule, before) = ("only a director changes a scenario", with_scenario())
+  expect broken_rule("dee", before, db => copy_live(edit db, "other")) is none
+  expect broken_rule("ann", before, db => set_ladder(edit db, :draft, amount: 200)) is none
+  expect broken_rule("ann", before, db => copy_live(edit db, "other")) == rule
+  expect broken_rule("ann", before, db => db.scenarios.remove(cut)) == rule
+  expect broken_rule("ann", before, db => change_cut(edit db, plan => { plan.total = 5 })) == rule
+
+  without_roads = before.scenarios.get(cut)?.after_leaving("roads") else never
+  expect broken_rule("ann", before, db => db.scenarios.put(cut, without_roads)) == rule
+}
+
+test "a ladder leaves every scenario, and has its places kept in each" {
+  before = with_scenario()
+  was = (before.scenarios.get(cut) else never).plan
+  expect broken_rule("dee", before, db => set_ladder(edit db, :returned)) is none
+
+  slip = each(0..3)
+  broken = broken_rule("dee", before, db => {
+    set_ladder(edit db, :returned)
+    change_cut(edit db, plan => match slip {
+      0 => plan = was
+      1 => plan.lineup = was.lineup
+      else => plan.turns = ["roads"]
+    })
+  })
+
+  expect broken == "a ladder leaves every scenario, and has its places kept in each"
+}
+
+test "a budget has ten scenarios at most" {
+  var before = sample_state()
+  for i in 0..9 { copy_live(edit before, Name("{i}")) }
+  expect broken_rule("dee", before, db => copy_live(edit db, "tenth")) is none
+  copy_live(edit before, "tenth")
+  expect broken_rule("dee", before, db => copy_live(edit db, "eleventh"))
+    == "a budget has ten scenarios at most"
+}
+
+test "a scenario ranks only the steps of accepted ladders" {
+  id = each("parks", "library")
+  expect broken_rule("dee", with_scenario(), db => change_cut(edit db, plan => plan.turns.push(id)))
+    == "a scenario ranks only the steps of accepted ladders"
+
+  // A rule about kept places would refuse this first, so it's put straight to this one.
+  var stays_ranked = with_scenario()
+  set_ladder(edit stays_ranked, :returned)
+  stays_ranked.scenarios = with_scenario().scenarios
+  expect not rules.scenarios_rank_accepted_steps(with_scenario(), stays_ranked)
+}
+
+test "a scenario has a budget" {
+  var before = sample_state()
+  copy_live(edit before, "cut")
+  stray = before.scenarios.get(cut) else never
+  expect broken_rule("dee", before, db => db.budgets.remove("2028")) == "a scenario has a budget"
+  expect broken_rule("dee", before, db => db.scenarios.put(("2029", "cut"), stray))
+    == "a scenario has a budget"
+}

@@ -1,0 +1,60 @@
+// The other totals and rankings that directors try for a budget. Every export here takes `Staff`,
+// so anyone else is refused before a scenario is looked for.
+import calls
+import unicode
+import server/backend { Staff, Tx, User }
+import ../share/board { Board }
+import ./access
+import ./budgets { ShownBudget }
+import ./ranking
+import ./state { Name, Plan, Scenario, ScenarioId, State, most_scenarios }
+
+pub data ScenarioPage { budget: ShownBudget, name: Name, board: Board }
+
+fn find(db: State, id: ScenarioId) -> Scenario {
+  db.scenarios.get(id.key()) else fail calls.not_found("There's no such scenario.")
+}
+
+fn board_for(live: Board, plan: Plan) -> Board {
+  Board { turns: plan.turns, lineup: plan.lineup, ladders: live.ladders, total: plan.total }
+}
+
+export query one(staff: Staff, db: State, id: ScenarioId) -> ScenarioPage {
+  (user, saved) = (User.of_staff(staff), find(db, id))
+  ScenarioPage {
+    budget: budgets.shown(id.budget_id, access.budget(db, user, id.budget_id)),
+    name: saved.name,
+    board: board_for(ranking.board_of(db, user, id.budget_id), saved.plan),
+  }
+}
+
+// Copies the scenario `source_id`, or live if that's none.
+export mutation add(
+  _: Staff,
+  edit db: State,
+  edit tx: Tx,
+  budget_id: Text,
+  name: Name,
+  source_id: Text?,
+) -> ScenarioId {
+  plan = match source_id {
+    some(scenario_id) => find(db, ScenarioId { budget_id, scenario_id }).plan
+    none => db.live_plan(budget_id) else fail calls.not_found("There's no such budget.")
+  }
+
+  if db.scenarios.count_under(budget_id) >= most_scenarios {
+    fail calls.invalid("A budget can have ten scenarios at most. Delete one first.")
+  }
+
+  id = ScenarioId { budget_id, scenario_id: tx.new_id() }
+  check_name(db, id, name)
+  db.scenarios.insert(id.key(), Scenario { name, plan })
+  id
+}
+
+fn check_name(db: State, id: ScenarioId, name: Str) {
+  if db.scenarios.find(it => it.name, (id.budget_id, unicode.name_key(name))) is some((other, _))
+      and other != id.key() {
+    fail calls.invalid("This budget already has a scenario with that name.", field: "name")
+  }
+}
