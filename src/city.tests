@@ -61,8 +61,12 @@ pub fn City.offices(self, letters: Str) -> List<Office> {
   })
 }
 
+pub fn City.turns(self, letters: Str) -> List<Text> {
+  @offices(letters).map(office => copy office.id.department_id)
+}
+
 pub fn City.rank(self, letters: Str) {
-  turns = @offices(letters).map(office => copy office.id.department_id)
+  turns = @turns(letters)
   @town.director.send(
     Server.ranking.arrange(@town.budget_id, Seen.of(@town.board().basis()), turns)
   )

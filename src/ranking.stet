@@ -82,16 +82,18 @@ export mutation arrange(
 
   user = User.of_staff(staff)
   _ = access.open_budget(db, user, budget_id)
-  seen.check_unchanged(
-    board_of(db, user, budget_id).basis(),
-    message: "The ranking, a ladder or the total has just changed, so that wasn't saved. Look again.",
-  )
+  seen.check_unchanged(board_of(db, user, budget_id).basis(), message: stale_move)
+  check_rankable(db, user, budget_id, turns)
+  db.rankings.put(budget_id, turns)
+}
 
+pub const stale_move =
+  "The ranking, a ladder or the total has just changed, so that wasn't saved. Look again."
+
+pub fn check_rankable(db: State, user: User, budget_id: Str, turns: [Text]) {
   if not turns.all(id => ranked_count(turns, id) <= rankable_count(db, user, budget_id, id)) {
     fail calls.invalid("Only the steps of accepted ladders can be ranked, and each only once.")
   }
-
-  db.rankings.put(budget_id, turns)
 }
 
 fn rankable_count(db: State, user: User, budget_id: Str, department_id: Str) -> Int {

@@ -257,6 +257,13 @@ pub fn ladders_leave_every_scenario(before: State, after: State) -> Bool {
   })
 }
 
+pub fn scenarios_keep_places(before: State, after: State) -> Bool {
+  after.scenarios.all_changes(before.scenarios, (_, old_row, new_row) => {
+    (some(was), some(now)) = (old_row, new_row) else return true
+    now.plan.lineup == was.plan.lineup or was.plan.turns.any(id => now == was.after_leaving(id))
+  })
+}
+
 pub fn scenarios_are_few(before: State, after: State) -> Bool {
   after.scenarios.all_changes(before.scenarios, ((budget_id, _), was, _) => {
     was is not none or after.scenarios.count_under(budget_id) <= most_scenarios

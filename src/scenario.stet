@@ -1,15 +1,23 @@
 // The other totals and rankings that directors try for a budget. Every export here takes `Staff`,
 // so anyone else is refused before a scenario is looked for.
-import calls
+import calls { Edit, Seen }
 import unicode
 import server/backend { Staff, Tx, User }
-import ../share/board { Board }
+import ../share/board { Basis, Board }
+import ../share/funding { Total }
 import ./access
 import ./budgets { ShownBudget }
 import ./ranking
 import ./state { Name, Plan, Scenario, ScenarioId, State, most_scenarios }
 
-pub data ScenarioPage { budget: ShownBudget, name: Name, board: Board }
+pub data ScenarioDetails { name: Name, total: Total }
+pub data ShownScenario { id: ScenarioId, details: ScenarioDetails, turns: List<Text> }
+pub data ScenarioPage { budget: ShownBudget, scenario: ShownScenario, board: Board }
+
+fn shown(id: ScenarioId, saved: Scenario) -> ShownScenario {
+  details = ScenarioDetails { name: saved.name, total: saved.plan.total }
+  ShownScenario { id, details, turns: saved.plan.turns }
+}
 
 fn find(db: State, id: ScenarioId) -> Scenario {
   db.scenarios.get(id.key()) else fail calls.not_found("There's no such scenario.")
@@ -23,7 +31,7 @@ export query one(staff: Staff, db: State, id: ScenarioId) -> ScenarioPage {
   (user, saved) = (User.of_staff(staff), find(db, id))
   ScenarioPage {
     budget: budgets.shown(id.budget_id, access.budget(db, user, id.budget_id)),
-    name: saved.name,
+    scenario: shown(id, saved),
     board: board_for(ranking.board_of(db, user, id.budget_id), saved.plan),
   }
 }
@@ -50,6 +58,41 @@ export mutation add(
   check_name(db, id, name)
   db.scenarios.insert(id.key(), Scenario { name, plan })
   id
+}
+
+export mutation update(
+  _: Staff,
+  edit db: State,
+  id: ScenarioId,
+  change: Edit<ScenarioDetails>,
+) -> ScenarioDetails {
+  saved = find(db, id)
+  details = change.over(shown(id, saved).details)
+  check_name(db, id, details.name)
+  plan = Plan { ..saved.plan, total: details.total }
+  db.scenarios.put(id.key(), Scenario { name: details.name, plan })
+  details
+}
+
+// This is for a scenario what `ranking.arrange` is for live.
+export mutation arrange(
+  staff: Staff,
+  edit db: State,
+  id: ScenarioId,
+  seen: Seen<Basis>,
+  turns: List<Text>,
+) {
+  (user, saved) = (User.of_staff(staff), find(db, id))
+  board = board_for(ranking.board_of(db, user, id.budget_id), saved.plan)
+  seen.check_unchanged(board.basis(), message: ranking.stale_move)
+  ranking.check_rankable(db, user, id.budget_id, turns)
+  db.scenarios.put(id.key(), Scenario { ..saved, plan: Plan { ..saved.plan, turns } })
+}
+
+export mutation delete(_: Staff, edit db: State, seen: Seen<ShownScenario>) {
+  id = seen.value.id
+  seen.check_unchanged(shown(id, find(db, id)))
+  db.scenarios.remove(id.key())
 }
 
 fn check_name(db: State, id: ScenarioId, name: Str) {

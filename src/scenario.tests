@@ -1,8 +1,9 @@
-import calls { Seen }
+import calls { Edit, Seen }
 import tasks
 import server/scenarios { TestClient, kill, start }
+import ./adoption
 import ./budgets { add_budget }
-import ./city { first_ranking, ranked_city }
+import ./city { City, first_ranking, ranked_city }
 import ./main { play }
 import ./state { LadderId }
 import ./town { Town, new_town, reject, steps_of, write }
@@ -20,6 +21,37 @@ pub fn board_in(town: Town, id: ScenarioId) -> Board {
 pub fn titles_in(town: Town, id: ScenarioId) -> Text {
   board_in(town, id).lines().map(line => Text(line.step.title)).join(" ")
 }
+
+pub fn look_in(town: Town, id: ScenarioId) -> ShownScenario {
+  town.director.send(Server.scenario.one(id)).scenario
+}
+
+pub fn change(town: Town, id: ScenarioId, make_edit: fn(edit ScenarioDetails)) {
+  was = look_in(town, id).details
+  var now = copy was
+  make_edit(edit now)
+  _ = town.director.send(Server.scenario.update(id, Edit.of(was, now)))
+}
+
+pub fn type_total(town: Town, id: ScenarioId, total: Total) {
+  change(town, id, details => { details.total = total })
+}
+
+pub fn rank_in(city: City, id: ScenarioId, letters: Str) {
+  seen = Seen.of(board_in(city.town, id).basis())
+  city.town.director.send(Server.scenario.arrange(id, seen, city.turns(letters)))
+}
+
+// Where the ticket's cases start. Cut has $950, and Saturdays just ahead of Pool.
+pub fn city_with_cut() -> (City, ScenarioId) {
+  city = ranked_city()
+  cut = copy_of(city.town, none, "Cut")
+  type_total(city.town, cut, 950)
+  rank_in(city, cut, "prllpr")
+  (city, cut)
+}
+
+pub const cut_ranking = "Mowing Potholes Weekdays Saturdays Pool Paving"
 
 test "a scenario starts with the total, ranking and kept places of its source, and is saved" {
   play(() => {
@@ -102,5 +134,92 @@ test "a budget's scenarios go when it's deleted" {
     town.director.send(Server.budgets.delete(Seen.of(town.director.send(Server.budgets.list())[0])))
     expect board_in(town, gone) fails e and e.message == "There's no such scenario."
     expect board_in(town, kept).total == 1_000
+  })
+}
+
+test "changing a scenario leaves live and the others alone, even while the budget is adopted" {
+  play(() => {
+    (city, cut) = city_with_cut()
+    Town { director, budget_id, .. } = city.town
+    if each(true, false) {
+      director.send(Server.adoption.adopt(budget_id, Seen.of(city.town.board().basis())))
+    }
+
+    live = director.send(Server.ranking.one(budget_id))
+    other = copy_of(city.town, cut, "Other")
+    type_total(city.town, cut, 899)
+    rank_in(city, cut, "lr")
+    expect titles_in(city.town, cut) == "Weekdays Potholes"
+      and board_in(city.town, cut).total == 899
+    expect titles_in(city.town, other) == cut_ranking and board_in(city.town, other).total == 950
+
+    director.send(Server.scenario.delete(Seen.of(look_in(city.town, cut))))
+    expect board_in(city.town, cut) fails e and e.kind is :not_found
+    expect director.send(Server.ranking.one(budget_id)) == live
+    expect city.town.ranked_titles() == first_ranking and live.board.total == 1_000
+  })
+}
+
+test "a scenario can be renamed, but not as another is" {
+  play(() => {
+    (city, cut) = city_with_cut()
+    _ = copy_of(city.town, none, "Growth")
+    expect change(city.town, cut, it => { it.name = "growth" }) fails e and e.field == "name"
+    change(city.town, cut, it => { it.name = "CUT" })
+    change(city.town, cut, it => { it.name = "Trim" })
+    expect look_in(city.town, cut).details == ScenarioDetails { name: "Trim", total: 950 }
+    _ = copy_of(city.town, none, "Cut")
+  })
+}
+
+test "a scenario can't rank a step too many, or one that isn't accepted" {
+  play(() => {
+    (city, cut) = city_with_cut()
+    reject(city.town.director, city.library.id)
+    expect rank_in(city, cut, each("ppp", "pl")) fails e and e.kind is :invalid
+  })
+}
+
+test "a move is refused once the scenario or a ladder has changed, but not for a change elsewhere" {
+  play(() => {
+    (city, cut) = city_with_cut()
+    moving =
+      Server.scenario.arrange(cut, Seen.of(board_in(city.town, cut).basis()), city.turns("r"))
+    meanwhile = each(0..4)
+    match meanwhile {
+      0 => rank_in(city, cut, "prlprl")
+      1 => type_total(city.town, cut, 949)
+      2 => {
+        city.send_round("p")
+        rank_in(city, cut, "prllpr")
+      }
+      else => {
+        city.rank("l")
+        city.town.set_total(5)
+        rank_in(city, copy_of(city.town, cut, "Other"), "p")
+      }
+    }
+
+    if meanwhile < 3 {
+      expect city.town.director.send(moving) fails e and e.message == ranking.stale_move
+    } else {
+      city.town.director.send(moving)
+      expect titles_in(city.town, cut) == "Potholes"
+    }
+  })
+}
+
+test "an old screen can't delete a scenario that has changed, or type over its total" {
+  play(() => {
+    (city, cut) = city_with_cut()
+    (director, seen) = (city.town.director, look_in(city.town, cut))
+    rank_in(city, cut, "p")
+    expect director.send(Server.scenario.delete(Seen.of(seen))) fails e
+      and e.code == "changed_elsewhere"
+
+    type_total(city.town, cut, 5)
+    typed = Edit.of(seen.details, ScenarioDetails { ..seen.details, total: 7 })
+    expect director.send(Server.scenario.update(cut, typed)) fails e
+      and e.code == "changed_elsewhere"
   })
 }

@@ -392,6 +392,12 @@ pub State is saved_state.Stored {
     )
     proved require everywhere
 
+    own_places = tx.keeps_rule(
+      "a scenario's kept places only change when a ladder leaves it",
+      rules.scenarios_keep_places(before, after),
+    )
+    proved require own_places
+
     few = tx.keeps_rule(
       "a budget has ten scenarios at most",
       rules.scenarios_are_few(before, after),

@@ -484,6 +484,14 @@ test "a ladder leaves every scenario, and has its places kept in each" {
   expect broken == "a ladder leaves every scenario, and has its places kept in each"
 }
 
+test "a scenario's kept places only change when a ladder leaves it" {
+  var left = with_scenario()
+  set_ladder(edit left, :returned)
+  expect broken_rule("dee", left, db => change_cut(edit db, plan => plan.turns.clear())) is none
+  expect broken_rule("dee", left, db => change_cut(edit db, plan => plan.lineup.out.clear()))
+    == "a scenario's kept places only change when a ladder leaves it"
+}
+
 test "a budget has ten scenarios at most" {
   var before = sample_state()
   for i in 0..9 { copy_live(edit before, Name("{i}")) }
