@@ -229,6 +229,7 @@ fn set_up_users(name: Str) -> Customer {
     staff: [copy director],
     staff_only: [
       "/_calls/adoption/*",
+      "/_calls/comparison/*",
       "/_calls/overview/*",
       "/_calls/people/*",
       "/_calls/ranking/*",

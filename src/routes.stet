@@ -5,6 +5,7 @@ import ./account
 import ./account_mail
 import ./adoption
 import ./budgets
+import ./comparison
 import ./departments
 import ./ladders
 import ./notices
@@ -28,6 +29,7 @@ pub fn add(edit router: backend.Router) {
   account.add_routes(edit router)
   adoption.add_routes(edit router)
   budgets.add_routes(edit router)
+  comparison.add_routes(edit router)
   departments.add_routes(edit router)
   ladders.add_routes(edit router)
   overview.add_routes(edit router)

@@ -14,7 +14,7 @@ pub data ScenarioDetails { name: Name, total: Total }
 pub data ShownScenario { id: ScenarioId, details: ScenarioDetails, turns: List<Text> }
 pub data ScenarioPage { budget: ShownBudget, scenario: ShownScenario, board: Board }
 
-fn shown(id: ScenarioId, saved: Scenario) -> ShownScenario {
+pub fn shown(id: ScenarioId, saved: Scenario) -> ShownScenario {
   details = ScenarioDetails { name: saved.name, total: saved.plan.total }
   ShownScenario { id, details, turns: saved.plan.turns }
 }
@@ -23,7 +23,7 @@ fn find(db: State, id: ScenarioId) -> Scenario {
   db.scenarios.get(id.key()) else fail calls.not_found("There's no such scenario.")
 }
 
-fn board_for(live: Board, plan: Plan) -> Board {
+pub fn board_for(live: Board, plan: Plan) -> Board {
   Board { turns: plan.turns, lineup: plan.lineup, ladders: live.ladders, total: plan.total }
 }
 
