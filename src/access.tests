@@ -232,6 +232,7 @@ fn set_up_users(name: Str) -> Customer {
       "/_calls/comparison/*",
       "/_calls/overview/*",
       "/_calls/people/*",
+      "/_calls/publishing/*",
       "/_calls/ranking/*",
       "/_calls/reviews/*",
       "/_calls/scenario/*",

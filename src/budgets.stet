@@ -50,5 +50,6 @@ export mutation delete(staff: Staff, edit db: State, seen: Seen<ShownBudget>) {
 
   db.budgets.remove(id)
   db.rankings.remove(id)
+  db.lineups.remove(id)
   _ = db.scenarios.remove_range(:under(id))
 }

@@ -11,6 +11,7 @@ import ./ladders
 import ./notices
 import ./overview
 import ./people
+import ./publishing
 import ./ranking
 import ./reset
 import ./reviews
@@ -34,6 +35,7 @@ pub fn add(edit router: backend.Router) {
   ladders.add_routes(edit router)
   overview.add_routes(edit router)
   people.add_routes(edit router)
+  publishing.add_routes(edit router)
   ranking.add_routes(edit router)
   reset.add_routes(edit router)
   reviews.add_routes(edit router)

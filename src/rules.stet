@@ -4,7 +4,7 @@ import server/private_rows { Private }
 import server/saved_state { Tx }
 import ../share/turns { ranked_count, without }
 import ./roles { is_director }
-import ./state { Ladder, State, Status, most_scenarios }
+import ./state { Ladder, Scenario, State, Status, most_scenarios, replaced_id, replaced_name }
 
 pub fn names_are_own(before: State, after: State, tx: Tx) -> Bool {
   after.names.all_changes(before.names, (id, _, _) => id == tx.user_id or is_director(tx.role))
@@ -202,9 +202,12 @@ pub fn leaving_keeps_places(before: State, after: State) -> Bool {
   })
 }
 
-// Unless a ladder is leaving, not even a director's change adds, moves or drops a kept place.
+// Unless a ladder is leaving or a scenario is being published, not even a director's change adds,
+// moves or drops a budget's kept places.
 pub fn kept_places_stay(before: State, after: State) -> Bool {
   after.lineups.all_changes(before.lineups, (budget_id, _, _) => {
+    is_deleted = before.budgets.has(budget_id) and not after.budgets.has(budget_id)
+    if is_deleted or is_publishing(before, after, budget_id) { return true }
     (was, now) = (before.lineup(budget_id), after.lineup(budget_id))
     (ranking, remaining) = (before.ranking(budget_id), after.ranking(budget_id))
     fitted = was.fitted_to(ranking)
@@ -258,15 +261,46 @@ pub fn ladders_leave_every_scenario(before: State, after: State) -> Bool {
 }
 
 pub fn scenarios_keep_places(before: State, after: State) -> Bool {
-  after.scenarios.all_changes(before.scenarios, (_, old_row, new_row) => {
+  after.scenarios.all_changes(before.scenarios, ((budget_id, scenario_id), old_row, new_row) => {
     (some(was), some(now)) = (old_row, new_row) else return true
-    now.plan.lineup == was.plan.lineup or was.plan.turns.any(id => now == was.after_leaving(id))
+    now.plan.lineup == was.plan.lineup
+      or is_leaving(before, after, budget_id, was, now)
+      or (scenario_id == replaced_id and is_publishing(before, after, budget_id))
   })
 }
 
+// Only publishing writes "Before publishing", though ladders leave it and it can be deleted.
+pub fn replaced_plans_stay(before: State, after: State) -> Bool {
+  after.scenarios.all_changes(before.scenarios, ((budget_id, scenario_id), old_row, new_row) => {
+    now = new_row else return true
+    scenario_id != replaced_id
+      or is_publishing(before, after, budget_id)
+      or (old_row is some(was) and is_leaving(before, after, budget_id, was, now))
+  })
+}
+
+// Says that a ladder has changed, and that its leaving is all that has happened to this scenario.
+fn is_leaving(before: State, after: State, budget_id: Str, was: Scenario, now: Scenario) -> Bool {
+  was.plan.turns.any(id => {
+    now == was.after_leaving(id)
+      and opened(before.ladders.get((budget_id, id)))?.revision
+        != opened(after.ladders.get((budget_id, id)))?.revision
+  })
+}
+
+// Says that live is now all of one scenario, and that all of what it was is kept.
+fn is_publishing(before: State, after: State, budget_id: Str) -> Bool {
+  kept = after.scenarios.get((budget_id, replaced_id)) else return false
+  live = after.live_plan(budget_id)
+  kept.name == replaced_name
+    and kept.plan == before.live_plan(budget_id)
+    and before.scenarios.all().under(budget_id).values().any(scenario => scenario.plan == live)
+}
+
 pub fn scenarios_are_few(before: State, after: State) -> Bool {
-  after.scenarios.all_changes(before.scenarios, ((budget_id, _), was, _) => {
-    was is not none or after.scenarios.count_under(budget_id) <= most_scenarios
+  after.scenarios.all_changes(before.scenarios, ((budget_id, scenario_id), was, _) => {
+    is_added = was is none and scenario_id != replaced_id
+    not is_added or after.scenario_count(budget_id) <= most_scenarios
   })
 }
 

@@ -8,19 +8,35 @@ import ../share/funding { Total }
 import ./access
 import ./budgets { ShownBudget }
 import ./ranking
-import ./state { Name, Plan, Scenario, ScenarioId, State, most_scenarios }
+import ./state { Name, Plan, Scenario, ScenarioId, State, most_scenarios, replaced_id, replaced_name }
 
 pub data ScenarioDetails { name: Name, total: Total }
-pub data ShownScenario { id: ScenarioId, details: ScenarioDetails, turns: List<Text> }
+
+pub data ShownScenario {
+  id: ScenarioId,
+  details: ScenarioDetails,
+  turns: List<Text>,
+  may_change: Bool,
+}
+
 pub data ScenarioPage { budget: ShownBudget, scenario: ShownScenario, board: Board }
 
 pub fn shown(id: ScenarioId, saved: Scenario) -> ShownScenario {
   details = ScenarioDetails { name: saved.name, total: saved.plan.total }
-  ShownScenario { id, details, turns: saved.plan.turns }
+  ShownScenario { id, details, turns: saved.plan.turns, may_change: id.scenario_id != replaced_id }
 }
 
-fn find(db: State, id: ScenarioId) -> Scenario {
+pub fn find(db: State, id: ScenarioId) -> Scenario {
   db.scenarios.get(id.key()) else fail calls.not_found("There's no such scenario.")
+}
+
+fn find_to_change(db: State, id: ScenarioId) -> Scenario {
+  found = find(db, id)
+  if id.scenario_id == replaced_id {
+    fail calls.forbidden("“{replaced_name}” can't be changed, though a copy of it can.")
+  }
+
+  found
 }
 
 pub fn board_for(live: Board, plan: Plan) -> Board {
@@ -50,7 +66,7 @@ export mutation add(
     none => db.live_plan(budget_id) else fail calls.not_found("There's no such budget.")
   }
 
-  if db.scenarios.count_under(budget_id) >= most_scenarios {
+  if db.scenario_count(budget_id) >= most_scenarios {
     fail calls.invalid("A budget can have ten scenarios at most. Delete one first.")
   }
 
@@ -66,7 +82,7 @@ export mutation update(
   id: ScenarioId,
   change: Edit<ScenarioDetails>,
 ) -> ScenarioDetails {
-  saved = find(db, id)
+  saved = find_to_change(db, id)
   details = change.over(shown(id, saved).details)
   check_name(db, id, details.name)
   plan = Plan { ..saved.plan, total: details.total }
@@ -82,7 +98,7 @@ export mutation arrange(
   seen: Seen<Basis>,
   turns: List<Text>,
 ) {
-  (user, saved) = (User.of_staff(staff), find(db, id))
+  (user, saved) = (User.of_staff(staff), find_to_change(db, id))
   board = board_for(ranking.board_of(db, user, id.budget_id), saved.plan)
   seen.check_unchanged(board.basis(), message: ranking.stale_move)
   ranking.check_rankable(db, user, id.budget_id, turns)
@@ -96,6 +112,10 @@ export mutation delete(_: Staff, edit db: State, seen: Seen<ShownScenario>) {
 }
 
 fn check_name(db: State, id: ScenarioId, name: Str) {
+  if unicode.name_key(name) == unicode.name_key(replaced_name) {
+    fail calls.invalid("That name is kept for what publishing replaces.", field: "name")
+  }
+
   if db.scenarios.find(it => it.name, (id.budget_id, unicode.name_key(name))) is some((other, _))
       and other != id.key() {
     fail calls.invalid("This budget already has a scenario with that name.", field: "name")

@@ -121,6 +121,10 @@ pub ScenarioIndexes is store.Indexes<(Text, Text), Scenario> {
 
 pub const most_scenarios = 10
 
+// Publishing keeps what was live as a scenario with this id and name.
+pub const replaced_id = "replaced"
+pub const replaced_name = "Before publishing"
+
 // A private row's owner is its department, so that it passes from one head to the next.
 pub type State {
   // By user id. Show these to others, and not email addresses.
@@ -222,6 +226,11 @@ pub fn State.lineup(self, budget_id: Str) -> Lineup {
 pub fn State.live_plan(self, budget_id: Str) -> Plan? {
   total = (try @budgets.get(budget_id)).terms.total
   Plan { total, turns: @ranking(budget_id), lineup: @lineup(budget_id) }
+}
+
+// "Before publishing" doesn't count.
+pub fn State.scenario_count(self, budget_id: Str) -> Int {
+  @scenarios.count_under(budget_id) - if @scenarios.has((budget_id, replaced_id)) { 1 } else { 0 }
 }
 
 // Every change to a ladder takes its steps out of the ranking, and out of each scenario's. Their
@@ -371,7 +380,7 @@ pub State is saved_state.Stored {
     proved require leaving
 
     kept = tx.keeps_rule(
-      "kept places only change when a ladder leaves",
+      "kept places only change when a ladder leaves, or by publishing",
       rules.kept_places_stay(before, after),
     )
     proved require kept
@@ -397,6 +406,12 @@ pub State is saved_state.Stored {
       rules.scenarios_keep_places(before, after),
     )
     proved require own_places
+
+    replaced = tx.keeps_rule(
+      "what publishing replaced is kept as it was",
+      rules.replaced_plans_stay(before, after),
+    )
+    proved require replaced
 
     few = tx.keeps_rule(
       "a budget has ten scenarios at most",

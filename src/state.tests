@@ -361,8 +361,8 @@ test "a ladder that leaves has its places kept, and moves no other's steps" {
   expect loses_places == rule and keeps_other_places == rule and cuts_another == rule
 }
 
-test "kept places only change when a ladder leaves" {
-  rule = "kept places only change when a ladder leaves"
+test "kept places only change when a ladder leaves, or by publishing" {
+  rule = "kept places only change when a ladder leaves, or by publishing"
   var left = with_both_ranked()
   set_ladder(edit left, :returned)
   kept = left.lineup("2028")
@@ -490,6 +490,52 @@ test "a scenario's kept places only change when a ladder leaves it" {
   expect broken_rule("dee", left, db => change_cut(edit db, plan => plan.turns.clear())) is none
   expect broken_rule("dee", left, db => change_cut(edit db, plan => plan.lineup.out.clear()))
     == "a scenario's kept places only change when a ladder leaves it"
+}
+
+fn publish_cut(edit db: State) {
+  Plan { turns: ranking, lineup, .. } = (db.scenarios.get(cut) else never).plan
+  plan = db.live_plan("2028") else never
+  db.scenarios.put(("2028", replaced_id), Scenario { name: replaced_name, plan })
+  db.rankings.put("2028", ranking)
+  db.lineups.put("2028", lineup)
+}
+
+test "live only takes a scenario's kept places with the rest of it, and if what it had is kept" {
+  var before = with_scenario()
+  set_ladder(edit before, :returned)
+  expect broken_rule("dee", before, db => publish_cut(edit db)) is none
+
+  slip = each(0..4)
+  broken = broken_rule("dee", before, db => {
+    publish_cut(edit db)
+    match slip {
+      0 => db.rankings.put("2028", [])
+      1 => _ = db.budgets.update("2028", it => { it.terms.total = 5 })
+      2 => db.scenarios.remove(("2028", replaced_id))
+      else => _ = db.scenarios.update(("2028", replaced_id), it => { it.plan.total = 5 })
+    }
+  })
+
+  expect broken == "kept places only change when a ladder leaves, or by publishing"
+}
+
+test "what publishing replaced is kept as it was" {
+  rule = "what publishing replaced is kept as it was"
+  key: (Text, Text) = ("2028", replaced_id)
+  var before = with_scenario()
+  before.rankings.put("2028", ["roads", "parks"])
+  publish_cut(edit before)
+  expect broken_rule("dee", before, db => set_ladder(edit db, :returned)) is none
+  expect broken_rule("dee", before, db => db.scenarios.remove(key)) is none
+
+  slip = each(0..3)
+  broken = broken_rule("dee", before, db => _ = db.scenarios.update(key, kept => match slip {
+    0 => kept.name = "Old"
+    1 => kept.plan.total = 5
+    else => kept.plan.turns.reverse()
+  }))
+
+  expect broken == rule
 }
 
 test "a budget has ten scenarios at most" {

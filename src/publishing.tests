@@ -1,0 +1,192 @@
+import calls { Edit }
+import tasks
+import server/scenarios { checkpoint, wait }
+import ./adoption
+import ./budgets
+import ./city { City, first_ranking }
+import ./comparison { scenario_names }
+import ./departments { add_department }
+import ./main { play }
+import ./people { id_of, invited }
+import ./scenario {
+  board_in, change, city_with_cut, copy_of, cut_ranking, look_in, rank_in, titles_in, type_total,
+}
+import ./state { LadderId, Name }
+import ./town { Town, approve, new_town, reject, steps_of, submit, write }
+import ./ladders
+
+with scenarios
+
+fn proposed(town: Town, id: ScenarioId) -> Seen<Proposal> {
+  Seen.of(town.director.send(Server.publishing.preview(id)).proposal)
+}
+
+pub fn make_live(town: Town, id: ScenarioId) {
+  town.director.send(Server.publishing.publish(proposed(town, id)))
+}
+
+pub fn replaced_in(town: Town) -> ScenarioId {
+  ScenarioId { budget_id: town.budget_id, scenario_id: replaced_id }
+}
+
+test "publishing changes what heads see, sends no mail, and can be taken back" {
+  play(() => {
+    (city, cut) = city_with_cut()
+    (town, parks) = (city.town, city.parks.id)
+    wait(1m)
+    (since, first) = (checkpoint(), town.board())
+    make_live(town, cut)
+    told = town.ann.send(Server.ladders.one(parks.budget_id, parks.department_id))
+    expect told.budget.terms == Terms { name: "2028", total: 950 }
+    expect told.outcome?.ranked.map(it => (Int(it.place), it.is_funded)) == [(0, true), (4, false)]
+    expect city.offices("prl").map(office => office.shortfall()) == [some(100), some(350), none]
+
+    type_total(town, cut, 900)
+    expect town.board().total == 950
+    make_live(town, replaced_in(town))
+    expect town.board() == first and town.ranked_titles() == first_ranking
+    expect scenario_names(town) == ["Before publishing", "Cut"]
+    expect board_in(town, replaced_in(town)).total == 950
+
+    city.rank("l")
+    expect titles_in(town, replaced_in(town)) == cut_ranking and titles_in(town, cut) == cut_ranking
+    wait(1m)
+    for name in ["director", "ann", "bo", "cy"] {
+      expect since.outgoing_calls("MAIL {name}@example.com").is_empty()
+    }
+  })
+}
+
+test "what was live can't be changed, but ladders leave it, and it can be copied and deleted" {
+  play(() => {
+    (city, cut) = city_with_cut()
+    (town, kept) = (city.town, replaced_in(city.town))
+    make_live(town, cut)
+    expect rank_in(city, kept, "prl") fails e and e.kind is :forbidden
+    expect type_total(town, kept, 5) fails e and e.kind is :forbidden
+    expect change(town, kept, it => { it.name = "Old" }) fails e and e.kind is :forbidden
+
+    reject(town.director, city.roads.id)
+    expect titles_in(town, kept) == "Mowing Weekdays Pool Saturdays"
+    rank_in(city, copy_of(town, kept, "Old"), "l")
+    town.director.send(Server.scenario.delete(Seen.of(look_in(town, kept))))
+    expect scenario_names(town) == ["Cut", "Old"]
+  })
+}
+
+test "the name for what was live is reserved, and it doesn't count toward the ten" {
+  play(() => {
+    (city, cut) = city_with_cut()
+    town = city.town
+    reserved: Name = each("Before publishing", " before PUBLISHING")
+    expect copy_of(town, none, reserved) fails e and e.field == "name"
+    expect change(town, cut, it => { it.name = reserved }) fails e and e.field == "name"
+
+    if each(true, false) { make_live(town, cut) }
+    _ = copy_of(town, cut, "Deep cut")
+    for i in 0..8 { _ = copy_of(town, none, Name("Option {i}")) }
+    expect copy_of(town, none, "Ninth") fails e and e.message.contains("ten scenarios at most")
+    make_live(town, cut)
+    expect scenario_names(town).size == 11 and town.ranked_titles() == cut_ranking
+  })
+}
+
+test "publishing is refused if anything that it rests on has changed since it was shown" {
+  play(() => {
+    (city, cut) = city_with_cut()
+    (town, dee) = (Town { ..city.town, director: invited("eve", :director).0 }, city.town.director)
+    by_eve = City { ..city, town }
+    museum = LadderId {
+      budget_id: town.budget_id,
+      department_id: add_department(dee, "Museum", id_of(dee, "ann")),
+    }
+
+    submit(town.ann, museum, steps_of([("Guides", 5)]))
+    seen = proposed(city.town, cut)
+    match each(0..7) {
+      0 => rank_in(by_eve, cut, "prllrp")
+      1 => type_total(town, cut, 951)
+      2 => by_eve.rank("prlplr")
+      3 => town.set_total(999)
+      4 => write(town.bo, town.roads, steps_of([("Potholes", 400), ("Paving", 251)]))
+      5 => approve(town.director, museum)
+      else => change(town, cut, it => { it.name = "Trim" })
+    }
+
+    live = town.board()
+    expect dee.send(Server.publishing.publish(seen)) fails e and e.code == "changed_elsewhere"
+    expect town.board() == live and scenario_names(town).size == 1
+  })
+}
+
+test "publishing isn't stopped by a change to another scenario, or to the budget's name" {
+  play(() => {
+    (city, cut) = city_with_cut()
+    Town { director, budget_id, .. } = city.town
+    (other, seen) = (copy_of(city.town, cut, "Other"), proposed(city.town, cut))
+    rank_in(city, other, "l")
+    terms = Terms { name: "2028", total: 1_000 }
+    _ = director.send(Server.budgets.update(budget_id, Edit.of(terms, Terms {
+      ..terms,
+      name: "FY",
+    })))
+
+    director.send(Server.publishing.publish(seen))
+    expect city.town.ranked_titles() == cut_ranking
+    expect director.send(Server.budgets.list())[0].terms == Terms { name: "FY", total: 950 }
+  })
+}
+
+test "publishing is refused until an adopted budget is reopened" {
+  play(() => {
+    (city, cut) = city_with_cut()
+    Town { director, budget_id, .. } = city.town
+    director.send(Server.adoption.adopt(budget_id, Seen.of(city.town.board().basis())))
+    type_total(city.town, cut, 899)
+    expect make_live(city.town, cut) fails e and e.kind is :forbidden
+    expect city.town.board().total == 1_000 and scenario_names(city.town) == ["Cut"]
+
+    adopted_at = director.send(Server.ranking.one(budget_id)).budget.adopted_at
+    director.send(Server.adoption.reopen(budget_id, Seen.of(adopted_at)))
+    make_live(city.town, cut)
+    expect city.town.board().total == 899
+  })
+}
+
+test "of two scenarios that are published at once, one is, and the first live is kept" {
+  play(() => {
+    (city, cut) = city_with_cut()
+    (town, ids) = (city.town, [cut, copy_of(city.town, cut, "Other")])
+    type_total(town, ids[1], 5)
+    (first, seen) = (town.board(), ids.map(id => proposed(town, id)))
+    simulate(only: [], () => {
+      replies = tasks.map_index(2, i => town.director.post_call(Server.publishing.publish(seen[i])))
+      expect replies.count(reply => reply.status() == 200) == 1
+      winner = replies.find_where(reply => reply.status() == 200) else never
+      expect town.board() == board_in(town, ids[winner])
+      expect board_in(town, replaced_in(town)) == first
+    })
+  })
+}
+
+test "publishing is saved whole or not at all, even if the server crashes" {
+  play(() => {
+    (city, cut) = city_with_cut()
+    (town, first, seen) = (city.town, city.town.board(), proposed(city.town, cut))
+    _ = simulate(() => town.director.post_call(Server.publishing.publish(seen)))
+    if scenario_names(town) == ["Cut"] {
+      expect town.board() == first
+    } else {
+      expect town.board() == board_in(town, cut) and board_in(town, replaced_in(town)) == first
+    }
+  })
+}
+
+test "a budget with no ladders can still be deleted once a scenario has been published" {
+  play(() => {
+    town = new_town()
+    make_live(town, copy_of(town, none, "Cut"))
+    town.director.send(Server.budgets.delete(Seen.of(town.director.send(Server.budgets.list())[0])))
+    expect board_in(town, replaced_in(town)) fails e and e.message == "There's no such scenario."
+  })
+}
