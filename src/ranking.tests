@@ -128,11 +128,11 @@ test "a change and its removal from the ranking are saved together, even if the 
 // ## Through the page
 
 // The steps' names from top to bottom, with a | for the funding line.
-fn listed(tab: BrowserTab) -> Text {
+pub fn listed(tab: BrowserTab) -> Text {
   tab.texts(css(".line .title, .funding-line strong")).join(" ").replace("Funding line", "|")
 }
 
-fn choose(tab: BrowserTab, step: Str, option: Str) {
+pub fn choose(tab: BrowserTab, step: Str, option: Str) {
   tab.click("Options for {step}")
   tab.click(option)
 }

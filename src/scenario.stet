@@ -8,7 +8,9 @@ import ../share/funding { Total }
 import ./access
 import ./budgets { ShownBudget }
 import ./ranking
-import ./state { Name, Plan, Scenario, ScenarioId, State, most_scenarios, replaced_id, replaced_name }
+import ./state {
+  Name, Plan, Scenario, ScenarioId, State, most_scenarios, replaced_id, replaced_name,
+}
 
 pub data ScenarioDetails { name: Name, total: Total }
 

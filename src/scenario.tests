@@ -1,12 +1,15 @@
 import calls { Edit, Seen }
 import tasks
-import server/scenarios { TestClient, kill, start }
+import test_tabs { BrowserTab, css }
+import server/scenarios { becomes_true, kill, start, wait }
 import ./adoption
 import ./budgets { add_budget }
-import ./city { City, first_ranking, ranked_city }
+import ./city { City, first_ranking, offers, put_back, ranked_city }
 import ./main { play }
+import ./people { invited }
+import ./ranking { choose, listed }
 import ./state { LadderId }
-import ./town { Town, new_town, reject, steps_of, write }
+import ./town { Town, approve, figures, new_town, reject, steps_of, submit, write }
 
 with scenarios
 
@@ -221,5 +224,129 @@ test "an old screen can't delete a scenario that has changed, or type over its t
     typed = Edit.of(seen.details, ScenarioDetails { ..seen.details, total: 7 })
     expect director.send(Server.scenario.update(cut, typed)) fails e
       and e.code == "changed_elsewhere"
+  })
+}
+
+// ## Through the page
+
+pub fn open_scenario(town: Town, id: ScenarioId) -> BrowserTab {
+  town.director.open_tab("/budgets/{id.budget_id}/scenarios/{id.scenario_id}")
+}
+
+test "a director starts a scenario and works on it, and another copies and deletes it"
+    with test_tabs {
+  play(() => {
+    town = ranked_city().town
+    tab = town.director.open_tab("/")
+    tab.click("Scenarios")
+    expect tab.is_visible("There are no scenarios yet")
+    tab.click("New scenario")
+    tab.type("Name", "Cut")
+    tab.click("Start it")
+    expect tab.texts(css("h1")) == ["Cut Scenario"] and not tab.is_visible("Adopt")
+    expect tab.is_visible("This is a scenario, not the live ranking. Heads can't see it.")
+
+    tab.click("Edit scenario")
+    tab.type("Total available (USD)", "950")
+    tab.click("Save")
+    choose(tab, "Saturdays (Library)", "Move up")
+    choose(tab, "Saturdays (Library)", "Move up")
+    expect listed(tab) == "Mowing Potholes Weekdays Saturdays | Pool Paving"
+    expect figures(tab) == ["$950", "$950", "$0", "$100"]
+
+    eve = invited("eve", :director).0.open_tab("/budgets/{town.budget_id}/scenarios")
+    eve.click("New scenario")
+    eve.type("Name", "cut")
+    eve.type("Start as a copy of", "Cut")
+    eve.click("Start it")
+    expect eve.is_visible("This budget already has a scenario with that name.")
+    eve.type("Name", "Deep cut")
+    eve.click("Start it")
+    expect listed(eve) == listed(tab)
+
+    eve.click("Scenarios")
+    eve.click("Delete Cut")
+    expect eve.texts(css(".scenario h2")) == ["Cut", "Deep cut"]
+    eve.click("Delete it")
+    expect eve.texts(css(".scenario h2")) == ["Deep cut"]
+    expect town.ranked_titles() == first_ranking and town.board().total == 1_000
+  })
+}
+
+test "Undo, a total that's tried and the spreadsheet are all the scenario's own" with test_tabs {
+  play(() => {
+    (city, cut) = city_with_cut()
+    tab = open_scenario(city.town, cut)
+    choose(tab, "Weekdays (Library)", "Take out of the ranking")
+    expect titles_in(city.town, cut) == "Mowing Potholes Pool Paving"
+    tab.click("Undo")
+    expect titles_in(city.town, cut) == cut_ranking
+
+    tab.type("Try another total", "890")
+    expect tab.texts(css(".minimums")) == ["No minimum is funded for Library."]
+    tab.click("Download")
+    expect tab.downloads()[0].name == "2028, scenario Cut.csv"
+    expect tab.downloads()[0].text().lines()[4]
+      == "4,Library,Extra 1,Saturdays,Saturdays for a year.,50,950,Yes"
+
+    tab.click("Make it the total")
+    expect board_in(city.town, cut).total == 890
+    expect city.town.ranked_titles() == first_ranking and city.town.board().total == 1_000
+  })
+}
+
+test "quick moves in a scenario show at once, and one that's overtaken is dropped" with test_tabs {
+  play(() => {
+    (city, cut) = city_with_cut()
+    rank_in(city, cut, "")
+    tab = open_scenario(city.town, cut)
+    tab.set_network(:late_request(3s), only: "/_calls/scenario/arrange")
+    for department in ["Parks", "Roads", "Parks"] {
+      tab.click("Rank the next step of {department}")
+    }
+
+    expect listed(tab) == "Mowing Potholes Pool |"
+    wait(20s)
+    expect titles_in(city.town, cut) == "Mowing Potholes Pool"
+
+    tab.set_network(:late_request(3s), only: "/_calls/scenario/arrange")
+    choose(tab, "Pool (Parks)", "Take out of the ranking")
+    rank_in(city, cut, "l")
+    expect becomes_true(20s, () => tab.has_text(css("body"), "so that wasn't saved"))
+    expect not tab.is_visible("Undo")
+    wait(10s)
+    expect listed(tab) == "Weekdays |" and titles_in(city.town, cut) == "Weekdays"
+  })
+}
+
+test "live and a scenario each offer a ladder their own places" with test_tabs {
+  play(() => {
+    (city, cut) = city_with_cut()
+    (town, dearer) = (city.town, steps_of([("Mowing", 300), ("Pool", 120)]))
+    write(city.parks.head, city.parks.id, dearer)
+    tab = open_scenario(town, cut)
+    expect listed(tab) == "Potholes Weekdays Saturdays Paving |" and figures(tab)[2] == "$50"
+    expect tab.texts(css(".minimums")) == ["No minimum is funded for Parks."]
+
+    city.accept(city.parks, dearer)
+    expect put_back(tab, city.parks) == "1, 5"
+    expect listed(tab) == "Mowing Potholes Weekdays Saturdays | Pool Paving"
+    expect figures(tab)[3] == "$120"
+
+    live = town.director.open_tab("/")
+    expect listed(live) == "Potholes Weekdays Paving Saturdays |" and offers(live) == ["1, 4"]
+  })
+}
+
+test "a newly accepted ladder waits in a scenario" with test_tabs {
+  play(() => {
+    town = new_town()
+    early = copy_of(town, none, "Early")
+    submit(town.ann, town.parks, steps_of([("Mowing", 300)]))
+    approve(town.director, town.parks)
+    town.rank("p")
+    tab = open_scenario(town, early)
+    expect tab.is_visible("Nothing is ranked yet") and tab.is_visible("1 step to rank")
+    expect offers(tab).is_empty()
   })
 }

@@ -13,6 +13,8 @@ import ./overview_screen
 import ./people_screen
 import ./ranking_screen
 import ./reset_screens
+import ./scenario_screen
+import ./scenarios_screen
 import ./welcome { Welcome }
 
 const config = site.Config {}

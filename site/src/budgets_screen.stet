@@ -67,7 +67,8 @@ view BudgetButtons(budget: ShownBudget, on.edit) {
   live decision = calls.deciding_on(budget)
 
   fn delete() {
-    if await dialog.confirm("Delete {@name}?", accept: "Delete it", is_destructive: true) {
+    detail = "Any scenarios that it has go with it."
+    if await dialog.confirm("Delete {@name}?", detail, accept: "Delete it", is_destructive: true) {
       await Server.budgets.delete(@decision.seen)
     }
   }

@@ -45,7 +45,7 @@ view RankingScreen(budget_id: Text) at "/budgets/{budget_id}/ranking" in Shell {
         <h1>"Ranking " <BudgetBadge adopted_at={@budget.adopted_at}/></h1>
         <p>"{@budget.terms.name} · Steps are funded from the top, until one doesn't fit."</p>
       </hgroup>
-      <button class="ghost" on.click={ranking_sheet.download(@budget, @page.board)}>
+      <button class="ghost" on.click={ranking_sheet.download(@budget, @page.board, @budget.terms.name)}>
         <Icon name={icons.download}/>"Download"
       </button>
       if @is_open {

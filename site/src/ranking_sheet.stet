@@ -8,7 +8,7 @@ import ../../src/budgets { ShownBudget }
 // Excel garbles accented letters in a file that doesn't start with this.
 const byte_order_mark = "\u{feff}"
 
-pub fn download(budget: ShownBudget, board: Board) {
+pub fn download(budget: ShownBudget, board: Board, title: Str) {
   var sheet = csv.Writer.for_people(',', [:general, :words, :words, :words, :words])
   heading: List<Text> = [
     "Rank", "Department", "Level", "Step", "What it buys",
@@ -29,5 +29,5 @@ pub fn download(budget: ShownBudget, board: Board) {
     sheet.write_row(cells)
   }
 
-  Files.download(File(["{byte_order_mark}{sheet.take_text()}"], "{budget.terms.name}.csv"))
+  Files.download(File(["{byte_order_mark}{sheet.take_text()}"], "{title}.csv"))
 }
