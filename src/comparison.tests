@@ -1,11 +1,13 @@
-import server/scenarios { kill, start }
+import calls { Seen }
+import test_tabs { BrowserTab, css }
+import server/scenarios { becomes_true, kill, start }
 import ./budgets { add_budget }
 import ./departments { add_department }
 import ./main { play }
-import ./people { id_of }
-import ./scenario { city_with_cut, copy_of, rank_in, type_total }
+import ./people { id_of, invited }
+import ./scenario { change, city_with_cut, copy_of, look_in, rank_in, type_total }
 import ./state { LadderId }
-import ./town { Town, reject, submit }
+import ./town { Town, new_town, reject, submit }
 
 with scenarios
 
@@ -63,5 +65,84 @@ test "only accepted ladders are compared, and only this budget's scenarios, by n
     _ = copy_of(city.town, none, "as is")
     expect compare(city.town).departments.map(it => copy it.name) == ["Library", "Parks"]
     expect scenario_names(city.town) == ["as is", "Cut", "Zero"]
+  })
+}
+
+// ## Through the page
+
+fn open_comparison(town: Town) -> BrowserTab {
+  town.director.open_tab("/budgets/{town.budget_id}/scenarios")
+}
+
+// The table's rows, with a | between cells.
+fn table_in(tab: BrowserTab) -> List<Text> {
+  width = tab.count(css(".comparison th"))
+  tab.texts(css(".comparison :is(th, td)")).chunks(width).map(cells => cells.join(" | "))
+}
+
+// Each gain and loss inside `within`, as its name, department and amount.
+pub fn shift_in(tab: BrowserTab, within: Str) -> (List<Text>, List<Text>) {
+  (listed_in(tab, "{within} .gains"), listed_in(tab, "{within} .losses"))
+}
+
+fn listed_in(tab: BrowserTab, list: Str) -> List<Text> {
+  parts = tab.texts(css("{list} li :is(div > span, small, .number)"))
+  parts.chunks(3).map(it => it.join(", "))
+}
+
+test "the page and its spreadsheet have live and each scenario, with the differences"
+    with test_tabs {
+  play(() => {
+    (city, cut) = city_with_cut()
+    town = Town { ..city.town, director: invited("eve", :director).0 }
+    type_total(town, copy_of(town, cut, "Deep cut"), 899)
+    tab = open_comparison(town)
+    expect table_in(tab) == [
+      "Department | Live | Cut | Deep cut",
+      "Library | $200 | $250 +$50 | $0 −$200",
+      "Parks | $400 | $300 −$100 | $300 −$100",
+      "Roads | $400 | $400 | $400",
+      "Total available | $1,000 | $950 −$50 | $899 −$101",
+      "Funded | $1,000 | $950 −$50 | $700 −$300",
+      "Left over | $0 | $0 | $199 +$199",
+    ]
+
+    expect shift_in(tab, ".scenario:first-of-type")
+      == (["Saturdays, Library, $50"], ["Pool, Parks, $100"])
+    expect shift_in(tab, ".scenario:last-of-type")
+      == ([], ["Weekdays Minimum, Library, $200", "Pool, Parks, $100"])
+
+    // The writer puts a row in quotes if it has a minus sign.
+    tab.click("Download")
+    expect tab.downloads()[0].text().replace("\u{feff}", "").lines() == [
+      "Department,Live (USD),Cut (USD),Cut: difference from live,Deep cut (USD),Deep cut: difference from live",
+      `"Library","200","250","50","0","-200"`,
+      `"Parks","400","300","-100","300","-100"`,
+      "Roads,400,400,0,400,0",
+      `"Total available","1000","950","-50","899","-101"`,
+      `"Funded","1000","950","-50","700","-300"`,
+      "Left over,0,0,0,199,199",
+    ]
+  })
+}
+
+test "the table follows scenarios as they come, are renamed and go" with test_tabs {
+  play(() => {
+    town = new_town()
+    tab = open_comparison(town)
+    expect table_in(tab)
+      == ["Department | Live", "Total available | $1,000", "Funded | $0", "Left over | $1,000"]
+
+    (first, second) = (copy_of(town, none, "A"), copy_of(town, none, "Live"))
+    type_total(town, first, 5)
+    change(town, first, it => { it.name = "Z" })
+    expected: List<Text> = [
+      "Department | Live | Live | Z",
+      "Total available | $1,000 | $1,000 | $5 −$995",
+    ]
+    expect becomes_true(10s, () => table_in(tab)[..2] == expected)
+
+    town.director.send(Server.scenario.delete(Seen.of(look_in(town, second))))
+    expect becomes_true(10s, () => table_in(tab)[1] == "Total available | $1,000 | $5 −$995")
   })
 }

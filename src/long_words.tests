@@ -8,6 +8,7 @@ import ./budgets { add_budget }
 import ./departments { add_department }
 import ./main { play }
 import ./people { id_of }
+import ./scenario { copy_of, type_total }
 import ./state { LadderId }
 import ./town { Town, address_of, approve, new_town, parks_steps, submit }
 
@@ -30,11 +31,16 @@ test "no long word runs off a screen" with scenarios, test_tabs {
     }
 
     submit(town.ann, changed, parks_steps())
-    Town { ..town, budget_id, parks: ranked }.rank("p")
+    wordy = Town { ..town, budget_id, parks: ranked }
+    wordy.rank("p")
+    tried = copy_of(wordy, none, "s".repeat(60))
+    type_total(wordy, tried, 1_000_000_000_000)
     screens: List<(TestClient, Text)> = [
       (town.director, "/budgets"),
       (town.director, "/budgets/{budget_id}/ranking"),
       (town.director, "/budgets/{budget_id}/ladders"),
+      (town.director, "/budgets/{budget_id}/scenarios"),
+      (town.director, "/budgets/{budget_id}/scenarios/{tried.scenario_id}"),
       (town.director, address_of(changed)),
       (town.director, "/departments"),
       (town.director, "/people"),

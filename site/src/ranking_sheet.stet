@@ -29,5 +29,9 @@ pub fn download(budget: ShownBudget, board: Board, title: Str) {
     sheet.write_row(cells)
   }
 
+  save(sheet, title)
+}
+
+pub fn save(take sheet: csv.Writer, title: Str) {
   Files.download(File(["{byte_order_mark}{sheet.take_text()}"], "{title}.csv"))
 }

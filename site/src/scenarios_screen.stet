@@ -5,8 +5,10 @@ import widgets/dialog
 import ../../src/comparison { ComparedScenario }
 import ../../src/scenario
 import ./addresses
+import ./comparison_table { ComparisonTable }
 import ./scenario_forms { NewScenarioDialog }
 import ./shell { Shell }
+import ./shift_lists { ShiftLists }
 
 view ScenariosScreen(budget_id: Text) at "/budgets/{budget_id}/scenarios" in Shell {
   live page = await Server.comparison.one(budget_id)
@@ -19,10 +21,14 @@ view ScenariosScreen(budget_id: Text) at "/budgets/{budget_id}/scenarios" in She
         <h1>"Scenarios"</h1>
         <p>"{@page.budget.terms.name} · Other totals and rankings, which heads can't see."</p>
       </hgroup>
+      <button class="ghost" on.click={comparison_table.download(@page)}>
+        <Icon name={icons.download}/>"Download"
+      </button>
       <button class="primary" on.click={@is_adding = true}>
         <Icon name={icons.plus}/>"New scenario"
       </button>
     </header>
+    <ComparisonTable page={@page}/>
     if @page.scenarios.is_empty() {
       <div class="empty">
         <Icon name={icons.git_compare}/>
@@ -31,7 +37,7 @@ view ScenariosScreen(budget_id: Text) at "/budgets/{budget_id}/scenarios" in She
       </div>
     }
     for compared in @page.scenarios key compared.scenario.id.scenario_id {
-      <ScenarioSection compared={compared}/>
+      <ScenarioSection compared={compared} currency={@page.budget.currency}/>
     }
     if @is_adding {
       <NewScenarioDialog
@@ -43,7 +49,7 @@ view ScenariosScreen(budget_id: Text) at "/budgets/{budget_id}/scenarios" in She
   </main>
 }
 
-view ScenarioSection(compared: ComparedScenario) {
+view ScenarioSection(compared: ComparedScenario, currency: Str) {
   live name = compared.scenario.details.name
   live decision = calls.deciding_on(compared.scenario)
 
@@ -63,5 +69,6 @@ view ScenarioSection(compared: ComparedScenario) {
         "Delete"
       </button>
     </header>
+    <ShiftLists shift={compared.shift} currency={currency}/>
   </section>
 }
