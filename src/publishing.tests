@@ -1,18 +1,21 @@
 import calls { Edit }
 import tasks
-import server/scenarios { checkpoint, wait }
+import test_tabs { css }
+import server/scenarios { becomes_true, checkpoint, wait }
 import ./adoption
 import ./budgets
-import ./city { City, first_ranking }
-import ./comparison { scenario_names }
+import ./city { City, first_ranking, offers }
+import ./comparison { scenario_names, shift_in }
 import ./departments { add_department }
 import ./main { play }
 import ./people { id_of, invited }
+import ./ranking { choose, listed }
 import ./scenario {
-  board_in, change, city_with_cut, copy_of, cut_ranking, look_in, rank_in, titles_in, type_total,
+  board_in, change, city_with_cut, copy_of, cut_ranking, look_in, open_scenario, rank_in, titles_in,
+  type_total,
 }
 import ./state { LadderId, Name }
-import ./town { Town, approve, new_town, reject, steps_of, submit, write }
+import ./town { Town, approve, figures, new_town, reject, steps_of, submit, write }
 import ./ladders
 
 with scenarios
@@ -188,5 +191,96 @@ test "a budget with no ladders can still be deleted once a scenario has been pub
     make_live(town, copy_of(town, none, "Cut"))
     town.director.send(Server.budgets.delete(Seen.of(town.director.send(Server.budgets.list())[0])))
     expect board_in(town, replaced_in(town)) fails e and e.message == "There's no such scenario."
+  })
+}
+
+// ## Through the page
+
+test "a director is shown the gains, the losses and both totals before publishing" with test_tabs {
+  play(() => {
+    (city, cut) = city_with_cut()
+    tab = open_scenario(city.town, cut)
+    tab.type("Try another total", "500")
+    expect tab.is_disabled("Publish")
+    tab.click("Put the line back")
+    tab.click("Publish")
+    expect tab.texts(css("dialog .stats dt + dd")) == ["$1,000", "$950"]
+    expect shift_in(tab, "dialog") == (["Saturdays, Library, $50"], ["Pool, Parks, $100"])
+    tab.click("Cancel")
+    expect city.town.ranked_titles() == first_ranking
+
+    tab.click("Publish")
+    tab.set_network(each(:ok, :lost_reply(1)))
+    tab.click("Publish it")
+    expect becomes_true(45s, () => tab.is_visible("Cut has been published."))
+    expect tab.is_visible("Adopt") and figures(tab)[0] == "$950"
+    expect listed(tab) == "Mowing Potholes Weekdays Saturdays | Pool Paving"
+    expect titles_in(city.town, replaced_in(city.town)) == first_ranking
+  })
+}
+
+test "a change while the question is open refuses it, and is then shown" with test_tabs {
+  play(() => {
+    (city, cut) = city_with_cut()
+    tab = open_scenario(city.town, cut)
+    tab.click("Publish")
+    type_total(city.town, cut, 899)
+    wait(10s)
+    tab.click("Publish it")
+    expect tab.has_text(css("dialog"), "so nothing was published")
+    expect city.town.board().total == 1_000 and scenario_names(city.town) == ["Cut"]
+    expect tab.texts(css("dialog .stats dt + dd")) == ["$1,000", "$899"]
+    expect shift_in(tab, "dialog") == ([], ["Weekdays Minimum, Library, $200", "Pool, Parks, $100"])
+
+    tab.click("Publish it")
+    expect city.town.board().total == 899
+  })
+}
+
+test "kept places are published too, and those that were live are kept" with test_tabs {
+  play(() => {
+    (city, cut) = city_with_cut()
+    (town, kept) = (city.town, replaced_in(city.town))
+    reject(town.director, city.parks.id)
+    make_live(town, cut)
+    city.accept(city.parks, city.parks.steps)
+    expect offers(town.director.open_tab("/")) == ["1, 5"]
+    expect offers(open_scenario(town, copy_of(town, kept, "Old"))) == ["1, 4"]
+  })
+}
+
+test "the page for what was live offers no changes, but publishes it" with test_tabs {
+  play(() => {
+    (city, cut) = city_with_cut()
+    city.send_round("l")
+    make_live(city.town, cut)
+    tab = open_scenario(city.town, replaced_in(city.town))
+    tab.type("Try another total", "500")
+    for control in ["Edit scenario", "Make it the total", "Options for Pool (Parks)"] {
+      expect not tab.is_visible(control)
+    }
+
+    expect offers(tab).is_empty()
+    tab.click("Put the line back")
+    tab.click("Publish")
+    tab.click("Publish it")
+    expect tab.is_visible("Adopt") and figures(tab)[0] == "$1,000" and offers(tab) == ["3, 6"]
+  })
+}
+
+test "while the budget is adopted, a scenario's page changes it but can't publish it"
+    with test_tabs {
+  play(() => {
+    (city, cut) = city_with_cut()
+    Town { director, budget_id, .. } = city.town
+    director.send(Server.adoption.adopt(budget_id, Seen.of(city.town.board().basis())))
+    tab = open_scenario(city.town, cut)
+    tab.click("Edit scenario")
+    tab.type("Total available (USD)", "899")
+    tab.click("Save")
+    choose(tab, "Weekdays (Library)", "Move up")
+    expect listed(tab) == "Mowing Weekdays | Potholes Saturdays Pool Paving"
+    expect tab.is_disabled("Publish") and tab.has_text(css("main"), "adopted budget is reopened")
+    expect not tab.is_visible("Reopen")
   })
 }

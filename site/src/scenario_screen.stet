@@ -5,7 +5,8 @@ import ../../share/funding { Total }
 import ../../src/overview
 import ../../src/scenario { ScenarioDetails }
 import ../../src/state { ScenarioId }
-import ./ranking_editor { NewRanking, RankingEditor, with_pending }
+import ./publish_button { PublishButton }
+import ./ranking_editor { NewRanking, RankingEditor, with_pending, with_trial }
 import ./ranking_sheet
 import ./scenario_forms { ScenarioEditor }
 import ./shell { Shell }
@@ -17,6 +18,7 @@ view ScenarioScreen(budget_id: Text, scenario_id: Text)
   live budget = @page.budget
   live id = @page.scenario.id
   live name = @page.scenario.details.name
+  live is_adopted = @budget.adopted_at is not none
   var is_editing = false
   var trial_total: Total? = none
 
@@ -55,6 +57,13 @@ view ScenarioScreen(budget_id: Text, scenario_id: Text)
           <Icon name={icons.pencil}/>"Edit scenario"
         </button>
       }
+
+      // What's published has to be what's on the screen.
+      <PublishButton
+        id={@id}
+        currency={@budget.currency}
+        is_disabled={@is_adopted or with_trial(@board, @trial_total) != @page.board}
+      />
     </header>
     <div class="alert">
       <Icon name={icons.eye_off}/>
@@ -63,6 +72,7 @@ view ScenarioScreen(budget_id: Text, scenario_id: Text)
         if not @page.scenario.may_change {
           " It keeps what publishing replaced, so only a copy of it can be changed."
         }
+        if @is_adopted { " It can't be published until the adopted budget is reopened." }
       </span>
     </div>
     <RankingEditor
