@@ -34,10 +34,11 @@ pub view PublishButton(id: ScenarioId, currency: Str, is_disabled: Bool) {
   </button>
   if @shown is some(preview) {
     <dialog.Dialog class="publishing" aria-label="Publish a scenario" on.close={@shown = none}>
-      <h2>"Publish {preview.proposal.name}?"</h2>
+      // Otherwise the focus would start at the buttons, and scroll past a long list.
+      <h2 tabindex="-1" autofocus>"Publish “{preview.proposal.name}”?"</h2>
       <form on.submit={await publish(preview)}>
         <p>
-          "Its total, ranking and kept places become live, where heads see them. "
+          "Its total, ranking and kept places become live, and heads see their new funding. "
           "What's live now is kept as “Before publishing”, in place of any earlier one."
         </p>
         <dl class="stats">
