@@ -73,6 +73,6 @@ Scenarios, where "live" is the budget's own total, ranking and kept places:
 - A scenario's page works as the ranking's does, with Publish in place of Adopt. Putting a ladder back there does nothing to live or the others. A move is refused if that scenario's ranking or total, or the accepted ladders, have changed since they were shown.
 - "Before publishing" can be compared, copied, deleted and published. Other totals can be tried on its page, but not kept. It offers no ladder its places back, though a copy of it does.
 - The comparison has live and then the scenarios by name, and a row for each department with an accepted ladder. Its spreadsheet has a column for each difference. A step that isn't ranked counts as unfunded, and a lost minimum is marked.
-- Publishing is refused while the budget is adopted, or if the scenario (even its name), live or the accepted ladders aren't as they were shown. So a move that has been undone doesn't stop it, and nor does a new name or due date for the budget, which are kept.
+- Publishing is refused while the budget is adopted, or if the scenario's name, either total, either ranking or the accepted ladders aren't as they were shown. So a move that has been undone doesn't stop it, and nor does a new name or due date for the budget, which are kept.
 - A published scenario stays, and later changes to it or to live don't reach the other. Publishing one that's the same as live still replaces "Before publishing".
 - Scenarios and publishing send no mail.

@@ -1,55 +1,47 @@
 // Publishing makes a scenario live, and keeps what it replaces.
 import calls { Seen }
 import server/backend { Staff, User }
+import ../share/board { Basis, Board }
 import ./access
 import ./comparison { Shift }
 import ./ranking
 import ./scenario { board_for }
 import ./state { Budget, Plan, Scenario, ScenarioId, State, Terms, replaced_id, replaced_name }
 
-// What a decision to publish rests on. `revisions` are those of the accepted ladders.
-pub data Proposal {
-  id: ScenarioId,
-  name: Text,
-  plan: Plan,
-  live: Plan,
-  revisions: List<(Text, Int)>,
-}
+// What a decision to publish rests on. It's refused if any of this has changed meanwhile.
+pub data Proposal { id: ScenarioId, name: Text, scenario: Basis, live: Basis }
 
 pub data Preview { proposal: Proposal, shift: Shift }
 
-fn proposal_for(db: State, user: User, id: ScenarioId) -> Proposal {
-  saved = scenario.find(db, id)
+fn Proposal.new(id: ScenarioId, saved: Scenario, live: Board) -> Proposal {
   Proposal {
     id,
     name: saved.name,
-    plan: saved.plan,
-    live: db.live_plan(id.budget_id) else panic("a scenario has a budget"),
-    revisions: ranking.board_of(db, user, id.budget_id).basis().revisions,
+    scenario: board_for(live, saved.plan).basis(),
+    live: live.basis(),
   }
 }
 
 export query preview(staff: Staff, db: State, id: ScenarioId) -> Preview {
-  user = User.of_staff(staff)
-  proposal = proposal_for(db, user, id)
-  live = ranking.board_of(db, user, id.budget_id)
-  shift = comparison.shift_between(live.lines(), board_for(live, proposal.plan).lines())
-  Preview { proposal, shift }
+  (saved, live) = (scenario.find(db, id), ranking.board_of(db, User.of_staff(staff), id.budget_id))
+  Preview {
+    proposal: Proposal(id, saved, live),
+    shift: comparison.shift_between(live.lines(), board_for(live, saved.plan).lines()),
+  }
 }
 
-// allow(mass-assignment): what was seen is only compared.
 export mutation publish(staff: Staff, edit db: State, seen: Seen<Proposal>) {
-  (user, budget_id) = (User.of_staff(staff), seen.value.id.budget_id)
-  budget = access.open_budget(db, user, budget_id)
-  proposal = proposal_for(db, user, seen.value.id)
+  (user, id) = (User.of_staff(staff), seen.value.id)
+  (budget, saved) = (access.open_budget(db, user, id.budget_id), scenario.find(db, id))
   seen.check_unchanged(
-    proposal,
+    Proposal(id, saved, ranking.board_of(db, user, id.budget_id)),
     message: "The scenario, the live budget or a ladder has just changed, so nothing was published. Look again.",
   )
 
-  Plan { total, turns, lineup } = proposal.plan
-  db.scenarios.put((budget_id, replaced_id), Scenario { name: replaced_name, plan: proposal.live })
-  db.budgets.put(budget_id, Budget { ..budget, terms: Terms { ..budget.terms, total } })
-  db.rankings.put(budget_id, turns)
-  db.lineups.put(budget_id, lineup)
+  replaced = Scenario { name: replaced_name, plan: db.live_plan(id.budget_id) else never }
+  Plan { total, turns, lineup } = saved.plan
+  db.scenarios.put((id.budget_id, replaced_id), replaced)
+  db.budgets.put(id.budget_id, Budget { ..budget, terms: Terms { ..budget.terms, total } })
+  db.rankings.put(id.budget_id, turns)
+  db.lineups.put(id.budget_id, lineup)
 }

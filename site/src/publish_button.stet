@@ -43,7 +43,7 @@ pub view PublishButton(id: ScenarioId, currency: Str, is_disabled: Bool) {
         </p>
         <dl class="stats">
           <Figure label="Live total" value={money(preview.proposal.live.total, currency)}>"Now"</Figure>
-          <Figure label="New total" value={money(preview.proposal.plan.total, currency)}>
+          <Figure label="New total" value={money(preview.proposal.scenario.total, currency)}>
             "Once it's published"
           </Figure>
         </dl>
