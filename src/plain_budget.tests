@@ -8,12 +8,15 @@ import ../share/funding { Amount }
 import ../share/steps { Step }
 import ./adoption
 import ./budgets
+import ./comparison { ShiftedStep, compare }
 import ./ladders
 import ./main { play }
 import ./overview
+import ./publishing
 import ./ranking
 import ./reviews
-import ./state { LadderId, Status, Terms }
+import ./scenario { ScenarioDetails, ShownScenario, board_in }
+import ./state { LadderId, Name, Status, Terms }
 import ./town { Town, look_at, new_town, seen_by }
 
 with scenarios
@@ -26,6 +29,12 @@ type Money = Int where 0 <= it <= 12
 type Who = parks | roads
 type Order = List<Who> where it.size <= 5
 
+table Slot | title: Name {
+  replaced | "Before publishing"
+  cut      | "Cut"
+  growth   | "Growth"
+}
+
 type Move =
   | write(Who, Prices)
   | hand_in(Who)
@@ -35,6 +44,10 @@ type Move =
   | set_total(Money)
   | adopt
   | reopen
+  | start(Slot, source: Slot?)
+  | in_scenario(Slot, ScenarioMove)
+
+type ScenarioMove = rank(Order) | set_total(Money) | delete | publish
 
 // ## The model
 
@@ -42,15 +55,30 @@ data Request { prices: List<Price> = [], history: List<Status> = [], changes: In
 
 fn Request.status(self) -> Status { @history.last() else :draft }
 
+// Each step's department and level.
+type Ranking = List<(Who, Int)>
+
+fn ranking_of(order: Order) -> Ranking {
+  List.filled_by(order.size, i => (order[i], Int(order[..i].count(it => it == order[i]))))
+}
+
+// A scenario. `number` tells it from an earlier one of the same name.
+data Tried { ranking: Ranking, total: Int, number: Int = 0 }
+
 data Model {
   requests: List<Request> = [Request {}, Request {}],
-  ranking: List<(Who, Int)> = [],  // each step's department and level
+  ranking: Ranking = [],
   total: Int = 1_000,
   adoption: Int? = none,  // which one is in force
   adoptions: Int = 0,
+  scenarios: List<Tried?> = [none, none, none],
+  started: Int = 0,
 }
 
 fn Model.of(self, who: Who) -> Request { @requests[Int(who)] }
+
+fn Model.tried(self, slot: Slot) -> Tried? { @scenarios[Int(slot)] }
+fn Model.live(self) -> Tried { Tried { ranking: @ranking, total: @total } }
 
 // Returns none if the move is refused. `seen` is what its screen showed.
 fn Model.after(self, move: Move, seen: Model) -> Model? {
@@ -64,11 +92,27 @@ fn Model.after(self, move: Move, seen: Model) -> Model? {
     :hand_in(who) => next.change(who, :handed_in)
     :accept(who) => next.change(who, :accepted)
     :send_back(who) => next.change(who, :returned)
-    :rank(order) => next.ranking =
-      List.filled_by(order.size, i => (order[i], Int(order[..i].count(it => it == order[i]))))
+    :rank(order) => next.ranking = ranking_of(order)
     :set_total(total) => next.total = total
     :adopt => (next.adoption, next.adoptions) = (some(@adoptions), @adoptions + 1)
     :reopen => next.adoption = none
+    :start(slot, source) => {
+      copied = if source is some(other) { @tried(other) else never } else { @live() }
+      next.started += 1
+      next.scenarios[Int(slot)] = Tried { ..copied, number: next.started }
+    }
+    :in_scenario(slot, change) => {
+      was = @tried(slot) else never
+      match change {
+        :rank(order) => next.scenarios[Int(slot)] = Tried { ..was, ranking: ranking_of(order) }
+        :set_total(total) => next.scenarios[Int(slot)] = Tried { ..was, total }
+        :delete => next.scenarios[Int(slot)] = none
+        :publish => {
+          (next.ranking, next.total) = (was.ranking, was.total)
+          next.scenarios[Int(Slot.replaced)] = @live()
+        }
+      }
+    }
   }
 
   next
@@ -79,20 +123,32 @@ fn Model.change(edit self, who: Who, status: Status) {
   if request.status() != status { request.history.push(status) }
   request.changes += 1
   @ranking.retain(((other, _)) => other != who)
+  for edit slot in @scenarios {
+    if edit slot is some(tried) { tried.ranking.retain(((other, _)) => other != who) }
+  }
 }
 
 fn Model.allows(self, move: Move) -> Bool {
-  if @adoption is not none { return move is :reopen }
+  is_private = move is :start(_, _) | :in_scenario(_, :rank(_) | :set_total(_) | :delete)
+  if @adoption is not none and not is_private { return move is :reopen }
   match move {
     :hand_in(who) => not @of(who).prices.is_empty() and @of(who).status() is :draft | :returned
     :accept(who) => @of(who).status() is :handed_in
     :send_back(who) => @of(who).status() is :handed_in | :accepted
-    :rank(order) => order.all(who => {
-      @of(who).status() is :accepted and order.count(it => it == who) <= @of(who).prices.size
-    })
+    :rank(order) => @can_rank(order)
     :adopt => @requests.all(it => it.status() != :handed_in)
     :write(_, _) | :set_total(_) | :reopen => true
+    :start(slot, _) => slot != :replaced and @tried(slot) is none
+    :in_scenario(slot, :rank(order)) => slot != :replaced and @can_rank(order)
+    :in_scenario(slot, :set_total(_)) => slot != :replaced
+    :in_scenario(_, :delete | :publish) => true
   }
+}
+
+fn Model.can_rank(self, order: Order) -> Bool {
+  order.all(who => {
+    @of(who).status() is :accepted and order.count(it => it == who) <= @of(who).prices.size
+  })
 }
 
 fn Model.is_as_seen(self, move: Move, seen: Model) -> Bool {
@@ -103,6 +159,18 @@ fn Model.is_as_seen(self, move: Move, seen: Model) -> Bool {
       @ranking == seen.ranking and @total == seen.total and @accepted() == seen.accepted()
     :set_total(_) => @total == seen.total
     :reopen => @adoption == seen.adoption
+    :start(_, none) => true
+    :start(_, some(source)) =>
+      @tried(source) is some(now) and seen.tried(source)?.number == now.number
+    :in_scenario(slot, change) => {
+      (some(now), some(was)) = (@tried(slot), seen.tried(slot)) else return false
+      match change {
+        :set_total(_) => now.number == was.number and now.total == was.total
+        :delete => now == was
+        :rank(_) => now == was and @accepted() == seen.accepted()
+        :publish => now == was and @accepted() == seen.accepted() and @live() == seen.live()
+      }
+    }
   }
 }
 
@@ -120,7 +188,48 @@ data Told {
   funded: Int = 0,
 }
 
-data Screens { told: List<Told>, lines: List<(Who, Int, Bool)>, total: Int, is_adopted: Bool }
+// All that's shown of a scenario. `funded` has a sum for each department with an accepted ladder.
+data Compared {
+  name: Text,
+  total: Int,
+  ranking: Ranking,
+  funded: List<Int>,
+  gains: Ranking,
+  losses: Ranking,
+}
+
+data Screens {
+  told: List<Told>,
+  lines: List<(Who, Int, Bool)>,
+  total: Int,
+  is_adopted: Bool,
+  compared: List<Compared>,
+}
+
+fn Model.cost(self, steps: [(Who, Int)]) -> Int {
+  steps.sum(((who, level)) => Int(@of(who).prices[level]))
+}
+
+fn Model.funded_in(self, tried: Tried) -> Ranking {
+  var funded = copy tried.ranking
+  while @cost(funded) > tried.total { _ = funded.pop() }
+  funded
+}
+
+fn Model.compared(self, slot: Slot) -> Compared? {
+  tried = try @tried(slot)
+  (funded, live) = (@funded_in(tried), @funded_in(@live()))
+  Compared {
+    name: slot.title,
+    total: tried.total,
+    ranking: tried.ranking,
+    funded: Who.all
+      .filter(who => @of(who).status() is :accepted)
+      .map(who => @cost(funded.filter(step => step.0 == who))),
+    gains: funded.filter(step => not live.has(step)),
+    losses: live.filter(step => not funded.has(step)),
+  }
+}
 
 fn Model.screens(self) -> Screens {
   var told = @requests.map(it => Told {
@@ -139,7 +248,8 @@ fn Model.screens(self) -> Screens {
     if left >= 0 { own.funded += price } else if own.shortfall is none { own.shortfall = -left }
   }
 
-  Screens { told, lines, total: @total, is_adopted: @adoption is not none }
+  compared = Slot.all.filter_map(slot => @compared(slot))
+  Screens { told, lines, total: @total, is_adopted: @adoption is not none, compared }
 }
 
 // ## The server
@@ -186,7 +296,44 @@ fn call_for(town: Town, move: Move) -> Call {
     }
     :adopt => director.new_call(Server.adoption.adopt(budget_id, Seen.of(page.board.basis())))
     :reopen => director.new_call(Server.adoption.reopen(budget_id, Seen.of(page.budget.adopted_at)))
+    :start(slot, source) => {
+      source_id = source.map(other => find_slot(town, other)?.id.scenario_id else "missing")
+      director.new_call(Server.scenario.add(budget_id, slot.title, source_id))
+    }
+    :in_scenario(slot, change) => match find_slot(town, slot) {
+      some(found) => scenario_call(town, found, change)
+      none => call_for(town, :start(slot, slot))  // No screen offers that, and this is refused too.
+    }
   }
+}
+
+fn find_slot(town: Town, slot: Slot) -> ShownScenario? {
+  compare(town).scenarios.first_where(it => it.scenario.details.name == slot.title)?.scenario
+}
+
+fn scenario_call(town: Town, shown: ShownScenario, change: ScenarioMove) -> Call {
+  (director, id, details) = (town.director, shown.id, shown.details)
+  match change {
+    :rank(order) => {
+      turns = order.map(who => office(town, who).1.department_id)
+      director.new_call(Server.scenario.arrange(id, Seen.of(board_in(town, id).basis()), turns))
+    }
+    :set_total(total) => {
+      typed = Edit.of(details, ScenarioDetails { ..details, total })
+      director.new_call(Server.scenario.update(id, typed))
+    }
+    :delete => director.new_call(Server.scenario.delete(Seen.of(shown)))
+    :publish => {
+      proposal = director.send(Server.publishing.preview(id)).proposal
+      director.new_call(Server.publishing.publish(Seen.of(proposal)))
+    }
+  }
+}
+
+fn who_is(department: Str) -> Who { Who.from_name(department.lower_ascii()) else never }
+
+fn shifted(steps: [ShiftedStep]) -> Ranking {
+  steps.map(step => (who_is(step.department), Int(step.rung.level)))
 }
 
 fn screens_of(town: Town) -> Screens {
@@ -205,8 +352,20 @@ fn screens_of(town: Town) -> Screens {
   })
 
   lines = town.board().lines().map(line => {
-    who = Who.from_name(line.department.lower_ascii()) else never
-    (who, Int(line.step.amount), line.is_funded)
+    (who_is(line.department), Int(line.step.amount), line.is_funded)
+  })
+
+  compared = compare(town).scenarios.map(it => Compared {
+    name: it.scenario.details.name,
+    total: it.funding.total,
+    ranking: ranking_of(Order(it.scenario.turns.map(id => if id == town.parks.department_id {
+      Who.parks
+    } else {
+      Who.roads
+    }))),
+    funded: it.funding.by_department,
+    gains: shifted(it.shift.gains),
+    losses: shifted(it.shift.losses),
   })
 
   Screens {
@@ -214,6 +373,7 @@ fn screens_of(town: Town) -> Screens {
     lines,
     total: everyone.budget.terms.total,
     is_adopted: everyone.budget.adopted_at is not none,
+    compared,
   }
 }
 
@@ -248,10 +408,11 @@ fn explanations(model: Model, seen: Model, results: [(Move, Bool)]) -> List<Mode
   found
 }
 
-// Parks is ranked, and can afford two of its three steps. Roads has a draft.
+// Parks is ranked, and can afford two of its three steps. Roads has a draft. Cut has less.
 const opening: List<Move> = [
   :set_total(5), :write(:parks, [3, 2, 1]), :hand_in(:parks), :accept(:parks),
   :rank([:parks, :parks, :parks]), :write(:roads, [4, 1]),
+  :start(:cut, none), :in_scenario(:cut, :set_total(3)),
 ]
 
 // Each of these leads on from the one before.
@@ -303,6 +464,17 @@ const conflicts: List<(Stage, Move, Move)> = [
   (3, :adopt, :set_total(9)),
   (3, :send_back(:roads), :write(:roads, [1])),
   (4, :reopen, :reopen),
+  (0, :start(:growth, none), :start(:growth, :cut)),
+  (0, :start(:growth, :cut), :in_scenario(:cut, :delete)),
+  (0, :in_scenario(:cut, :rank([:parks])), :write(:parks, [1])),
+  (0, :in_scenario(:cut, :publish), :in_scenario(:cut, :rank([:parks]))),
+  (0, :in_scenario(:cut, :publish), :in_scenario(:cut, :set_total(9))),
+  (0, :in_scenario(:cut, :publish), :in_scenario(:cut, :delete)),
+  (0, :in_scenario(:cut, :publish), :rank([:parks])),
+  (0, :in_scenario(:cut, :publish), :set_total(9)),
+  (0, :in_scenario(:cut, :publish), :write(:parks, [1])),
+  (1, :in_scenario(:cut, :publish), :accept(:roads)),
+  (3, :in_scenario(:cut, :publish), :adopt),
 ]
 
 test "of two calls that conflict, either may arrive while the other is being saved" {
