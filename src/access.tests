@@ -8,13 +8,17 @@ import ../share/steps { Step }
 import ./account { joined, signed_in }
 import ./adoption
 import ./budgets { add_budget }
+import ./city { ranked_city }
+import ./comparison
 import ./departments { add_department }
 import ./ladders
 import ./main { play }
 import ./people { id_of, invited }
+import ./publishing
 import ./ranking
 import ./reviews
-import ./state { LadderId }
+import ./scenario { ScenarioDetails, city_with_cut, look_in, rank_in, type_total }
+import ./state { LadderId, ScenarioId }
 import ./town {
   Town, accepted_town, approve, new_town, parks_steps, ranked_town, reject, seen_by, steps_of,
   submit,
@@ -170,9 +174,65 @@ test "another head can't tell what a ranked step is, or what was said about it" 
   })
 }
 
+test "only a director can tell that there's a scenario, even as a ladder leaves it" with scenarios {
+  set_time_limit(5m)
+  two_worlds.run(play, worlds => {
+    city = ranked_city()
+    Town { director, ann, bo, budget_id, .. } = city.town
+    made = worlds.secretly(owner: director, outsiders: [ann, bo, anonymous()], () => {
+      reply = director.post_call(Server.scenario.add(budget_id, "Cut", none))
+      cut = ScenarioId { budget_id, scenario_id: reply.text_at("scenario_id") }
+      type_total(city.town, cut, 950)
+      rank_in(city, cut, "prllpr")
+      reply
+    })
+
+    city.accept(city.parks, steps_of([("Mowing", 300), ("Pool", 120)]))
+    city.rank("prlprl")
+    id = ScenarioId { budget_id, scenario_id: made.text_at("scenario_id") }
+    for outsider in [ann, bo, anonymous()] {
+      _ = outsider.post_call(Server.scenario.one(id))
+      _ = outsider.post_call(Server.publishing.preview(id))
+      _ = outsider.post_call(Server.scenario.add(budget_id, "Cut", id.scenario_id))
+    }
+
+    try_to_decide(city.town, [ann, bo, anonymous()])
+  })
+}
+
+test "a head is refused everything about a scenario in the same way, whether or not it exists"
+    with scenarios {
+  play(() => {
+    (city, cut) = city_with_cut()
+    Town { director, ann, budget_id, .. } = city.town
+    (shown, proposal) =
+      (look_in(city.town, cut), director.send(Server.publishing.preview(cut)).proposal)
+    typed = Edit.of(shown.details, ScenarioDetails { name: "Mine", total: 5 })
+    var answers = List<List<(Int, Text)>>()
+    for _ in 0..2 {
+      replies = [
+        ann.post_call(Server.comparison.one(budget_id)),
+        ann.post_call(Server.scenario.one(cut)),
+        ann.post_call(Server.scenario.add(budget_id, "Cut", cut.scenario_id)),
+        ann.post_call(Server.scenario.update(cut, typed)),
+        ann.post_call(Server.scenario.arrange(cut, Seen.of(proposal.scenario), [])),
+        ann.post_call(Server.scenario.delete(Seen.of(shown))),
+        ann.post_call(Server.publishing.preview(cut)),
+        ann.post_call(Server.publishing.publish(Seen.of(proposal))),
+      ]
+
+      expect replies.all(reply => reply.status() == 403)
+      answers.push(replies.map(reply => (Int(reply.status()), Text(reply.body))))
+      if answers.size == 1 { director.send(Server.scenario.delete(Seen.of(shown))) }
+    }
+
+    expect answers[0] == answers[1]
+  })
+}
+
 // The comparison can't make up a revision or an open invitation, and may miss a ladder's two ids.
 fn try_to_decide(town: Town, outsiders: [TestClient]) {
-  cy_id = invite_only(town.director, "cy")
+  gus_id = invite_only(town.director, "gus")
   for outsider in outsiders {
     for revision in 0..=4 {
       _ = outsider.post_call(Server.reviews.accept(town.parks, Seen.of(revision), none))
@@ -181,8 +241,8 @@ fn try_to_decide(town: Town, outsiders: [TestClient]) {
 
     _ = outsider.post_call(Server.ladders.one(town.budget_id, town.parks.department_id))
     _ = outsider.post_call(Server.ladders.earlier_events(town.parks, ""))
-    _ = outsider.post_call(Server.people.invite_again(cy_id))
-    _ = outsider.post_call(Server.people.withdraw(cy_id))
+    _ = outsider.post_call(Server.people.invite_again(gus_id))
+    _ = outsider.post_call(Server.people.withdraw(gus_id))
   }
 }
 
@@ -256,7 +316,21 @@ fn go_through_a_year(director: TestClient, head: TestClient, department_id: Text
   var basis = director.send(Server.ranking.one(budget_id)).board.basis()
   director.send(Server.ranking.arrange(budget_id, Seen.of(basis), [department_id]))
   basis.turns = [department_id]
+  try_a_scenario(director, budget_id)
   director.send(Server.adoption.adopt(budget_id, Seen.of(basis)))
   adopted_at = director.send(Server.ranking.one(budget_id)).budget.adopted_at
   director.send(Server.adoption.reopen(budget_id, Seen.of(adopted_at)))
+}
+
+// This leaves live as it was.
+fn try_a_scenario(director: TestClient, budget_id: Text) {
+  id = director.send(Server.scenario.add(budget_id, "Cut", none))
+  proposal = director.send(Server.publishing.preview(id)).proposal
+  director.send(Server.publishing.publish(Seen.of(proposal)))
+  director.send(Server.scenario.arrange(id, Seen.of(proposal.scenario), []))
+  spare = director.send(Server.scenario.add(budget_id, "Spare", id.scenario_id))
+  var shown = director.send(Server.scenario.one(spare)).scenario
+  typed = Edit.of(shown.details, ScenarioDetails { ..shown.details, total: 450 })
+  shown.details = director.send(Server.scenario.update(spare, typed))
+  director.send(Server.scenario.delete(Seen.of(shown)))
 }

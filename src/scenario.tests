@@ -338,6 +338,19 @@ test "live and a scenario each offer a ladder their own places" with test_tabs {
   })
 }
 
+test "a head has no link to scenarios, and their pages tell her nothing" with test_tabs {
+  play(() => {
+    (city, cut) = city_with_cut()
+    expect not city.town.ann.open_tab("/").is_visible("Scenarios")
+    screens = ["", "/{cut.scenario_id}", "/none"].map(end => {
+      city.town.ann.open_tab("/budgets/{cut.budget_id}/scenarios{end}").texts(css("main"))
+    })
+
+    expect screens.all(texts => texts == screens[0])
+    expect screens[0][0].starts_with("You don't have permission to do that.")
+  })
+}
+
 test "a newly accepted ladder waits in a scenario" with test_tabs {
   play(() => {
     town = new_town()
