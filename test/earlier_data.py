@@ -41,6 +41,14 @@ def check_ladders():
     }, found
 
 
+def copy_live():
+    dee = signed_in("dee@example.com")
+    budget_id = ladder_ids(dee)["Parks"]["budget_id"]
+    assert dee("comparison/one", budget_id=budget_id)["scenarios"] == []
+    id = dee("scenario/add", budget_id=budget_id, name="Cut")
+    assert dee("scenario/one", id=id)["board"] == dee("ranking/one", budget_id=budget_id)["board"]
+
+
 def put_parks_back():
     ann, dee = signed_in("ann@example.com"), signed_in("dee@example.com")
     ids = ladder_ids(dee)
@@ -86,5 +94,6 @@ def check_acceptance_and_mail():
 os.umask(0o077)
 zipfile.ZipFile(pathlib.Path(__file__).with_suffix(".zip")).extractall("data")
 with_server(check_ladders)
+with_server(copy_live)
 with_server(put_parks_back)
 with_server(check_acceptance_and_mail)

@@ -1,9 +1,10 @@
 #!/usr/bin/env python3
-"""Takes the built server through a large budget: 40 departments, each with the longest ladder."""
+"""Takes the built server through a large budget: 40 departments, each with the longest ladder, and
+as many scenarios as it can have."""
 import itertools, random, re
 from served import PASSWORD, new_client, signed_in, wait_for, with_server
 
-DEPARTMENTS, STEPS, TOTAL = 40, 20, 10**12
+DEPARTMENTS, STEPS, SCENARIOS, TOTAL = 40, 20, 10, 10**12
 
 
 def invite_head(director):
@@ -72,8 +73,52 @@ def check_funding(budget_id, turns, amounts):
         assert outcome["shortfall"] == min(sums[p] - TOTAL for p in places if sums[p] > TOTAL)
 
 
+def add_scenarios(budget_id, turns, amounts):
+    """Returns each scenario's id and turns. The first is published, and then taken back."""
+    director, made = signed_in("dee@example.com"), []
+    for number in range(SCENARIOS):
+        id = director("scenario/add", budget_id=budget_id, name=f"Option {number}")
+        seen = director("publishing/preview", id=id)["proposal"]["scenario"]
+        made.append((id, random.sample(turns, len(turns))))
+        director("scenario/arrange", id=id, seen=seen, turns=made[-1][1])
+
+    replaced = {"budget_id": budget_id, "scenario_id": "replaced"}
+    for id in [made[0][0], replaced]:
+        director("publishing/publish", seen=director("publishing/preview", id=id)["proposal"])
+    return [(replaced, made[0][1])] + made
+
+
+def funded_steps(turns, amounts):
+    steps = [(id, turns[:place].count(id)) for place, id in enumerate(turns)]
+    sums = itertools.accumulate(amounts[id][level] for id, level in steps)
+    return [step for step, cost in zip(steps, sums) if cost <= TOTAL]
+
+
+def check_comparison(scenarios, budget_id, turns, amounts):
+    page = signed_in("dee@example.com")("comparison/one", budget_id=budget_id)
+    live = funded_steps(turns, amounts)
+    for (_, tried), shown in zip(scenarios, page["scenarios"], strict=True):
+        funded = funded_steps(tried, amounts)
+        sums = [sum(amounts[id][level] for other, level in funded if other == id) for id in amounts]
+        assert shown["funding"] == {"total": TOTAL, "funded": sum(sums), "by_department": sums}
+        for side, own, others in [("gains", funded, live), ("losses", live, funded)]:
+            rungs = [(it["rung"]["department_id"], it["rung"]["level"]) for it in shown["shift"][side]]
+            assert rungs == [step for step in own if step not in others]
+
+
+def check_kept_places(scenarios):
+    """Every ladder has left each scenario, and none has been put back there."""
+    director = signed_in("dee@example.com")
+    for id, turns in scenarios:
+        board = director("scenario/one", id=id)["board"]
+        assert board["turns"] == [] and board["lineup"]["turns"] == turns
+
+
 random.seed(1)
 budget = with_server(rank_budget)
+scenarios = with_server(add_scenarios, *budget)
+with_server(check_comparison, scenarios, *budget)
 with_server(check_funding, *budget)
 with_server(return_and_put_back, *budget)
+with_server(check_kept_places, scenarios)
 with_server(check_funding, *budget)
