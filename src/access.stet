@@ -132,6 +132,10 @@ pub fn edit_refusal(db: State, user: User, id: LadderId) -> Str? {
 
 // Returns none if the ladder has yet to be started.
 pub fn ladder_to_edit(db: State, user: User, id: LadderId) -> Ladder? {
+  claim if succeeds {
+    identical(db.saved_ladder(id.budget_id, id.department_id), result)
+  }
+
   _ = budget(db, user, id.budget_id)
   _ = department(db, user, id.department_id)
   if edit_refusal(db, user, id) is some(reason) { fail calls.forbidden(reason) }
@@ -176,6 +180,9 @@ pub fn decision_refusal(db: State, user: User, id: LadderId, decision: Decision)
 
 pub fn ladder_to_decide(db: State, user: User, id: LadderId, decision: Decision) -> Ladder {
   claim if succeeds { db.saved_ladder(id.budget_id, id.department_id) == result }
+  claim if succeeds and decision is :accept {
+    result.status == :handed_in and not result.has_author(user.id)
+  }
 
   if decision_refusal(db, user, id, decision) is some(reason) { fail calls.forbidden(reason) }
   ladder(db, user, id) else panic("decision_refusal has just found it")

@@ -7,12 +7,8 @@ import server/scenarios { TestClient, becomes_true, kill, start, wait }
 import ../share/funding { Amount }
 import ../share/steps { Step }
 import ./city { City, Office, first_ranking, offers, put_back, ranked_city }
-import ./departments { add_department }
 import ./ladders
 import ./main { play }
-import ./people { invited }
-import ./ranking
-import ./state { LadderId }
 import ./town { Town, approve, figures, look_at, new_town, reject, steps_of, submit, write }
 
 with scenarios

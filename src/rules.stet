@@ -245,17 +245,19 @@ fn turns_fit_ladder(turns: [Text], db: State, budget_id: Str, department_id: Str
 
 // All that a head can do to a scenario is take their own department out of it.
 pub fn only_directors_change_scenarios(before: State, after: State, tx: Tx) -> Bool {
-  after.scenarios.all_changes(before.scenarios, (_, old_row, now) => {
+  after.scenarios.all_changes(before.scenarios, (_, old_row, new_row) => {
     if is_director(tx.role) { return true }
-    was = old_row else return false
-    was.plan.turns.any(id => before.is_head(tx.user_id, id) and now == was.after_leaving(id))
+    (some(was), some(now)) = (old_row, new_row) else return false
+    was.plan.turns.any(id => before.is_head(tx.user_id, id) and now.has_lost(was, id))
   })
 }
 
 pub fn ladders_leave_every_scenario(before: State, after: State) -> Bool {
   after.ladders.all_changes(before.ladders, ((budget_id, id), _, _) => {
     before.scenarios.all().under(budget_id).keys().all(key => {
-      after.scenarios.get(key) == before.scenarios.get(key)?.after_leaving(id)
+      (some(was), some(now)) =
+        (before.scenarios.get(key), after.scenarios.get(key)) else return false
+      if was.plan.turns.has(id) { now.has_lost(was, id) } else { now == was }
     })
   })
 }
@@ -282,7 +284,7 @@ pub fn replaced_plans_stay(before: State, after: State) -> Bool {
 // Says that a ladder has changed, and that its leaving is all that has happened to this scenario.
 fn is_leaving(before: State, after: State, budget_id: Str, was: Scenario, now: Scenario) -> Bool {
   was.plan.turns.any(id => {
-    now == was.after_leaving(id)
+    now.has_lost(was, id)
       and opened(before.ladders.get((budget_id, id)))?.revision
         != opened(after.ladders.get((budget_id, id)))?.revision
   })
@@ -306,18 +308,18 @@ pub fn scenarios_are_few(before: State, after: State) -> Bool {
 
 // This could be broken by ranking another step, or by changing a ladder that's ranked.
 pub fn scenarios_rank_accepted_steps(before: State, after: State) -> Bool {
-  new_steps_fit = after.scenarios.all_changes(before.scenarios, ((budget_id, _), old_row, new_row) => {
-    (was, now) = (old_row?.plan.turns else [], new_row?.plan.turns else [])
+  new_steps_fit = after.scenarios.all_changes(before.scenarios, (key, _, _) => {
+    (was, now) = (before.scenario_ranking(key), after.scenario_ranking(key))
     now.all(id => {
-      ranked_count(now, id) <= ranked_count(was, id) or turns_fit_ladder(now, after, budget_id, id)
+      ranked_count(now, id) <= ranked_count(was, id) or turns_fit_ladder(now, after, key.0, id)
     })
   })
 
   new_steps_fit and after.ladders.all_changes(before.ladders, ((budget_id, id), _, _) => {
     after.scenarios.all()
       .under(budget_id)
-      .values()
-      .all(scenario => turns_fit_ladder(scenario.plan.turns, after, budget_id, id))
+      .keys()
+      .all(key => turns_fit_ladder(after.scenario_ranking(key), after, budget_id, id))
   })
 }
 

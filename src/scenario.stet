@@ -56,18 +56,20 @@ export query one(staff: Staff, db: State, id: ScenarioId) -> ScenarioPage {
 
 // Copies the scenario `source_id`, or live if that's none.
 export mutation add(
-  _: Staff,
+  staff: Staff,
   edit db: State,
   edit tx: Tx,
   budget_id: Text,
   name: Name,
   source_id: Text?,
 ) -> ScenarioId {
+  live = db.live_plan(budget_id) else fail calls.not_found("There's no such budget.")
   plan = match source_id {
     some(scenario_id) => find(db, ScenarioId { budget_id, scenario_id }).plan
-    none => db.live_plan(budget_id) else fail calls.not_found("There's no such budget.")
+    none => live
   }
 
+  ranking.check_rankable(db, User.of_staff(staff), budget_id, plan.turns)
   if db.scenario_count(budget_id) >= most_scenarios {
     fail calls.invalid("A budget can have ten scenarios at most. Delete one first.")
   }

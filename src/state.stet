@@ -9,7 +9,7 @@ import server/store
 import ../share/funding { Total }
 import ../share/lineup { Lineup }
 import ../share/steps { Step, Steps }
-import ../share/turns
+import ../share/turns { ranked_count }
 import ./roles { Role }
 import ./rules
 
@@ -97,7 +97,8 @@ pub data Plan { total: Total, turns: List<Text>, lineup: Lineup }
 pub data Scenario { name: Name, plan: Plan }
 
 pub fn Scenario.after_leaving(self, department_id: Str) -> Scenario {
-  if not @plan.turns.has(department_id) { return self }
+  claim result.has_lost(self, department_id)
+
   plan = Plan {
     total: @plan.total,
     turns: turns.without(@plan.turns, department_id),
@@ -105,6 +106,15 @@ pub fn Scenario.after_leaving(self, department_id: Str) -> Scenario {
   }
 
   Scenario { ..self, plan }
+}
+
+// Says that this is `was` with just one ladder taken out, and its places kept as they are for live.
+pub fn Scenario.has_lost(self, was: Scenario, department_id: Str) -> Bool {
+  not @plan.turns.has(department_id)
+    and @name == was.name
+    and @plan.total == was.plan.total
+    and @plan.turns == turns.without(was.plan.turns, department_id)
+    and @plan.lineup == was.plan.lineup.fitted_to(was.plan.turns).after_leaving(department_id)
 }
 
 pub data ScenarioId { budget_id: Text, scenario_id: Text }
@@ -118,6 +128,8 @@ pub ScenarioIndexes is store.Indexes<(Text, Text), Scenario> {
     @name.add_unique((key.0, unicode.name_key(scenario.name)))
   }
 }
+
+pub type Scenarios = store.Table<(Text, Text), Scenario, store.InMemory, ScenarioIndexes>
 
 pub const most_scenarios = 10
 
@@ -141,9 +153,7 @@ pub type State {
   // By budget id. These keep the places of the ladders that have left the rankings.
   pub lineups: store.Table<Text, Lineup> = store.Table(),
 
-  // By ScenarioId.key.
-  pub scenarios: store.Table<(Text, Text), Scenario, store.InMemory, ScenarioIndexes> =
-    store.Table(),
+  pub scenarios: Scenarios = store.Table(),  // by ScenarioId.key
 }
 
 pub State is store.Tables
@@ -228,6 +238,16 @@ pub fn State.live_plan(self, budget_id: Str) -> Plan? {
   Plan { total, turns: @ranking(budget_id), lineup: @lineup(budget_id) }
 }
 
+pub fn State.scenario_ranking(self, key: (Text, Text)) -> List<Text> {
+  claim if @scenarios.row(key) is some(saved) {
+    result == saved.plan.turns
+  } else {
+    result.is_empty()
+  }
+
+  @scenarios.get(key)?.plan.turns else []
+}
+
 // "Before publishing" doesn't count.
 pub fn State.scenario_count(self, budget_id: Str) -> Int {
   @scenarios.count_under(budget_id) - if @scenarios.has((budget_id, replaced_id)) { 1 } else { 0 }
@@ -236,6 +256,21 @@ pub fn State.scenario_count(self, budget_id: Str) -> Int {
 // Every change to a ladder takes its steps out of the ranking, and out of each scenario's. Their
 // lineups keep the places.
 pub fn State.put_ladder(edit self, id: LadderId, take ladder: Ladder) {
+  claim @saved_ladder(id.budget_id, id.department_id) == ladder
+  claim @ladders.differs_only_at(old @ladders, id.key())
+
+  // None of this budget's scenarios has the ladder now, and no scenario gains a step.
+  claim every key: (Text, Text) {
+    key.0 != id.budget_id or ranked_count(@scenario_ranking(key), id.department_id) == 0
+  }
+
+  claim every key: (Text, Text) {
+    every other: Text {
+      ranked_count(@scenario_ranking(key), other)
+        <= ranked_count((old self).scenario_ranking(key), other)
+    }
+  }
+
   ranking = @ranking(id.budget_id)
   if ranking.has(id.department_id) {
     lineup = @lineup(id.budget_id).fitted_to(ranking)
@@ -243,14 +278,35 @@ pub fn State.put_ladder(edit self, id: LadderId, take ladder: Ladder) {
     @rankings.put(id.budget_id, turns.without(ranking, id.department_id))
   }
 
-  for key in @scenarios.all().under(id.budget_id).keys() {
-    scenario = @scenarios.get(key) else never
-    if scenario.plan.turns.has(id.department_id) {
-      @scenarios.put(key, scenario.after_leaving(id.department_id))
+  leave_scenarios(edit @scenarios, id)
+  @ladders.put(id.key(), Private(id.department_id, ladder))
+}
+
+fn leave_scenarios(edit scenarios: Scenarios, id: LadderId) {
+  claim every key: (Text, Text) {
+    match ((old scenarios).row(key), scenarios.row(key)) {
+      (some(was), some(now)) if key.0 == id.budget_id and was.plan.turns.has(id.department_id) =>
+        now.has_lost(was, id.department_id)
+      (was, now) => identical(now, was)
     }
   }
 
-  @ladders.put(id.key(), Private(id.department_id, ladder))
+  keys = scenarios.all().under(id.budget_id).keys()
+  for done, key in keys {
+    invariant every other: (Text, Text) {
+      match ((old scenarios).row(other), scenarios.row(other)) {
+        (some(was), some(now))
+          if keys[..done].has(other) and was.plan.turns.has(id.department_id) =>
+            now.has_lost(was, id.department_id)
+        (was, now) => identical(now, was)
+      }
+    }
+
+    scenario = scenarios.get(key) else never
+    if scenario.plan.turns.has(id.department_id) {
+      scenarios.put(key, scenario.after_leaving(id.department_id))
+    }
+  }
 }
 
 pub const database = saved_state.Database<State>.new()

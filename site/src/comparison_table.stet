@@ -32,11 +32,15 @@ pub view ComparisonTable(page: Comparison) {
 
   // A column of amounts goes by its position, since a scenario may have any name.
   live columns = [data_table.column("label", "Department", sortable: false, cell_class: "wrap")]
-    + List.filled_by(@names.size, i => data_table.column("{i}", @names[i], numeric: true, has_data: false))
+    + List.filled_by(
+      @names.size,
+      i => data_table.column("{i}", @names[i], numeric: true, has_data: false),
+    )
   live rows = rows_of(page)
 
   // It's one page of all the rows, since a table with no pages would cut off names and amounts.
-  live table = data_table.table(@rows, row => row.id, @columns, data_table.Query { page_size: @rows.size })
+  live table =
+    data_table.table(@rows, row => row.id, @columns, data_table.Query { page_size: @rows.size })
 
   <data_table.Table table={@table} label="Funding in each scenario" class="comparison pin-first">
     view cell(row, field) {
@@ -57,8 +61,12 @@ view Amount(amounts: [Int], column: Int, currency: Str) {
 
   <span class="amount">
     {money(amount, currency)}
-    if difference > 0 { " " <small class="success">"+{money(difference, currency)}"</small> }
-    if difference < 0 { " " <small class="danger">"−{money(-difference, currency)}"</small> }
+    if difference > 0 {
+      " " <small class="success">"+{money(difference, currency)}"</small>
+    }
+    if difference < 0 {
+      " " <small class="danger">"−{money(-difference, currency)}"</small>
+    }
   </span>
 }
 

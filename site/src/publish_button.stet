@@ -20,6 +20,7 @@ pub view PublishButton(id: ScenarioId, currency: Str, is_disabled: Bool) {
   }
 
   fn publish(preview: Preview) {
+    // allow(unchecked-edit): no refresh changes a preview, so it's just what they've read.
     await Server.publishing.publish(Seen.of(preview.proposal)) catch error {
       if error.code == "changed_elsewhere" { await look() }
       fail error
@@ -42,7 +43,9 @@ pub view PublishButton(id: ScenarioId, currency: Str, is_disabled: Bool) {
           "What's live now is kept as “Before publishing”, in place of any earlier one."
         </p>
         <dl class="stats">
-          <Figure label="Live total" value={money(preview.proposal.live.total, currency)}>"Now"</Figure>
+          <Figure label="Live total" value={money(preview.proposal.live.total, currency)}>
+            "Now"
+          </Figure>
           <Figure label="New total" value={money(preview.proposal.scenario.total, currency)}>
             "Once it's published"
           </Figure>

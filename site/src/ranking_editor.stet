@@ -72,7 +72,12 @@ pub view RankingEditor(
     <UnfundedMinimums board={@shown} standings={standings}/>
   }
   <div class="with-aside">
-    <RankedList board={@shown} is_open={may_change} currency={currency} on.arrange={arrange(value)}/>
+    <RankedList
+      board={@shown}
+      is_open={may_change}
+      currency={currency}
+      on.arrange={arrange(value)}
+    />
     <aside class="stack">
       if may_change {
         <WaitingSteps board={board} currency={currency} on.arrange={arrange(value)}/>
@@ -89,7 +94,9 @@ view Trial(real_total: Int, edit total: Total?, currency: Str, may_keep: Bool, o
 
   <div class="row trial">
     if @total is some(tried) and tried != real_total {
-      <strong>"You're trying {money(tried, currency)} in place of {money(real_total, currency)}."</strong>
+      <strong>
+        "You're trying {money(tried, currency)} in place of {money(real_total, currency)}."
+      </strong>
       <button class="small ghost end" on.click={@total = none}>"Put the line back"</button>
       if may_keep {
         <button class="small" on.click={await keep(tried)}>"Make it the total"</button>

@@ -45,7 +45,10 @@ view RankingScreen(budget_id: Text) at "/budgets/{budget_id}/ranking" in Shell {
         <h1>"Ranking " <BudgetBadge adopted_at={@budget.adopted_at}/></h1>
         <p>"{@budget.terms.name} · Steps are funded from the top, until one doesn't fit."</p>
       </hgroup>
-      <button class="ghost" on.click={ranking_sheet.download(@budget, @page.board, @budget.terms.name)}>
+      <button
+        class="ghost"
+        on.click={ranking_sheet.download(@budget, @page.board, @budget.terms.name)}
+      >
         <Icon name={icons.download}/>"Download"
       </button>
       if @is_open {
@@ -55,7 +58,11 @@ view RankingScreen(budget_id: Text) at "/budgets/{budget_id}/ranking" in Shell {
       }
 
       // What's adopted has to be what's on the screen.
-      <AdoptionButton budget={@budget} board={@page.board} is_disabled={with_trial(@board, @trial_total) != @page.board}/>
+      <AdoptionButton
+        budget={@budget}
+        board={@page.board}
+        is_disabled={with_trial(@board, @trial_total) != @page.board}
+      />
     </header>
     <RankingEditor
       board={@board}

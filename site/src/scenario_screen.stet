@@ -11,8 +11,10 @@ import ./ranking_sheet
 import ./scenario_forms { ScenarioEditor }
 import ./shell { Shell }
 
-view ScenarioScreen(budget_id: Text, scenario_id: Text)
-    at "/budgets/{budget_id}/scenarios/{scenario_id}" in Shell {
+view ScenarioScreen(
+  budget_id: Text,
+  scenario_id: Text,
+) at "/budgets/{budget_id}/scenarios/{scenario_id}" in Shell {
   live page = await Server.scenario.one(ScenarioId { budget_id, scenario_id })
   live everyone = await Server.overview.one(budget_id)
   live budget = @page.budget
@@ -48,7 +50,11 @@ view ScenarioScreen(budget_id: Text, scenario_id: Text)
       </hgroup>
       <button
         class="ghost"
-        on.click={ranking_sheet.download(@budget, @page.board, "{@budget.terms.name}, scenario {@name}")}
+        on.click={ranking_sheet.download(
+          @budget,
+          @page.board,
+          "{@budget.terms.name}, scenario {@name}",
+        )}
       >
         <Icon name={icons.download}/>"Download"
       </button>
@@ -72,7 +78,9 @@ view ScenarioScreen(budget_id: Text, scenario_id: Text)
         if not @page.scenario.may_change {
           " It keeps what publishing replaced, so only a copy of it can be changed."
         }
-        if @is_adopted { " It can't be published until the adopted budget is reopened." }
+        if @is_adopted {
+          " It can't be published until the adopted budget is reopened."
+        }
       </span>
     </div>
     <RankingEditor
@@ -85,7 +93,11 @@ view ScenarioScreen(budget_id: Text, scenario_id: Text)
       on.keep_total={await set_total(value)}
     />
     if @is_editing {
-      <ScenarioEditor shown={@page.scenario} currency={@budget.currency} on.close={@is_editing = false}/>
+      <ScenarioEditor
+        shown={@page.scenario}
+        currency={@budget.currency}
+        on.close={@is_editing = false}
+      />
     }
   </main>
 }

@@ -62,7 +62,11 @@ view ScenarioSection(compared: ComparedScenario, currency: Str) {
   <section class="scenario">
     <header>
       <hgroup><h2>{@name}</h2></hgroup>
-      <a class="button small" aria-label="Open {@name}" href={addresses.scenario(compared.scenario.id)}>
+      <a
+        class="button small"
+        aria-label="Open {@name}"
+        href={addresses.scenario(compared.scenario.id)}
+      >
         "Open"
       </a>
       <button class="ghost small" aria-label="Delete {@name}" on.click={await delete()}>

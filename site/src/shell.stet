@@ -54,7 +54,9 @@ view BudgetLinks(me: Me, budget: ShownBudget) {
   if me.is_director {
     <NavLink to={addresses.ranking(budget.id)}><Icon name={icons.list_ordered}/>"Ranking"</NavLink>
     <OverviewLink budget_id={budget.id}/>
-    <NavLink to={addresses.scenarios(budget.id)}><Icon name={icons.git_compare}/>"Scenarios"</NavLink>
+    <NavLink to={addresses.scenarios(budget.id)}>
+      <Icon name={icons.git_compare}/>"Scenarios"
+    </NavLink>
   }
   for department in me.departments {
     <NavLink to={addresses.ladder(LadderId { budget_id: budget.id, department_id: department.id })}>
