@@ -64,7 +64,19 @@ fn funding_of(board: Board, lines: [Line]) -> Funding {
   Funding { total: board.total, funded: by_department.sum(), by_department }
 }
 
+spec fn funds(lines: [Line], rung: Rung) -> Bool {
+  any line in lines { line.rung == rung and line.is_funded }
+}
+
 pub fn shift_between(live: [Line], other: [Line]) -> Shift {
+  claim every rung: Rung {
+    result.gains.any(step => step.rung == rung) == (funds(other, rung) and not funds(live, rung))
+  }
+
+  claim every rung: Rung {
+    result.losses.any(step => step.rung == rung) == (funds(live, rung) and not funds(other, rung))
+  }
+
   Shift { gains: funded_only_in(other, live), losses: funded_only_in(live, other) }
 }
 

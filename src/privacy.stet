@@ -1,5 +1,5 @@
-// Proves that a ladder's page gives away nothing of a ladder that its reader may not see. Nothing
-// calls this code. access.tests compares the other replies.
+// Proves that a ladder's page gives away nothing of a ladder that its reader may not see, or of any
+// scenario. Nothing calls this code. access.tests compares the other replies.
 import calls { CallError }
 import error
 import server/backend { User }
@@ -7,7 +7,7 @@ import server/private_rows { Private }
 import ./ladders { LadderPage }
 import ./outcome
 import ./roles { is_director }
-import ./state { Ladder, LadderId, State }
+import ./state { Ladder, LadderId, Scenarios, State }
 
 type Reply = shown(LadderPage) | refused(CallError) | failed(error.Error)
 
@@ -78,3 +78,37 @@ pub fn hidden_ladder_changes_no_page(
 }
 
 fn amounts_of(ladder: Ladder) -> List<Int> { ladder.steps.map(step => Int(step.amount)) }
+
+// Whatever scenarios there are, or if there are none, a ladder's page is the same for everyone.
+pub fn scenarios_change_no_page(
+  edit db: State,
+  user: User,
+  asked: LadderId,
+  take others: Scenarios,
+) -> ProofOnly<Bool> fails nothing {
+  claim result
+
+  before = reply_to(db, user, asked)
+  db.scenarios = others
+  after = reply_to(db, user, asked)
+  if before is :shown(early) and after is :shown(late) {
+    prove identical(early.ladder, late.ladder)
+    prove identical(early.history, late.history)
+  }
+
+  if before is :shown(early)
+      and after is :shown(late)
+      and early.outcome is some(was)
+      and late.outcome is some(now) {
+    proof outcome.only_one_is_right(
+      was,
+      now,
+      db.ranking(asked.budget_id),
+      db.ranked_amounts(asked.budget_id),
+      late.budget.terms.total,
+      asked.department_id,
+    )
+  }
+
+  proof_only(identical(before, after))
+}

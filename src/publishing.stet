@@ -31,6 +31,25 @@ export query preview(staff: Staff, db: State, id: ScenarioId) -> Preview {
 }
 
 export mutation publish(staff: Staff, edit db: State, seen: Seen<Proposal>) {
+  spec budget_id = seen.value.id.budget_id
+
+  // Live was as the director saw it, and is now as they saw the scenario, with the same ladders.
+  claim if succeeds { ranking.is_current(seen.value.live, old db, budget_id) }
+  claim if succeeds { ranking.is_current(seen.value.scenario, db, budget_id) }
+  claim if succeeds { identical(db.ladders, (old db).ladders) }
+
+  // Live is all of the scenario, and what it was is kept. No other scenario changes.
+  claim if succeeds {
+    (old db).scenarios.row(seen.value.id.key()) is some(published)
+      and db.live_plan(budget_id) == published.plan
+  }
+
+  claim if succeeds {
+    db.scenarios.row((budget_id, replaced_id)) is some(kept)
+      and kept.plan == (old db).live_plan(budget_id)
+      and db.scenarios.differs_only_at((old db).scenarios, (budget_id, replaced_id))
+  }
+
   (user, id) = (User.of_staff(staff), seen.value.id)
   (budget, saved) = (access.open_budget(db, user, id.budget_id), scenario.find(db, id))
   seen.check_unchanged(

@@ -14,12 +14,16 @@ pub spec fn is_as_saved(board: Board, db: State, budget_id: Str) -> Bool {
   board.turns == db.ranking(budget_id)
     and db.budgets.row(budget_id) is some(budget)
     and board.total == budget.terms.total
-    and every ladder in board.ladders {
-      db.saved_ladder(budget_id, ladder.department_id) is some(saved)
-        and saved.status == :accepted
-        and ladder.steps == saved.steps
-        and ladder.revision == saved.revision
-    }
+    and are_as_saved(board.ladders, db, budget_id)
+}
+
+pub spec fn are_as_saved(ladders: [AcceptedLadder], db: State, budget_id: Str) -> Bool {
+  every ladder in ladders {
+    db.saved_ladder(budget_id, ladder.department_id) is some(saved)
+      and saved.status == :accepted
+      and ladder.steps == saved.steps
+      and ladder.revision == saved.revision
+  }
 }
 
 // Says that nothing which a director was shown has changed since.
@@ -27,7 +31,11 @@ pub spec fn is_current(seen: Basis, db: State, budget_id: Str) -> Bool {
   seen.turns == db.ranking(budget_id)
     and db.budgets.row(budget_id) is some(budget)
     and seen.total == budget.terms.total
-    and every shown in seen.revisions { db.saved_ladder(budget_id, shown.0)?.revision == shown.1 }
+    and has_current_ladders(seen, db, budget_id)
+}
+
+pub spec fn has_current_ladders(seen: Basis, db: State, budget_id: Str) -> Bool {
+  every shown in seen.revisions { db.saved_ladder(budget_id, shown.0)?.revision == shown.1 }
 }
 
 pub fn board_of(db: State, user: User, budget_id: Str) -> Board {

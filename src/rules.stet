@@ -344,6 +344,14 @@ pub spec fn rankings_are_sound(db: State) -> Bool {
   }
 }
 
+pub spec fn scenarios_are_sound(db: State) -> Bool {
+  every key: (Text, Text) {
+    every department_id: Text {
+      turns_fit_ladder(db.scenario_ranking(key), db, key.0, department_id)
+    }
+  }
+}
+
 pub spec fn ladders_are_sound(db: State) -> Bool {
   every budget_id: Text {
     every department_id: Text {
@@ -357,4 +365,5 @@ pub spec fn ladders_are_sound(db: State) -> Bool {
 
 pub proof fn a_new_server_is_sound() {
   claim rankings_are_sound(State {}) and ladders_are_sound(State {})
+  claim scenarios_are_sound(State {})
 }

@@ -45,7 +45,24 @@ pub fn board_for(live: Board, plan: Plan) -> Board {
   Board { turns: plan.turns, lineup: plan.lineup, ladders: live.ladders, total: plan.total }
 }
 
+// Says that this is the saved scenario, with the saved steps of its budget's accepted ladders.
+pub spec fn is_as_saved(board: Board, db: State, id: ScenarioId) -> Bool {
+  db.scenarios.row(id.key()) is some(saved)
+    and board.turns == saved.plan.turns
+    and board.total == saved.plan.total
+    and board.lineup == saved.plan.lineup
+    and ranking.are_as_saved(board.ladders, db, id.budget_id)
+}
+
+// Says that nothing has changed but this one scenario.
+spec fn only_changed(db: State, before: State, id: ScenarioId) -> Bool {
+  identical(db, State { ..before, scenarios: db.scenarios })
+    and db.scenarios.differs_only_at(before.scenarios, id.key())
+}
+
 export query one(staff: Staff, db: State, id: ScenarioId) -> ScenarioPage {
+  claim if succeeds { is_as_saved(result.board, db, id) }
+
   (user, saved) = (User.of_staff(staff), find(db, id))
   ScenarioPage {
     budget: budgets.shown(id.budget_id, access.budget(db, user, id.budget_id)),
@@ -63,6 +80,21 @@ export mutation add(
   name: Name,
   source_id: Text?,
 ) -> ScenarioId {
+  spec source = match source_id {
+    some(scenario_id) => (old db).scenarios.row((budget_id, scenario_id))?.plan
+    none => (old db).live_plan(budget_id)
+  }
+
+  claim if succeeds {
+    db.scenarios.row(result.key()) is some(made) and made.name == name and made.plan == source
+  }
+
+  claim if succeeds {
+    result.budget_id == budget_id
+      and not (old db).scenarios.has(result.key())
+      and only_changed(db, old db, result)
+  }
+
   live = db.live_plan(budget_id) else fail calls.not_found("There's no such budget.")
   plan = match source_id {
     some(scenario_id) => find(db, ScenarioId { budget_id, scenario_id }).plan
@@ -86,6 +118,14 @@ export mutation update(
   id: ScenarioId,
   change: Edit<ScenarioDetails>,
 ) -> ScenarioDetails {
+  claim if succeeds { only_changed(db, old db, id) }
+  claim if succeeds {
+    (old db).scenarios.row(id.key()) is some(was)
+      and db.scenarios.row(id.key()) is some(now)
+      and shown(id, now).details == change.over(shown(id, was).details)
+      and now.plan.turns == was.plan.turns
+  }
+
   saved = find_to_change(db, id)
   details = change.over(shown(id, saved).details)
   check_name(db, id, details.name)
@@ -102,6 +142,16 @@ export mutation arrange(
   seen: Seen<Basis>,
   turns: List<Text>,
 ) {
+  claim if succeeds { only_changed(db, old db, id) }
+  claim if succeeds {
+    (old db).scenarios.row(id.key()) is some(was)
+      and db.scenario_ranking(id.key()) == turns
+      and db.scenarios.row(id.key())?.plan.total == was.plan.total
+      and seen.value.turns == was.plan.turns
+      and seen.value.total == was.plan.total
+      and ranking.has_current_ladders(seen.value, db, id.budget_id)
+  }
+
   (user, saved) = (User.of_staff(staff), find_to_change(db, id))
   board = board_for(ranking.board_of(db, user, id.budget_id), saved.plan)
   seen.check_unchanged(board.basis(), message: ranking.stale_move)
@@ -110,6 +160,10 @@ export mutation arrange(
 }
 
 export mutation delete(_: Staff, edit db: State, seen: Seen<ShownScenario>) {
+  claim if succeeds {
+    not db.scenarios.has(seen.value.id.key()) and only_changed(db, old db, seen.value.id)
+  }
+
   id = seen.value.id
   seen.check_unchanged(shown(id, find(db, id)))
   db.scenarios.remove(id.key())

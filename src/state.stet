@@ -234,6 +234,12 @@ pub fn State.lineup(self, budget_id: Str) -> Lineup {
 }
 
 pub fn State.live_plan(self, budget_id: Str) -> Plan? {
+  // The rules and the code both call this, so only these claims would notice a mistake in it.
+  claim result?.total == @budgets.row(budget_id)?.terms.total
+  claim if result is some(live) {
+    live.turns == @ranking(budget_id) and live.lineup == @lineup(budget_id)
+  }
+
   total = (try @budgets.get(budget_id)).terms.total
   Plan { total, turns: @ranking(budget_id), lineup: @lineup(budget_id) }
 }
@@ -477,6 +483,7 @@ pub State is saved_state.Stored {
 
     if not tx.skips_proof {
       proved require if rules.rankings_are_sound(before) { rules.rankings_are_sound(after) }
+      proved require if rules.scenarios_are_sound(before) { rules.scenarios_are_sound(after) }
       proved require if rules.ladders_are_sound(before) { rules.ladders_are_sound(after) }
     }
   }
