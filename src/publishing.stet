@@ -59,8 +59,11 @@ export mutation publish(staff: Staff, edit db: State, seen: Seen<Proposal>) {
 
   replaced = Scenario { name: replaced_name, plan: db.live_plan(id.budget_id) else never }
   Plan { total, turns, lineup } = saved.plan
+
+  // No saved ranking fails these, but the rules are proved for any rows at all.
   ranking.check_rankable(db, user, id.budget_id, turns)
   ranking.check_rankable(db, user, id.budget_id, replaced.plan.turns)
+
   db.scenarios.put((id.budget_id, replaced_id), replaced)
   db.budgets.put(id.budget_id, Budget { ..budget, terms: Terms { ..budget.terms, total } })
   db.rankings.put(id.budget_id, turns)

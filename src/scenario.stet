@@ -101,6 +101,7 @@ export mutation add(
     none => live
   }
 
+  // No saved ranking fails this, but the rules are proved for any rows at all.
   ranking.check_rankable(db, User.of_staff(staff), budget_id, plan.turns)
   if db.scenario_count(budget_id) >= most_scenarios {
     fail calls.invalid("A budget can have ten scenarios at most. Delete one first.")
