@@ -295,6 +295,21 @@ test "Undo, a total that's tried and the spreadsheet are all the scenario's own"
   })
 }
 
+test "Undo goes to the ranking that was changed, even from another's page" with test_tabs {
+  play(() => {
+    (city, cut) = city_with_cut()
+    other = copy_of(city.town, cut, "Other")
+    rank_in(city, other, "prpr")
+    tab = each(open_scenario(city.town, cut), city.town.director.open_tab("/"))
+    choose(tab, "Weekdays (Library)", "Take out of the ranking")
+    tab.click("Scenarios")
+    tab.click("Open Other")
+    tab.click("Undo")
+    expect titles_in(city.town, cut) == cut_ranking and city.town.ranked_titles() == first_ranking
+    expect listed(tab) == "Mowing Potholes Pool | Paving"
+  })
+}
+
 test "quick moves in a scenario show at once, and one that's overtaken is dropped" with test_tabs {
   play(() => {
     (city, cut) = city_with_cut()
