@@ -32,6 +32,8 @@ The ranking and the money:
 - What's funded never comes to more than the total available.
 - The amount that a head is told would reach their next step is enough, and nothing less is.
 - A head and a director are told the same about each step's funding.
+- "Use what's left" keeps every funded step funded, in its place. No step enters or leaves the ranking, and the total doesn't change.
+- The steps that it funds are as many, and cost as much, as the page said. Straight afterward it has nothing to pick.
 - An adopted budget has no ladder awaiting a decision.
 - An adopted budget's total, ladders and ranking don't change unless a director reopens it.
 
@@ -61,6 +63,9 @@ Scenarios, where "live" is the budget's own total, ranking and kept places:
 - Returning a ladder takes a note. A director may return one that they've accepted, and its head may hand it in again unchanged.
 - An accepted step waits until a director ranks it, and isn't funded meanwhile. That goes for a ladder that's accepted again too, though one press gives it back its old places.
 - A ladder that has left is offered its places while none of its steps is ranked, so Undo brings the offer back. They're forgotten if it's in the ranking when any ladder next leaves. Taking steps out by hand saves no places for them.
+- "Use what's left" goes down the unfunded steps in ranked order, and picks each that costs no more than is still left, even if another choice would spend more. Once it has passed over a step, it passes over that department's later ones too, since they can't be funded without it. Steps that wait to be ranked aren't considered.
+- The picked steps move to just behind the last funded one, or to the top if there's none, and those passed over follow. Both keep their order. That's one move like any other, in the one ranking where it's pressed: it has Undo, is refused on a stale view, sends no mail and never happens by itself.
+- It's offered wherever a director can move steps, unless it would pick nothing or another total is being tried. A line that's been slid back to the real total isn't trying another.
 - Heads see their steps' places and funding as the live ranking stands, even while a director is working on it.
 - What would reach a head's next step counts every unfunded step ahead of it, less what's left over. No amount is given for a step that isn't ranked.
 - A budget can be adopted while some department has no minimum funded, which the ranking warns of.
