@@ -35,8 +35,14 @@ small { color: var(--muted-foreground) }
 .funding-line { display: flex; align-items: center; gap: 0.75rem; margin-block: 0.75rem; color: var(--destructive) }
 .funding-line strong { order: -1 }
 .funding-line::before { content: ""; flex: 1; border-top: 2px solid }
+.leftover { justify-content: space-between; margin-block-end: 0.75rem }
+
+@media print {
+  .leftover { display: none }
+}
 
 @media (max-width: 36rem) {
   .line { grid-template-columns: auto minmax(0, 1fr) }
   .figures { grid-column: 2; display: flex; flex-wrap: wrap; align-items: baseline; gap: 0 0.5rem }
+  .leftover button { flex: 1 0 100% }
 }

@@ -4,6 +4,7 @@ import extra/sortable
 import widgets/menus
 import widgets/toasts
 import ../../share/board { Board, Line }
+import ../../share/leftover
 import ../../share/steps { level_name }
 import ../../share/turns { cut_at, moved, ranked_count }
 import ./labels { DepartmentName, money }
@@ -11,7 +12,8 @@ import ./labels { DepartmentName, money }
 // A change that has `news` is announced, with a chance to undo it.
 pub data Rearrangement { turns: List<Text>, news: Text? = none }
 
-pub view RankedList(board: Board, is_open: Bool, currency: Str, on.arrange: Rearrangement) {
+// `is_trial` says that the board's total is only being tried.
+pub view RankedList(board: Board, is_open: Bool, is_trial: Bool, currency: Str, on.arrange: Rearrangement) {
   live lines = board.lines()
   live sides: List<List<Line>> = [
     @lines.filter(line => line.is_funded),
@@ -54,7 +56,12 @@ pub view RankedList(board: Board, is_open: Bool, currency: Str, on.arrange: Rear
 
   <div class="ranking">
     for side, label in ["Funded", "Not funded"] key side {
-      if side == 1 { <FundingLine board={board} currency={currency}/> }
+      if side == 1 {
+        <FundingLine board={board} currency={currency}/>
+        if is_open and not is_trial {
+          <LeftoverOffer board={board} currency={currency} on.arrange={on.arrange(value)}/>
+        }
+      }
       if is_open {
         <sortable.Column board={@lists} index={side} label={label}>
           view row(line) {
@@ -103,6 +110,21 @@ view FundingLine(board: Board, currency: Str) {
     <span class="number">
       "{money(board.total - board.funded_cost(), currency)} left of {money(board.total, currency)}"
     </span>
+  </div>
+}
+
+view LeftoverOffer(board: Board, currency: Str, on.arrange: Rearrangement) {
+  offer = leftover.offer_for(board) else return
+  picked = "{offer.count.with_noun("step", "steps")} for {money(offer.cost, currency)}"
+
+  <div class="row leftover">
+    <span id="leftover-offer">"Enough is left to fund {picked}."</span>
+    <button
+      aria-describedby="leftover-offer"
+      on.click={on.arrange(Rearrangement { turns: offer.turns, news: "Moved up {picked}." })}
+    >
+      <Icon name={icons.arrow_up_to_line}/>"Use what's left"
+    </button>
   </div>
 }
 

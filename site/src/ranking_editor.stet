@@ -75,6 +75,7 @@ pub view RankingEditor(
     <RankedList
       board={@shown}
       is_open={may_change}
+      is_trial={@shown.total != board.total}
       currency={currency}
       on.arrange={arrange(value)}
     />
