@@ -1,10 +1,16 @@
 // "Use what's left" is a button on the page, which saves as any other move does.
+import calls { Seen }
 import test_tabs { BrowserTab, css }
-import server/scenarios { checkpoint, wait }
+import server/scenarios { becomes_true, checkpoint, wait }
+import ./adoption
 import ./city { City, ranked_city }
+import ./ladders { LadderPage }
 import ./main { play }
+import ./people { invited }
+import ./publishing { make_live, replaced_in }
 import ./ranking { choose, listed }
-import ./town { figures, steps_of }
+import ./scenario { board_in, copy_of, open_scenario, titles_in, type_total }
+import ./town { Town, figures, steps_of, write }
 
 with scenarios, test_tabs
 
@@ -146,5 +152,101 @@ test "on a phone, the button is just under the funding line, and takes a tap" {
     expect listed(tab) == "Mowing Potholes Weekdays Pool Saturdays | Paving Sundays"
     tab.tap("Undo")
     expect town.ranked_titles() == first_ranking
+  })
+}
+
+// ## Scenarios and adoption
+
+fn shown_to_heads(city: City) -> List<LadderPage> {
+  city.offices("prl")
+    .map(it => it.head.send(Server.ladders.one(it.id.budget_id, it.id.department_id)))
+}
+
+test "a press in a scenario changes only that one, and what publishing replaced has no button" {
+  set_time_limit(2m)
+  play(() => {
+    city = stranded_city()
+    (town, cut) = (city.town, copy_of(city.town, none, "Cut"))
+    (other, first, shown) = (copy_of(town, none, "Other"), town.board(), shown_to_heads(city))
+    type_total(town, cut, 950)
+    tab = open_scenario(town, cut)
+    expect offered(tab) == "1 step for $50"
+    tab.click(button)
+    expect titles_in(town, cut) == "Mowing Potholes Weekdays Saturdays Paving Pool Sundays"
+    expect town.board() == first and board_in(town, other) == first
+    expect shown_to_heads(city) == shown
+    expect offered(town.director.open_tab("/")) == "2 steps for $150"
+
+    make_live(town, cut)
+    kept = open_scenario(town, replaced_in(town))
+    expect left_over(kept) == "$160" and offered(kept) is none
+    expect offered(open_scenario(town, copy_of(town, replaced_in(town), "Old")))
+      == "2 steps for $150"
+  })
+}
+
+test "an adopted budget has no offer, though a scenario that's copied from it has" {
+  play(() => {
+    town = stranded_city().town
+    town.director.send(Server.adoption.adopt(town.budget_id, Seen.of(town.board().basis())))
+    (adopted, live) = (town.board(), town.director.open_tab("/"))
+    expect left_over(live) == "$160" and offered(live) is none
+
+    later = copy_of(town, none, "Later")
+    tab = open_scenario(town, later)
+    expect offered(tab) == "2 steps for $150"
+    tab.click(button)
+    expect titles_in(town, later) == "Mowing Potholes Weekdays Pool Saturdays Paving Sundays"
+    expect town.board() == adopted
+  })
+}
+
+// ## Stale views and slow networks
+
+type Overtaker = new_total | moved_step | changed_ladder
+
+test "a press that another change overtakes is refused, and moves nothing" {
+  play(() => {
+    city = stranded_city()
+    (dee, eve) = (city.town.director, invited("eve", :director).0)
+    eves = City { ..city, town: Town { ..city.town, director: eve } }
+    tab = dee.open_tab("/")
+    tab.set_network(:late_request(5s), only: "/_calls/ranking/arrange")
+    tab.click(button)
+    expected = match each(Overtaker.new_total, :moved_step, :changed_ladder) {
+      :new_total => {
+        eves.town.set_total(1_061)
+        "Mowing Potholes Weekdays | Paving Pool Saturdays Sundays"
+      }
+      :moved_step => {
+        eves.rank("prlrlpl")
+        "Mowing Potholes Weekdays | Paving Saturdays Pool Sundays"
+      }
+      :changed_ladder => {
+        write(city.parks.head, city.parks.id, steps_of([("Mowing", 300), ("Pool", 101)]))
+        "Potholes Weekdays Paving Saturdays Sundays |"
+      }
+    }
+
+    overtaken = city.town.board()
+    expect becomes_true(20s, () => tab.has_text(css("body"), "so that wasn't saved"))
+    expect not tab.is_visible("Undo")
+    wait(10s)
+    expect city.town.board() == overtaken and listed(tab) == expected
+  })
+}
+
+test "a press on top of a move that's still being saved is saved once, whatever the network does" {
+  play(() => {
+    town = stranded_city().town
+    tab = town.director.open_tab("/")
+    tab.set_network(each(:late_request(3s), :lost_request(1), :lost_reply(1)))
+    choose(tab, "Pool (Parks)", "Move to the bottom")
+    expect offered(tab) == "2 steps for $110"
+    tab.click(button)
+    expect offered(tab) is none
+    wait(45s)
+    expect town.ranked_titles() == "Mowing Potholes Weekdays Saturdays Sundays Paving Pool"
+    expect left_over(tab) == "$50" and offered(tab) is none
   })
 }
