@@ -5,6 +5,7 @@ import calls { Edit, Seen }
 import tasks
 import server/scenarios { Call, TestClient, kill, set_disk_fault, start, wait }
 import ../share/funding { Amount }
+import ../share/leftover
 import ../share/steps { Step }
 import ./adoption
 import ./budgets
@@ -41,13 +42,14 @@ type Move =
   | accept(Who)
   | send_back(Who)
   | rank(Order)
+  | use_whats_left
   | set_total(Money)
   | adopt
   | reopen
   | start(Slot, source: Slot?)
   | in_scenario(Slot, ScenarioMove)
 
-type ScenarioMove = rank(Order) | set_total(Money) | delete | publish
+type ScenarioMove = rank(Order) | use_whats_left | set_total(Money) | delete | publish
 
 // ## The model
 
@@ -93,6 +95,7 @@ fn Model.after(self, move: Move, seen: Model) -> Model? {
     :accept(who) => next.change(who, :accepted)
     :send_back(who) => next.change(who, :returned)
     :rank(order) => next.ranking = ranking_of(order)
+    :use_whats_left => next.ranking = @using_whats_left(@live())
     :set_total(total) => next.total = total
     :adopt => (next.adoption, next.adoptions) = (some(@adoptions), @adoptions + 1)
     :reopen => next.adoption = none
@@ -105,6 +108,10 @@ fn Model.after(self, move: Move, seen: Model) -> Model? {
       was = @tried(slot) else never
       match change {
         :rank(order) => next.scenarios[Int(slot)] = Tried { ..was, ranking: ranking_of(order) }
+        :use_whats_left => next.scenarios[Int(slot)] = Tried {
+          ..was,
+          ranking: @using_whats_left(was),
+        }
         :set_total(total) => next.scenarios[Int(slot)] = Tried { ..was, total }
         :delete => next.scenarios[Int(slot)] = none
         :publish => {
@@ -118,6 +125,18 @@ fn Model.after(self, move: Move, seen: Model) -> Model? {
   next
 }
 
+fn Model.using_whats_left(self, tried: Tried) -> Ranking {
+  var funded = @funded_in(tried)
+  for (who, level) in tried.ranking {
+    is_next = level == funded.count(step => step.0 == who)
+    if is_next and @cost(funded) + @of(who).prices[level] <= tried.total {
+      funded.push((who, level))
+    }
+  }
+
+  funded + tried.ranking.filter(step => not funded.has(step))
+}
+
 fn Model.change(edit self, who: Who, status: Status) {
   edit request = @requests[Int(who)]
   if request.status() != status { request.history.push(status) }
@@ -129,17 +148,21 @@ fn Model.change(edit self, who: Who, status: Status) {
 }
 
 fn Model.allows(self, move: Move) -> Bool {
-  is_private = move is :start(_, _) | :in_scenario(_, :rank(_) | :set_total(_) | :delete)
+  is_private =
+    move is :start(_, _) | :in_scenario(_, :rank(_) | :use_whats_left | :set_total(_) | :delete)
   if @adoption is not none and not is_private { return move is :reopen }
   match move {
     :hand_in(who) => not @of(who).prices.is_empty() and @of(who).status() is :draft | :returned
     :accept(who) => @of(who).status() is :handed_in
     :send_back(who) => @of(who).status() is :handed_in | :accepted
     :rank(order) => @can_rank(order)
+    :use_whats_left => @using_whats_left(@live()) != @ranking
     :adopt => @requests.all(it => it.status() != :handed_in)
     :write(_, _) | :set_total(_) | :reopen => true
     :start(slot, _) => slot != :replaced and @tried(slot) is none
     :in_scenario(slot, :rank(order)) => slot != :replaced and @can_rank(order)
+    :in_scenario(slot, :use_whats_left) =>
+      slot != :replaced and @tried(slot) is some(it) and @using_whats_left(it) != it.ranking
     :in_scenario(slot, :set_total(_)) => slot != :replaced
     :in_scenario(_, :delete | :publish) => true
   }
@@ -155,7 +178,7 @@ fn Model.is_as_seen(self, move: Move, seen: Model) -> Bool {
   match move {
     :write(who, _) => @of(who).prices == seen.of(who).prices
     :hand_in(who) | :accept(who) | :send_back(who) => @of(who) == seen.of(who)
-    :rank(_) | :adopt =>
+    :rank(_) | :use_whats_left | :adopt =>
       @ranking == seen.ranking and @total == seen.total and @accepted() == seen.accepted()
     :set_total(_) => @total == seen.total
     :reopen => @adoption == seen.adoption
@@ -167,7 +190,7 @@ fn Model.is_as_seen(self, move: Move, seen: Model) -> Bool {
       match change {
         :set_total(_) => now.number == was.number and now.total == was.total
         :delete => now == was
-        :rank(_) => now == was and @accepted() == seen.accepted()
+        :rank(_) | :use_whats_left => now == was and @accepted() == seen.accepted()
         :publish => now == was and @accepted() == seen.accepted() and @live() == seen.live()
       }
     }
@@ -290,6 +313,10 @@ fn call_for(town: Town, move: Move) -> Call {
       turns = order.map(who => office(town, who).1.department_id)
       director.new_call(Server.ranking.arrange(budget_id, Seen.of(page.board.basis()), turns))
     }
+    :use_whats_left => {
+      offer = leftover.offer_for(page.board) else return refused_call(town)
+      director.new_call(Server.ranking.arrange(budget_id, Seen.of(page.board.basis()), offer.turns))
+    }
     :set_total(total) => {
       terms = page.budget.terms
       director.new_call(Server.budgets.update(budget_id, Edit.of(terms, Terms { ..terms, total })))
@@ -307,6 +334,9 @@ fn call_for(town: Town, move: Move) -> Call {
   }
 }
 
+// This stands for a press of a button that isn't there.
+fn refused_call(town: Town) -> Call { call_for(town, :start(:replaced, none)) }
+
 fn find_slot(town: Town, slot: Slot) -> ShownScenario? {
   compare(town).scenarios.first_where(it => it.scenario.details.name == slot.title)?.scenario
 }
@@ -317,6 +347,11 @@ fn scenario_call(town: Town, shown: ShownScenario, change: ScenarioMove) -> Call
     :rank(order) => {
       turns = order.map(who => office(town, who).1.department_id)
       director.new_call(Server.scenario.arrange(id, Seen.of(board_in(town, id).basis()), turns))
+    }
+    :use_whats_left => {
+      board = board_in(town, id)
+      offer = leftover.offer_for(board) else return refused_call(town)
+      director.new_call(Server.scenario.arrange(id, Seen.of(board.basis()), offer.turns))
     }
     :set_total(total) => {
       typed = Edit.of(details, ScenarioDetails { ..details, total })
@@ -419,7 +454,8 @@ const opening: List<Move> = [
 const later: List<Move> = [
   :hand_in(:roads),
   :accept(:roads),
-  :rank([:parks, :roads, :parks, :roads]),
+  :rank([:parks, :roads, :parks, :roads]),  // What's left would pay for the second step of Parks.
+  :start(:growth, none),
   :adopt,
 ]
 
@@ -463,7 +499,7 @@ const conflicts: List<(Stage, Move, Move)> = [
   (3, :adopt, :rank([:roads])),
   (3, :adopt, :set_total(9)),
   (3, :send_back(:roads), :write(:roads, [1])),
-  (4, :reopen, :reopen),
+  (5, :reopen, :reopen),
   (0, :start(:growth, none), :start(:growth, :cut)),
   (0, :start(:growth, :cut), :in_scenario(:cut, :delete)),
   (0, :in_scenario(:cut, :rank([:parks])), :write(:parks, [1])),
@@ -475,6 +511,15 @@ const conflicts: List<(Stage, Move, Move)> = [
   (0, :in_scenario(:cut, :publish), :write(:parks, [1])),
   (1, :in_scenario(:cut, :publish), :accept(:roads)),
   (3, :in_scenario(:cut, :publish), :adopt),
+  (3, :use_whats_left, :use_whats_left),
+  (3, :use_whats_left, :set_total(9)),
+  (3, :use_whats_left, :rank([:parks])),
+  (3, :use_whats_left, :write(:parks, [3, 3])),
+  (3, :use_whats_left, :adopt),
+  (3, :use_whats_left, :in_scenario(:cut, :publish)),
+  (4, :in_scenario(:growth, :use_whats_left), :in_scenario(:growth, :set_total(9))),
+  (4, :in_scenario(:growth, :use_whats_left), :in_scenario(:growth, :publish)),
+  (4, :in_scenario(:growth, :use_whats_left), :write(:parks, [3, 3])),
 ]
 
 test "of two calls that conflict, either may arrive while the other is being saved" {
