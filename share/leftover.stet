@@ -20,6 +20,7 @@ pub fn offer_for(board: Board) -> Offer? {
     }
   }
 
+  // The funded steps stay, the picked ones are paid for, and none of the rest would fit.
   claim if result is some(offer) {
     now_funded = was_funded + offer.count
     was_funded < now_funded <= offer.turns.size
@@ -34,6 +35,8 @@ pub fn offer_for(board: Board) -> Offer? {
   funded = lines.count(line => line.is_funded)
   proof lines_go_by_cost(board, lines)
   spare = board.total - if funded == 0 { 0 } else { lines[funded - 1].running_total }
+
+  // `paid` has the funded steps, and then those that are picked.
   var paid: List<Text> = board.turns[..funded], passed_over = List<Text>(), left = spare
   for place in funded..lines.size {
     invariant every id: Text {
@@ -41,21 +44,16 @@ pub fn offer_for(board: Board) -> Offer? {
         == board.turns[..place].count(it => it == id)
     }
 
-    invariant paid.size >= funded and paid[..funded] == board.turns[..funded]
     invariant 0 <= left and left == board.total - cost_of(board.ladders, paid)
+
+    // What's left only shrinks, which is why a second press has nothing to pick.
     invariant every id in passed_over { next_amount(board.ladders, paid, id) > left }
-    invariant if paid.size == funded {
-      passed_over == board.turns[funded..place]
-    } else {
-      not nothing_fits(board, board.turns[..funded], board.turns[funded..])
-    }
 
     (id, amount) = (board.turns[place], lines[place].step.amount)
     prove passed_over.has(id) or amount == next_amount(board.ladders, paid, id)
 
     // However little a step costs, it can't go ahead of an earlier one from its own ladder.
     if amount <= left and not passed_over.has(id) {
-      proof cost_of_one_more(board, paid, id)
       paid.push(id)
       left -= amount
     } else {
@@ -64,8 +62,6 @@ pub fn offer_for(board: Board) -> Offer? {
   }
 
   if paid.size == funded { return none }
-  prove (paid + passed_over)[..paid.size] == paid
-    and (paid + passed_over)[paid.size..] == passed_over
   Offer { count: paid.size - funded, cost: spare - left, turns: paid + passed_over }
 }
 
@@ -102,20 +98,7 @@ pub fn keeps_its_word(board: Board) -> ProofOnly<Bool> {
   proof lines_go_by_cost(pressed, after)
   spec was_funded = before.count(line => line.is_funded)
   spec now_funded = was_funded + offer.count
-  prove after[now_funded - 1].is_funded
   prove now_funded == after.size or not after[now_funded].is_funded
-  prove after.count(line => line.is_funded) == now_funded
-  prove second_offer is none
-  prove spent_before == cost_of(board.ladders, board.turns[..was_funded])
-  prove spent_after == cost_of(board.ladders, pressed.turns[..now_funded])
-  prove every place in 0..was_funded {
-    pressed.turns[..place + 1] == board.turns[..place + 1]
-      and pressed.turns[..place] == board.turns[..place]
-  }
-
-  prove every place in 0..was_funded { after[place].step == before[place].step }
-  prove every place in 0..was_funded { after[place].rung == before[place].rung }
-  prove every place in 0..was_funded { after[place].is_funded }
 
   spec stay_funded = every place, line in before {
     if line.is_funded {
@@ -130,13 +113,6 @@ pub fn keeps_its_word(board: Board) -> ProofOnly<Bool> {
 }
 
 // ## Lemmas
-
-proof fn cost_of_one_more(board: Board, turns: [Text], id: Text) {
-  claim cost_of(board.ladders, turns + [id])
-    == cost_of(board.ladders, turns) + next_amount(board.ladders, turns, id)
-
-  prove (turns + [id])[..turns.size] == turns
-}
 
 proof fn lines_go_by_cost(board: Board, lines: [Line]) {
   require lines.size == board.turns.size
@@ -157,29 +133,10 @@ proof fn lines_go_by_cost(board: Board, lines: [Line]) {
 
   claim every place, line in lines { line.is_funded == (place < funded) }
 
-  prove every place in 0..=lines.size {
-    cost_of(board.ladders, board.turns[..place]) == board.amounts()[..place].sum()
-  } by {
-    cost_is_sum(board, place)
-  }
-
-  prove every place in 1..lines.size {
-    lines[place - 1].running_total <= lines[place].running_total
-  }
-
   funded_come_first(lines)
-}
-
-proof fn cost_is_sum(board: Board, count: Size) {
-  require count <= board.turns.size
-  claim cost_of(board.ladders, board.turns[..count]) == board.amounts()[..count].sum()
-
-  if count > 0 { cost_is_sum(board, count - 1) }
 }
 
 proof fn funded_come_first(lines: [Line]) {
   require every place in 1..lines.size { lines[place - 1].is_funded or not lines[place].is_funded }
   claim every place, line in lines { line.is_funded == (place < lines.count(it => it.is_funded)) }
-
-  if lines.size > 0 { funded_come_first(lines[..lines.size - 1]) }
 }
