@@ -13,7 +13,13 @@ import ./labels { DepartmentName, money }
 pub data Rearrangement { turns: List<Text>, news: Text? = none }
 
 // `is_trial` says that the board's total is only being tried.
-pub view RankedList(board: Board, is_open: Bool, is_trial: Bool, currency: Str, on.arrange: Rearrangement) {
+pub view RankedList(
+  board: Board,
+  is_open: Bool,
+  is_trial: Bool,
+  currency: Str,
+  on.arrange: Rearrangement,
+) {
   live lines = board.lines()
   live sides: List<List<Line>> = [
     @lines.filter(line => line.is_funded),
