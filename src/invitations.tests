@@ -23,7 +23,7 @@ fn invite_again(director: TestClient, name: Str) -> Text {
   mailed_code(name, since)
 }
 
-fn link_works(code: Str) -> Bool {
+pub fn link_works(code: Str) -> Bool {
   status = anonymous().post_call(Server.reset.set_password(code, "a-password")).status()
   expect status is 200 | 403
   status == 200
