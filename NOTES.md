@@ -10,6 +10,7 @@ Who may see and do what:
 - Someone who heads nothing sees no budget, and a visitor sees only the sign-in form.
 - A head never sees another department's steps, or the notes about them, or anyone else's email address. What would reach their next step does reveal the sum of those ahead of it.
 - Nobody but its head sees the steps of a draft.
+- Once a director is disabled or demoted, no link that they sent can open a new account, apart from those that an earlier release sent.
 
 Ladders:
 - A ladder starts with the department's minimum, and every step says what it costs and what it buys.
@@ -47,6 +48,8 @@ Scenarios, where "live" is the budget's own total, ranking and kept places:
 
 ## Other rules
 - Nobody joins without a director's invitation. "Invite again" only sends a new link, and changes no account.
+- An invitation belongs to the director who sent its latest link, by inviting or by "Invite again". Asking to reset its password doesn't change that.
+- Disabling or demoting a director disables each of their invitations that hasn't been accepted, whatever its role. It keeps its role and departments. Restoring the sender doesn't revive it, and nor does enabling it alone: a director also has to invite again. Or they can withdraw it.
 - A department has at most one head, and a person may head several. No two departments share a name.
 - A department is never deleted. A retired one keeps its ladders. It can't start another, and isn't told that one is overdue.
 - Each budget has its own ladders and ranking. Every head sees its name, total and due date.

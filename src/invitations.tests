@@ -1,6 +1,9 @@
 // What becomes of a director's invitations when they're disabled or demoted.
+import tasks
 import test_tabs { css }
-import server/scenarios { TestClient, anonymous, checkpoint, kill, start, wait }
+import server/scenarios {
+  TestClient, anonymous, checkpoint, kill, set_disk_fault, set_peer, start, wait,
+}
 import ./account { mailed_code, signed_in }
 import ./departments { add_department }
 import ./main { play }
@@ -24,9 +27,9 @@ fn invite_again(director: TestClient, name: Str) -> Text {
 }
 
 pub fn link_works(code: Str) -> Bool {
-  status = anonymous().post_call(Server.reset.set_password(code, "a-password")).status()
-  expect status is 200 | 403
-  status == 200
+  reply = anonymous().post_call(Server.reset.set_password(code, "a-password"))
+  expect reply.status() == 200 or reply.contains("This link has been used or has expired.")
+  reply.status() == 200
 }
 
 fn reset_is_mailed(name: Str) -> Bool {
@@ -86,5 +89,57 @@ test "a removed director's open invitations are disabled, and stay so if she's r
     tab.click("Options for fay@example.com")
     tab.click("Withdraw the invitation")
     expect not tab.is_visible("fay@example.com")
+  })
+}
+
+test "an invitation that's sent just as its sender is removed is refused, or else disabled" {
+  set_time_limit(2m)
+  (is_demoted, is_resent) = (each(false, true), each(false, true))
+  (first, gap) = (each(0, 1), each(0ms, 5ms))
+  play(() => {
+    (dee, (eve, eve_id)) = (signed_in("director"), invited("eve", :director))
+    if is_resent { _ = invite(dee, "fay", :director) }
+    sending = if is_resent {
+      eve.new_call(Server.people.invite_again(id_of(dee, "fay")))
+    } else {
+      eve.new_call(Server.people.invite("fay", "fay@example.com", :director))
+    }
+
+    removing = if is_demoted {
+      dee.new_call(Server.people.set_role(eve_id, :member))
+    } else {
+      dee.new_call(Server.people.set_disabled(eve_id, true))
+    }
+
+    set_disk_fault(:slow(20ms))
+    simulate(only: [], () => {
+      statuses = tasks.map_index(2, i => {
+        if i != first { wait(gap) }
+        if i == 0 { sending.send().status() } else { removing.send().status() }
+      })
+
+      expect statuses[0] is 200 | 401 | 403 and statuses[1] == 200
+      fay = dee.send(Server.people.list()).first_where(it => it.name == "fay")?.is_disabled
+      expect fay
+        == if statuses[0] == 200 { some(true) } else if is_resent { some(false) } else { none }
+    })
+  })
+}
+
+test "a removed director's link that was waiting for the mail relay opens no account" {
+  play(() => {
+    (dee, (eve, eve_id)) = (signed_in("director"), invited("eve", :director))
+    set_peer("smtp", :down)
+    since = checkpoint()
+    eve.send(Server.people.invite("fay", "fay@example.com", :director))
+    wait(1m)
+    dee.send(Server.people.set_disabled(eve_id, true))
+    dee.send(Server.people.set_disabled(id_of(dee, "fay"), false))
+    set_peer("smtp", :ok)
+    wait(10m)
+    late_link = mailed_code("fay", since)
+    expect not link_works(late_link)
+    new_link = invite_again(dee, "fay")
+    expect not link_works(late_link) and link_works(new_link)
   })
 }

@@ -12,7 +12,7 @@ import ./account
 import ./account_mail
 import ./departments
 import ./roles { Role }
-import ./state { database, Name, State }
+import ./state { database, Name, SentInvitation, State }
 
 // If the role went to whoever joined first, a stranger could take over a new server. If no director
 // can sign in, a new ADMIN_EMAIL adds another, who can then disable the old ones.
@@ -62,7 +62,7 @@ data Invitation { name: Name, email: Text, role: Role }
 
 Invitation is backend.Change {
   fn save(self, staff: Staff, edit db: State, edit tx: Tx) {
-    member = password_reset.invite(edit tx, @email, members.as_staff(staff), database)
+    member = send_link(staff, edit db, edit tx, @email)
     members.set_role(edit tx, member.id, @role.rank(), members.as_staff(staff), database)
     db.names.put(member.id, @name)
   }
@@ -77,39 +77,58 @@ export mutation invite_again(_: Staff, id: Text) -> After<NewLink, ()> {
 data NewLink { id: Text }
 
 NewLink is backend.Change {
-  fn save(self, staff: Staff, edit _db: State, edit tx: Tx) {
+  fn save(self, staff: Staff, edit db: State, edit tx: Tx) {
     member = tx.members.get(@id) else fail calls.not_found("That invitation has been withdrawn.")
     if not member.invited {
       fail calls.invalid("They've already accepted their invitation.")
     }
 
     if member.disabled { fail calls.invalid("Enable their account first.") }
-    _ = password_reset.invite(edit tx, member.name, members.as_staff(staff), database)
+    _ = send_link(staff, edit db, edit tx, member.name)
   }
+}
+
+// An invitation belongs to whoever sent its latest link.
+fn send_link(staff: Staff, edit db: State, edit tx: Tx, email: Str) -> members.Member {
+  member = password_reset.invite(edit tx, email, members.as_staff(staff), database)
+  db.invitations.put(member.id, SentInvitation { sender_id: tx.user_id })
+  member
 }
 
 // Removes someone who hasn't accepted, which ends their link and frees their address.
 export mutation withdraw(staff: Staff, edit db: State, edit tx: Tx, id: Text) {
   members.withdraw_invitation(edit tx, id, members.as_staff(staff), database)
   db.names.remove(id)
+  db.invitations.remove(id)
   departments.remove_head(edit db, id)
 }
 
-export mutation set_role(staff: Staff, edit _db: State, edit tx: Tx, id: Text, role: Role) {
+export mutation set_role(staff: Staff, edit db: State, edit tx: Tx, id: Text, role: Role) {
   members.set_role(edit tx, id, role.rank(), members.as_staff(staff), database)
+  if role != :director { revoke_invitations(staff, edit db, edit tx, id) }
 }
 
 // For someone who has left. They're signed out and can't sign in, and their rows stay.
 export mutation set_disabled(
   staff: Staff,
-  edit _db: State,
+  edit db: State,
   edit tx: Tx,
   id: Text,
   is_disabled: Bool,
 ) {
   if is_disabled {
     members.disable(edit tx, id, members.as_staff(staff), database)
+    revoke_invitations(staff, edit db, edit tx, id)
   } else {
     members.enable(edit tx, id, members.as_staff(staff), database)
+  }
+}
+
+// Otherwise a director who is removed could come back, by having invited an address of their own.
+fn revoke_invitations(staff: Staff, edit db: State, edit tx: Tx, sender_id: Str) {
+  for (id, sent) in db.invitations.all().to_list() {
+    if sent.sender_id != sender_id { continue }
+    members.disable(edit tx, id, members.as_staff(staff), database)
+    db.invitations.put(id, SentInvitation { ..sent, is_revoked: true })
   }
 }

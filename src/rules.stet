@@ -10,6 +10,14 @@ pub fn names_are_own(before: State, after: State, tx: Tx) -> Bool {
   after.names.all_changes(before.names, (id, _, _) => id == tx.user_id or is_director(tx.role))
 }
 
+// A rule isn't told which accounts have changed, so this one looks at every open invitation.
+pub fn invitations_have_senders(after: State, tx: Tx) -> Bool {
+  after.invitations.all().values().all(sent => {
+    sent.is_revoked
+      or (tx.members.get(sent.sender_id) is some(it) and is_director(it.role) and not it.disabled)
+  })
+}
+
 pub fn only_directors_set_up(before: State, after: State, tx: Tx) -> Bool {
   after.departments.all_changes(before.departments, (_, _, _) => is_director(tx.role))
     and after.budgets.all_changes(before.budgets, (_, _, _) => is_director(tx.role))

@@ -17,6 +17,9 @@ import ./rules
 pub type Name = Text
   where not it.is_blank() and it.char_count() <= 60, "Enter a name of up to 60 characters."
 
+// An invitation's latest link. It's revoked for good once its sender is disabled or demoted.
+pub data SentInvitation { sender_id: Text, is_revoked: Bool = false }
+
 // `color` tells a department's steps from the others' in a drawing. A retired department isn't
 // asked for any more ladders.
 pub data Department { name: Name, head_id: Text?, color: Int, is_retired: Bool = false }
@@ -154,6 +157,9 @@ pub type State {
   pub lineups: store.Table<Text, Lineup> = store.Table(),
 
   pub scenarios: Scenarios = store.Table(),  // by ScenarioId.key
+
+  // Those that haven't been accepted, by user id. Releases before saved/0009 didn't record theirs.
+  pub invitations: store.Table<Text, SentInvitation> = store.Table(),
 }
 
 pub State is store.Tables
@@ -344,11 +350,17 @@ pub State is saved_state.Stored {
       history: _,
       lineups: _,
       scenarios: _,
+      invitations: _,
     } = after
 
     tx.guard_rule(
       "only a director sets someone else's name",
       rules.names_are_own(before, after, tx),
+    )
+
+    tx.guard_rule(
+      "an invitation is revoked unless its sender is still a director",
+      rules.invitations_have_senders(after, tx),
     )
 
     set_up = tx.keeps_rule(

@@ -85,6 +85,16 @@ test "only a director sets someone else's name" {
     == "only a director sets someone else's name"
 }
 
+// There are no accounts here, so plain_people.tests has the senders who are still directors.
+test "an invitation is revoked unless its sender is still a director" {
+  var before = sample_state()
+  before.invitations.put("cy", SentInvitation { sender_id: "gone" })
+  expect broken_rule("dee", before, _ => {})
+    == "an invitation is revoked unless its sender is still a director"
+  revoked = SentInvitation { sender_id: "gone", is_revoked: true }
+  expect broken_rule("dee", before, db => db.invitations.put("cy", revoked)) is none
+}
+
 test "only a director changes a department or a budget" {
   expect broken_rule("dee", db => set_head(edit db, "parks", "bo")) is none
   expect broken_rule("ann", db => set_head(edit db, "parks", "bo"))
