@@ -52,6 +52,15 @@ pub fn ranked_city() -> City {
   city
 }
 
+// The first three steps take $900 of the $1,060, and Paving doesn't fit.
+pub fn stranded_city() -> City {
+  city = ranked_city()
+  city.accept(city.library, steps_of([("Weekdays", 200), ("Saturdays", 50), ("Sundays", 60)]))
+  city.rank("prlrpll")
+  city.town.set_total(1_060)
+  city
+}
+
 // Each letter is a department's first.
 pub fn City.offices(self, letters: Str) -> List<Office> {
   letters.bytes.map(letter => match letter {

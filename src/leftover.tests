@@ -3,7 +3,7 @@ import calls { Seen }
 import test_tabs { BrowserTab, css }
 import server/scenarios { becomes_true, checkpoint, wait }
 import ./adoption
-import ./city { City, ranked_city }
+import ./city { City, stranded_city }
 import ./ladders { LadderPage }
 import ./main { play }
 import ./people { invited }
@@ -16,15 +16,6 @@ with scenarios, test_tabs
 
 const button = "Use what's left"
 const first_ranking = "Mowing Potholes Weekdays Paving Pool Saturdays Sundays"
-
-// The first three steps take $900 of the $1,060, and Paving doesn't fit.
-fn stranded_city() -> City {
-  city = ranked_city()
-  city.accept(city.library, steps_of([("Weekdays", 200), ("Saturdays", 50), ("Sundays", 60)]))
-  city.rank("prlrpll")
-  city.town.set_total(1_060)
-  city
-}
 
 // What the page says that the button would fund, or none if there's no button.
 fn offered(tab: BrowserTab) -> Text? {

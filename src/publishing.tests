@@ -4,7 +4,7 @@ import test_tabs { css }
 import server/scenarios { becomes_true, checkpoint, wait }
 import ./adoption
 import ./budgets
-import ./city { City, first_ranking, offers }
+import ./city { City, first_ranking, offers, stranded_city }
 import ./comparison { scenario_names, shift_in }
 import ./departments { add_department }
 import ./main { play }
@@ -234,6 +234,28 @@ test "a change while the question is open refuses it, and is then shown" with te
 
     tab.click("Publish it")
     expect city.town.board().total == 899
+  })
+}
+
+test "a scenario that another director has just published isn't published again" with test_tabs {
+  play(() => {
+    town = stranded_city().town
+    (cut, kept, first) = (copy_of(town, none, "Cut"), replaced_in(town), town.board())
+    type_total(town, cut, 950)
+    tab = open_scenario(town, cut)
+    tab.click("Publish")
+    make_live(Town { ..town, director: invited("eve", :director).0 }, cut)
+    for _ in 0..2 { tab.click("Publish it") }
+    expect town.board().total == 950 and board_in(town, kept) == first
+    expect tab.has_text(css("dialog"), "already the same as live")
+    expect tab.texts(css("dialog .stats dt + dd")) == ["$950", "$950"]
+
+    make_live(town, kept)
+    expect town.board() == first
+    other = copy_of(town, none, "Other")
+    expect make_live(town, other) fails e and e.message.contains("already the same as live")
+    type_total(town, other, 1_059)
+    make_live(town, other)
   })
 }
 
