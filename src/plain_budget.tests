@@ -4,6 +4,7 @@
 import calls { Edit, Seen }
 import tasks
 import server/scenarios { Call, TestClient, kill, set_disk_fault, start, wait }
+import ../share/board { Board }
 import ../share/funding { Amount }
 import ../share/leftover
 import ../share/steps { Step }
@@ -60,17 +61,48 @@ fn Request.status(self) -> Status { @history.last() else :draft }
 // Each step's department and level.
 type Ranking = List<(Who, Int)>
 
-fn ranking_of(order: Order) -> Ranking {
+fn ranking_of(order: [Who]) -> Ranking {
   List.filled_by(order.size, i => (order[i], Int(order[..i].count(it => it == order[i]))))
 }
 
+// Where the steps were when a ladder last left, and whose were out then.
+data Former { steps: Ranking = [], out: List<Who> = [] }
+
 // A scenario. `number` tells it from an earlier one of the same name.
-data Tried { ranking: Ranking, total: Int, number: Int = 0 }
+data Tried { ranking: Ranking, total: Int, former: Former, number: Int = 0 }
+
+fn Tried.is_out(self, who: Who) -> Bool { @former.out.has(who) and not @ranking.has((who, 0)) }
+
+// Each step that's out goes behind as many as were ahead of it and are still there.
+fn Tried.with_kept_places(self) -> Ranking {
+  var steps = copy @ranking
+  for place, step in @former.steps {
+    if @is_out(step.0) {
+      steps.insert(@former.steps[..place].count(it => steps.has(it)), step)
+    }
+  }
+
+  steps
+}
+
+fn Tried.after_leaving(self, who: Who) -> Tried {
+  if not @ranking.has((who, 0)) { return copy self }
+  former = Former {
+    steps: @with_kept_places(),
+    out: Who.all.filter(it => it == who or @is_out(it)),
+  }
+
+  Tried { ..self, ranking: @ranking.filter(step => step.0 != who), former }
+}
+
+// A screen isn't out of date just because kept places have changed.
+fn Tried.looks_like(self, other: Tried) -> Bool { Tried { ..self, former: other.former } == other }
 
 data Model {
   requests: List<Request> = [Request {}, Request {}],
   ranking: Ranking = [],
   total: Int = 1_000,
+  former: Former = Former {},
   adoption: Int? = none,  // which one is in force
   adoptions: Int = 0,
   scenarios: List<Tried?> = [none, none, none],
@@ -80,7 +112,7 @@ data Model {
 fn Model.of(self, who: Who) -> Request { @requests[Int(who)] }
 
 fn Model.tried(self, slot: Slot) -> Tried? { @scenarios[Int(slot)] }
-fn Model.live(self) -> Tried { Tried { ranking: @ranking, total: @total } }
+fn Model.live(self) -> Tried { Tried { ranking: @ranking, total: @total, former: @former } }
 
 // Returns none if the move is refused. `seen` is what its screen showed.
 fn Model.after(self, move: Move, seen: Model) -> Model? {
@@ -115,7 +147,7 @@ fn Model.after(self, move: Move, seen: Model) -> Model? {
         :set_total(total) => next.scenarios[Int(slot)] = Tried { ..was, total }
         :delete => next.scenarios[Int(slot)] = none
         :publish => {
-          (next.ranking, next.total) = (was.ranking, was.total)
+          (next.ranking, next.total, next.former) = (was.ranking, was.total, was.former)
           next.scenarios[Int(Slot.replaced)] = @live()
         }
       }
@@ -141,9 +173,10 @@ fn Model.change(edit self, who: Who, status: Status) {
   edit request = @requests[Int(who)]
   if request.status() != status { request.history.push(status) }
   request.changes += 1
-  @ranking.retain(((other, _)) => other != who)
+  live = @live().after_leaving(who)
+  (@ranking, @former) = (live.ranking, live.former)
   for edit slot in @scenarios {
-    if edit slot is some(tried) { tried.ranking.retain(((other, _)) => other != who) }
+    if edit slot is some(tried) { tried = tried.after_leaving(who) }
   }
 }
 
@@ -164,7 +197,10 @@ fn Model.allows(self, move: Move) -> Bool {
     :in_scenario(slot, :use_whats_left) =>
       slot != :replaced and @tried(slot) is some(it) and @using_whats_left(it) != it.ranking
     :in_scenario(slot, :set_total(_)) => slot != :replaced
-    :in_scenario(_, :delete | :publish) => true
+    :in_scenario(_, :delete) => true
+    :in_scenario(slot, :publish) => @tried(slot) is some(it)
+      and (it.total, it.ranking, it.with_kept_places())
+        != (@total, @ranking, @live().with_kept_places())
   }
 }
 
@@ -189,9 +225,10 @@ fn Model.is_as_seen(self, move: Move, seen: Model) -> Bool {
       (some(now), some(was)) = (@tried(slot), seen.tried(slot)) else return false
       match change {
         :set_total(_) => now.number == was.number and now.total == was.total
-        :delete => now == was
-        :rank(_) | :use_whats_left => now == was and @accepted() == seen.accepted()
-        :publish => now == was and @accepted() == seen.accepted() and @live() == seen.live()
+        :delete => now.looks_like(was)
+        :rank(_) | :use_whats_left => now.looks_like(was) and @accepted() == seen.accepted()
+        :publish =>
+          now.looks_like(was) and @accepted() == seen.accepted() and @live().looks_like(seen.live())
       }
     }
   }
@@ -216,6 +253,7 @@ data Compared {
   name: Text,
   total: Int,
   ranking: Ranking,
+  with_kept_places: Ranking,
   funded: List<Int>,
   gains: Ranking,
   losses: Ranking,
@@ -224,6 +262,7 @@ data Compared {
 data Screens {
   told: List<Told>,
   lines: List<(Who, Int, Bool)>,
+  with_kept_places: Ranking,
   total: Int,
   is_adopted: Bool,
   compared: List<Compared>,
@@ -246,6 +285,7 @@ fn Model.compared(self, slot: Slot) -> Compared? {
     name: slot.title,
     total: tried.total,
     ranking: tried.ranking,
+    with_kept_places: tried.with_kept_places(),
     funded: Who.all
       .filter(who => @of(who).status() is :accepted)
       .map(who => @cost(funded.filter(step => step.0 == who))),
@@ -272,7 +312,14 @@ fn Model.screens(self) -> Screens {
   }
 
   compared = Slot.all.filter_map(slot => @compared(slot))
-  Screens { told, lines, total: @total, is_adopted: @adoption is not none, compared }
+  Screens {
+    told,
+    lines,
+    with_kept_places: @live().with_kept_places(),
+    total: @total,
+    is_adopted: @adoption is not none,
+    compared,
+  }
 }
 
 // ## The server
@@ -371,6 +418,14 @@ fn shifted(steps: [ShiftedStep]) -> Ranking {
   steps.map(step => (who_is(step.department), Int(step.rung.level)))
 }
 
+fn steps_in(town: Town, turns: [Text]) -> Ranking {
+  ranking_of(turns.map(id => if id == town.parks.department_id { Who.parks } else { Who.roads }))
+}
+
+fn kept_places_in(town: Town, board: Board) -> Ranking {
+  steps_in(town, board.lineup.fitted_to(board.turns).turns)
+}
+
 fn screens_of(town: Town) -> Screens {
   everyone = town.director.send(Server.overview.one(town.budget_id))
   told = Who.all.map(who => {
@@ -386,18 +441,16 @@ fn screens_of(town: Town) -> Screens {
     }
   })
 
-  lines = town.board().lines().map(line => {
+  board = town.board()
+  lines = board.lines().map(line => {
     (who_is(line.department), Int(line.step.amount), line.is_funded)
   })
 
   compared = compare(town).scenarios.map(it => Compared {
     name: it.scenario.details.name,
     total: it.funding.total,
-    ranking: ranking_of(Order(it.scenario.turns.map(id => if id == town.parks.department_id {
-      Who.parks
-    } else {
-      Who.roads
-    }))),
+    ranking: steps_in(town, it.scenario.turns),
+    with_kept_places: kept_places_in(town, board_in(town, it.scenario.id)),
     funded: it.funding.by_department,
     gains: shifted(it.shift.gains),
     losses: shifted(it.shift.losses),
@@ -406,6 +459,7 @@ fn screens_of(town: Town) -> Screens {
   Screens {
     told,
     lines,
+    with_kept_places: kept_places_in(town, board),
     total: everyone.budget.terms.total,
     is_adopted: everyone.budget.adopted_at is not none,
     compared,
@@ -456,6 +510,7 @@ const later: List<Move> = [
   :accept(:roads),
   :rank([:parks, :roads, :parks, :roads]),  // What's left would pay for the second step of Parks.
   :start(:growth, none),
+  :in_scenario(:growth, :set_total(6)),
   :adopt,
 ]
 
@@ -482,6 +537,34 @@ test "whatever people do at once, the server agrees with the model" (stage: Stag
   })
 }
 
+// Drawn rounds seldom publish a scenario that has live's total and ranking. These moves give it
+// those at the end, so that only the kept places can differ.
+type Detour = List<Turn> where 3 <= it.size <= 6
+type Turn = rank_live(Bool) | rank_growth(Bool) | send_round(Who) | send_back(Who) | publish
+
+test "a scenario is published only if something in it differs from live" (detour: Detour) {
+  set_time_limit(5m)
+  play(() => {
+    var (town, model) = town_at(4)
+    orders: List<Order> = [[:parks, :roads, :parks], [:roads, :parks, :parks]]
+    publishing = Move.in_scenario(:growth, :publish)
+    for turn in detour {
+      moves: List<Move> = match turn {
+        :rank_live(which) => [:rank(orders[if which { 1 } else { 0 }])]
+        :rank_growth(which) => [:in_scenario(:growth, :rank(orders[if which { 1 } else { 0 }]))]
+        :send_round(who) => [:send_back(who), :hand_in(who), :accept(who)]
+        :send_back(who) => [:send_back(who)]
+        :publish => [publishing]
+      }
+
+      for move in moves { play_round(town, edit model, [move]) }
+    }
+
+    as_live = Move.in_scenario(:growth, :rank(Order(model.ranking.map(step => step.0))))
+    for move in [as_live, publishing, publishing] { play_round(town, edit model, [move]) }
+  })
+}
+
 // Each pair conflicts, though either would be accepted alone at that stage.
 const conflicts: List<(Stage, Move, Move)> = [
   (0, :hand_in(:roads), :adopt),
@@ -499,7 +582,7 @@ const conflicts: List<(Stage, Move, Move)> = [
   (3, :adopt, :rank([:roads])),
   (3, :adopt, :set_total(9)),
   (3, :send_back(:roads), :write(:roads, [1])),
-  (5, :reopen, :reopen),
+  (6, :reopen, :reopen),
   (0, :start(:growth, none), :start(:growth, :cut)),
   (0, :start(:growth, :cut), :in_scenario(:cut, :delete)),
   (0, :in_scenario(:cut, :rank([:parks])), :write(:parks, [1])),
@@ -509,6 +592,7 @@ const conflicts: List<(Stage, Move, Move)> = [
   (0, :in_scenario(:cut, :publish), :rank([:parks])),
   (0, :in_scenario(:cut, :publish), :set_total(9)),
   (0, :in_scenario(:cut, :publish), :write(:parks, [1])),
+  (0, :in_scenario(:cut, :publish), :in_scenario(:cut, :publish)),
   (1, :in_scenario(:cut, :publish), :accept(:roads)),
   (3, :in_scenario(:cut, :publish), :adopt),
   (3, :use_whats_left, :use_whats_left),
@@ -518,7 +602,7 @@ const conflicts: List<(Stage, Move, Move)> = [
   (3, :use_whats_left, :adopt),
   (3, :use_whats_left, :in_scenario(:cut, :publish)),
   (4, :in_scenario(:growth, :use_whats_left), :in_scenario(:growth, :set_total(9))),
-  (4, :in_scenario(:growth, :use_whats_left), :in_scenario(:growth, :publish)),
+  (5, :in_scenario(:growth, :use_whats_left), :in_scenario(:growth, :publish)),
   (4, :in_scenario(:growth, :use_whats_left), :write(:parks, [3, 3])),
 ]
 

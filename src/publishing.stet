@@ -50,6 +50,11 @@ export mutation publish(staff: Staff, edit db: State, seen: Seen<Proposal>) {
       and db.scenarios.differs_only_at((old db).scenarios, (budget_id, replaced_id))
   }
 
+  // So publishing it again finds it live already, and that leaves "Before publishing" alone.
+  claim if (old db).scenarios.row(seen.value.id.key())?.plan == (old db).live_plan(budget_id) {
+    fails and identical(db, old db)
+  }
+
   (user, id) = (User.of_staff(staff), seen.value.id)
   (budget, saved) = (access.open_budget(db, user, id.budget_id), scenario.find(db, id))
   seen.check_unchanged(

@@ -298,12 +298,13 @@ fn is_leaving(before: State, after: State, budget_id: Str, was: Scenario, now: S
   })
 }
 
-// Says that live is now all of one scenario, and that all of what it was is kept.
+// Says that live has changed to all of one scenario, and that all of what it was is kept.
 fn is_publishing(before: State, after: State, budget_id: Str) -> Bool {
   kept = after.scenarios.get((budget_id, replaced_id)) else return false
-  live = after.live_plan(budget_id)
+  live = after.live_plan(budget_id) else return false
   kept.name == replaced_name
     and kept.plan == before.live_plan(budget_id)
+    and not live.is_same_as(kept.plan)
     and before.scenarios.all().under(budget_id).values().any(scenario => scenario.plan == live)
 }
 

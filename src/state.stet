@@ -96,6 +96,18 @@ pub EventIndexes is store.Indexes<(Text, Text, Text), Private<Event>> {
 // A total, and the ranking that it funds. The budget's own is called live.
 pub data Plan { total: Total, turns: List<Text>, lineup: Lineup }
 
+// Says that these have the same total, ranking and kept places. A lineup is saved as it was when a
+// ladder last left, so two that differ may still keep the same places, or none.
+pub fn Plan.is_same_as(self, other: Plan) -> Bool {
+  // The rules and the code both call this, so only these claims would notice a mistake in it.
+  claim if self == other { result }
+  claim if result { @total == other.total and @turns == other.turns }
+
+  @total == other.total
+    and @turns == other.turns
+    and @lineup.fitted_to(@turns).turns == other.lineup.fitted_to(other.turns).turns
+}
+
 // Another plan for a budget, which only directors see. Its amounts are those of the ladders.
 pub data Scenario { name: Name, plan: Plan }
 

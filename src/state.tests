@@ -548,6 +548,16 @@ test "what publishing replaced is kept as it was" {
   expect broken == rule
 }
 
+test "what publishing replaced isn't given up for a copy of what's still live" {
+  var before = with_scenario()
+  publish_cut(edit before)
+
+  // A rule about kept places would refuse this first, so it's put straight to this one.
+  var after = copy before
+  publish_cut(edit after)
+  expect not rules.replaced_plans_stay(before, after)
+}
+
 test "a budget has ten scenarios at most" {
   var before = sample_state()
   for i in 0..9 { copy_live(edit before, Name("{i}")) }
