@@ -44,6 +44,7 @@ Scenarios, where "live" is the budget's own total, ranking and kept places:
 - A ladder that's changed or returned leaves every scenario at once, and each keeps its own places for it.
 - Publishing funds exactly the steps that the director was shown. It replaces the live total, ranking and kept places all at once, and keeps what they were as "Before publishing".
 - "Before publishing" only changes when a ladder leaves it, or the next publishing replaces it.
+- Publishing the same scenario again, with nothing changed between, never alters "Before publishing". Publishing "Before publishing" itself swaps it with live, so it's then a different scenario, and publishing it again swaps them back.
 - A budget has at most ten scenarios besides that one, and they go when it's deleted.
 
 ## Other rules
@@ -82,5 +83,6 @@ Scenarios, where "live" is the budget's own total, ranking and kept places:
 - "Before publishing" can be compared, copied, deleted and published. Other totals can be tried on its page, but not kept. It offers no ladder its places back, though a copy of it does.
 - The comparison has live and then the scenarios by name, and a row for each department with an accepted ladder. Its spreadsheet has a column for each difference. A step that isn't ranked counts as unfunded, and a lost minimum is marked.
 - Publishing is refused while the budget is adopted, or if the scenario's name, either total, either ranking or the accepted ladders aren't as they were shown. So a move that has been undone doesn't stop it, and nor does a new name or due date for the budget, which are kept.
-- A published scenario stays, and later changes to it or to live don't reach the other. Publishing one that's the same as live still replaces "Before publishing".
+- A published scenario stays, and later changes to it or to live don't reach the other.
+- Publishing is refused when live already has the scenario's total, ranking and kept places, and the director is told that it's already the same as live, even if their view is also out of date. The kept places that count are those of the ladders that are out now, as they'd be put back now.
 - Scenarios and publishing send no mail.

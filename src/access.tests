@@ -18,7 +18,7 @@ import ./publishing
 import ./ranking
 import ./reviews
 import ./scenario { ScenarioDetails, city_with_cut, look_in, rank_in, type_total }
-import ./state { LadderId, ScenarioId }
+import ./state { LadderId, ScenarioId, replaced_id }
 import ./town {
   Town, accepted_town, approve, new_town, parks_steps, ranked_town, reject, seen_by, steps_of,
   submit,
@@ -325,9 +325,13 @@ fn go_through_a_year(director: TestClient, head: TestClient, department_id: Text
 // This leaves live as it was.
 fn try_a_scenario(director: TestClient, budget_id: Text) {
   id = director.send(Server.scenario.add(budget_id, "Cut", none))
-  proposal = director.send(Server.publishing.preview(id)).proposal
-  director.send(Server.publishing.publish(Seen.of(proposal)))
-  director.send(Server.scenario.arrange(id, Seen.of(proposal.scenario), []))
+  basis = director.send(Server.scenario.one(id)).board.basis()
+  director.send(Server.scenario.arrange(id, Seen.of(basis), []))
+  for published in [id, ScenarioId { budget_id, scenario_id: replaced_id }] {
+    proposal = director.send(Server.publishing.preview(published)).proposal
+    director.send(Server.publishing.publish(Seen.of(proposal)))
+  }
+
   spare = director.send(Server.scenario.add(budget_id, "Spare", id.scenario_id))
   var shown = director.send(Server.scenario.one(spare)).scenario
   typed = Edit.of(shown.details, ScenarioDetails { ..shown.details, total: 450 })

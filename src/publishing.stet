@@ -57,12 +57,19 @@ export mutation publish(staff: Staff, edit db: State, seen: Seen<Proposal>) {
 
   (user, id) = (User.of_staff(staff), seen.value.id)
   (budget, saved) = (access.open_budget(db, user, id.budget_id), scenario.find(db, id))
+  replaced = Scenario { name: replaced_name, plan: db.live_plan(id.budget_id) else never }
+
+  // This comes first, since a director whom another has beaten to it has nothing to look at again.
+  if saved.plan.is_same_as(replaced.plan) {
+    fail calls.invalid("This scenario is already the same as live, so nothing was published.")
+      .with_code("already_live")
+  }
+
   seen.check_unchanged(
     Proposal(id, saved, ranking.board_of(db, user, id.budget_id)),
     message: "The scenario, the live budget or a ladder has just changed, so nothing was published. Look again.",
   )
 
-  replaced = Scenario { name: replaced_name, plan: db.live_plan(id.budget_id) else never }
   Plan { total, turns, lineup } = saved.plan
 
   // No saved ranking fails these, but the rules are proved for any rows at all.

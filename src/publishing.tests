@@ -5,7 +5,7 @@ import server/scenarios { becomes_true, checkpoint, wait }
 import ./adoption
 import ./budgets
 import ./city { City, first_ranking, offers, stranded_city }
-import ./comparison { scenario_names, shift_in }
+import ./comparison { compare, scenario_names, shift_in }
 import ./departments { add_department }
 import ./main { play }
 import ./people { id_of, invited }
@@ -89,6 +89,7 @@ test "the name for what was live is reserved, and it doesn't count toward the te
     _ = copy_of(town, cut, "Deep cut")
     for i in 0..8 { _ = copy_of(town, none, Name("Option {i}")) }
     expect copy_of(town, none, "Ninth") fails e and e.message.contains("ten scenarios at most")
+    type_total(town, cut, 900)
     make_live(town, cut)
     expect scenario_names(town).size == 11 and town.ranked_titles() == cut_ranking
   })
@@ -185,10 +186,32 @@ test "publishing is saved whole or not at all, even if the server crashes" {
   })
 }
 
+test "a scenario that has come to match live is refused, unless it keeps other places" {
+  parks_is_out = each(false, true)
+  play(() => {
+    (city, cut) = city_with_cut()
+    town = city.town
+    type_total(town, cut, 1_000)
+    if parks_is_out { reject(town.director, city.parks.id) }
+    city.rank("rlrl")
+    rank_in(city, cut, "rlrl")
+    if parks_is_out {
+      make_live(town, cut)
+      expect town.board() == board_in(town, cut)
+    }
+
+    shown = compare(town)
+    expect make_live(town, cut) fails e and e.code == "already_live"
+    expect compare(town) == shown
+  })
+}
+
 test "a budget with no ladders can still be deleted once a scenario has been published" {
   play(() => {
     town = new_town()
-    make_live(town, copy_of(town, none, "Cut"))
+    cut = copy_of(town, none, "Cut")
+    type_total(town, cut, 950)
+    make_live(town, cut)
     town.director.send(Server.budgets.delete(Seen.of(town.director.send(Server.budgets.list())[0])))
     expect board_in(town, replaced_in(town)) fails e and e.message == "There's no such scenario."
   })

@@ -22,7 +22,7 @@ pub view PublishButton(id: ScenarioId, currency: Str, is_disabled: Bool) {
   fn publish(preview: Preview) {
     // allow(unchecked-edit): no refresh changes a preview, so it's just what they've read.
     await Server.publishing.publish(Seen.of(preview.proposal)) catch error {
-      if error.code == "changed_elsewhere" { await look() }
+      if error.code is some("changed_elsewhere" | "already_live") { await look() }
       fail error
     }
 
