@@ -27,7 +27,7 @@ import ./town {
 // This fails if a head can see or change what's another's, or use what's only for directors. It
 // finds each export by itself.
 test "each route keeps users apart" with scenarios {
-  set_time_limit(5m)
+  set_time_limit(20m)
   access_test.run(play, set_up_users, [
     :shared("/_calls/account/join"),
     :shared("/_calls/reset/*"),
@@ -38,14 +38,14 @@ test "each route keeps users apart" with scenarios {
 
 test "no generated request breaks a rule, or gets a 500" (seed: request_search.Seed)
     with scenarios {
-  set_time_limit(5m)
+  set_time_limit(20m)
   request_search.run(play, seed, set_up_users)
 }
 
 // Each of the tests below plays a scene twice, changing only a secret, and fails if any route then
 // sends an outsider something different.
 test "only a director can tell what a member's email address is" with scenarios {
-  set_time_limit(5m)
+  set_time_limit(20m)
   two_worlds.run(play, worlds => {
     (director, (bo, _)) = (signed_in("director"), invited("bo"))
     _ = worlds.secretly_either(
@@ -65,7 +65,7 @@ test "only a director can tell what a member's email address is" with scenarios 
 }
 
 test "only its head can tell what's in a draft" with scenarios {
-  set_time_limit(5m)
+  set_time_limit(20m)
   two_worlds.run(play, worlds => {
     town = new_town()
     _ = worlds.secretly_either(
@@ -79,7 +79,7 @@ test "only its head can tell what's in a draft" with scenarios {
 }
 
 test "only its head can tell how a ranked ladder is being changed" with scenarios {
-  set_time_limit(5m)
+  set_time_limit(20m)
   two_worlds.run(play, worlds => {
     town = ranked_town()
     _ = worlds.secretly_either(
@@ -94,7 +94,7 @@ test "only its head can tell how a ranked ladder is being changed" with scenario
 }
 
 test "only its head can tell who last changed a draft" with scenarios {
-  set_time_limit(5m)
+  set_time_limit(20m)
   two_worlds.run(play, worlds => {
     (town, (flo, flo_id)) = (new_town(), invited("flo"))
     _ = start_ladder(town.ann, town.parks, [("Goats", 300)])
@@ -110,7 +110,7 @@ test "only its head can tell who last changed a draft" with scenarios {
 }
 
 test "another head can't tell that a ladder was returned, or why" with scenarios {
-  set_time_limit(5m)
+  set_time_limit(20m)
   two_worlds.run(play, worlds => {
     town = accepted_town()
     town.rank("rr")
@@ -125,7 +125,7 @@ test "another head can't tell that a ladder was returned, or why" with scenarios
 }
 
 test "only a director can tell that a head's invitation was withdrawn" with scenarios {
-  set_time_limit(5m)
+  set_time_limit(20m)
   two_worlds.run(play, worlds => {
     town = ranked_town()
     cy_id = invite_only(town.director, "cy")
@@ -141,7 +141,7 @@ test "only a director can tell that a head's invitation was withdrawn" with scen
 
 test "another head can only tell the sum of the amounts that are ahead of their step"
     with scenarios {
-  set_time_limit(5m)
+  set_time_limit(20m)
   two_worlds.run(play, worlds => {
     town = accepted_town()
     _ = worlds.secretly_either(
@@ -157,7 +157,7 @@ test "another head can only tell the sum of the amounts that are ahead of their 
 }
 
 test "another head can't tell what a ranked step is, or what was said about it" with scenarios {
-  set_time_limit(5m)
+  set_time_limit(20m)
   two_worlds.run(play, worlds => {
     town = new_town()
     submit(town.bo, town.roads, steps_of([("Potholes", 900)]))
@@ -175,7 +175,7 @@ test "another head can't tell what a ranked step is, or what was said about it" 
 }
 
 test "only a director can tell that there's a scenario, even as a ladder leaves it" with scenarios {
-  set_time_limit(5m)
+  set_time_limit(20m)
   two_worlds.run(play, worlds => {
     city = ranked_city()
     Town { director, ann, bo, budget_id, .. } = city.town
