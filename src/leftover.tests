@@ -18,7 +18,7 @@ const button = "Use what's left"
 const first_ranking = "Mowing Potholes Weekdays Paving Pool Saturdays Sundays"
 
 // What the page says that the button would fund, or none if there's no button.
-fn offered(tab: BrowserTab) -> Text? {
+pub fn offered(tab: BrowserTab) -> Text? {
   said = tab.texts(css(".leftover > span"))
   expect said.size == tab.count(css("button", text: button))
   said.first().map(text => text.replace("Enough is left to fund ", "").replace(".", ""))

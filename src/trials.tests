@@ -1,0 +1,73 @@
+// What a page shows as its line is slid to other totals, and the real total changes under it.
+import test_tabs { BrowserTab, css }
+import server/scenarios { wait }
+import ../share/funding { Total }
+import ./city { stranded_city }
+import ./leftover { offered }
+import ./main { play }
+import ./people { invited }
+import ./scenario { copy_of, open_scenario, type_total }
+import ./state { ScenarioId }
+import ./town { Town, figures }
+
+with scenarios, test_tabs
+
+// Dee has the page open, for live or for a scenario. Eve is the director of `town`.
+data Desk { tab: BrowserTab, town: Town, scenario: ScenarioId? }
+
+fn open_desk(is_scenario: Bool) -> Desk {
+  dees = stranded_city().town
+  town = Town { ..dees, director: invited("eve", :director).0 }
+  if not is_scenario {
+    return Desk { tab: dees.director.open_tab("/"), town, scenario: none }
+  }
+
+  cut = copy_of(dees, none, "Cut")
+  Desk { tab: open_scenario(dees, cut), town, scenario: cut }
+}
+
+fn Desk.slide(self, total: Total) { @tab.type("Try another total", "{total}") }
+
+// Eve does this, and it has reached Dee's page when this returns.
+fn Desk.set_total(self, total: Total) {
+  if @scenario is some(id) { type_total(@town, id, total) } else { @town.set_total(total) }
+  wait(5s)
+}
+
+// What the page says that Dee is trying. She can only adopt or publish if there's nothing.
+fn Desk.trial(self) -> Text? {
+  said = @tab.texts(css(".trial strong"))
+  expect @tab.is_enabled(if @scenario is none { "Adopt" } else { "Publish" }) == said.is_empty()
+  expect @tab.is_visible("Make it the total") != said.is_empty()
+  said.first().map(text => copy text)
+}
+
+test "a line that's slid back follows the real total, and one that's left elsewhere doesn't" {
+  set_time_limit(2m)
+  is_scenario = each(false, true)
+  play(() => {
+    desk = open_desk(is_scenario)
+    desk.slide(900)
+    desk.slide(1_060)
+    desk.set_total(1_110)
+    expect figures(desk.tab)[..3] == ["$1,110", "$900", "$210"] and desk.trial() is none
+    expect offered(desk.tab) == "3 steps for $210"
+
+    desk.set_total(1_060)
+    desk.slide(900)
+    desk.set_total(1_110)
+    expect desk.trial() == "You're trying $900 in place of $1,110."
+  })
+}
+
+test "a trial is over once the real total has met it" {
+  set_time_limit(2m)
+  is_scenario = each(false, true)
+  play(() => {
+    desk = open_desk(is_scenario)
+    desk.slide(1_110)
+    desk.set_total(1_110)
+    desk.set_total(950)
+    expect figures(desk.tab)[..3] == ["$950", "$900", "$50"] and desk.trial() is none
+  })
+}
