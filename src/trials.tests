@@ -71,3 +71,41 @@ test "a trial is over once the real total has met it" {
     expect figures(desk.tab)[..3] == ["$950", "$900", "$50"] and desk.trial() is none
   })
 }
+
+type Move = slide(Choice) | set_total(Choice)
+type Moves = List<Move> where 8 <= it.size <= 12
+
+// There are few totals, so that the line and the real total often meet.
+table Choice | total: Total | shown: Str {
+  lower      | 900          | "$900"
+  first      | 1_060        | "$1,060"
+  higher     | 1_110        | "$1,110"
+}
+
+test "however the line and the total move, a trial lasts just until they meet" (
+  is_scenario: Bool,
+  moves: Moves,
+) {
+  set_time_limit(5m)
+  play(() => {
+    desk = open_desk(is_scenario)
+    var real = Choice.first, line = Choice.first
+    for move in moves {
+      match move {
+        :slide(choice) => {
+          desk.slide(choice.total)
+          line = choice
+        }
+        :set_total(choice) => {
+          desk.set_total(choice.total)
+          if line == real { line = choice }
+          real = choice
+        }
+      }
+
+      trying: Text = "You're trying {line.shown} in place of {real.shown}."
+      expect figures(desk.tab)[0] == line.shown
+      expect desk.trial() == if line == real { none } else { some(trying) }
+    }
+  })
+}
