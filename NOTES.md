@@ -69,7 +69,8 @@ Scenarios, where "live" is the budget's own total, ranking and kept places:
 - A ladder that has left is offered its places while none of its steps is ranked, so Undo brings the offer back. They're forgotten if it's in the ranking when any ladder next leaves. Taking steps out by hand saves no places for them.
 - "Use what's left" goes down the unfunded steps in ranked order, and picks each that costs no more than is still left, even if another choice would spend more. Once it has passed over a step, it passes over that department's later ones too, since they can't be funded without it. Steps that wait to be ranked aren't considered.
 - The picked steps move to just behind the last funded one, or to the top if there's none, and those passed over follow. Both keep their order. That's one move like any other, in the one ranking where it's pressed: it has Undo, is refused on a stale view, sends no mail and never happens by itself.
-- It's offered wherever a director can move steps, unless it would pick nothing or another total is being tried. A line that's been slid back to the real total isn't trying another.
+- It's offered wherever a director can move steps, unless it would pick nothing or another total is being tried.
+- A trial of another total is over once it equals the real one, whether the line or the total moved, and it doesn't come back by itself. A trial of any other amount carries on when the total changes.
 - Heads see their steps' places and funding as the live ranking stands, even while a director is working on it.
 - What would reach a head's next step counts every unfunded step ahead of it, less what's left over. No amount is given for a step that isn't ranked.
 - A budget can be adopted while some department has no minimum funded, which the ranking warns of.

@@ -33,6 +33,13 @@ pub view RankingEditor(
 ) {
   live shown = with_trial(board, @trial_total)
 
+  // A trial that had met the real total would otherwise come back when that next changed.
+  task end_trial {
+    run while @trial_total == board.total
+
+    @trial_total = none
+  }
+
   action save(seen: Basis, turns: List<Text>) {
     overlap if running
 
