@@ -1,9 +1,10 @@
 import test_tabs { css }
 import server/scenarios
+import ./city { stranded_city }
 import ./departments { DepartmentDetails, add_department }
 import ./main { play }
-import ./people { id_of }
-import ./town { figures, ranked_town, steps_of, submit, write }
+import ./people { id_of, invited }
+import ./town { address_of, figures, ranked_town, steps_of, submit, write }
 
 test "a director sees where each department stands, but no draft's figures"
     with scenarios, test_tabs {
@@ -33,5 +34,34 @@ test "a director sees where each department stands, but no draft's figures"
     tab.click("Library")
     tab.click("Accept")
     expect tab.count(css("nav .badge")) == 0
+  })
+}
+
+test "a director's own draft has no figures either, until she hands it in"
+    with scenarios, test_tabs {
+  set_time_limit(2m)
+  play(() => {
+    (town, (eve, eve_id)) = (stranded_city().town, invited("eve", :director))
+    finance = LadderId {
+      budget_id: town.budget_id,
+      department_id: add_department(town.director, "Finance", eve_id),
+    }
+
+    steps = steps_of([("Payroll", 500), ("Audit", 70)])
+    write(eve, finance, steps)
+    tabs = [town.director, eve].map(it => it.open_tab("/budgets/{town.budget_id}/ladders"))
+    for tab in tabs {
+      expect figures(tab) == ["0", "$900", "$1,360", "$1,060"]
+      expect tab.texts(css("td"))[..6].join(" | ") == "Finance | Draft | eve | – | – | –"
+    }
+
+    own_page = eve.open_tab(address_of(finance))
+    for shown in ["Payroll", "$500", "Audit", "$570"] { expect own_page.screen().contains(shown) }
+
+    submit(eve, finance, steps)
+    for tab in tabs {
+      tab.reload()
+      expect figures(tab) == ["1", "$1,400", "$1,930", "$1,060"]
+    }
   })
 }
