@@ -6,6 +6,7 @@ import ./access
 import ./budgets { ShownBudget }
 import ./ladders
 import ./ranking
+import ./roles { is_director }
 import ./state { LadderId, State, Status }
 
 // A draft has no figures, and only an accepted ladder has `funded`.
@@ -22,6 +23,16 @@ pub data Standing {
 
 pub Standing is fields.Fields
 
+// Says that this asks for just what's saved, unless that's a draft. It doesn't matter who is
+// looking.
+spec fn Standing.is_as_saved(self, db: State, budget_id: Str) -> Bool {
+  match db.saved_ladder(budget_id, @id.department_id) {
+    some(saved) if saved.status != :draft =>
+      @minimum == Int(saved.steps[0].amount) and @asked == cost(saved.steps)
+    else => @minimum is none and @asked is none and @funded is none
+  }
+}
+
 pub data Overview { budget: ShownBudget, standings: List<Standing> }
 
 export query one(staff: Staff, db: State, budget_id: Text) -> Overview {
@@ -33,6 +44,10 @@ export query one(staff: Staff, db: State, budget_id: Text) -> Overview {
 }
 
 pub fn standings(db: State, user: User, budget_id: Str) -> List<Standing> {
+  claim if succeeds and is_director(user.role) {
+    every standing in result { standing.is_as_saved(db, budget_id) }
+  }
+
   funded_lines = ranking.board_of(db, user, budget_id).lines().filter(line => line.is_funded)
   var found = List<Standing>()
   for (department_id, _) in db.departments.all_by(it => it.name).to_list() {
