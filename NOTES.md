@@ -33,6 +33,7 @@ The ranking and the money:
 - What's funded never comes to more than the total available.
 - The amount that a head is told would reach their next step is enough, and nothing less is.
 - A head and a director are told the same about each step's funding.
+- Two directors who look at the same budget at the same moment, and aren't trying another total, see the same sums.
 - "Use what's left" keeps every funded step funded, in its place. No step enters or leaves the ranking, and the total doesn't change.
 - The steps that it funds are as many, and cost as much, as the page said. Straight afterward it has nothing to pick.
 - An adopted budget has no ladder awaiting a decision.
@@ -57,6 +58,7 @@ Scenarios, where "live" is the budget's own total, ranking and kept places:
 - Money is in whole units, up to a trillion. A budget's currency is chosen once, when it's opened.
 - A ladder has a minimum and up to 19 extras. Each amount is at least 1, and is what that step adds to those below it.
 - Changing a ladder makes it a draft, which has to be handed in again. Saving it unchanged does nothing.
+- On "Ladders", a draft has no amounts and counts toward no sum, even for its own head. They see it on the ladder's own page.
 - A department's ladders, even its drafts, pass to its next head.
 - A ladder's history is shown 50 events at a time, with the newest first.
 - In a history, each change or hand-in by an account that doesn't head the department now is marked "not the current head". That goes by account, since names may be shared.

@@ -1,7 +1,7 @@
 // Where every department stands in a budget, for directors.
 import fields
 import server/backend { Staff, User }
-import ../share/steps { cost }
+import ../share/steps { Step, cost }
 import ./access
 import ./budgets { ShownBudget }
 import ./ladders
@@ -28,7 +28,7 @@ pub Standing is fields.Fields
 spec fn Standing.is_as_saved(self, db: State, budget_id: Str) -> Bool {
   match db.saved_ladder(budget_id, @id.department_id) {
     some(saved) if saved.status != :draft =>
-      @minimum == Int(saved.steps[0].amount) and @asked == cost(saved.steps)
+      @minimum == Int(saved.steps[0].amount) and @asked == saved.steps.sum(step => Int(step.amount))
     else => @minimum is none and @asked is none and @funded is none
   }
 }
@@ -48,6 +48,12 @@ pub fn standings(db: State, user: User, budget_id: Str) -> List<Standing> {
     every standing in result { standing.is_as_saved(db, budget_id) }
   }
 
+  claim every id: Text {
+    if succeeds and db.departments.has(id) and db.ladders.has((budget_id, id)) {
+      any standing in result { standing.id.department_id == id }
+    }
+  }
+
   funded_lines = ranking.board_of(db, user, budget_id).lines().filter(line => line.is_funded)
   var found = List<Standing>()
   for (department_id, _) in db.departments.all_by(it => it.name).to_list() {
@@ -62,14 +68,16 @@ pub fn standings(db: State, user: User, budget_id: Str) -> List<Standing> {
 }
 
 fn Standing.new(ladder: ladders.ShownLadder, funded_count: Size) -> Standing {
+  // A director who heads a department is shown its draft, which the others can't count.
+  steps: List<Step> = if ladder.status == :draft { [] } else { ladder.steps }
   Standing {
     id: ladder.id,
     department: ladder.department,
     color: ladder.color,
     head_name: ladder.head_name,
     status: ladder.status,
-    minimum: ladder.steps.first().map(step => Int(step.amount)),
-    asked: if ladder.steps.is_empty() { none } else { cost(ladder.steps) },
-    funded: if ladder.status == :accepted { cost(ladder.steps[..funded_count]) } else { none },
+    minimum: steps.first().map(step => Int(step.amount)),
+    asked: if steps.is_empty() { none } else { cost(steps) },
+    funded: if ladder.status == :accepted { cost(steps[..funded_count]) } else { none },
   }
 }
