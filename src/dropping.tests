@@ -32,3 +32,42 @@ test "a step that's dropped just across the line stays, and the page says why" {
     expect listed(tab) == first_listing and not since.was_logged("/_calls/ranking/arrange")
   })
 }
+
+// The city's ranking. The first three are funded.
+const ranked: List<(Text, Text)> = [
+  ("Mowing", "Parks"), ("Potholes", "Roads"), ("Weekdays", "Library"), ("Paving", "Roads"),
+  ("Pool", "Parks"), ("Saturdays", "Library"), ("Sundays", "Library"),
+]
+
+test "wherever a step is dropped, what the page says about it is true" {
+  set_time_limit(5m)
+  from = each(0..ranked.size)
+  play(() => {
+    city = stranded_city()
+    tab = city.town.director.open_tab("/")
+    ((title, department), was_funded) = (ranked[from], from < 3)
+    funded_others = if was_funded { 2 } else { 3 }
+
+    // There's a gap on each side of the line, and both stand for the same place.
+    for gap in 0..=ranked.size {
+      is_above = gap <= funded_others
+      (to, index) = if is_above { (gap, gap) } else { (gap - 1, gap - 1 - funded_others) }
+      var keys = List<Str>()
+      if is_above != was_funded {
+        keys.push(if is_above { "left" } else { "right" })
+      }
+
+      keys += List.filled(3, "up"[..]) + List.filled(index, "down"[..])
+
+      since = checkpoint()
+      said = drop(tab, "{title} ({department})", keys)
+      passed = if to < from { ranked[to..from] } else { ranked[from + 1..to + 1] }
+      is_moved = passed.any(step => step.1 != department)
+      expect said.has(about_the_line) == (passed.is_empty() and is_above != was_funded)
+      expect said.has(about_the_ladder) == (not passed.is_empty() and not is_moved)
+      expect (listed(tab) != first_listing) == is_moved
+      expect since.was_logged("/_calls/ranking/arrange") == is_moved
+      city.rank("prlrpll")
+    }
+  })
+}
