@@ -42,7 +42,10 @@ pub view RankedList(
 
   fn move(line: Line, to: Size) {
     change = moving(board, line, to)
-    if change.turns == board.turns {
+    if to == line.place {
+      // A step only gets here by being dropped on the other side of the line.
+      toasts.show("The funding line falls where the money runs out.")
+    } else if change.turns == board.turns {
       toasts.show("A department's steps stay in the order of its ladder.", kind: :warning)
     } else {
       on.arrange(change)
