@@ -3,7 +3,7 @@ import test_tabs { BrowserTab, css }
 import server/scenarios { checkpoint }
 import ./city { stranded_city }
 import ./main { play }
-import ./ranking { listed }
+import ./ranking { choose, listed }
 
 with scenarios, test_tabs
 
@@ -30,6 +30,15 @@ test "a step that's dropped just across the line stays, and the page says why" {
     expect listed(tab) == first_listing
     expect drop(tab, "Sundays (Library)", ["up"]) == [about_the_ladder]
     expect listed(tab) == first_listing and not since.was_logged("/_calls/ranking/arrange")
+  })
+}
+
+test "a step that stays in its place isn't said to have moved too" {
+  play(() => {
+    tab = stranded_city().town.director.open_tab("/")
+    choose(tab, "Pool (Parks)", "Move to the top")
+    expect listed(tab) == "Mowing Pool Potholes Weekdays | Paving Saturdays Sundays"
+    expect not tab.screen().contains("moved too")
   })
 }
 
