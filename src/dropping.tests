@@ -17,7 +17,7 @@ fn drop(tab: BrowserTab, step: Str, keys: [Str]) -> List<Text> {
   tab.press_in("Move {step}", "space")
   for key in keys { tab.press(key) }
   tab.press("space")
-  tab.texts(css("[data-kind]")).map(toast => toast.replace(" Undo", "").replace(" ×", ""))
+  tab.texts(css("[data-kind]")).map(toast => "{toast.cut('.').0}.")  // less its buttons
 }
 
 test "a step that's dropped just across the line stays, and the page says why" {
@@ -76,6 +76,16 @@ test "wherever a step is dropped, what the page says about it is true" {
       expect said.has(about_the_ladder) == (not passed.is_empty() and not is_moved)
       expect (listed(tab) != first_listing) == is_moved
       expect since.was_logged("/_calls/ranking/arrange") == is_moved
+
+      pushed = city.town.board().lines().count(line => {
+        line.department == department
+          and line.step.title != title
+          and line.step.title != ranked[line.place].0
+      })
+
+      news: Text = "{pushed.with_noun("other step", "other steps")} of {department} moved too, to keep its ladder in order."
+      expect said.first_where(it => it.contains("moved too"))
+        == if pushed > 0 { some(news) } else { none }
       city.rank("prlrpll")
     }
   })
