@@ -6,7 +6,7 @@ import widgets/toasts
 import ../../share/board { Board, Line }
 import ../../share/leftover
 import ../../share/steps { level_name }
-import ../../share/turns { cut_at, moved, ranked_count }
+import ../../share/turns { cut_at, moved, places_of }
 import ./labels { DepartmentName, money }
 
 // A change that has `news` is announced, with a chance to undo it.
@@ -95,13 +95,15 @@ pub view RankedList(
 fn full_name(line: Line) -> Text { "{line.step.title} ({line.department})" }
 
 fn moving(board: Board, line: Line, to: Size) -> Rearrangement {
-  passed = board.turns[min(line.place, to)..max(line.place, to) + 1]
-  pushed = ranked_count(passed, line.rung.department_id) - 1
-  news = "{pushed.with_noun("other step", "other steps")} of {line.department} moved too, to keep its ladder in order."
-  Rearrangement {
-    turns: moved(board.turns, line.place, to),
-    news: if pushed > 0 { news } else { none },
+  (id, turns) = (line.rung.department_id, moved(board.turns, line.place, to))
+  (was, now) = (places_of(board.turns, id), places_of(turns, id))
+  var pushed = 0
+  for level, place in was {
+    if level != line.rung.level and now[level] != place { pushed += 1 }
   }
+
+  news = "{pushed.with_noun("other step", "other steps")} of {line.department} moved too, to keep its ladder in order."
+  Rearrangement { turns, news: if pushed > 0 { news } else { none } }
 }
 
 fn cutting(board: Board, line: Line) -> Rearrangement {
