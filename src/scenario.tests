@@ -175,6 +175,20 @@ test "a scenario can be renamed, but not as another is" {
   })
 }
 
+test "no scenario can be named as live is, though its name may start that way" {
+  play(() => {
+    (city, cut) = city_with_cut()
+    names: List<Name> = ["Live", " live ", "LIVE"]
+    for name in names {
+      expect copy_of(city.town, none, name) fails e and e.field == "name"
+      expect change(city.town, cut, it => { it.name = name }) fails e and e.field == "name"
+    }
+
+    expect look_in(city.town, copy_of(city.town, none, "Live plus 5%")).details.name
+      == "Live plus 5%"
+  })
+}
+
 test "a scenario can't rank a step too many, or one that isn't accepted" {
   play(() => {
     (city, cut) = city_with_cut()
