@@ -2,11 +2,12 @@
 import calls { Seen }
 import server/backend { Staff, User }
 import ../share/board { Basis, Board }
+import ../share/plan_names { replaced_name }
 import ./access
 import ./comparison { Shift }
 import ./ranking
 import ./scenario { board_for }
-import ./state { Budget, Plan, Scenario, ScenarioId, State, Terms, replaced_id, replaced_name }
+import ./state { Budget, Plan, Scenario, ScenarioId, State, Terms, replaced_id }
 
 // What a decision to publish rests on. It's refused if any of this has changed meanwhile.
 pub data Proposal { id: ScenarioId, name: Text, scenario: Basis, live: Basis }

@@ -1,10 +1,12 @@
 // The rules that every change to the saved data has to follow. `State.rules` runs them. Each looks
 // at the rows that differ between `before` and `after`.
+import unicode
 import server/private_rows { Private }
 import server/saved_state { Tx }
+import ../share/plan_names { live_name, replaced_name }
 import ../share/turns { ranked_count, without }
 import ./roles { is_director }
-import ./state { Ladder, Scenario, State, Status, most_scenarios, replaced_id, replaced_name }
+import ./state { Ladder, Scenario, State, Status, most_scenarios, replaced_id }
 
 pub fn names_are_own(before: State, after: State, tx: Tx) -> Bool {
   after.names.all_changes(before.names, (id, _, _) => id == tx.user_id or is_director(tx.role))
@@ -306,6 +308,17 @@ fn is_publishing(before: State, after: State, budget_id: Str) -> Bool {
     and kept.plan == before.live_plan(budget_id)
     and not live.is_same_as(kept.plan)
     and before.scenarios.all().under(budget_id).values().any(scenario => scenario.plan == live)
+}
+
+// An earlier release allowed "Live", so a scenario that has that name may keep it.
+pub fn scenarios_leave_reserved_names(before: State, after: State) -> Bool {
+  after.scenarios.all_changes(before.scenarios, ((_, scenario_id), old_row, new_row) => {
+    now = new_row else return true
+    key = unicode.name_key(now.name)
+    scenario_id == replaced_id
+      or (old_row is some(was) and unicode.name_key(was.name) == key)
+      or (key != unicode.name_key(live_name) and key != unicode.name_key(replaced_name))
+  })
 }
 
 pub fn scenarios_are_few(before: State, after: State) -> Bool {

@@ -5,12 +5,11 @@ import unicode
 import server/backend { Staff, Tx, User }
 import ../share/board { Basis, Board }
 import ../share/funding { Total }
+import ../share/plan_names { replaced_name }
 import ./access
 import ./budgets { ShownBudget }
 import ./ranking
-import ./state {
-  Name, Plan, Scenario, ScenarioId, State, most_scenarios, replaced_id, replaced_name,
-}
+import ./state { Name, Plan, Scenario, ScenarioId, State, most_scenarios, replaced_id }
 
 pub data ScenarioDetails { name: Name, total: Total }
 

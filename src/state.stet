@@ -148,9 +148,8 @@ pub type Scenarios = store.Table<(Text, Text), Scenario, store.InMemory, Scenari
 
 pub const most_scenarios = 10
 
-// Publishing keeps what was live as a scenario with this id and name.
+// Publishing keeps what was live as a scenario with this id.
 pub const replaced_id = "replaced"
-pub const replaced_name = "Before publishing"
 
 // A private row's owner is its department, so that it passes from one head to the next.
 pub type State {
@@ -498,6 +497,12 @@ pub State is saved_state.Stored {
       rules.replaced_plans_stay(before, after),
     )
     proved require replaced
+
+    named = tx.keeps_rule(
+      "no scenario is given one of the app's own names",
+      rules.scenarios_leave_reserved_names(before, after),
+    )
+    proved require named
 
     few = tx.keeps_rule(
       "a budget has ten scenarios at most",

@@ -1,6 +1,7 @@
 // These tests break each rule in `State.rules` on purpose. The mutations never do, so nothing else
 // would notice if a rule were weakened or removed.
 import ../share/funding { Amount }
+import ../share/plan_names { replaced_name }
 import ../share/steps { Step }
 
 // Ann heads Parks, and Bo heads Roads. Dee and Eve are directors.
@@ -556,6 +557,18 @@ test "what publishing replaced isn't given up for a copy of what's still live" {
   var after = copy before
   publish_cut(edit after)
   expect not rules.replaced_plans_stay(before, after)
+}
+
+test "no scenario is given one of the app's own names" {
+  rule = "no scenario is given one of the app's own names"
+  name: Name = each("Live", " LIVE", "before publishing")
+  var before = with_scenario()
+  expect broken_rule("dee", before, db => copy_live(edit db, name)) == rule
+  expect broken_rule("dee", before, db => _ = db.scenarios.update(cut, it => { it.name = name }))
+    == rule
+
+  _ = before.scenarios.update(cut, it => { it.name = name })
+  expect broken_rule("dee", before, db => change_cut(edit db, plan => { plan.total = 5 })) is none
 }
 
 test "a budget has ten scenarios at most" {

@@ -2,6 +2,7 @@
 import csv
 import fields
 import extra/data_table
+import ../../share/plan_names { live_name }
 import ../../src/comparison { Comparison, Funding }
 import ./labels { DepartmentName, money }
 import ./ranking_sheet
@@ -28,7 +29,7 @@ fn rows_of(page: Comparison) -> List<Row> {
 }
 
 pub view ComparisonTable(page: Comparison) {
-  live names: List<Text> = ["Live"] + page.scenarios.map(it => Text(it.scenario.details.name))
+  live names: List<Text> = [Text(live_name)] + page.scenarios.map(it => Text(it.scenario.details.name))
 
   // A column of amounts goes by its position, since a scenario may have any name.
   live columns = [data_table.column("label", "Department", sortable: false, cell_class: "wrap")]
@@ -72,7 +73,7 @@ view Amount(amounts: [Int], column: Int, currency: Str) {
 
 pub fn download(page: Comparison) {
   var sheet = csv.Writer.for_people(',', [:words])
-  var heading: List<Text> = ["Department", "Live ({page.budget.currency})"]
+  var heading: List<Text> = ["Department", "{live_name} ({page.budget.currency})"]
   for compared in page.scenarios {
     name = compared.scenario.details.name
     heading += ["{name} ({page.budget.currency})", "{name}: difference from live"]
