@@ -83,7 +83,7 @@ Scenarios, where "live" is the budget's own total, ranking and kept places:
 - When a director replaces a department's head, or leaves it with none, the outgoing head gets one mail, unless they are that director. It has the director's name, and the department's from before that edit. It goes even to an account that's disabled, which mail about ladders doesn't. Withdrawing an invitation sends none, and nor does any other edit of a department.
 - A budget can be deleted until someone starts a ladder in it. Everyone starts at the budget that was opened last.
 - A scenario starts as a copy of live or of another in its budget, as that is when the request arrives. Any director can open, change, rename or delete any of them. Deleting asks first, and is refused if the scenario has changed since it was shown.
-- A scenario's name follows the departments' rules, within its budget, so capitals and outer spaces don't make it another name. "Before publishing" is reserved, even while there's none.
+- A scenario's name follows the departments' rules, within its budget, so capitals and outer spaces don't make it another name. "Before publishing" is reserved, even while there's none, and so is "Live". A scenario that an earlier release named "Live" can keep that name through any change, but can't get it back once it's renamed.
 - A scenario's page works as the ranking's does, with Publish in place of Adopt. Putting a ladder back there does nothing to live or the others. A move is refused if that scenario's ranking or total, or the accepted ladders, have changed since they were shown.
 - "Before publishing" can be compared, copied, deleted and published. Other totals can be tried on its page, but not kept. It offers no ladder its places back, though a copy of it does.
 - The comparison has live and then the scenarios by name, and a row for each department with an accepted ladder. Its spreadsheet has a column for each difference. A step that isn't ranked counts as unfunded, and a lost minimum is marked.

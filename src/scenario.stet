@@ -5,7 +5,7 @@ import unicode
 import server/backend { Staff, Tx, User }
 import ../share/board { Basis, Board }
 import ../share/funding { Total }
-import ../share/plan_names { replaced_name }
+import ../share/plan_names { live_name, replaced_name }
 import ./access
 import ./budgets { ShownBudget }
 import ./ranking
@@ -126,6 +126,15 @@ export mutation update(
       and now.plan.turns == was.plan.turns
   }
 
+  // It's only given a reserved name if it had that already.
+  claim if succeeds
+      and (old db).scenarios.row(id.key()) is some(was)
+      and db.scenarios.row(id.key()) is some(now) {
+    key = unicode.name_key(now.name)
+    key == unicode.name_key(was.name)
+      or (key != unicode.name_key(live_name) and key != unicode.name_key(replaced_name))
+  }
+
   saved = find_to_change(db, id)
   details = change.over(shown(id, saved).details)
   check_name(db, id, details.name)
@@ -170,11 +179,18 @@ export mutation delete(_: Staff, edit db: State, seen: Seen<ShownScenario>) {
 }
 
 fn check_name(db: State, id: ScenarioId, name: Str) {
-  if unicode.name_key(name) == unicode.name_key(replaced_name) {
+  key = unicode.name_key(name)
+  if key == unicode.name_key(replaced_name) {
     fail calls.invalid("That name is kept for what publishing replaces.", field: "name")
   }
 
-  if db.scenarios.find(it => it.name, (id.budget_id, unicode.name_key(name))) is some((other, _))
+  // An earlier release allowed this name, so a scenario that has it may keep it.
+  is_own = db.scenarios.get(id.key()) is some(saved) and unicode.name_key(saved.name) == key
+  if key == unicode.name_key(live_name) and not is_own {
+    fail calls.invalid("That name is kept for the live ranking.", field: "name")
+  }
+
+  if db.scenarios.find(it => it.name, (id.budget_id, key)) is some((other, _))
       and other != id.key() {
     fail calls.invalid("This budget already has a scenario with that name.", field: "name")
   }

@@ -29,7 +29,8 @@ fn rows_of(page: Comparison) -> List<Row> {
 }
 
 pub view ComparisonTable(page: Comparison) {
-  live names: List<Text> = [Text(live_name)] + page.scenarios.map(it => Text(it.scenario.details.name))
+  live names: List<Text> =
+    [Text(live_name)] + page.scenarios.map(it => Text(it.scenario.details.name))
 
   // A column of amounts goes by its position, since a scenario may have any name.
   live columns = [data_table.column("label", "Department", sortable: false, cell_class: "wrap")]
