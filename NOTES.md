@@ -1,7 +1,7 @@
 # Notes
 
 ## Open questions
-There are none.
+- Should publishing "Before publishing" twice in a row be refused? It's allowed, since the first time swaps it with live, which makes it a different scenario. The second time swaps them back, and neither plan is lost.
 
 ## Rules that always hold
 Who may see and do what:
@@ -45,7 +45,7 @@ Scenarios, where "live" is the budget's own total, ranking and kept places:
 - A ladder that's changed or returned leaves every scenario at once, and each keeps its own places for it.
 - Publishing funds exactly the steps that the director was shown. It replaces the live total, ranking and kept places all at once, and keeps what they were as "Before publishing".
 - "Before publishing" only changes when a ladder leaves it, or the next publishing replaces it.
-- Publishing the same scenario again, with nothing changed between, never alters "Before publishing". Publishing "Before publishing" itself swaps it with live, so it's then a different scenario, and publishing it again swaps them back.
+- Publishing the same scenario again, with nothing changed between, never alters "Before publishing". Publishing that one swaps it with live, which counts as a change.
 - A budget has at most ten scenarios besides that one, and they go when it's deleted.
 
 ## Other rules

@@ -60,7 +60,7 @@ export mutation publish(staff: Staff, edit db: State, seen: Seen<Proposal>) {
   (budget, saved) = (access.open_budget(db, user, id.budget_id), scenario.find(db, id))
   replaced = Scenario { name: replaced_name, plan: db.live_plan(id.budget_id) else never }
 
-  // This comes first, since a director whom another has beaten to it has nothing to look at again.
+  // This comes first, so that a director is told at once if another has just published it.
   if saved.plan.is_same_as(replaced.plan) {
     fail calls.invalid("This scenario is already the same as live, so nothing was published.")
       .with_code("already_live")

@@ -1,5 +1,5 @@
-// The rules that every change to the saved data has to follow. `State.rules` runs them. Each looks
-// at the rows that differ between `before` and `after`.
+// The rules that every change to the saved data has to follow. `State.rules` runs them. All but
+// one look at just the rows that differ between `before` and `after`.
 import unicode
 import server/private_rows { Private }
 import server/saved_state { Tx }
