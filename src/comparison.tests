@@ -133,11 +133,11 @@ test "the table follows scenarios as they come, are renamed and go" with test_ta
     expect table_in(tab)
       == ["Department | Live", "Total available | $1,000", "Funded | $0", "Left over | $1,000"]
 
-    (first, second) = (copy_of(town, none, "A"), copy_of(town, none, "Live"))
+    (first, second) = (copy_of(town, none, "A"), copy_of(town, none, "Department"))
     type_total(town, first, 5)
     change(town, first, it => { it.name = "Z" })
     expected: List<Text> = [
-      "Department | Live | Live | Z",
+      "Department | Live | Department | Z",
       "Total available | $1,000 | $1,000 | $5 −$995",
     ]
     expect becomes_true(10s, () => table_in(tab)[..2] == expected)
