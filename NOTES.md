@@ -69,7 +69,7 @@ Scenarios, where "live" is the budget's own total, ranking and kept places:
 - Returning a ladder takes a note. A director may return one that they've accepted, and its head may hand it in again unchanged.
 - An accepted step waits until a director ranks it, and isn't funded meanwhile. That goes for a ladder that's accepted again too, though one press gives it back its old places.
 - A ladder that has left is offered its places while none of its steps is ranked, so Undo brings the offer back. They're forgotten if it's in the ranking when any ladder next leaves. Taking steps out by hand saves no places for them.
-- A move pushes along the steps of its own department that it can't pass. If any of them changes place, the page says how many did, and offers Undo.
+- A move pushes along the steps of its own department that it can't pass. The page then offers Undo, and says how many of them changed place, or else that the step stopped short.
 - Dropping a step across the funding line, but in the place that it already has, saves nothing, and the page says that the line falls where the money runs out. The warning about a ladder's order is only for a move that the ladder stops.
 - "Use what's left" goes down the unfunded steps in ranked order, and picks each that costs no more than is still left, even if another choice would spend more. Once it has passed over a step, it passes over that department's later ones too, since they can't be funded without it. Steps that wait to be ranked aren't considered.
 - The picked steps move to just behind the last funded one, or to the top if there's none, and those passed over follow. Both keep their order. That's one move like any other, in the one ranking where it's pressed: it has Undo, is refused on a stale view, sends no mail and never happens by itself.

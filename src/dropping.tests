@@ -21,6 +21,7 @@ fn drop(tab: BrowserTab, step: Str, keys: [Str]) -> List<Text> {
 }
 
 test "a step that's dropped just across the line stays, and the page says why" {
+  set_time_limit(2m)
   play(() => {
     tab = stranded_city().town.director.open_tab("/")
     since = checkpoint()
@@ -34,11 +35,15 @@ test "a step that's dropped just across the line stays, and the page says why" {
 }
 
 test "a step that stays in its place isn't said to have moved too" {
+  set_time_limit(2m)
   play(() => {
     tab = stranded_city().town.director.open_tab("/")
     choose(tab, "Pool (Parks)", "Move to the top")
     expect listed(tab) == "Mowing Pool Potholes Weekdays | Paving Saturdays Sundays"
     expect not tab.screen().contains("moved too")
+    expect tab.is_visible("Pool stopped short, to keep its ladder in order.")
+    tab.click("Undo")
+    expect listed(tab) == first_listing
   })
 }
 
@@ -75,6 +80,7 @@ test "wherever a step is dropped, what the page says about it is true" {
       expect said.has(about_the_line) == (passed.is_empty() and is_above != was_funded)
       expect said.has(about_the_ladder) == (not passed.is_empty() and not is_moved)
       expect (listed(tab) != first_listing) == is_moved
+      expect tab.is_visible("Undo") == (is_moved and passed.any(step => step.1 == department))
       expect since.was_logged("/_calls/ranking/arrange") == is_moved
 
       pushed = city.town.board().lines().count(line => {

@@ -102,8 +102,14 @@ fn moving(board: Board, line: Line, to: Size) -> Rearrangement {
     if level != line.rung.level and now[level] != place { pushed += 1 }
   }
 
-  news = "{pushed.with_noun("other step", "other steps")} of {line.department} moved too, to keep its ladder in order."
-  Rearrangement { turns, news: if pushed > 0 { news } else { none } }
+  if now[line.rung.level] == to { return Rearrangement { turns } }
+  effect = if pushed == 0 {
+    "{line.step.title} stopped short"
+  } else {
+    "{pushed.with_noun("other step", "other steps")} of {line.department} moved too"
+  }
+
+  Rearrangement { turns, news: "{effect}, to keep its ladder in order." }
 }
 
 fn cutting(board: Board, line: Line) -> Rearrangement {
