@@ -105,8 +105,9 @@ fn play_move(edit model: Model, edit links: List<List<Text>>, move: Move) {
       if act is :invite(_) | :invite_again { links[Int(on)].push(mailed_code(on.name, since)) }
     }
     :ask_for_link(who) => {
+      wait(11m, jumps: 1)  // Nobody is sent two links within ten minutes.
       anonymous().send(Server.reset.send_link("{who.name}@example.com"))
-      wait(20s)
+      wait(20s, jumps: 4)
       is_mailed = not since.outgoing_calls("MAIL").is_empty()
       expect is_mailed == model.of(who)?.has_link
       if is_mailed { links[Int(who)].push(mailed_code(who.name, since)) }
@@ -126,7 +127,6 @@ fn play_move(edit model: Model, edit links: List<List<Text>>, move: Move) {
   }
 
   check_list(model)
-  wait(11m)  // Nobody is sent two links within ten minutes.
 }
 
 fn possible_moves(model: Model) -> List<Move> {
