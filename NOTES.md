@@ -1,8 +1,5 @@
 # Notes
 
-## Open questions
-- Should publishing "Before publishing" twice in a row be refused? It's allowed, since the first time swaps it with live, which makes it a different scenario. The second time swaps them back, and neither plan is lost.
-
 ## Rules that always hold
 Who may see and do what:
 - A **finance director** opens budgets, sets the total available, adds departments, names their heads and manages accounts. They accept or return ladders, rank the steps, and keep and publish scenarios.
@@ -45,7 +42,7 @@ Scenarios, where "live" is the budget's own total, ranking and kept places:
 - A ladder that's changed or returned leaves every scenario at once, and each keeps its own places for it.
 - Publishing funds exactly the steps that the director was shown. It replaces the live total, ranking and kept places all at once, and keeps what they were as "Before publishing".
 - "Before publishing" only changes when a ladder leaves it, or the next publishing replaces it.
-- Publishing the same scenario again, with nothing changed between, never alters "Before publishing". Publishing that one swaps it with live, which counts as a change.
+- Publishing the same scenario again, with nothing changed between, never alters "Before publishing". Publishing that one swaps it with live, which counts as a change, so it can be published twice in a row.
 - A budget has at most ten scenarios besides that one, and they go when it's deleted.
 
 ## Other rules
