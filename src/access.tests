@@ -5,23 +5,24 @@ import server/scenarios { Reply, TestClient, anonymous }
 import server/two_worlds
 import ../share/funding { Amount }
 import ../share/steps { Step }
-import ./account { joined, signed_in }
+import ./account { joined }
 import ./adoption
-import ./budgets { add_budget }
-import ./city { ranked_city }
+import ./budgets
 import ./comparison
-import ./departments { add_department }
 import ./ladders
 import ./main { play }
-import ./people { id_of, invited }
+import ./people
 import ./publishing
 import ./ranking
 import ./reviews
-import ./scenario { ScenarioDetails, city_with_cut, look_in, rank_in, type_total }
+import ./scenario { ScenarioDetails }
 import ./state { LadderId, ScenarioId, replaced_id }
-import ./town {
-  Town, accepted_town, approve, new_town, parks_steps, ranked_town, reject, seen_by, steps_of,
-  submit,
+import ./helpers/accounts { id_of, invited, signed_in }
+import ./helpers/city { city_with_cut, ranked_city }
+import ./helpers/plans { look_in, rank_in, type_total }
+import ./helpers/town {
+  Town, accepted_town, add_budget, add_department, approve, change_parks, new_town, parks_steps,
+  ranked_town, reject, seen_by, steps_of, submit,
 }
 
 // This fails if a head can see or change what's another's, or use what's only for directors. It
@@ -85,8 +86,8 @@ test "only its head can tell how a ranked ladder is being changed" with scenario
     _ = worlds.secretly_either(
       owner: town.ann,
       outsiders: [town.director, town.bo, anonymous()],
-      () => change_parks(town, [("Goats", 300)]),
-      () => change_parks(town, [("Sheep", 700), ("Shears", 5)]),
+      () => rewrite_parks(town, [("Goats", 300)]),
+      () => rewrite_parks(town, [("Sheep", 700), ("Shears", 5)]),
     )
     _ = add_budget(town.director, "2029", 1_000)
     try_to_decide(town, [town.director, town.bo, anonymous()])
@@ -98,7 +99,7 @@ test "only its head can tell who last changed a draft" with scenarios {
   two_worlds.run(play, worlds => {
     (town, (flo, flo_id)) = (new_town(), invited("flo"))
     _ = start_ladder(town.ann, town.parks, [("Goats", 300)])
-    ladders.change_parks(town, parks => { parks.head_id = flo_id })
+    change_parks(town, parks => { parks.head_id = flo_id })
     change = Edit.of(steps_of([("Goats", 300)]), steps_of([("Goats", 200)]))
     _ = worlds.secretly(
       owner: flo,
@@ -147,8 +148,8 @@ test "another head can only tell the sum of the amounts that are ahead of their 
     _ = worlds.secretly_either(
       owner: town.ann,
       outsiders: [town.bo, anonymous()],
-      () => change_parks(town, [("Goats", 300), ("Hay", 200), ("Bells", 9)]),
-      () => change_parks(town, [("Goats", 450), ("Hay", 50), ("Bells", 80)]),
+      () => rewrite_parks(town, [("Goats", 300), ("Hay", 200), ("Bells", 9)]),
+      () => rewrite_parks(town, [("Goats", 450), ("Hay", 50), ("Bells", 80)]),
     )
     town.ann.send(Server.ladders.hand_in(town.parks, seen_by(town.ann, town.parks), none))
     approve(town.director, town.parks)
@@ -252,7 +253,7 @@ fn invite_only(director: TestClient, name: Str) -> Text {
   id_of(director, name)
 }
 
-fn change_parks(town: Town, requests: [(Str, Amount)]) -> Reply {
+fn rewrite_parks(town: Town, requests: [(Str, Amount)]) -> Reply {
   town.ann.post_call(Server.ladders.save(town.parks, Edit.of(parks_steps(), steps_of(requests))))
 }
 

@@ -1,11 +1,13 @@
 import calls { Edit }
 import test_tabs { css }
 import server/scenarios { becomes_true, wait }
-import ./departments { DepartmentDetails, add_department }
-import ./main { play }
-import ./people { id_of }
-import ./town { Town, look_at, ranked_town, reject, roads_steps, seen_by, submit, write }
+import ./departments { DepartmentDetails }
 import ./ladders
+import ./main { play }
+import ./helpers/accounts { id_of }
+import ./helpers/town {
+  Town, add_department, look_at, ranked_town, reject, roads_steps, seen_by, submit, write,
+}
 
 with scenarios
 

@@ -1,18 +1,11 @@
 import test_tabs { css }
 import server/scenarios { TestClient, anonymous }
-import ../share/funding { Total }
-import ./account { signed_in }
-import ./departments { add_department }
 import ./main { play }
-import ./people { invited }
 import ./state { Name }
-import ./town { new_town, parks_steps, write }
+import ./helpers/accounts { invited, signed_in }
+import ./helpers/town { add_budget, add_department, new_town, parks_steps, write }
 
 with scenarios
-
-pub fn add_budget(director: TestClient, name: Name, total: Total) -> Text {
-  director.send(Server.budgets.add(Terms { name, total }, "USD"))
-}
 
 test "a director opens a budget, and changes its total" with test_tabs {
   play(() => {

@@ -1,23 +1,16 @@
 import calls { Seen }
 import test_tabs { BrowserTab, css }
 import server/scenarios { becomes_true, kill, start }
-import ./budgets { add_budget }
-import ./departments { add_department }
 import ./main { play }
-import ./people { id_of, invited }
-import ./scenario { change, city_with_cut, copy_of, look_in, rank_in, type_total }
+import ./scenario
 import ./state { LadderId }
-import ./town { Town, new_town, reject, submit }
+import ./helpers/accounts { id_of, invited }
+import ./helpers/city { city_with_cut }
+import ./helpers/pages { shift_in }
+import ./helpers/plans { change, compare, copy_of, look_in, rank_in, scenario_names, type_total }
+import ./helpers/town { Town, add_budget, add_department, new_town, reject, submit }
 
 with scenarios
-
-pub fn compare(town: Town) -> Comparison {
-  town.director.send(Server.comparison.one(town.budget_id))
-}
-
-pub fn scenario_names(town: Town) -> List<Text> {
-  compare(town).scenarios.map(it => Text(it.scenario.details.name))
-}
 
 fn described(steps: [ShiftedStep]) -> List<Text> {
   steps.map(step => "{step.department} {step.rung.level} {step.title} {step.amount}")
@@ -78,16 +71,6 @@ fn open_comparison(town: Town) -> BrowserTab {
 fn table_in(tab: BrowserTab) -> List<Text> {
   width = tab.count(css(".comparison th"))
   tab.texts(css(".comparison :is(th, td)")).chunks(width).map(cells => cells.join(" | "))
-}
-
-// Each gain and loss inside `within`, as its name, department and amount.
-pub fn shift_in(tab: BrowserTab, within: Str) -> (List<Text>, List<Text>) {
-  (listed_in(tab, "{within} .gains"), listed_in(tab, "{within} .losses"))
-}
-
-fn listed_in(tab: BrowserTab, list: Str) -> List<Text> {
-  parts = tab.texts(css("{list} li :is(div > span, small, .number)"))
-  parts.chunks(3).map(it => it.join(", "))
 }
 
 test "the page and its spreadsheet have live and each scenario, with the differences"

@@ -1,14 +1,11 @@
 import test_tabs { css }
 import server/scenarios { TestClient }
-import ./account { signed_in }
 import ./main { play }
-import ./people { id_of, invited }
+import ./people
+import ./helpers/accounts { id_of, invited, signed_in }
+import ./helpers/town { add_department }
 
 with scenarios
-
-pub fn add_department(director: TestClient, name: Name, head_id: Text?) -> Text {
-  director.send(Server.departments.add(DepartmentDetails { name, head_id }))
-}
 
 test "a director adds departments, and then gives one a head and retires another" with test_tabs {
   play(() => {

@@ -1,9 +1,9 @@
 // What the ranking's page says about a step that has been moved.
 import test_tabs { BrowserTab, css }
 import server/scenarios { checkpoint }
-import ./city { stranded_city }
 import ./main { play }
-import ./ranking { choose, listed }
+import ./helpers/city { stranded_city }
+import ./helpers/pages { choose, listed }
 
 with scenarios, test_tabs
 

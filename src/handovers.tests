@@ -3,12 +3,13 @@ import calls { Edit }
 import tasks
 import test_tabs
 import server/scenarios { checkpoint, kill, set_peer, start, wait }
-import ./council { Council, Said, mowing, new_council }
 import ./departments { DepartmentDetails }
 import ./main { play }
-import ./people { id_of }
+import ./people
 import ./state { Name }
-import ./town { approve, look_at, submit, write }
+import ./helpers/accounts { id_of }
+import ./helpers/council { Council, Said, mowing, new_council }
+import ./helpers/town { approve, look_at, submit, write }
 
 with scenarios, test_tabs
 

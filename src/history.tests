@@ -2,9 +2,9 @@ import calls { Edit, Seen }
 import test_tabs { css }
 import server/scenarios { becomes_true }
 import ../share/funding { Amount }
-import ./ladders { change_parks }
+import ./ladders
 import ./main { play }
-import ./town { Town, address_of, new_town, steps_of }
+import ./helpers/town { Town, address_of, change_parks, new_town, steps_of }
 
 with scenarios
 

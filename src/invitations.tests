@@ -4,12 +4,15 @@ import test_tabs { css }
 import server/scenarios {
   TestClient, anonymous, checkpoint, kill, set_disk_fault, set_peer, start, wait,
 }
-import ./account { mailed_code, signed_in }
-import ./departments { add_department }
+import ./account
+import ./departments
 import ./main { play }
-import ./people { id_of, invited }
+import ./people
 import ./reset
 import ./roles { Role }
+import ./helpers/accounts { id_of, invited, link_works, signed_in }
+import ./helpers/outbox { mailed_code }
+import ./helpers/town { add_department }
 
 with scenarios
 
@@ -24,12 +27,6 @@ fn invite_again(director: TestClient, name: Str) -> Text {
   since = checkpoint()
   director.send(Server.people.invite_again(id_of(director, name)))
   mailed_code(name, since)
-}
-
-pub fn link_works(code: Str) -> Bool {
-  reply = anonymous().post_call(Server.reset.set_password(code, "a-password"))
-  expect reply.status() == 200 or reply.contains("This link has been used or has expired.")
-  reply.status() == 200
 }
 
 fn reset_is_mailed(name: Str) -> Bool {

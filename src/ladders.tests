@@ -1,14 +1,13 @@
 import test_tabs { BrowserTab, css }
 import time
 import server/scenarios { wait }
-import ./budgets { add_budget }
-import ./departments { DepartmentDetails }
+import ./budgets
 import ./main { play }
-import ./people { id_of }
 import ./state { Terms }
-import ./town {
-  Town, address_of, approve, look_at, new_town, parks_steps, reject, roads_steps, seen_by, submit,
-  write,
+import ./helpers/accounts { id_of }
+import ./helpers/town {
+  Town, add_budget, address_of, approve, change_parks, look_at, new_town, parks_steps, reject,
+  roads_steps, seen_by, submit, write,
 }
 
 with scenarios
@@ -94,13 +93,6 @@ test "an old screen can't overwrite a newer ladder, or hand it in unread" {
     expect ann.send(Server.ladders.hand_in(parks, seen, none)) fails e
       and e.code == "changed_elsewhere"
   })
-}
-
-pub fn change_parks(town: Town, make_edit: fn(edit DepartmentDetails)) {
-  was = copy town.director.send(Server.departments.list())[0].details
-  var now = copy was
-  make_edit(edit now)
-  _ = town.director.send(Server.departments.update(town.parks.department_id, Edit.of(was, now)))
 }
 
 test "a ladder passes to the department's next head" {

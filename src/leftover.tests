@@ -3,26 +3,17 @@ import calls { Seen }
 import test_tabs { BrowserTab, css }
 import server/scenarios { becomes_true, checkpoint, wait }
 import ./adoption
-import ./city { City, stranded_city }
 import ./ladders { LadderPage }
 import ./main { play }
-import ./people { invited }
-import ./publishing { make_live, replaced_in }
-import ./ranking { choose, listed }
-import ./scenario { board_in, copy_of, open_scenario, titles_in, type_total }
-import ./town { Town, figures, steps_of, write }
+import ./helpers/accounts { invited }
+import ./helpers/city { City, stranded_city, stranded_ranking }
+import ./helpers/pages { choose, figures, listed, offered, open_scenario }
+import ./helpers/plans { board_in, copy_of, make_live, replaced_in, titles_in, type_total }
+import ./helpers/town { Town, steps_of, write }
 
 with scenarios, test_tabs
 
 const button = "Use what's left"
-const first_ranking = "Mowing Potholes Weekdays Paving Pool Saturdays Sundays"
-
-// What the page says that the button would fund, or none if there's no button.
-pub fn offered(tab: BrowserTab) -> Text? {
-  said = tab.texts(css(".leftover > span"))
-  expect said.size == tab.count(css("button", text: button))
-  said.first().map(text => text.replace("Enough is left to fund ", "").replace(".", ""))
-}
 
 fn left_over(tab: BrowserTab) -> Text { figures(tab)[2] }
 
@@ -31,7 +22,7 @@ test "a press funds the steps that were offered, sends no mail, and can be undon
     city = stranded_city()
     (town, tab) = (city.town, city.town.director.open_tab("/"))
     wait(1m)
-    expect offered(tab) == "2 steps for $150" and town.ranked_titles() == first_ranking
+    expect offered(tab) == "2 steps for $150" and town.ranked_titles() == stranded_ranking
     expect city.roads.shortfall() == 90
 
     since = checkpoint()
@@ -45,7 +36,7 @@ test "a press funds the steps that were offered, sends no mail, and can be undon
 
     tab.click("Undo")
     wait(1m)
-    expect offered(tab) == "2 steps for $150" and town.ranked_titles() == first_ranking
+    expect offered(tab) == "2 steps for $150" and town.ranked_titles() == stranded_ranking
     expect since.outgoing_calls("MAIL").is_empty()
   })
 }
@@ -142,7 +133,7 @@ test "on a phone, the button is just under the funding line, and takes a tap" {
     tab.tap(button)
     expect listed(tab) == "Mowing Potholes Weekdays Pool Saturdays | Paving Sundays"
     tab.tap("Undo")
-    expect town.ranked_titles() == first_ranking
+    expect town.ranked_titles() == stranded_ranking
   })
 }
 

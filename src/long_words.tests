@@ -4,13 +4,13 @@ import test_tabs { css }
 import server/scenarios { TestClient }
 import ../share/steps { Step }
 import ./account
-import ./budgets { add_budget }
-import ./departments { add_department }
 import ./main { play }
-import ./people { id_of }
-import ./scenario { copy_of, type_total }
 import ./state { LadderId }
-import ./town { Town, address_of, approve, new_town, parks_steps, submit }
+import ./helpers/accounts { id_of }
+import ./helpers/plans { copy_of, type_total }
+import ./helpers/town {
+  Town, add_budget, add_department, address_of, approve, new_town, parks_steps, submit,
+}
 
 const long_step = Step { id: 0, title: "t".repeat(80), amount: 900, buys: "b".repeat(1_000) }
 

@@ -2,11 +2,13 @@ import calls { Seen }
 import tasks
 import server/scenarios { checkpoint, kill, start, wait }
 import ./adoption
-import ./council { Council, mowing, new_council }
 import ./ladders
 import ./main { play }
-import ./people { invited }
-import ./town {
+import ./people
+import ./helpers/accounts { invited }
+import ./helpers/council { Council, mowing, new_council }
+import ./helpers/outbox { handed_in, last_handed_in }
+import ./helpers/town {
   address_of, approve, new_town, parks_steps, reject, roads_steps, seen_by, submit, write,
 }
 
@@ -58,11 +60,6 @@ test "a director who has been disabled or demoted gets no more mail" {
     expect since.outgoing_calls("MAIL eve@example.com").is_empty()
   })
 }
-
-pub const handed_in = "Parks: the ladder has been handed in."
-
-pub const last_handed_in =
-  "{handed_in} No more mail will come about this ladder until a director has decided on it."
 
 test "only a ladder's first five hand-ins since a decision are mailed" {
   play(() => {

@@ -1,7 +1,8 @@
 import test_tabs { BrowserTab, css }
 import server/scenarios { becomes_true }
 import ./main { play }
-import ./town { accepted_town, figures, ranked_town }
+import ./helpers/pages { figures }
+import ./helpers/town { accepted_town, ranked_town }
 
 with scenarios
 

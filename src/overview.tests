@@ -1,10 +1,11 @@
 import test_tabs { css }
 import server/scenarios
-import ./city { stranded_city }
-import ./departments { DepartmentDetails, add_department }
+import ./departments { DepartmentDetails }
 import ./main { play }
-import ./people { id_of, invited }
-import ./town { address_of, figures, ranked_town, steps_of, submit, write }
+import ./helpers/accounts { id_of, invited }
+import ./helpers/city { stranded_city }
+import ./helpers/pages { figures }
+import ./helpers/town { add_department, address_of, ranked_town, steps_of, submit, write }
 
 test "a director sees where each department stands, but no draft's figures"
     with scenarios, test_tabs {

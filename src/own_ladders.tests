@@ -1,11 +1,10 @@
 // Nobody accepts a ladder that they have ever written or handed in.
 import test_tabs { css }
 import server/scenarios { kill, start }
-import ./budgets { add_budget }
-import ./council { Council, mowing, new_council }
 import ./main { play }
 import ./state { LadderId }
-import ./town { Town, address_of, approve, look_at, reject, submit, write }
+import ./helpers/council { Council, mowing, new_council }
+import ./helpers/town { Town, add_budget, address_of, approve, look_at, reject, submit, write }
 
 with scenarios, test_tabs
 

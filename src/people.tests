@@ -1,23 +1,11 @@
 import test_tabs { open_tab }
 import server/scenarios { TestClient, anonymous, checkpoint, wait }
-import ./account { mailed_code, signed_in }
 import ./main { play }
 import ./people
 import ./reset
 import ./roles { Role }
-
-// Returns someone whom the director has invited, and their account's id.
-pub fn invited(name: Str, role: Role = :member) -> (TestClient, Text) {
-  (director, since) = (signed_in("director"), checkpoint())
-  director.send(Server.people.invite(name, "{name}@example.com", role))
-  anonymous().send(Server.reset.set_password(mailed_code(name, since), "a-password"))
-  (signed_in(name), id_of(director, name))
-}
-
-pub fn id_of(director: TestClient, name: Str) -> Text {
-  everyone = director.send(Server.people.list())
-  copy (everyone.first_where(it => it.email == "{name}@example.com") else panic("not listed")).id
-}
+import ./helpers/accounts { id_of, invited, signed_in }
+import ./helpers/outbox { mailed_code }
 
 test "a director invites someone as a director, demotes them, and disables them"
     with scenarios, test_tabs {

@@ -10,16 +10,17 @@ import ../share/leftover
 import ../share/steps { Step }
 import ./adoption
 import ./budgets
-import ./comparison { ShiftedStep, compare }
+import ./comparison { ShiftedStep }
 import ./ladders
 import ./main { play }
 import ./overview
 import ./publishing
 import ./ranking
 import ./reviews
-import ./scenario { ScenarioDetails, ShownScenario, board_in }
+import ./scenario { ScenarioDetails, ShownScenario }
 import ./state { LadderId, Name, Status, Terms }
-import ./town { Town, look_at, new_town, seen_by }
+import ./helpers/plans { board_in, compare }
+import ./helpers/town { Town, look_at, new_town, seen_by, write }
 
 with scenarios
 

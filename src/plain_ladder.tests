@@ -6,12 +6,12 @@ import random
 import test_tabs
 import server/scenarios { checkpoint, kill, start, wait }
 import ../share/funding { Amount }
-import ./council { Account, Council, Said, mowing, new_council }
 import ./ladders
 import ./main { play }
-import ./notices { handed_in, last_handed_in }
 import ./state { Status }
-import ./town { approve, look_at, reject, seen_by, write }
+import ./helpers/council { Account, Council, Said, mowing, new_council }
+import ./helpers/outbox { handed_in, last_handed_in }
+import ./helpers/town { approve, look_at, reject, seen_by, write }
 
 with scenarios, test_tabs
 

@@ -3,12 +3,12 @@
 import calls { CallError }
 import random
 import server/scenarios { anonymous, checkpoint, kill, start, wait }
-import ./account { mailed_code, signed_in }
-import ./invitations { link_works }
 import ./main { play }
-import ./people { id_of, invited }
+import ./people
 import ./reset
 import ./roles { Role }
+import ./helpers/accounts { id_of, invited, link_works, signed_in }
+import ./helpers/outbox { mailed_code }
 
 with scenarios
 

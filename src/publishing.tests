@@ -4,33 +4,21 @@ import test_tabs { css }
 import server/scenarios { becomes_true, checkpoint, wait }
 import ./adoption
 import ./budgets
-import ./city { City, first_ranking, offers, stranded_city }
-import ./comparison { compare, scenario_names, shift_in }
-import ./departments { add_department }
-import ./main { play }
-import ./people { id_of, invited }
-import ./ranking { choose, listed }
-import ./scenario {
-  board_in, change, city_with_cut, copy_of, cut_ranking, look_in, open_scenario, rank_in, titles_in,
-  type_total,
-}
-import ./state { LadderId, Name }
-import ./town { Town, approve, figures, new_town, reject, steps_of, submit, write }
 import ./ladders
+import ./main { play }
+import ./ranking
+import ./scenario
+import ./state { LadderId, Name }
+import ./helpers/accounts { id_of, invited }
+import ./helpers/city { City, city_with_cut, cut_ranking, first_ranking, stranded_city }
+import ./helpers/pages { choose, figures, listed, offers, open_scenario, shift_in }
+import ./helpers/plans {
+  board_in, change, compare, copy_of, look_in, make_live, proposed, rank_in, replaced_in,
+  scenario_names, titles_in, type_total,
+}
+import ./helpers/town { Town, add_department, approve, new_town, reject, steps_of, submit, write }
 
 with scenarios
-
-fn proposed(town: Town, id: ScenarioId) -> Seen<Proposal> {
-  Seen.of(town.director.send(Server.publishing.preview(id)).proposal)
-}
-
-pub fn make_live(town: Town, id: ScenarioId) {
-  town.director.send(Server.publishing.publish(proposed(town, id)))
-}
-
-pub fn replaced_in(town: Town) -> ScenarioId {
-  ScenarioId { budget_id: town.budget_id, scenario_id: replaced_id }
-}
 
 test "publishing changes what heads see, sends no mail, and can be taken back" {
   play(() => {

@@ -6,10 +6,11 @@ import test_tabs { BrowserTab, css }
 import server/scenarios { TestClient, becomes_true, kill, start, wait }
 import ../share/funding { Amount }
 import ../share/steps { Step }
-import ./city { City, Office, first_ranking, offers, put_back, ranked_city }
 import ./ladders
 import ./main { play }
-import ./town { Town, approve, figures, look_at, new_town, reject, steps_of, submit, write }
+import ./helpers/city { first_ranking, ranked_city }
+import ./helpers/pages { figures, offers, put_back }
+import ./helpers/town { look_at, reject, steps_of, write }
 
 with scenarios
 

@@ -2,11 +2,11 @@ import calls { Edit }
 import tasks
 import test_tabs { BrowserTab, css }
 import server/scenarios { becomes_true, kill, start, wait }
-import ./budgets { add_budget }
 import ./ladders
 import ./main { play }
-import ./town {
-  accepted_town, approve, figures, look_at, parks_steps, ranked_town, reject, steps_of, submit,
+import ./helpers/pages { choose, figures, listed }
+import ./helpers/town {
+  accepted_town, add_budget, approve, look_at, parks_steps, ranked_town, reject, steps_of, submit,
   write,
 }
 
@@ -126,16 +126,6 @@ test "a change and its removal from the ranking are saved together, even if the 
 }
 
 // ## Through the page
-
-// The steps' names from top to bottom, with a | for the funding line.
-pub fn listed(tab: BrowserTab) -> Text {
-  tab.texts(css(".line .title, .funding-line strong")).join(" ").replace("Funding line", "|")
-}
-
-pub fn choose(tab: BrowserTab, step: Str, option: Str) {
-  tab.click("Options for {step}")
-  tab.click(option)
-}
 
 test "a director weaves the ladders together, and sees where the money runs out" with test_tabs {
   play(() => {

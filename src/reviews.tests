@@ -1,13 +1,11 @@
 import test_tabs { css }
 import server/scenarios { becomes_true }
 import ../share/steps { Step }
-import ./departments { add_department }
-import ./ladders { change_parks }
 import ./main { play }
-import ./people { invited }
-import ./town {
-  Town, address_of, approve, look_at, new_town, parks_steps, reject, roads_steps, seen_by, submit,
-  write,
+import ./helpers/accounts { invited }
+import ./helpers/town {
+  Town, add_department, address_of, approve, change_parks, look_at, new_town, parks_steps, reject,
+  roads_steps, seen_by, submit, write,
 }
 
 with scenarios

@@ -3,58 +3,17 @@ import tasks
 import test_tabs { BrowserTab, css }
 import server/scenarios { becomes_true, kill, start, wait }
 import ./adoption
-import ./budgets { add_budget }
-import ./city { City, first_ranking, offers, put_back, ranked_city }
+import ./budgets
 import ./main { play }
-import ./people { invited }
-import ./ranking { choose, listed }
+import ./ranking
 import ./state { LadderId }
-import ./town { Town, approve, figures, new_town, reject, steps_of, submit, write }
+import ./helpers/accounts { invited }
+import ./helpers/city { city_with_cut, cut_ranking, first_ranking, ranked_city }
+import ./helpers/pages { choose, figures, listed, offers, open_scenario, put_back }
+import ./helpers/plans { board_in, change, copy_of, look_in, rank_in, titles_in, type_total }
+import ./helpers/town { Town, add_budget, approve, new_town, reject, steps_of, submit, write }
 
 with scenarios
-
-pub fn copy_of(town: Town, source: ScenarioId?, name: Name) -> ScenarioId {
-  town.director.send(Server.scenario.add(town.budget_id, name, source?.scenario_id))
-}
-
-pub fn board_in(town: Town, id: ScenarioId) -> Board {
-  town.director.send(Server.scenario.one(id)).board
-}
-
-pub fn titles_in(town: Town, id: ScenarioId) -> Text {
-  board_in(town, id).lines().map(line => Text(line.step.title)).join(" ")
-}
-
-pub fn look_in(town: Town, id: ScenarioId) -> ShownScenario {
-  town.director.send(Server.scenario.one(id)).scenario
-}
-
-pub fn change(town: Town, id: ScenarioId, make_edit: fn(edit ScenarioDetails)) {
-  was = look_in(town, id).details
-  var now = copy was
-  make_edit(edit now)
-  _ = town.director.send(Server.scenario.update(id, Edit.of(was, now)))
-}
-
-pub fn type_total(town: Town, id: ScenarioId, total: Total) {
-  change(town, id, details => { details.total = total })
-}
-
-pub fn rank_in(city: City, id: ScenarioId, letters: Str) {
-  seen = Seen.of(board_in(city.town, id).basis())
-  city.town.director.send(Server.scenario.arrange(id, seen, city.turns(letters)))
-}
-
-// Where the ticket's cases start. Cut has $950, and Saturdays just ahead of Pool.
-pub fn city_with_cut() -> (City, ScenarioId) {
-  city = ranked_city()
-  cut = copy_of(city.town, none, "Cut")
-  type_total(city.town, cut, 950)
-  rank_in(city, cut, "prllpr")
-  (city, cut)
-}
-
-pub const cut_ranking = "Mowing Potholes Weekdays Saturdays Pool Paving"
 
 test "a scenario starts with the total, ranking and kept places of its source, and is saved" {
   play(() => {
@@ -242,10 +201,6 @@ test "an old screen can't delete a scenario that has changed, or type over its t
 }
 
 // ## Through the page
-
-pub fn open_scenario(town: Town, id: ScenarioId) -> BrowserTab {
-  town.director.open_tab("/budgets/{id.budget_id}/scenarios/{id.scenario_id}")
-}
 
 test "a director starts a scenario and works on it, and another copies and deletes it"
     with test_tabs {

@@ -2,13 +2,13 @@
 import test_tabs { BrowserTab, css }
 import server/scenarios { wait }
 import ../share/funding { Total }
-import ./city { stranded_city }
-import ./leftover { offered }
 import ./main { play }
-import ./people { invited }
-import ./scenario { copy_of, open_scenario, type_total }
 import ./state { ScenarioId }
-import ./town { Town, figures }
+import ./helpers/accounts { invited }
+import ./helpers/city { stranded_city }
+import ./helpers/pages { figures, offered, open_scenario }
+import ./helpers/plans { copy_of, type_total }
+import ./helpers/town { Town }
 
 with scenarios, test_tabs
 

@@ -1,18 +1,16 @@
 // The town that most scenes take place in, and the calls that its people often make.
 import calls { Edit, Seen }
-import test_tabs { BrowserTab, css }
 import server/scenarios { TestClient }
-import ../share/board { Board }
-import ../share/funding { Amount, Total }
-import ../share/steps { Step }
-import ./account { signed_in }
-import ./budgets { add_budget }
-import ./departments { add_department }
-import ./ladders { ShownLadder }
-import ./people { invited }
-import ./state { LadderId, Terms }
-import ./ranking
-import ./reviews
+import ../../share/board { Board }
+import ../../share/funding { Amount, Total }
+import ../../share/steps { Step }
+import ../budgets
+import ../departments { DepartmentDetails }
+import ../ladders { ShownLadder }
+import ../ranking
+import ../reviews
+import ../state { LadderId, Name, Terms }
+import ./accounts { invited, signed_in }
 
 // Ann heads Parks, and Bo heads Roads. The budget has $1,000.
 pub data Town {
@@ -22,6 +20,14 @@ pub data Town {
   budget_id: Text,
   parks: LadderId,
   roads: LadderId,
+}
+
+pub fn add_budget(director: TestClient, name: Name, total: Total) -> Text {
+  director.send(Server.budgets.add(Terms { name, total }, "USD"))
+}
+
+pub fn add_department(director: TestClient, name: Name, head_id: Text?) -> Text {
+  director.send(Server.departments.add(DepartmentDetails { name, head_id }))
 }
 
 pub fn new_town() -> Town {
@@ -109,5 +115,9 @@ pub fn Town.set_total(self, total: Total) {
   _ = @director.send(Server.budgets.update(@budget_id, Edit.of(terms, Terms { ..terms, total })))
 }
 
-// The large figures at the top of a screen.
-pub fn figures(tab: BrowserTab) -> List<Text> { tab.texts(css(".stats dt + dd")) }
+pub fn change_parks(town: Town, make_edit: fn(edit DepartmentDetails)) {
+  was = copy town.director.send(Server.departments.list())[0].details
+  var now = copy was
+  make_edit(edit now)
+  _ = town.director.send(Server.departments.update(town.parks.department_id, Edit.of(was, now)))
+}

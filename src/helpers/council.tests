@@ -2,12 +2,12 @@
 import calls { Edit }
 import test_tabs { css }
 import server/scenarios { Checkpoint, TestClient, wait }
-import ../share/funding { Amount }
-import ../share/steps { Step }
-import ./account
-import ./departments { DepartmentDetails }
-import ./people { id_of, invited }
-import ./state { Name }
+import ../../share/funding { Amount }
+import ../../share/steps { Step }
+import ../account
+import ../departments { DepartmentDetails }
+import ../state { Name }
+import ./accounts { id_of, invited }
 import ./town { Town, address_of, new_town, steps_of }
 
 pub data Account { client: TestClient, id: Text, email: Text }

@@ -1,14 +1,13 @@
 // A town with three ranked departments, for scenes in which ladders leave and come back.
 import calls { Seen }
-import test_tabs { BrowserTab, css }
 import server/scenarios { TestClient }
-import ../share/steps { Step }
-import ./departments { add_department }
-import ./ladders
-import ./people { invited }
-import ./ranking
-import ./state { LadderId }
-import ./town { Town, approve, new_town, reject, steps_of, submit }
+import ../../share/steps { Step }
+import ../ladders
+import ../ranking
+import ../state { LadderId, ScenarioId }
+import ./accounts { invited }
+import ./plans { copy_of, rank_in, type_total }
+import ./town { Town, add_department, approve, new_town, reject, steps_of, submit }
 
 // A department, with the ladder that it first hands in.
 pub data Office { name: Text, head: TestClient, id: LadderId, steps: List<Step> }
@@ -52,6 +51,19 @@ pub fn ranked_city() -> City {
   city
 }
 
+pub const cut_ranking = "Mowing Potholes Weekdays Saturdays Pool Paving"
+
+// The ranked city with a scenario, Cut, which has $950, and Saturdays just ahead of Pool.
+pub fn city_with_cut() -> (City, ScenarioId) {
+  city = ranked_city()
+  cut = copy_of(city.town, none, "Cut")
+  type_total(city.town, cut, 950)
+  rank_in(city, cut, "prllpr")
+  (city, cut)
+}
+
+pub const stranded_ranking = "Mowing Potholes Weekdays Paving Pool Saturdays Sundays"
+
 // The first three steps take $900 of the $1,060, and Paving doesn't fit.
 pub fn stranded_city() -> City {
   city = ranked_city()
@@ -92,19 +104,4 @@ pub fn City.send_round(self, letters: Str) {
     reject(@town.director, office.id)
     @accept(office, office.steps)
   }
-}
-
-// The places that each offer names.
-pub fn offers(tab: BrowserTab, within: Str = ".waiting") -> List<Text> {
-  tab.texts(css("{within} .link")).map(offer => offer.replace("Put the ladder back at ", ""))
-}
-
-// Presses a department's offer, and returns the places that it named.
-pub fn put_back(tab: BrowserTab, office: Office) -> Text {
-  tab.reload()
-  row = tab.texts(css(".waiting small:first-child")).find(office.name) else panic("isn't waiting")
-  item = ".waiting li:nth-child({row + 1})"
-  [places] = offers(tab, within: item) else panic("has no offer")
-  tab.click(css("{item} .link"))
-  places
 }
