@@ -19,10 +19,10 @@ import ./scenario { ScenarioDetails }
 import ./state { LadderId, ScenarioId, replaced_id }
 import ./helpers/accounts { id_of, invited, signed_in }
 import ./helpers/city { city_with_cut, ranked_city }
-import ./helpers/plans { look_in, rank_in, type_total }
+import ./helpers/plans { look_in }
 import ./helpers/town {
-  Town, accepted_town, add_budget, add_department, approve, change_parks, new_town, parks_steps,
-  ranked_town, reject, seen_by, steps_of, submit,
+  Town, accepted_town, add_budget, add_department, approve, new_town, parks_steps, ranked_town,
+  reject, seen_by, steps_of, submit,
 }
 
 // This fails if a head can see or change what's another's, or use what's only for directors. It
@@ -99,7 +99,7 @@ test "only its head can tell who last changed a draft" with scenarios {
   two_worlds.run(play, worlds => {
     (town, (flo, flo_id)) = (new_town(), invited("flo"))
     _ = start_ladder(town.ann, town.parks, [("Goats", 300)])
-    change_parks(town, parks => { parks.head_id = flo_id })
+    town.change_parks(parks => { parks.head_id = flo_id })
     change = Edit.of(steps_of([("Goats", 300)]), steps_of([("Goats", 200)]))
     _ = worlds.secretly(
       owner: flo,
@@ -183,13 +183,13 @@ test "only a director can tell that there's a scenario, even as a ladder leaves 
     made = worlds.secretly(owner: director, outsiders: [ann, bo, anonymous()], () => {
       reply = director.post_call(Server.scenario.add(budget_id, "Cut", none))
       cut = ScenarioId { budget_id, scenario_id: reply.text_at("scenario_id") }
-      type_total(city.town, cut, 950)
-      rank_in(city, cut, "prllpr")
+      city.town.set_total(950, plan: cut)
+      city.town.rank("prllpr", plan: cut)
       reply
     })
 
     city.accept(city.parks, steps_of([("Mowing", 300), ("Pool", 120)]))
-    city.rank("prlprl")
+    city.town.rank("prlprl")
     id = ScenarioId { budget_id, scenario_id: made.text_at("scenario_id") }
     for outsider in [ann, bo, anonymous()] {
       _ = outsider.post_call(Server.scenario.one(id))

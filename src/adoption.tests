@@ -6,14 +6,10 @@ import ./ladders
 import ./main { play }
 import ./helpers/accounts { id_of }
 import ./helpers/town {
-  Town, add_department, look_at, ranked_town, reject, roads_steps, seen_by, submit, write,
+  add_department, look_at, ranked_town, reject, roads_steps, seen_by, submit, write,
 }
 
 with scenarios
-
-fn adopt_as_seen(town: Town) {
-  town.director.send(Server.adoption.adopt(town.budget_id, Seen.of(town.board().basis())))
-}
 
 test "an adopted budget is final until it's reopened" with test_tabs {
   play(() => {
@@ -37,7 +33,7 @@ test "the server refuses every change to an adopted budget" {
   play(() => {
     town = ranked_town()
     reject(town.director, town.roads)
-    adopt_as_seen(town)
+    town.adopt()
     refusal = "This budget has been adopted, so it can't change unless a director reopens it."
     expect write(town.ann, town.parks, roads_steps()) fails e and e.message == refusal
     expect town.bo.send(
@@ -46,7 +42,7 @@ test "the server refuses every change to an adopted budget" {
     expect reject(town.director, town.parks) fails e and e.message == refusal
     expect town.rank("p") fails e and e.message == refusal
     expect town.set_total(5) fails e and e.message == refusal
-    expect adopt_as_seen(town) fails e and e.message == refusal
+    expect town.adopt() fails e and e.message == refusal
     expect not look_at(town.director, town.parks).may_send_back
   })
 }
@@ -58,21 +54,20 @@ test "a budget isn't adopted from an old screen, or while a ladder awaits a deci
     expect town.ann.send(adopting) fails e and e.kind is :forbidden
     submit(town.ann, town.parks, roads_steps())
     expect town.director.send(adopting) fails e and e.code == "changed_elsewhere"
-    expect adopt_as_seen(town) fails e
-      and e.message == "Accept or return the ladder from Parks first."
+    expect town.adopt() fails e and e.message == "Accept or return the ladder from Parks first."
   })
 }
 
 test "a late Reopen doesn't undo a newer adoption" {
   play(() => {
     town = ranked_town()
-    adopt_as_seen(town)
+    town.adopt()
     adopted_at = town.director.send(Server.ranking.one(town.budget_id)).budget.adopted_at
     reopening = Server.adoption.reopen(town.budget_id, Seen.of(adopted_at))
     expect town.ann.send(reopening) fails e and e.kind is :forbidden
     town.director.send(reopening)
     wait(1m)
-    adopt_as_seen(town)
+    town.adopt()
     expect town.director.send(reopening) fails e and e.code == "changed_elsewhere"
   })
 }
@@ -90,7 +85,7 @@ test "a director is told of unranked steps before they adopt" with test_tabs {
 test "a department that's added later isn't listed in an adopted budget" {
   play(() => {
     town = ranked_town()
-    adopt_as_seen(town)
+    town.adopt()
     _ = add_department(town.director, "Zoo", none)
     standings = town.director.send(Server.overview.one(town.budget_id)).standings
     expect standings.map(it => it.department) == ["Parks", "Roads"]
@@ -106,7 +101,6 @@ test "even a retired department's ladder has to be decided on, and the first by 
     submit(town.ann, town.parks, roads_steps())
     retiring = Edit.of(details, DepartmentDetails { ..details, head_id: none, is_retired: true })
     _ = town.director.send(Server.departments.update(department_id, retiring))
-    expect adopt_as_seen(town) fails e
-      and e.message == "Accept or return the ladder from archive first."
+    expect town.adopt() fails e and e.message == "Accept or return the ladder from archive first."
   })
 }

@@ -4,10 +4,10 @@ import server/scenarios { becomes_true, kill, start }
 import ./main { play }
 import ./scenario
 import ./state { LadderId }
-import ./helpers/accounts { id_of, invited }
+import ./helpers/accounts { id_of }
 import ./helpers/city { city_with_cut }
 import ./helpers/pages { shift_in }
-import ./helpers/plans { change, compare, copy_of, look_in, rank_in, scenario_names, type_total }
+import ./helpers/plans { change_scenario, compare, copy_of, look_in, scenario_names }
 import ./helpers/town { Town, add_budget, add_department, new_town, reject, submit }
 
 with scenarios
@@ -19,7 +19,7 @@ fn described(steps: [ShiftedStep]) -> List<Text> {
 test "each department's funding is compared, before and after a restart" {
   play(() => {
     (city, cut) = city_with_cut()
-    type_total(city.town, copy_of(city.town, cut, "Deep cut"), 899)
+    city.town.set_total(899, plan: copy_of(city.town, cut, "Deep cut"))
     kill()
     start([])
     Comparison { departments, live, scenarios: compared, .. } = compare(city.town)
@@ -38,8 +38,8 @@ test "each department's funding is compared, before and after a restart" {
 test "a step that isn't ranked counts as unfunded, on either side" {
   play(() => {
     (city, cut) = city_with_cut()
-    city.rank("pl")
-    rank_in(city, cut, "rl")
+    city.town.rank("pl")
+    city.town.rank("rl", plan: cut)
     shift = copy compare(city.town).scenarios[0].shift
     expect described(shift.gains) == ["Roads 0 Potholes 400"]
     expect described(shift.losses) == ["Parks 0 Mowing 300"]
@@ -77,8 +77,8 @@ test "the page and its spreadsheet have live and each scenario, with the differe
     with test_tabs {
   play(() => {
     (city, cut) = city_with_cut()
-    town = Town { ..city.town, director: invited("eve", :director).0 }
-    type_total(town, copy_of(town, cut, "Deep cut"), 899)
+    town = city.town.run_by_eve()
+    town.set_total(899, plan: copy_of(town, cut, "Deep cut"))
     tab = open_comparison(town)
     expect table_in(tab) == [
       "Department | Live | Cut | Deep cut",
@@ -117,8 +117,8 @@ test "the table follows scenarios as they come, are renamed and go" with test_ta
       == ["Department | Live", "Total available | $1,000", "Funded | $0", "Left over | $1,000"]
 
     (first, second) = (copy_of(town, none, "A"), copy_of(town, none, "Department"))
-    type_total(town, first, 5)
-    change(town, first, it => { it.name = "Z" })
+    town.set_total(5, plan: first)
+    change_scenario(town, first, it => { it.name = "Z" })
     expected: List<Text> = [
       "Department | Live | Department | Z",
       "Total available | $1,000 | $1,000 | $5 −$995",

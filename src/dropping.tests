@@ -92,7 +92,7 @@ test "wherever a step is dropped, what the page says about it is true" {
       news: Text = "{pushed.with_noun("other step", "other steps")} of {department} moved too, to keep its ladder in order."
       expect said.first_where(it => it.contains("moved too"))
         == if pushed > 0 { some(news) } else { none }
-      city.rank("prlrpll")
+      city.town.rank("prlrpll")
     }
   })
 }

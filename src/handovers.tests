@@ -66,7 +66,7 @@ test "a head is mailed when her department is left with none, but not when it's 
     council = new_council()
     Council { dee, eve, ann, bo, .. } = council
     since = checkpoint()
-    council.change_parks(dee, parks => { parks.name = "Gardens" })
+    council.town.change_parks(parks => { parks.name = "Gardens" })
     expect [dee, eve, ann, bo].all(person => person.mail(since).is_empty())
     council.name_head(dee, none)
     expect ann.mail(since) == ["Dee has removed you as head of Gardens."]
@@ -80,7 +80,7 @@ test "no name keeps the mail from a head who is replaced" (name: Name) {
     council = new_council()
     Council { dee, ann, bo, .. } = council
     dee.rename(name)
-    council.change_parks(dee, parks => { parks.name = "Parks{name.first_bytes(50)}" })
+    council.town.change_parks(parks => { parks.name = "Parks{name.first_bytes(50)}" })
     since = checkpoint()
     council.name_head(dee, bo)
     expect ann.mail(since).size == 1
@@ -98,7 +98,7 @@ test "a director can't hide from a head that she has been replaced" {
     if trick is :disabling_first { dee.client.send(Server.people.set_disabled(ann.id, true)) }
     if trick is :crash { set_peer("smtp", :down) }
     since = checkpoint()
-    council.change_parks(dee, parks => {
+    council.town.change_parks(parks => {
       parks.head_id = bo.id
       if trick is :new_name { parks.name = "Nothing of yours" }
     })
@@ -134,7 +134,7 @@ test "withdrawing a head's invitation sends no mail" {
     council = new_council()
     council.dee.client.send(Server.people.invite("Cy", "cy@example.com", :member))
     cy_id = id_of(council.dee.client, "cy")
-    council.change_parks(council.dee, parks => { parks.head_id = cy_id })
+    council.town.change_parks(parks => { parks.head_id = cy_id })
     wait(20s)
     since = checkpoint()
     council.dee.client.send(Server.people.withdraw(cy_id))

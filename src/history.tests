@@ -4,7 +4,7 @@ import server/scenarios { becomes_true }
 import ../share/funding { Amount }
 import ./ladders
 import ./main { play }
-import ./helpers/town { Town, address_of, change_parks, new_town, steps_of }
+import ./helpers/town { Town, address_of, new_town, steps_of }
 
 with scenarios
 
@@ -53,7 +53,7 @@ test "the marks on an earlier page follow a change of head" with test_tabs {
     tab = town.director.open_tab(address_of(town.parks))
     tab.click("Earlier")
     expect tab.count(css(".history li")) == 9 and tab.count(css(".history .badge")) == 0
-    change_parks(town, parks => { parks.head_id = none })
+    town.change_parks(parks => { parks.head_id = none })
     expect becomes_true(15s, () => tab.count(css(".history .badge")) == 9)
   })
 }

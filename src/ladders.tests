@@ -6,8 +6,8 @@ import ./main { play }
 import ./state { Terms }
 import ./helpers/accounts { id_of }
 import ./helpers/town {
-  Town, add_budget, address_of, approve, change_parks, look_at, new_town, parks_steps, reject,
-  roads_steps, seen_by, submit, write,
+  Town, add_budget, address_of, approve, look_at, new_town, parks_steps, reject, roads_steps,
+  seen_by, submit, write,
 }
 
 with scenarios
@@ -99,7 +99,7 @@ test "a ladder passes to the department's next head" {
   play(() => {
     town = new_town()
     write(town.ann, town.parks, parks_steps())
-    change_parks(town, parks => { parks.head_id = id_of(town.director, "bo") })
+    town.change_parks(parks => { parks.head_id = id_of(town.director, "bo") })
     expect look_at(town.bo, town.parks).steps == parks_steps()
     expect look_at(town.ann, town.parks) fails e and e.kind is :not_found
   })
@@ -108,7 +108,7 @@ test "a ladder passes to the department's next head" {
 test "a retired department can't start a ladder" {
   play(() => {
     town = new_town()
-    change_parks(town, parks => { parks.is_retired = true })
+    town.change_parks(parks => { parks.is_retired = true })
     expect write(town.ann, town.parks, parks_steps()) fails e
       and e.message.contains("has been retired")
   })
@@ -204,7 +204,7 @@ test "a head is told that a ladder is overdue just when they can start it or han
     terms = Terms { name: "2028", total: 1_000 }
     overdue = Terms { ..terms, due: time.Date.of(2027, 2, 1) }
     _ = town.director.send(Server.budgets.update(town.budget_id, Edit.of(terms, overdue)))
-    change_parks(town, parks => { parks.is_retired = is_retired })
+    town.change_parks(parks => { parks.is_retired = is_retired })
     tab = town.ann.open_tab("/")
     expect tab.is_visible("Overdue since Feb 1, 2027")
       == (tab.is_visible("Start the ladder") or tab.is_visible("Hand in"))

@@ -2,14 +2,12 @@
 import calls { Seen }
 import test_tabs { BrowserTab, css }
 import server/scenarios { becomes_true, checkpoint, wait }
-import ./adoption
 import ./ladders { LadderPage }
 import ./main { play }
-import ./helpers/accounts { invited }
 import ./helpers/city { City, stranded_city, stranded_ranking }
 import ./helpers/pages { choose, figures, listed, offered, open_scenario }
-import ./helpers/plans { board_in, copy_of, make_live, replaced_in, titles_in, type_total }
-import ./helpers/town { Town, steps_of, write }
+import ./helpers/plans { copy_of, make_live, replaced_in }
+import ./helpers/town { steps_of, write }
 
 with scenarios, test_tabs
 
@@ -150,12 +148,12 @@ test "a press in a scenario changes only that one, and what publishing replaced 
     city = stranded_city()
     (town, cut) = (city.town, copy_of(city.town, none, "Cut"))
     (other, first, shown) = (copy_of(town, none, "Other"), town.board(), shown_to_heads(city))
-    type_total(town, cut, 950)
+    town.set_total(950, plan: cut)
     tab = open_scenario(town, cut)
     expect offered(tab) == "1 step for $50"
     tab.click(button)
-    expect titles_in(town, cut) == "Mowing Potholes Weekdays Saturdays Paving Pool Sundays"
-    expect town.board() == first and board_in(town, other) == first
+    expect town.ranked_titles(cut) == "Mowing Potholes Weekdays Saturdays Paving Pool Sundays"
+    expect town.board() == first and town.board(other) == first
     expect shown_to_heads(city) == shown
     expect offered(town.director.open_tab("/")) == "2 steps for $150"
 
@@ -170,7 +168,7 @@ test "a press in a scenario changes only that one, and what publishing replaced 
 test "an adopted budget has no offer, though a scenario that's copied from it has" {
   play(() => {
     town = stranded_city().town
-    town.director.send(Server.adoption.adopt(town.budget_id, Seen.of(town.board().basis())))
+    town.adopt()
     (adopted, live) = (town.board(), town.director.open_tab("/"))
     expect left_over(live) == "$160" and offered(live) is none
 
@@ -178,7 +176,7 @@ test "an adopted budget has no offer, though a scenario that's copied from it ha
     tab = open_scenario(town, later)
     expect offered(tab) == "2 steps for $150"
     tab.click(button)
-    expect titles_in(town, later) == "Mowing Potholes Weekdays Pool Saturdays Paving Sundays"
+    expect town.ranked_titles(later) == "Mowing Potholes Weekdays Pool Saturdays Paving Sundays"
     expect town.board() == adopted
   })
 }
@@ -190,14 +188,12 @@ type Overtaker = new_total | moved_step | changed_ladder
 test "a press that another change overtakes is refused, and moves nothing" {
   play(() => {
     city = stranded_city()
-    (dee, eve) = (city.town.director, invited("eve", :director).0)
-    eves = City { ..city, town: Town { ..city.town, director: eve } }
-    tab = dee.open_tab("/")
+    (eves, tab) = (city.town.run_by_eve(), city.town.director.open_tab("/"))
     tab.set_network(:late_request(5s), only: "/_calls/ranking/arrange")
     tab.click(button)
     expected = match each(Overtaker.new_total, :moved_step, :changed_ladder) {
       :new_total => {
-        eves.town.set_total(1_061)
+        eves.set_total(1_061)
         "Mowing Potholes Weekdays | Paving Pool Saturdays Sundays"
       }
       :moved_step => {

@@ -7,7 +7,7 @@ import ./account
 import ./main { play }
 import ./state { LadderId }
 import ./helpers/accounts { id_of }
-import ./helpers/plans { copy_of, type_total }
+import ./helpers/plans { copy_of }
 import ./helpers/town {
   Town, add_budget, add_department, address_of, approve, new_town, parks_steps, submit,
 }
@@ -34,7 +34,7 @@ test "no long word runs off a screen" with scenarios, test_tabs {
     wordy = Town { ..town, budget_id, parks: ranked }
     wordy.rank("p")
     tried = copy_of(wordy, none, "s".repeat(60))
-    type_total(wordy, tried, 1_000_000_000_000)
+    wordy.set_total(1_000_000_000_000, plan: tried)
     screens: List<(TestClient, Text)> = [
       (town.director, "/budgets"),
       (town.director, "/budgets/{budget_id}/ranking"),

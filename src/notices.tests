@@ -1,7 +1,6 @@
 import calls { Seen }
 import tasks
 import server/scenarios { checkpoint, kill, start, wait }
-import ./adoption
 import ./ladders
 import ./main { play }
 import ./people
@@ -41,8 +40,7 @@ test "each move of a ladder is mailed to the other side, and to nobody else" {
     expect mail_after(() => write(ann, parks, parks_steps()))
       == ["director < Parks: the ladder has changed, and is out of the ranking. {link}"]
 
-    adopting = Server.adoption.adopt(town.budget_id, Seen.of(town.board().basis()))
-    expect mail_after(() => director.send(adopting)) == [
+    expect mail_after(() => town.adopt()) == [
       "ann < Parks: the budget has been adopted. {link}",
       "bo < Roads: the budget has been adopted. https://app.example{address_of(town.roads)}",
     ]

@@ -4,7 +4,7 @@ import server/scenarios { kill, start }
 import ./main { play }
 import ./state { LadderId }
 import ./helpers/council { Council, mowing, new_council }
-import ./helpers/town { Town, add_budget, address_of, approve, look_at, reject, submit, write }
+import ./helpers/town { add_budget, address_of, approve, look_at, reject, submit, write }
 
 with scenarios, test_tabs
 
@@ -26,7 +26,7 @@ test "a director who once handed a ladder in can't accept it, however long ago t
     start([])
     expect approve(eve.client, town.parks) fails e and e.message == refusal
     approve(dee.client, town.parks)
-    Town { ..town, director: eve.client }.rank("p")
+    town.run_by(eve.client).rank("p")
     expect town.ranked_titles() == "Mowing"
   })
 }

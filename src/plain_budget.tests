@@ -19,7 +19,7 @@ import ./ranking
 import ./reviews
 import ./scenario { ScenarioDetails, ShownScenario }
 import ./state { LadderId, Name, Status, Terms }
-import ./helpers/plans { board_in, compare }
+import ./helpers/plans { compare }
 import ./helpers/town { Town, look_at, new_town, seen_by, write }
 
 with scenarios
@@ -394,10 +394,10 @@ fn scenario_call(town: Town, shown: ShownScenario, change: ScenarioMove) -> Call
   match change {
     :rank(order) => {
       turns = order.map(who => office(town, who).1.department_id)
-      director.new_call(Server.scenario.arrange(id, Seen.of(board_in(town, id).basis()), turns))
+      director.new_call(Server.scenario.arrange(id, Seen.of(town.board(id).basis()), turns))
     }
     :use_whats_left => {
-      board = board_in(town, id)
+      board = town.board(id)
       offer = leftover.offer_for(board) else return refused_call(town)
       director.new_call(Server.scenario.arrange(id, Seen.of(board.basis()), offer.turns))
     }
@@ -451,7 +451,7 @@ fn screens_of(town: Town) -> Screens {
     name: it.scenario.details.name,
     total: it.funding.total,
     ranking: steps_in(town, it.scenario.turns),
-    with_kept_places: kept_places_in(town, board_in(town, it.scenario.id)),
+    with_kept_places: kept_places_in(town, town.board(it.scenario.id)),
     funded: it.funding.by_department,
     gains: shifted(it.shift.gains),
     losses: shifted(it.shift.losses),

@@ -146,9 +146,10 @@ fn send(council: Council, head: Account, move: Move) fails CallError {
     :name_head(director, next) =>
       council.name_head(account_of(council, director), account_of(council, next))
     :remove_head(director) => council.name_head(account_of(council, director), none)
-    :retire_or_restore(director) => council.change_parks(account_of(council, director), it => {
-      it.is_retired = not it.is_retired
-    })
+    :retire_or_restore(director) => {
+      town = council.town.run_by(account_of(council, director).client)
+      town.change_parks(it => { it.is_retired = not it.is_retired })
+    }
     :write(price) => write(head.client, parks, mowing(price))
     :hand_in => head.client.send(Server.ladders.hand_in(parks, seen_by(head.client, parks), none))
     :accept(director) => approve(account_of(council, director).client, parks)

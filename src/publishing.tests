@@ -2,19 +2,16 @@ import calls { Edit }
 import tasks
 import test_tabs { css }
 import server/scenarios { becomes_true, checkpoint, wait }
-import ./adoption
 import ./budgets
 import ./ladders
 import ./main { play }
-import ./ranking
 import ./scenario
 import ./state { LadderId, Name }
-import ./helpers/accounts { id_of, invited }
-import ./helpers/city { City, city_with_cut, cut_ranking, first_ranking, stranded_city }
+import ./helpers/accounts { id_of }
+import ./helpers/city { city_with_cut, cut_ranking, first_ranking, stranded_city }
 import ./helpers/pages { choose, figures, listed, offers, open_scenario, shift_in }
 import ./helpers/plans {
-  board_in, change, compare, copy_of, look_in, make_live, proposed, rank_in, replaced_in,
-  scenario_names, titles_in, type_total,
+  change_scenario, compare, copy_of, look_in, make_live, proposed, replaced_in, scenario_names,
 }
 import ./helpers/town { Town, add_department, approve, new_town, reject, steps_of, submit, write }
 
@@ -32,15 +29,16 @@ test "publishing changes what heads see, sends no mail, and can be taken back" {
     expect told.outcome?.ranked.map(it => (Int(it.place), it.is_funded)) == [(0, true), (4, false)]
     expect city.offices("prl").map(office => office.shortfall()) == [some(100), some(350), none]
 
-    type_total(town, cut, 900)
+    town.set_total(900, plan: cut)
     expect town.board().total == 950
     make_live(town, replaced_in(town))
     expect town.board() == first and town.ranked_titles() == first_ranking
     expect scenario_names(town) == ["Before publishing", "Cut"]
-    expect board_in(town, replaced_in(town)).total == 950
+    expect town.board(replaced_in(town)).total == 950
 
-    city.rank("l")
-    expect titles_in(town, replaced_in(town)) == cut_ranking and titles_in(town, cut) == cut_ranking
+    city.town.rank("l")
+    expect town.ranked_titles(replaced_in(town)) == cut_ranking
+      and town.ranked_titles(cut) == cut_ranking
     wait(1m)
     for name in ["director", "ann", "bo", "cy"] {
       expect since.outgoing_calls("MAIL {name}@example.com").is_empty()
@@ -53,13 +51,13 @@ test "what was live can't be changed, but ladders leave it, and it can be copied
     (city, cut) = city_with_cut()
     (town, kept) = (city.town, replaced_in(city.town))
     make_live(town, cut)
-    expect rank_in(city, kept, "prl") fails e and e.kind is :forbidden
-    expect type_total(town, kept, 5) fails e and e.kind is :forbidden
-    expect change(town, kept, it => { it.name = "Old" }) fails e and e.kind is :forbidden
+    expect city.town.rank("prl", plan: kept) fails e and e.kind is :forbidden
+    expect town.set_total(5, plan: kept) fails e and e.kind is :forbidden
+    expect change_scenario(town, kept, it => { it.name = "Old" }) fails e and e.kind is :forbidden
 
     reject(town.director, city.roads.id)
-    expect titles_in(town, kept) == "Mowing Weekdays Pool Saturdays"
-    rank_in(city, copy_of(town, kept, "Old"), "l")
+    expect town.ranked_titles(kept) == "Mowing Weekdays Pool Saturdays"
+    city.town.rank("l", plan: copy_of(town, kept, "Old"))
     town.director.send(Server.scenario.delete(Seen.of(look_in(town, kept))))
     expect scenario_names(town) == ["Cut", "Old"]
   })
@@ -71,13 +69,13 @@ test "the name for what was live is reserved, and it doesn't count toward the te
     town = city.town
     reserved: Name = each("Before publishing", " before PUBLISHING")
     expect copy_of(town, none, reserved) fails e and e.field == "name"
-    expect change(town, cut, it => { it.name = reserved }) fails e and e.field == "name"
+    expect change_scenario(town, cut, it => { it.name = reserved }) fails e and e.field == "name"
 
     if each(true, false) { make_live(town, cut) }
     _ = copy_of(town, cut, "Deep cut")
     for i in 0..8 { _ = copy_of(town, none, Name("Option {i}")) }
     expect copy_of(town, none, "Ninth") fails e and e.message.contains("ten scenarios at most")
-    type_total(town, cut, 900)
+    town.set_total(900, plan: cut)
     make_live(town, cut)
     expect scenario_names(town).size == 11 and town.ranked_titles() == cut_ranking
   })
@@ -86,8 +84,7 @@ test "the name for what was live is reserved, and it doesn't count toward the te
 test "publishing is refused if anything that it rests on has changed since it was shown" {
   play(() => {
     (city, cut) = city_with_cut()
-    (town, dee) = (Town { ..city.town, director: invited("eve", :director).0 }, city.town.director)
-    by_eve = City { ..city, town }
+    (town, dee) = (city.town.run_by_eve(), city.town.director)
     museum = LadderId {
       budget_id: town.budget_id,
       department_id: add_department(dee, "Museum", id_of(dee, "ann")),
@@ -96,13 +93,13 @@ test "publishing is refused if anything that it rests on has changed since it wa
     submit(town.ann, museum, steps_of([("Guides", 5)]))
     seen = proposed(city.town, cut)
     match each(0..7) {
-      0 => rank_in(by_eve, cut, "prllrp")
-      1 => type_total(town, cut, 951)
-      2 => by_eve.rank("prlplr")
+      0 => town.rank("prllrp", plan: cut)
+      1 => town.set_total(951, plan: cut)
+      2 => town.rank("prlplr")
       3 => town.set_total(999)
       4 => write(town.bo, town.roads, steps_of([("Potholes", 400), ("Paving", 251)]))
       5 => approve(town.director, museum)
-      else => change(town, cut, it => { it.name = "Trim" })
+      else => change_scenario(town, cut, it => { it.name = "Trim" })
     }
 
     live = town.board()
@@ -116,7 +113,7 @@ test "publishing isn't stopped by a change to another scenario, or to the budget
     (city, cut) = city_with_cut()
     Town { director, budget_id, .. } = city.town
     (other, seen) = (copy_of(city.town, cut, "Other"), proposed(city.town, cut))
-    rank_in(city, other, "l")
+    city.town.rank("l", plan: other)
     terms = Terms { name: "2028", total: 1_000 }
     _ = director.send(Server.budgets.update(budget_id, Edit.of(terms, Terms {
       ..terms,
@@ -132,14 +129,12 @@ test "publishing isn't stopped by a change to another scenario, or to the budget
 test "publishing is refused until an adopted budget is reopened" {
   play(() => {
     (city, cut) = city_with_cut()
-    Town { director, budget_id, .. } = city.town
-    director.send(Server.adoption.adopt(budget_id, Seen.of(city.town.board().basis())))
-    type_total(city.town, cut, 899)
+    city.town.adopt()
+    city.town.set_total(899, plan: cut)
     expect make_live(city.town, cut) fails e and e.kind is :forbidden
     expect city.town.board().total == 1_000 and scenario_names(city.town) == ["Cut"]
 
-    adopted_at = director.send(Server.ranking.one(budget_id)).budget.adopted_at
-    director.send(Server.adoption.reopen(budget_id, Seen.of(adopted_at)))
+    city.town.reopen()
     make_live(city.town, cut)
     expect city.town.board().total == 899
   })
@@ -149,14 +144,14 @@ test "of two scenarios that are published at once, one is, and the first live is
   play(() => {
     (city, cut) = city_with_cut()
     (town, ids) = (city.town, [cut, copy_of(city.town, cut, "Other")])
-    type_total(town, ids[1], 5)
+    town.set_total(5, plan: ids[1])
     (first, seen) = (town.board(), ids.map(id => proposed(town, id)))
     simulate(only: [], () => {
       replies = tasks.map_index(2, i => town.director.post_call(Server.publishing.publish(seen[i])))
       expect replies.count(reply => reply.status() == 200) == 1
       winner = replies.find_where(reply => reply.status() == 200) else never
-      expect town.board() == board_in(town, ids[winner])
-      expect board_in(town, replaced_in(town)) == first
+      expect town.board() == town.board(ids[winner])
+      expect town.board(replaced_in(town)) == first
     })
   })
 }
@@ -169,7 +164,7 @@ test "publishing is saved whole or not at all, even if the server crashes" {
     if scenario_names(town) == ["Cut"] {
       expect town.board() == first
     } else {
-      expect town.board() == board_in(town, cut) and board_in(town, replaced_in(town)) == first
+      expect town.board() == town.board(cut) and town.board(replaced_in(town)) == first
     }
   })
 }
@@ -179,13 +174,13 @@ test "a scenario that has come to match live is refused, unless it keeps other p
   play(() => {
     (city, cut) = city_with_cut()
     town = city.town
-    type_total(town, cut, 1_000)
+    town.set_total(1_000, plan: cut)
     if parks_is_out { reject(town.director, city.parks.id) }
-    city.rank("rlrl")
-    rank_in(city, cut, "rlrl")
+    city.town.rank("rlrl")
+    city.town.rank("rlrl", plan: cut)
     if parks_is_out {
       make_live(town, cut)
-      expect town.board() == board_in(town, cut)
+      expect town.board() == town.board(cut)
     }
 
     shown = compare(town)
@@ -198,10 +193,10 @@ test "a budget with no ladders can still be deleted once a scenario has been pub
   play(() => {
     town = new_town()
     cut = copy_of(town, none, "Cut")
-    type_total(town, cut, 950)
+    town.set_total(950, plan: cut)
     make_live(town, cut)
     town.director.send(Server.budgets.delete(Seen.of(town.director.send(Server.budgets.list())[0])))
-    expect board_in(town, replaced_in(town)) fails e and e.message == "There's no such scenario."
+    expect town.board(replaced_in(town)) fails e and e.message == "There's no such scenario."
   })
 }
 
@@ -226,7 +221,7 @@ test "a director is shown the gains, the losses and both totals before publishin
     expect becomes_true(45s, () => tab.is_visible("Cut has been published."))
     expect tab.is_visible("Adopt") and figures(tab)[0] == "$950"
     expect listed(tab) == "Mowing Potholes Weekdays Saturdays | Pool Paving"
-    expect titles_in(city.town, replaced_in(city.town)) == first_ranking
+    expect city.town.ranked_titles(replaced_in(city.town)) == first_ranking
   })
 }
 
@@ -235,7 +230,7 @@ test "a change while the question is open refuses it, and is then shown" with te
     (city, cut) = city_with_cut()
     tab = open_scenario(city.town, cut)
     tab.click("Publish")
-    type_total(city.town, cut, 899)
+    city.town.set_total(899, plan: cut)
     wait(10s)
     tab.click("Publish it")
     expect tab.has_text(css("dialog"), "so nothing was published")
@@ -252,12 +247,12 @@ test "a scenario that another director has just published isn't published again"
   play(() => {
     town = stranded_city().town
     (cut, kept, first) = (copy_of(town, none, "Cut"), replaced_in(town), town.board())
-    type_total(town, cut, 950)
+    town.set_total(950, plan: cut)
     tab = open_scenario(town, cut)
     tab.click("Publish")
-    make_live(Town { ..town, director: invited("eve", :director).0 }, cut)
+    make_live(town.run_by_eve(), cut)
     for _ in 0..2 { tab.click("Publish it") }
-    expect town.board().total == 950 and board_in(town, kept) == first
+    expect town.board().total == 950 and town.board(kept) == first
     expect tab.has_text(css("dialog"), "already the same as live")
     expect tab.texts(css("dialog .stats dt + dd")) == ["$950", "$950"]
 
@@ -265,7 +260,7 @@ test "a scenario that another director has just published isn't published again"
     expect town.board() == first
     other = copy_of(town, none, "Other")
     expect make_live(town, other) fails e and e.message.contains("already the same as live")
-    type_total(town, other, 1_059)
+    town.set_total(1_059, plan: other)
     make_live(town, other)
   })
 }
@@ -305,8 +300,7 @@ test "while the budget is adopted, a scenario's page changes it but can't publis
     with test_tabs {
   play(() => {
     (city, cut) = city_with_cut()
-    Town { director, budget_id, .. } = city.town
-    director.send(Server.adoption.adopt(budget_id, Seen.of(city.town.board().basis())))
+    city.town.adopt()
     tab = open_scenario(city.town, cut)
     tab.click("Edit scenario")
     tab.type("Total available (USD)", "899")

@@ -123,7 +123,7 @@ test "after a move, a ladder takes the places that it's offered" with test_tabs 
   play(() => {
     city = ranked_city()
     city.send_round("p")
-    city.rank("rllr")
+    city.town.rank("rllr")
     expect put_back(city.town.director.open_tab("/"), city.parks) == "1, 4"
     expect city.town.ranked_titles() == "Mowing Potholes Weekdays Pool Saturdays Paving"
   })
@@ -133,7 +133,7 @@ test "ladders that leave after a move come back to the ranking as it was moved" 
   play(() => {
     city = ranked_city()
     city.send_round("p")
-    city.rank("lrrl")
+    city.town.rank("lrrl")
     city.send_round("rl")
     tab = city.town.director.open_tab("/")
     for office in city.offices(each("rl", "lr")) { _ = put_back(tab, office) }
@@ -145,7 +145,7 @@ test "steps that a director takes out by hand aren't offered their places" with 
   play(() => {
     city = ranked_city()
     city.send_round("r")
-    city.rank("ll")
+    city.town.rank("ll")
     tab = city.town.director.open_tab("/")
     expect tab.texts(css(".waiting strong")) == ["Mowing", "Potholes"] and offers(tab) == ["1, 3"]
   })
@@ -265,7 +265,7 @@ test "however ladders leave and come back, the ranked steps stay in the director
     var turns: List<Who> = Who.all[..] + Who.all, rng = random.new(seed)
     rng.shuffle(edit turns)
     for who in Who.all { city.accept(offices[Int(who)], numbered_steps(who, 2, 100)) }
-    city.rank(turns.map(who => Text(who.name[..1])).join(""))
+    city.town.rank(turns.map(who => Text(who.name[..1])).join(""))
 
     var model = Model {
       order: List.filled_by(

@@ -4,8 +4,8 @@ import ../share/steps { Step }
 import ./main { play }
 import ./helpers/accounts { invited }
 import ./helpers/town {
-  Town, add_department, address_of, approve, change_parks, look_at, new_town, parks_steps, reject,
-  roads_steps, seen_by, submit, write,
+  Town, add_department, address_of, approve, look_at, new_town, parks_steps, reject, roads_steps,
+  seen_by, submit, write,
 }
 
 with scenarios
@@ -108,7 +108,7 @@ test "a director who takes over a department needs another to accept the ladder 
   play(() => {
     (town, (eve, eve_id)) = (new_town(), invited("eve", :director))
     submit(town.ann, town.parks, parks_steps())
-    change_parks(town, parks => { parks.head_id = eve_id })
+    town.change_parks(parks => { parks.head_id = eve_id })
     reject(town.director, town.parks)
     tab = eve.open_tab(address_of(town.parks))
     tab.click("Hand in")

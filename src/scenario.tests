@@ -2,7 +2,6 @@ import calls { Edit, Seen }
 import tasks
 import test_tabs { BrowserTab, css }
 import server/scenarios { becomes_true, kill, start, wait }
-import ./adoption
 import ./budgets
 import ./main { play }
 import ./ranking
@@ -10,7 +9,7 @@ import ./state { LadderId }
 import ./helpers/accounts { invited }
 import ./helpers/city { city_with_cut, cut_ranking, first_ranking, ranked_city }
 import ./helpers/pages { choose, figures, listed, offers, open_scenario, put_back }
-import ./helpers/plans { board_in, change, copy_of, look_in, rank_in, titles_in, type_total }
+import ./helpers/plans { change_scenario, copy_of, look_in }
 import ./helpers/town { Town, add_budget, approve, new_town, reject, steps_of, submit, write }
 
 with scenarios
@@ -22,12 +21,12 @@ test "a scenario starts with the total, ranking and kept places of its source, a
     first = copy_of(city.town, none, "First")
     was = city.town.board()
     city.town.set_total(5)
-    city.rank("lr")
+    city.town.rank("lr")
     second = copy_of(city.town, first, "Second")
     kill()
     start([])
     expect was.lineup.out == [city.parks.id.department_id]
-    expect board_in(city.town, first) == was and board_in(city.town, second) == was
+    expect city.town.board(first) == was and city.town.board(second) == was
   })
 }
 
@@ -35,11 +34,11 @@ test "a ladder that's changed or returned leaves every scenario, even if it isn'
   play(() => {
     city = ranked_city()
     whole = copy_of(city.town, none, "Whole")
-    city.rank("lp")
+    city.town.rank("lp")
     short = copy_of(city.town, none, "Short")
-    city.rank("l")
+    city.town.rank("l")
     write(city.parks.head, city.parks.id, city.parks.steps)
-    expect titles_in(city.town, whole) == first_ranking
+    expect city.town.ranked_titles(whole) == first_ranking
 
     if each(true, false) {
       reject(city.town.director, city.parks.id)
@@ -47,8 +46,8 @@ test "a ladder that's changed or returned leaves every scenario, even if it isn'
       write(city.parks.head, city.parks.id, steps_of([("Goats", 5)]))
     }
 
-    expect titles_in(city.town, whole) == "Potholes Weekdays Paving Saturdays"
-    expect titles_in(city.town, short) == "Weekdays"
+    expect city.town.ranked_titles(whole) == "Potholes Weekdays Paving Saturdays"
+    expect city.town.ranked_titles(short) == "Weekdays"
   })
 }
 
@@ -59,7 +58,7 @@ test "a scenario belongs to one budget" {
     expect copy_of(city.town, none, each("cut", " CUT ")) fails e and e.field == "name"
 
     next_year = Town { ..city.town, budget_id: add_budget(city.town.director, "2029", 7) }
-    expect board_in(next_year, copy_of(next_year, none, "Cut")).total == 7
+    expect next_year.board(copy_of(next_year, none, "Cut")).total == 7
     expect copy_of(next_year, cut, "Stray") fails e and e.kind is :not_found
     expect copy_of(Town { ..city.town, budget_id: "none" }, none, "Stray") fails e
       and e.kind is :not_found
@@ -69,7 +68,7 @@ test "a scenario belongs to one budget" {
       LadderId { ..city.parks.id, budget_id: next_year.budget_id },
       city.parks.steps,
     )
-    expect titles_in(city.town, cut) == first_ranking
+    expect city.town.ranked_titles(cut) == first_ranking
   })
 }
 
@@ -94,8 +93,8 @@ test "a budget's scenarios go when it's deleted" {
     mistake = Town { ..town, budget_id: add_budget(town.director, "2029", 7) }
     gone = copy_of(mistake, none, "Cut")
     town.director.send(Server.budgets.delete(Seen.of(town.director.send(Server.budgets.list())[0])))
-    expect board_in(town, gone) fails e and e.message == "There's no such scenario."
-    expect board_in(town, kept).total == 1_000
+    expect town.board(gone) fails e and e.message == "There's no such scenario."
+    expect town.board(kept).total == 1_000
   })
 }
 
@@ -103,20 +102,17 @@ test "changing a scenario leaves live and the others alone, even while the budge
   play(() => {
     (city, cut) = city_with_cut()
     Town { director, budget_id, .. } = city.town
-    if each(true, false) {
-      director.send(Server.adoption.adopt(budget_id, Seen.of(city.town.board().basis())))
-    }
+    if each(true, false) { city.town.adopt() }
 
     live = director.send(Server.ranking.one(budget_id))
     other = copy_of(city.town, cut, "Other")
-    type_total(city.town, cut, 899)
-    rank_in(city, cut, "lr")
-    expect titles_in(city.town, cut) == "Weekdays Potholes"
-      and board_in(city.town, cut).total == 899
-    expect titles_in(city.town, other) == cut_ranking and board_in(city.town, other).total == 950
+    city.town.set_total(899, plan: cut)
+    city.town.rank("lr", plan: cut)
+    expect city.town.ranked_titles(cut) == "Weekdays Potholes" and city.town.board(cut).total == 899
+    expect city.town.ranked_titles(other) == cut_ranking and city.town.board(other).total == 950
 
     director.send(Server.scenario.delete(Seen.of(look_in(city.town, cut))))
-    expect board_in(city.town, cut) fails e and e.kind is :not_found
+    expect city.town.board(cut) fails e and e.kind is :not_found
     expect director.send(Server.ranking.one(budget_id)) == live
     expect city.town.ranked_titles() == first_ranking and live.board.total == 1_000
   })
@@ -126,9 +122,10 @@ test "a scenario can be renamed, but not as another is" {
   play(() => {
     (city, cut) = city_with_cut()
     _ = copy_of(city.town, none, "Growth")
-    expect change(city.town, cut, it => { it.name = "growth" }) fails e and e.field == "name"
-    change(city.town, cut, it => { it.name = "CUT" })
-    change(city.town, cut, it => { it.name = "Trim" })
+    expect change_scenario(city.town, cut, it => { it.name = "growth" }) fails e
+      and e.field == "name"
+    change_scenario(city.town, cut, it => { it.name = "CUT" })
+    change_scenario(city.town, cut, it => { it.name = "Trim" })
     expect look_in(city.town, cut).details == ScenarioDetails { name: "Trim", total: 950 }
     _ = copy_of(city.town, none, "Cut")
   })
@@ -140,7 +137,7 @@ test "no scenario can be named as live is, though its name may start that way" {
     names: List<Name> = ["Live", " live ", "LIVE"]
     for name in names {
       expect copy_of(city.town, none, name) fails e and e.field == "name"
-      expect change(city.town, cut, it => { it.name = name }) fails e and e.field == "name"
+      expect change_scenario(city.town, cut, it => { it.name = name }) fails e and e.field == "name"
     }
 
     expect look_in(city.town, copy_of(city.town, none, "Live plus 5%")).details.name
@@ -152,7 +149,7 @@ test "a scenario can't rank a step too many, or one that isn't accepted" {
   play(() => {
     (city, cut) = city_with_cut()
     reject(city.town.director, city.library.id)
-    expect rank_in(city, cut, each("ppp", "pl")) fails e and e.kind is :invalid
+    expect city.town.rank(each("ppp", "pl"), plan: cut) fails e and e.kind is :invalid
   })
 }
 
@@ -160,19 +157,19 @@ test "a move is refused once the scenario or a ladder has changed, but not for a
   play(() => {
     (city, cut) = city_with_cut()
     moving =
-      Server.scenario.arrange(cut, Seen.of(board_in(city.town, cut).basis()), city.turns("r"))
+      Server.scenario.arrange(cut, Seen.of(city.town.board(cut).basis()), city.town.turns("r"))
     meanwhile = each(0..4)
     match meanwhile {
-      0 => rank_in(city, cut, "prlprl")
-      1 => type_total(city.town, cut, 949)
+      0 => city.town.rank("prlprl", plan: cut)
+      1 => city.town.set_total(949, plan: cut)
       2 => {
         city.send_round("p")
-        rank_in(city, cut, "prllpr")
+        city.town.rank("prllpr", plan: cut)
       }
       else => {
-        city.rank("l")
+        city.town.rank("l")
         city.town.set_total(5)
-        rank_in(city, copy_of(city.town, cut, "Other"), "p")
+        city.town.rank("p", plan: copy_of(city.town, cut, "Other"))
       }
     }
 
@@ -180,7 +177,7 @@ test "a move is refused once the scenario or a ladder has changed, but not for a
       expect city.town.director.send(moving) fails e and e.message == ranking.stale_move
     } else {
       city.town.director.send(moving)
-      expect titles_in(city.town, cut) == "Potholes"
+      expect city.town.ranked_titles(cut) == "Potholes"
     }
   })
 }
@@ -189,11 +186,11 @@ test "an old screen can't delete a scenario that has changed, or type over its t
   play(() => {
     (city, cut) = city_with_cut()
     (director, seen) = (city.town.director, look_in(city.town, cut))
-    rank_in(city, cut, "p")
+    city.town.rank("p", plan: cut)
     expect director.send(Server.scenario.delete(Seen.of(seen))) fails e
       and e.code == "changed_elsewhere"
 
-    type_total(city.town, cut, 5)
+    city.town.set_total(5, plan: cut)
     typed = Edit.of(seen.details, ScenarioDetails { ..seen.details, total: 7 })
     expect director.send(Server.scenario.update(cut, typed)) fails e
       and e.code == "changed_elsewhere"
@@ -247,9 +244,9 @@ test "Undo, a total that's tried and the spreadsheet are all the scenario's own"
     (city, cut) = city_with_cut()
     tab = open_scenario(city.town, cut)
     choose(tab, "Weekdays (Library)", "Take out of the ranking")
-    expect titles_in(city.town, cut) == "Mowing Potholes Pool Paving"
+    expect city.town.ranked_titles(cut) == "Mowing Potholes Pool Paving"
     tab.click("Undo")
-    expect titles_in(city.town, cut) == cut_ranking
+    expect city.town.ranked_titles(cut) == cut_ranking
 
     tab.type("Try another total", "890")
     expect tab.texts(css(".minimums")) == ["No minimum is funded for Library."]
@@ -259,7 +256,7 @@ test "Undo, a total that's tried and the spreadsheet are all the scenario's own"
       == "4,Library,Extra 1,Saturdays,Saturdays for a year.,50,950,Yes"
 
     tab.click("Make it the total")
-    expect board_in(city.town, cut).total == 890
+    expect city.town.board(cut).total == 890
     expect city.town.ranked_titles() == first_ranking and city.town.board().total == 1_000
   })
 }
@@ -268,13 +265,14 @@ test "Undo goes to the ranking that was changed, even from another's page" with 
   play(() => {
     (city, cut) = city_with_cut()
     other = copy_of(city.town, cut, "Other")
-    rank_in(city, other, "prpr")
+    city.town.rank("prpr", plan: other)
     tab = each(open_scenario(city.town, cut), city.town.director.open_tab("/"))
     choose(tab, "Weekdays (Library)", "Take out of the ranking")
     tab.click("Scenarios")
     tab.click("Open Other")
     tab.click("Undo")
-    expect titles_in(city.town, cut) == cut_ranking and city.town.ranked_titles() == first_ranking
+    expect city.town.ranked_titles(cut) == cut_ranking
+      and city.town.ranked_titles() == first_ranking
     expect listed(tab) == "Mowing Potholes Pool | Paving"
   })
 }
@@ -282,7 +280,7 @@ test "Undo goes to the ranking that was changed, even from another's page" with 
 test "quick moves in a scenario show at once, and one that's overtaken is dropped" with test_tabs {
   play(() => {
     (city, cut) = city_with_cut()
-    rank_in(city, cut, "")
+    city.town.rank("", plan: cut)
     tab = open_scenario(city.town, cut)
     tab.set_network(:late_request(3s), only: "/_calls/scenario/arrange")
     for department in ["Parks", "Roads", "Parks"] {
@@ -291,15 +289,15 @@ test "quick moves in a scenario show at once, and one that's overtaken is droppe
 
     expect listed(tab) == "Mowing Potholes Pool |"
     wait(20s)
-    expect titles_in(city.town, cut) == "Mowing Potholes Pool"
+    expect city.town.ranked_titles(cut) == "Mowing Potholes Pool"
 
     tab.set_network(:late_request(3s), only: "/_calls/scenario/arrange")
     choose(tab, "Pool (Parks)", "Take out of the ranking")
-    rank_in(city, cut, "l")
+    city.town.rank("l", plan: cut)
     expect becomes_true(20s, () => tab.has_text(css("body"), "so that wasn't saved"))
     expect not tab.is_visible("Undo")
     wait(10s)
-    expect listed(tab) == "Weekdays |" and titles_in(city.town, cut) == "Weekdays"
+    expect listed(tab) == "Weekdays |" and city.town.ranked_titles(cut) == "Weekdays"
   })
 }
 

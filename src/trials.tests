@@ -4,10 +4,9 @@ import server/scenarios { wait }
 import ../share/funding { Total }
 import ./main { play }
 import ./state { ScenarioId }
-import ./helpers/accounts { invited }
 import ./helpers/city { stranded_city }
 import ./helpers/pages { figures, offered, open_scenario }
-import ./helpers/plans { copy_of, type_total }
+import ./helpers/plans { copy_of }
 import ./helpers/town { Town }
 
 with scenarios, test_tabs
@@ -17,7 +16,7 @@ data Desk { tab: BrowserTab, town: Town, scenario: ScenarioId? }
 
 fn open_desk(is_scenario: Bool) -> Desk {
   dees = stranded_city().town
-  town = Town { ..dees, director: invited("eve", :director).0 }
+  town = dees.run_by_eve()
   if not is_scenario {
     return Desk { tab: dees.director.open_tab("/"), town, scenario: none }
   }
@@ -30,7 +29,7 @@ fn Desk.slide(self, total: Total) { @tab.type("Try another total", "{total}") }
 
 // Eve does this, and it has reached Dee's page when this returns.
 fn Desk.set_total(self, total: Total) {
-  if @scenario is some(id) { type_total(@town, id, total) } else { @town.set_total(total) }
+  @town.set_total(total, plan: @scenario)
   wait(5s)
 }
 

@@ -3,10 +3,9 @@ import calls { Seen }
 import server/scenarios { TestClient }
 import ../../share/steps { Step }
 import ../ladders
-import ../ranking
 import ../state { LadderId, ScenarioId }
 import ./accounts { invited }
-import ./plans { copy_of, rank_in, type_total }
+import ./plans { copy_of }
 import ./town { Town, add_department, approve, new_town, reject, steps_of, submit }
 
 // A department, with the ladder that it first hands in.
@@ -23,9 +22,10 @@ pub const first_ranking = "Mowing Potholes Weekdays Pool Paving Saturdays"
 // The first four steps take all of the $1,000.
 pub fn ranked_city() -> City {
   (town, (cy, cy_id)) = (new_town(), invited("cy"))
-  library_id = add_department(town.director, "Library", cy_id)
+  department_id = add_department(town.director, "Library", cy_id)
+  library = LadderId { budget_id: town.budget_id, department_id }
   city = City {
-    town,
+    town: Town { ..town, library },
     parks: Office {
       name: "Parks",
       head: town.ann,
@@ -41,13 +41,13 @@ pub fn ranked_city() -> City {
     library: Office {
       name: "Library",
       head: cy,
-      id: LadderId { budget_id: town.budget_id, department_id: library_id },
+      id: library,
       steps: steps_of([("Weekdays", 200), ("Saturdays", 50)]),
     },
   }
 
   for office in city.offices("prl") { city.accept(office, office.steps) }
-  city.rank("prlprl")
+  city.town.rank("prlprl")
   city
 }
 
@@ -57,8 +57,8 @@ pub const cut_ranking = "Mowing Potholes Weekdays Saturdays Pool Paving"
 pub fn city_with_cut() -> (City, ScenarioId) {
   city = ranked_city()
   cut = copy_of(city.town, none, "Cut")
-  type_total(city.town, cut, 950)
-  rank_in(city, cut, "prllpr")
+  city.town.set_total(950, plan: cut)
+  city.town.rank("prllpr", plan: cut)
   (city, cut)
 }
 
@@ -68,7 +68,7 @@ pub const stranded_ranking = "Mowing Potholes Weekdays Paving Pool Saturdays Sun
 pub fn stranded_city() -> City {
   city = ranked_city()
   city.accept(city.library, steps_of([("Weekdays", 200), ("Saturdays", 50), ("Sundays", 60)]))
-  city.rank("prlrpll")
+  city.town.rank("prlrpll")
   city.town.set_total(1_060)
   city
 }
@@ -80,17 +80,6 @@ pub fn City.offices(self, letters: Str) -> List<Office> {
     'r' => copy @roads
     else => copy @library
   })
-}
-
-pub fn City.turns(self, letters: Str) -> List<Text> {
-  @offices(letters).map(office => copy office.id.department_id)
-}
-
-pub fn City.rank(self, letters: Str) {
-  turns = @turns(letters)
-  @town.director.send(
-    Server.ranking.arrange(@town.budget_id, Seen.of(@town.board().basis()), turns)
-  )
 }
 
 pub fn City.accept(self, office: Office, steps: List<Step>) {

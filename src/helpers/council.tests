@@ -5,7 +5,6 @@ import server/scenarios { Checkpoint, TestClient, wait }
 import ../../share/funding { Amount }
 import ../../share/steps { Step }
 import ../account
-import ../departments { DepartmentDetails }
 import ../state { Name }
 import ./accounts { id_of, invited }
 import ./town { Town, address_of, new_town, steps_of }
@@ -13,6 +12,7 @@ import ./town { Town, address_of, new_town, steps_of }
 pub data Account { client: TestClient, id: Text, email: Text }
 
 // Dee and Eve are directors, Ann heads Parks, and Bo heads Roads. `twin` is called Ann too.
+// `town` is run by Dee.
 pub data Council {
   town: Town,
   dee: Account,
@@ -46,17 +46,8 @@ pub fn Account.rename(self, name: Name) {
 
 pub fn mowing(amount: Amount, title: Str = "Mowing") -> List<Step> { steps_of([(title, amount)]) }
 
-pub fn Council.change_parks(self, director: Account, make_edit: fn(edit DepartmentDetails)) {
-  id = @town.parks.department_id
-  listed = director.client.send(Server.departments.list())
-  was = copy (listed.first_where(it => it.id == id) else never).details
-  var now = copy was
-  make_edit(edit now)
-  _ = director.client.send(Server.departments.update(id, Edit.of(was, now)))
-}
-
 pub fn Council.name_head(self, director: Account, head: Account?) {
-  @change_parks(director, parks => { parks.head_id = head?.id })
+  @town.run_by(director.client).change_parks(parks => { parks.head_id = head?.id })
 }
 
 // Returns each mail once they've all had time to come, without its last line, which is a link or

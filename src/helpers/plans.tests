@@ -1,44 +1,24 @@
 // The calls that a director makes about scenarios.
 import calls { Edit, Seen }
-import ../../share/board { Board }
-import ../../share/funding { Total }
 import ../comparison { Comparison }
 import ../publishing { Proposal }
 import ../scenario { ScenarioDetails, ShownScenario }
 import ../state { Name, ScenarioId, replaced_id }
-import ./city { City }
 import ./town { Town }
 
 pub fn copy_of(town: Town, source: ScenarioId?, name: Name) -> ScenarioId {
   town.director.send(Server.scenario.add(town.budget_id, name, source?.scenario_id))
 }
 
-pub fn board_in(town: Town, id: ScenarioId) -> Board {
-  town.director.send(Server.scenario.one(id)).board
-}
-
-pub fn titles_in(town: Town, id: ScenarioId) -> Text {
-  board_in(town, id).lines().map(line => Text(line.step.title)).join(" ")
-}
-
 pub fn look_in(town: Town, id: ScenarioId) -> ShownScenario {
   town.director.send(Server.scenario.one(id)).scenario
 }
 
-pub fn change(town: Town, id: ScenarioId, make_edit: fn(edit ScenarioDetails)) {
+pub fn change_scenario(town: Town, id: ScenarioId, make_edit: fn(edit ScenarioDetails)) {
   was = look_in(town, id).details
   var now = copy was
   make_edit(edit now)
   _ = town.director.send(Server.scenario.update(id, Edit.of(was, now)))
-}
-
-pub fn type_total(town: Town, id: ScenarioId, total: Total) {
-  change(town, id, details => { details.total = total })
-}
-
-pub fn rank_in(city: City, id: ScenarioId, letters: Str) {
-  seen = Seen.of(board_in(city.town, id).basis())
-  city.town.director.send(Server.scenario.arrange(id, seen, city.turns(letters)))
 }
 
 pub fn compare(town: Town) -> Comparison {

@@ -4,13 +4,16 @@ import server/scenarios { TestClient }
 import ../../share/board { Board }
 import ../../share/funding { Amount, Total }
 import ../../share/steps { Step }
+import ../adoption
 import ../budgets
 import ../departments { DepartmentDetails }
 import ../ladders { ShownLadder }
 import ../ranking
 import ../reviews
-import ../state { LadderId, Name, Terms }
+import ../scenario
+import ../state { LadderId, Name, ScenarioId, Terms }
 import ./accounts { invited, signed_in }
+import ./plans { change_scenario }
 
 // Ann heads Parks, and Bo heads Roads. The budget has $1,000.
 pub data Town {
@@ -20,14 +23,7 @@ pub data Town {
   budget_id: Text,
   parks: LadderId,
   roads: LadderId,
-}
-
-pub fn add_budget(director: TestClient, name: Name, total: Total) -> Text {
-  director.send(Server.budgets.add(Terms { name, total }, "USD"))
-}
-
-pub fn add_department(director: TestClient, name: Name, head_id: Text?) -> Text {
-  director.send(Server.departments.add(DepartmentDetails { name, head_id }))
+  library: LadderId? = none,  // Only a city has one.
 }
 
 pub fn new_town() -> Town {
@@ -37,6 +33,24 @@ pub fn new_town() -> Town {
   roads = LadderId { budget_id, department_id: add_department(director, "Roads", bo_id) }
   Town { director, ann, bo, budget_id, parks, roads }
 }
+
+pub fn accepted_town() -> Town {
+  town = new_town()
+  submit(town.ann, town.parks, parks_steps())
+  submit(town.bo, town.roads, roads_steps())
+  approve(town.director, town.parks)
+  approve(town.director, town.roads)
+  town
+}
+
+// Mowing, Potholes and Pool come to $950. Paving doesn't fit, though Flowers, which is last, would.
+pub fn ranked_town() -> Town {
+  town = accepted_town()
+  town.rank("prprp")
+  town
+}
+
+// ## Ladders
 
 pub fn steps_of(requests: [(Str, Amount)]) -> List<Step> {
   List.filled_by(requests.size, id => {
@@ -75,49 +89,75 @@ pub fn reject(director: TestClient, id: LadderId) {
   director.send(Server.reviews.send_back(id, seen_by(director, id), "That's too much."))
 }
 
-pub fn accepted_town() -> Town {
-  town = new_town()
-  submit(town.ann, town.parks, parks_steps())
-  submit(town.bo, town.roads, roads_steps())
-  approve(town.director, town.parks)
-  approve(town.director, town.roads)
-  town
+// ## What the director does
+
+pub fn add_budget(director: TestClient, name: Name, total: Total) -> Text {
+  director.send(Server.budgets.add(Terms { name, total }, "USD"))
 }
 
-// Mowing, Potholes and Pool come to $950. Paving doesn't fit, though Flowers, which is last, would.
-pub fn ranked_town() -> Town {
-  town = accepted_town()
-  town.rank("prprp")
-  town
+pub fn add_department(director: TestClient, name: Name, head_id: Text?) -> Text {
+  director.send(Server.departments.add(DepartmentDetails { name, head_id }))
 }
 
-pub fn Town.board(self) -> Board { @director.send(Server.ranking.one(@budget_id)).board }
+// The same town, with another of its directors making these calls.
+pub fn Town.run_by(self, director: TestClient) -> Town { Town { ..self, director } }
 
-// A "p" is a turn for Parks, and an "r" is one for Roads.
+// Invites Eve as a second director.
+pub fn Town.run_by_eve(self) -> Town { @run_by(invited("eve", :director).0) }
+
+pub fn Town.change_parks(self, make_edit: fn(edit DepartmentDetails)) {
+  (id, listed) = (@parks.department_id, @director.send(Server.departments.list()))
+  was = copy (listed.first_where(it => it.id == id) else never).details
+  var now = copy was
+  make_edit(edit now)
+  _ = @director.send(Server.departments.update(id, Edit.of(was, now)))
+}
+
+pub fn Town.adopt(self) {
+  @director.send(Server.adoption.adopt(@budget_id, Seen.of(@board().basis())))
+}
+
+pub fn Town.reopen(self) {
+  adopted_at = @director.send(Server.ranking.one(@budget_id)).budget.adopted_at
+  @director.send(Server.adoption.reopen(@budget_id, Seen.of(adopted_at)))
+}
+
+// ## Live and the scenarios
+
+// Each letter is a turn for the department that starts with it.
 pub fn Town.turns(self, letters: Str) -> List<Text> {
-  letters.bytes.map(letter => if letter == 'p' {
-    copy @parks.department_id
-  } else {
-    copy @roads.department_id
+  letters.bytes.map(letter => match letter {
+    'p' => copy @parks.department_id
+    'r' => copy @roads.department_id
+    else => @library?.department_id else panic("this town has no library")
   })
 }
 
-pub fn Town.rank(self, letters: Str) {
-  @director.send(Server.ranking.arrange(@budget_id, Seen.of(@board().basis()), @turns(letters)))
+// This and the rest work on live, unless `plan` is a scenario.
+pub fn Town.board(self, plan: ScenarioId? = none) -> Board {
+  match plan {
+    some(id) => @director.send(Server.scenario.one(id)).board
+    none => @director.send(Server.ranking.one(@budget_id)).board
+  }
 }
 
-pub fn Town.ranked_titles(self) -> Text {
-  @board().lines().map(line => Text(line.step.title)).join(" ")
+pub fn Town.ranked_titles(self, plan: ScenarioId? = none) -> Text {
+  @board(plan).lines().map(line => Text(line.step.title)).join(" ")
 }
 
-pub fn Town.set_total(self, total: Total) {
+pub fn Town.rank(self, letters: Str, plan: ScenarioId? = none) {
+  (seen, turns) = (Seen.of(@board(plan).basis()), @turns(letters))
+  match plan {
+    some(id) => @director.send(Server.scenario.arrange(id, seen, turns))
+    none => @director.send(Server.ranking.arrange(@budget_id, seen, turns))
+  }
+}
+
+pub fn Town.set_total(self, total: Total, plan: ScenarioId? = none) {
+  if plan is some(id) {
+    return change_scenario(self, id, details => { details.total = total })
+  }
+
   terms = @director.send(Server.ranking.one(@budget_id)).budget.terms
   _ = @director.send(Server.budgets.update(@budget_id, Edit.of(terms, Terms { ..terms, total })))
-}
-
-pub fn change_parks(town: Town, make_edit: fn(edit DepartmentDetails)) {
-  was = copy town.director.send(Server.departments.list())[0].details
-  var now = copy was
-  make_edit(edit now)
-  _ = town.director.send(Server.departments.update(town.parks.department_id, Edit.of(was, now)))
 }
