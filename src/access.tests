@@ -17,7 +17,7 @@ import ./ranking
 import ./reviews
 import ./scenario { ScenarioDetails }
 import ./state { LadderId, ScenarioId, replaced_id }
-import ./helpers/accounts { id_of, invited, signed_in }
+import ./helpers/accounts { invite, invited, signed_in }
 import ./helpers/city { city_with_cut, ranked_city }
 import ./helpers/plans { look_in }
 import ./helpers/town {
@@ -129,7 +129,7 @@ test "only a director can tell that a head's invitation was withdrawn" with scen
   set_time_limit(20m)
   two_worlds.run(play, worlds => {
     town = ranked_town()
-    cy_id = invite_only(town.director, "cy")
+    cy_id = invite(town.director, "cy").id
     _ = add_department(town.director, "Library", cy_id)
     _ = worlds.secretly(
       owner: town.director,
@@ -233,7 +233,7 @@ test "a head is refused everything about a scenario in the same way, whether or 
 
 // The comparison can't make up a revision or an open invitation, and may miss a ladder's two ids.
 fn try_to_decide(town: Town, outsiders: [TestClient]) {
-  gus_id = invite_only(town.director, "gus")
+  gus_id = invite(town.director, "gus").id
   for outsider in outsiders {
     for revision in 0..=4 {
       _ = outsider.post_call(Server.reviews.accept(town.parks, Seen.of(revision), none))
@@ -245,12 +245,6 @@ fn try_to_decide(town: Town, outsiders: [TestClient]) {
     _ = outsider.post_call(Server.people.invite_again(gus_id))
     _ = outsider.post_call(Server.people.withdraw(gus_id))
   }
-}
-
-// Returns the id of someone who hasn't used their link.
-fn invite_only(director: TestClient, name: Str) -> Text {
-  director.send(Server.people.invite(name, "{name}@example.com", :member))
-  id_of(director, name)
 }
 
 fn rewrite_parks(town: Town, requests: [(Str, Amount)]) -> Reply {
@@ -274,8 +268,8 @@ fn set_up_users(name: Str) -> Customer {
 
   // A director gets mail about every department, so their address can't have one user's name in it.
   (leaver, leaver_id) = invited("left-{name[..1]}", :director)
-  mistaken_id = invite_only(director, "wrong-{name[..1]}")
-  director.send(Server.people.invite_again(invite_only(director, "late-{name[..1]}")))
+  mistaken_id = invite(director, "wrong-{name[..1]}").id
+  director.send(Server.people.invite_again(invite(director, "late-{name[..1]}").id))
   _ = add_budget(director, "A mistake", 1)
   director.send(Server.budgets.delete(Seen.of(director.send(Server.budgets.list())[0])))
   department_id = add_department(director, "{name} works", head_id)

@@ -2,7 +2,7 @@ import test_tabs { css }
 import server/scenarios { TestClient }
 import ./main { play }
 import ./people
-import ./helpers/accounts { id_of, invited, signed_in }
+import ./helpers/accounts { id_of, invite, invited, signed_in }
 import ./helpers/town { add_department }
 
 with scenarios
@@ -51,9 +51,9 @@ test "a head has to be someone else, who can sign in" {
 test "withdrawing a head's invitation leaves their department without one" {
   play(() => {
     director = signed_in("director")
-    director.send(Server.people.invite("Ann", "ann@example.com", :member))
-    _ = add_department(director, "Parks", id_of(director, "ann"))
-    director.send(Server.people.withdraw(id_of(director, "ann")))
+    ann_id = invite(director, "ann").id
+    _ = add_department(director, "Parks", ann_id)
+    director.send(Server.people.withdraw(ann_id))
     expect director.send(Server.departments.list())[0].details.head_id is none
   })
 }

@@ -7,8 +7,9 @@ import ./departments { DepartmentDetails }
 import ./main { play }
 import ./people
 import ./state { Name }
-import ./helpers/accounts { id_of }
+import ./helpers/accounts { invite }
 import ./helpers/council { Council, Said, mowing, new_council }
+import ./helpers/outbox { link_to, mail_since, no_longer_head }
 import ./helpers/town { approve, look_at, submit, write }
 
 with scenarios, test_tabs
@@ -25,9 +26,11 @@ test "a head is told when another account has stood in for her, even one with he
     approve(dee.client, town.parks)
     council.name_head(dee, ann)
 
-    for head in [ann, twin] {
-      expect head.mail(since).sorted()
-        == ["Dee has replaced you as head of Parks.", "Parks: the ladder has been accepted."]
+    for name in ["ann", "twin"] {
+      expect mail_since(since, to: name) == [
+        "{name} < Dee has replaced you as head of Parks. {no_longer_head}",
+        "{name} < Parks: the ladder has been accepted. {link_to(town.parks)}",
+      ]
     }
 
     events: List<Text> = [
@@ -64,13 +67,11 @@ test "a head is told that another has changed her draft, until she changes it he
 test "a head is mailed when her department is left with none, but not when it's renamed" {
   play(() => {
     council = new_council()
-    Council { dee, eve, ann, bo, .. } = council
     since = checkpoint()
     council.town.change_parks(parks => { parks.name = "Gardens" })
-    expect [dee, eve, ann, bo].all(person => person.mail(since).is_empty())
-    council.name_head(dee, none)
-    expect ann.mail(since) == ["Dee has removed you as head of Gardens."]
-    expect [dee, eve, bo].all(person => person.mail(since).is_empty())
+    expect mail_since(since).is_empty()
+    council.name_head(council.dee, none)
+    expect mail_since(since) == ["ann < Dee has removed you as head of Gardens. {no_longer_head}"]
   })
 }
 
@@ -78,12 +79,12 @@ test "no name keeps the mail from a head who is replaced" (name: Name) {
   set_time_limit(5m)
   play(() => {
     council = new_council()
-    Council { dee, ann, bo, .. } = council
+    Council { dee, bo, .. } = council
     dee.rename(name)
     council.town.change_parks(parks => { parks.name = "Parks{name.first_bytes(50)}" })
     since = checkpoint()
     council.name_head(dee, bo)
-    expect ann.mail(since).size == 1
+    expect mail_since(since, to: "ann").size == 1
   })
 }
 
@@ -110,8 +111,7 @@ test "a director can't hide from a head that she has been replaced" {
       wait(10m)
     }
 
-    expect ann.mail(since).map(it => it.words().list().join(" "))
-      == ["Dee has replaced you as head of Parks."]
+    expect mail_since(since) == ["ann < Dee has replaced you as head of Parks. {no_longer_head}"]
   })
 }
 
@@ -125,20 +125,18 @@ test "a head whom two directors replace at once gets one mail" {
     })
 
     expect tasks.map_index(2, i => prepared[i].send().status()).sorted() == [200, 400]
-    expect ann.mail(since).size == 1 and bo.mail(since).is_empty() and twin.mail(since).is_empty()
+    expect mail_since(since) is [only] and only.starts_with("ann < ")
   })
 }
 
 test "withdrawing a head's invitation sends no mail" {
   play(() => {
     council = new_council()
-    council.dee.client.send(Server.people.invite("Cy", "cy@example.com", :member))
-    cy_id = id_of(council.dee.client, "cy")
+    cy_id = invite(council.dee.client, "cy").id
     council.town.change_parks(parks => { parks.head_id = cy_id })
     wait(20s)
     since = checkpoint()
     council.dee.client.send(Server.people.withdraw(cy_id))
-    wait(20s)
-    expect since.outgoing_calls("MAIL").is_empty()
+    expect mail_since(since).is_empty()
   })
 }

@@ -9,20 +9,13 @@ import ./departments
 import ./main { play }
 import ./people
 import ./reset
-import ./roles { Role }
-import ./helpers/accounts { id_of, invited, link_works, signed_in }
+import ./helpers/accounts { id_of, invite, invited, link_works, signed_in }
 import ./helpers/outbox { mailed_code }
 import ./helpers/town { add_department }
 
 with scenarios
 
-// Each of these two returns the code in the link.
-fn invite(director: TestClient, name: Str, role: Role = :member) -> Text {
-  since = checkpoint()
-  director.send(Server.people.invite(name, "{name}@example.com", role))
-  mailed_code(name, since)
-}
-
+// Returns the code in the new link.
 fn invite_again(director: TestClient, name: Str) -> Text {
   since = checkpoint()
   director.send(Server.people.invite_again(id_of(director, name)))
@@ -47,8 +40,8 @@ test "a removed director's open invitations are disabled, and stay so if she's r
   is_demoted = each(false, true)
   play(() => {
     (dee, (eve, eve_id)) = (signed_in("director"), invited("eve", :director))
-    (fay_link, gus_link) = (invite(eve, "fay", :director), invite(eve, "gus"))
-    (hal_link, _) = (invite(eve, "hal"), invite(eve, "ivy"))
+    (fay_link, gus_link) = (invite(eve, "fay", :director).code, invite(eve, "gus").code)
+    (hal_link, _) = (invite(eve, "hal").code, invite(eve, "ivy"))
     gus_id = id_of(dee, "gus")
     _ = add_department(dee, "Zoo", gus_id)
     expect link_works(hal_link)

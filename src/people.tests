@@ -4,7 +4,7 @@ import ./main { play }
 import ./people
 import ./reset
 import ./roles { Role }
-import ./helpers/accounts { id_of, invited, signed_in }
+import ./helpers/accounts { Invited, id_of, invite, invited, signed_in }
 import ./helpers/outbox { mailed_code }
 
 test "a director invites someone as a director, demotes them, and disables them"
@@ -69,9 +69,7 @@ test "Invite again changes nobody's account, whatever has happened to it meanwhi
   meanwhile = Meanwhile.all[each(0..Meanwhile.all.size)]
   play(() => {
     (director, (eve, _)) = (signed_in("director"), invited("eve", :director))
-    since = checkpoint()
-    director.send(Server.people.invite("Cy", "cy@example.com", role))
-    (cy_id, code) = (id_of(eve, "cy"), mailed_code("cy", since))
+    Invited { id: cy_id, code } = invite(director, "cy", role)
     office = director.open_tab("/people")
     office.set_network(:late_request(5s))
     office.click("Options for cy@example.com")

@@ -4,13 +4,13 @@
 import calls { CallError }
 import random
 import test_tabs
-import server/scenarios { checkpoint, kill, start, wait }
+import server/scenarios { checkpoint, kill, start }
 import ../share/funding { Amount }
 import ./ladders
 import ./main { play }
 import ./state { Status }
 import ./helpers/council { Account, Council, Said, mowing, new_council }
-import ./helpers/outbox { handed_in, last_handed_in }
+import ./helpers/outbox { handed_in, last_handed_in, link_to, mail_since, no_longer_head }
 import ./helpers/town { approve, look_at, reject, seen_by, write }
 
 with scenarios, test_tabs
@@ -174,11 +174,10 @@ fn play_move(council: Council, edit model: Model, move: Move) {
 
   expect is_done == model.allows(move)
   mail = if is_done { model.make(move) } else { [] }
-  wait(20s)
-  for who in Who.all {
-    expect account_of(council, who).mail(since, after: 0s)
-      == mail.filter(((to, _)) => to == who).map(((_, text)) => copy text)
-  }
+  is_handover = move is :name_head(_, _) | :remove_head(_)
+  ending: Text = if is_handover { no_longer_head } else { link_to(council.town.parks) }
+  expect mail_since(since)
+    == mail.map(((to, text)) => "{account_of(council, to).mailbox} < {text} {ending}").sorted()
 
   for who in [Who.dee, Who.eve] {
     shown = look_at(account_of(council, who).client, council.town.parks)

@@ -7,7 +7,7 @@ import ./main { play }
 import ./people
 import ./reset
 import ./roles { Role }
-import ./helpers/accounts { id_of, invited, link_works, signed_in }
+import ./helpers/accounts { id_of, invite, invited, link_works, signed_in }
 import ./helpers/outbox { mailed_code }
 
 with scenarios

@@ -22,12 +22,20 @@ pub fn sign_in_by_form(tab: BrowserTab, name: Str, password: Str) {
   tab.click("Sign in")
 }
 
-// Returns someone whom the director has invited, and their account's id.
-pub fn invited(name: Str, role: Role = :member) -> (TestClient, Text) {
-  (director, since) = (signed_in("director"), checkpoint())
+// An account that hasn't been opened yet, and the code in its link.
+pub data Invited { id: Text, code: Text }
+
+pub fn invite(director: TestClient, name: Str, role: Role = :member) -> Invited {
+  since = checkpoint()
   director.send(Server.people.invite(name, "{name}@example.com", role))
-  anonymous().send(Server.reset.set_password(mailed_code(name, since), "a-password"))
-  (signed_in(name), id_of(director, name))
+  Invited { code: mailed_code(name, since), id: id_of(director, name) }
+}
+
+// Returns someone who has joined by the director's invitation, and their account's id.
+pub fn invited(name: Str, role: Role = :member) -> (TestClient, Text) {
+  Invited { id, code } = invite(signed_in("director"), name, role)
+  anonymous().send(Server.reset.set_password(code, "a-password"))
+  (signed_in(name), id)
 }
 
 pub fn id_of(director: TestClient, name: Str) -> Text {

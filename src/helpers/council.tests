@@ -1,7 +1,7 @@
 // A town with two directors, for scenes in which Parks passes from one head to another.
 import calls { Edit }
 import test_tabs { css }
-import server/scenarios { Checkpoint, TestClient, wait }
+import server/scenarios { TestClient }
 import ../../share/funding { Amount }
 import ../../share/steps { Step }
 import ../account
@@ -9,7 +9,7 @@ import ../state { Name }
 import ./accounts { id_of, invited }
 import ./town { Town, address_of, new_town, steps_of }
 
-pub data Account { client: TestClient, id: Text, email: Text }
+pub data Account { client: TestClient, id: Text, mailbox: Text }
 
 // Dee and Eve are directors, Ann heads Parks, and Bo heads Roads. `twin` is called Ann too.
 // `town` is run by Dee.
@@ -35,7 +35,7 @@ pub fn new_council() -> Council {
 }
 
 fn called(town: Town, client: TestClient, mailbox: Str, name: Name) -> Account {
-  person = Account { client, id: id_of(town.director, mailbox), email: "{mailbox}@example.com" }
+  person = Account { client, id: id_of(town.director, mailbox), mailbox }
   person.rename(name)
   person
 }
@@ -48,16 +48,6 @@ pub fn mowing(amount: Amount, title: Str = "Mowing") -> List<Step> { steps_of([(
 
 pub fn Council.name_head(self, director: Account, head: Account?) {
   @town.run_by(director.client).change_parks(parks => { parks.head_id = head?.id })
-}
-
-// Returns each mail once they've all had time to come, without its last line, which is a link or
-// is always the same.
-pub fn Account.mail(self, since: Checkpoint, after: Duration = 20s) -> List<Text> {
-  wait(after)
-  since.outgoing_calls("MAIL {@email}").map(call => {
-    lines = call.body.lines().filter(line => not line.is_blank())
-    lines[..lines.size - 1].join(" ")
-  })
 }
 
 // What the page for Parks says of who changed the ladder. The oldest event comes first.
