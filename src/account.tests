@@ -4,7 +4,7 @@ import server/scenarios {
 }
 import ./main { play }
 import ./helpers/accounts { invited, sign_in_by_form, signed_in }
-import ./helpers/outbox { mailed_code }
+import ./helpers/outbox { mail_since, mailed_code }
 
 pub fn joined(name: Str) -> TestClient {
   if not anyone_may_join { return invited(name).0 }
@@ -47,14 +47,13 @@ test "signing in takes the right password, which its owner can change" with scen
   })
 }
 
-test "nobody joins without the code that was mailed to their address" with scenarios {
+test "a visitor who asks to join is refused, and gets no mail and no account" with scenarios {
   play(() => {
-    since = checkpoint()
-    _ = post_join("ann", none)
-    code = if anyone_may_join { mailed_code("ann", since) } else { "" }
-    refusal = if anyone_may_join { "That code is wrong" } else { "You need an invitation" }
-    expect post_join("bo", code).contains(refusal)
-    expect anonymous().send(Server.account.sign_in("bo@example.com", "a-password")) fails _
+    (since, code) = (checkpoint(), each(none, some(Text("123456"))))
+    reply = anonymous().post_call(Server.account.join("zed", "zed@example.com", "a-password", code))
+    expect reply.status() == 403 and reply.contains("You need an invitation to join.")
+    expect mail_since(since).is_empty()
+    expect anonymous().send(Server.account.sign_in("zed@example.com", "a-password")) fails _
   })
 }
 

@@ -1,12 +1,14 @@
 import calls { Edit }
 import test_tabs { css }
-import server/scenarios { becomes_true, wait }
+import server/scenarios { becomes_true, checkpoint, wait }
 import ./departments { DepartmentDetails }
 import ./ladders
 import ./main { play }
-import ./helpers/accounts { id_of }
+import ./helpers/accounts { id_of, invited }
+import ./helpers/city { stranded_city }
+import ./helpers/outbox { mail_since }
 import ./helpers/town {
-  add_department, look_at, ranked_town, reject, roads_steps, seen_by, submit, write,
+  Town, add_department, look_at, ranked_town, reject, roads_steps, seen_by, submit, write,
 }
 
 with scenarios
@@ -82,13 +84,38 @@ test "a director is told of unranked steps before they adopt" with test_tabs {
   })
 }
 
+fn departments_listed(town: Town) -> List<Text> {
+  town.director.send(Server.overview.one(town.budget_id)).standings.map(it => it.department)
+}
+
 test "a department that's added later isn't listed in an adopted budget" {
   play(() => {
     town = ranked_town()
     town.adopt()
     _ = add_department(town.director, "Zoo", none)
-    standings = town.director.send(Server.overview.one(town.budget_id)).standings
-    expect standings.map(it => it.department) == ["Parks", "Roads"]
+    expect departments_listed(town) == ["Parks", "Roads"]
+  })
+}
+
+test "a department with no ladder drops out of an adopted budget, until it's reopened" {
+  play(() => {
+    town = stranded_city().town
+    (director, (_, gus_id), (_, hal_id)) = (town.director, invited("gus"), invited("hal"))
+    _ = add_department(director, "Zoo", gus_id)
+    stables = DepartmentDetails { name: "Stables", head_id: hal_id, is_retired: true }
+    _ = director.send(Server.departments.add(stables))
+    wait(1m)
+
+    var since = checkpoint()
+    town.adopt()
+    expect mail_since(since).map(mail => Text(mail.cut(':').0))
+      == ["ann < Parks", "bo < Roads", "cy < Library", "gus < Zoo"]
+    expect departments_listed(town) == ["Library", "Parks", "Roads"]
+
+    since = checkpoint()
+    town.reopen()
+    expect mail_since(since).is_empty()
+    expect departments_listed(town) == ["Library", "Parks", "Roads", "Zoo"]
   })
 }
 

@@ -9,8 +9,8 @@ import ./people
 import ./state { Name }
 import ./helpers/accounts { invite }
 import ./helpers/council { Council, Said, mowing, new_council }
-import ./helpers/outbox { link_to, mail_since, no_longer_head }
-import ./helpers/town { approve, look_at, submit, write }
+import ./helpers/outbox { handed_in, link_to, mail_since, no_longer_head }
+import ./helpers/town { approve, look_at, reject, submit, write }
 
 with scenarios, test_tabs
 
@@ -138,5 +138,39 @@ test "withdrawing a head's invitation sends no mail" {
     since = checkpoint()
     council.dee.client.send(Server.people.withdraw(cy_id))
     expect mail_since(since).is_empty()
+  })
+}
+
+test "a head who is disabled while mail waits is told that she's replaced, and nothing else" {
+  play(() => {
+    council = new_council()
+    Council { town, dee, ann, bo, .. } = council
+    submit(ann.client, town.parks, mowing(100))
+    wait(1m)
+    set_peer("smtp", :down)
+    since = checkpoint()
+    reject(dee.client, town.parks)
+    dee.client.send(Server.people.set_disabled(ann.id, true))
+    council.name_head(dee, bo)
+    set_peer("smtp", :ok)
+    wait(10m)
+    expect mail_since(since) == ["ann < Dee has replaced you as head of Parks. {no_longer_head}"]
+  })
+}
+
+test "without SITE_URL a replaced head is still told, and mail that needs a link waits" {
+  play(() => {
+    council = new_council()
+    Council { town, dee, ann, bo, .. } = council
+    start(["SITE_URL="])
+    var since = checkpoint()
+    submit(ann.client, town.parks, mowing(100))
+    council.name_head(dee, bo)
+    expect mail_since(since) == ["ann < Dee has replaced you as head of Parks. {no_longer_head}"]
+
+    since = checkpoint()
+    start(["SITE_URL=https://app.example"])
+    expect mail_since(since)
+      == ["director", "eve"].map(name => "{name} < {handed_in} {link_to(town.parks)}")
   })
 }

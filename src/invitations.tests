@@ -9,7 +9,7 @@ import ./departments
 import ./main { play }
 import ./people
 import ./reset
-import ./helpers/accounts { id_of, invite, invited, link_works, signed_in }
+import ./helpers/accounts { Invited, id_of, invite, invited, link_works, signed_in }
 import ./helpers/outbox { mailed_code }
 import ./helpers/town { add_department }
 

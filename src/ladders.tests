@@ -5,9 +5,10 @@ import ./budgets
 import ./main { play }
 import ./state { Terms }
 import ./helpers/accounts { id_of }
+import ./helpers/city { stranded_city }
 import ./helpers/town {
   Town, add_budget, address_of, approve, look_at, new_town, parks_steps, reject, roads_steps,
-  seen_by, submit, write,
+  seen_by, steps_of, submit, write,
 }
 
 with scenarios
@@ -122,6 +123,20 @@ test "a previous draft isn't shown to a director, or to another head" {
     expect ann.send(asking)?.steps == parks_steps()
     expect director.send(asking) is none
     expect bo.send(asking) fails e and e.kind is :not_found
+  })
+}
+
+test "the ladder to copy is the latest earlier one in the same currency" {
+  play(() => {
+    city = stranded_city()
+    Town { director, ann, parks, .. } = city.town
+    in_euros = director.send(Server.budgets.add(Terms { name: "2029", total: 1_000 }, "EUR"))
+    _ = add_budget(director, "2030", 1_000)
+    latest = add_budget(director, "2031", 1_000)
+    expect ann.send(Server.ladders.previous(in_euros, parks.department_id)) is none
+    write(ann, LadderId { ..parks, budget_id: in_euros }, steps_of([("Mowing", 280)]))
+    expect ann.send(Server.ladders.previous(latest, parks.department_id))
+      == EarlierLadder { budget_name: "2028", steps: steps_of([("Mowing", 300), ("Pool", 100)]) }
   })
 }
 

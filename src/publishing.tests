@@ -140,6 +140,25 @@ test "publishing is refused until an adopted budget is reopened" {
   })
 }
 
+test "what was live can be published twice in a row, and swaps with live each time" {
+  play(() => {
+    town = stranded_city().town
+    (cut, kept) = (copy_of(town, none, "Cut"), replaced_in(town))
+    town.set_total(950, plan: cut)
+    make_live(town, cut)
+    make_live(town, kept)
+    expect town.board().total == 1_060 and town.board(kept).total == 950
+    make_live(town, kept)
+    expect town.board().total == 950 and town.board(kept).total == 1_060
+
+    town.adopt()
+    expect make_live(town, cut) fails e and e.message.starts_with("This budget has been adopted")
+    town.reopen()
+    expect make_live(town, cut) fails e
+      and e.message == "This scenario is already the same as live, so nothing was published."
+  })
+}
+
 test "of two scenarios that are published at once, one is, and the first live is kept" {
   play(() => {
     (city, cut) = city_with_cut()

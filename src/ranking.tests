@@ -4,6 +4,7 @@ import test_tabs { BrowserTab, css }
 import server/scenarios { becomes_true, kill, start, wait }
 import ./ladders
 import ./main { play }
+import ./helpers/city { stranded_city }
 import ./helpers/pages { choose, figures, listed }
 import ./helpers/town {
   accepted_town, add_budget, approve, look_at, parks_steps, ranked_town, reject, steps_of, submit,
@@ -265,6 +266,20 @@ test "the spreadsheet has the ranking as it's saved, whatever total is being tri
       .ends_with("Rank,Department,Level,Step,What it buys,Amount (USD),Running total,Funded")
     expect sheet.lines()[3] == "3,Parks,Extra 1,Pool,Pool for a year.,250,950,Yes"
     expect sheet.lines()[4] == "4,Roads,Extra 1,Paving,Paving for a year.,180,1130,No"
+  })
+}
+
+test "the spreadsheet has the budget's name, and no step's name is a formula or splits a cell"
+    with test_tabs {
+  play(() => {
+    city = stranded_city()
+    city.accept(city.parks, steps_of([("=1+1", 300), (`Pool, "big"`, 100)]))
+    city.town.rank("prlrpll")
+    tab = city.town.director.open_tab("/")
+    tab.click("Download")
+    expect tab.downloads()[0].name == "2028.csv"
+    rows = tab.downloads()[0].text().lines().map(row => Text(row))
+    expect rows[1].contains(`,"'=1+1",`) and rows[5].contains(`,"Pool, ""big""",`)
   })
 }
 

@@ -7,7 +7,7 @@ import ./main { play }
 import ./ranking
 import ./state { LadderId }
 import ./helpers/accounts { invited }
-import ./helpers/city { city_with_cut, cut_ranking, first_ranking, ranked_city }
+import ./helpers/city { city_with_cut, cut_ranking, first_ranking, ranked_city, stranded_city }
 import ./helpers/pages { choose, figures, listed, offers, open_scenario, put_back }
 import ./helpers/plans { change_scenario, copy_of, look_in }
 import ./helpers/town { Town, add_budget, approve, new_town, reject, steps_of, submit, write }
@@ -142,6 +142,22 @@ test "no scenario can be named as live is, though its name may start that way" {
 
     expect look_in(city.town, copy_of(city.town, none, "Live plus 5%")).details.name
       == "Live plus 5%"
+  })
+}
+
+test "a name that's reserved or taken is refused with its own reason" {
+  play(() => {
+    town = stranded_city().town
+    _ = copy_of(town, none, "Cut")
+    refusals: List<(Name, Text)> = [
+      (" LIVE", "That name is kept for the live ranking."),
+      ("before publishing", "That name is kept for what publishing replaces."),
+      ("cut", "This budget already has a scenario with that name."),
+    ]
+
+    for (name, refusal) in refusals {
+      expect copy_of(town, none, name) fails e and e.message == refusal
+    }
   })
 }
 

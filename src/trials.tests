@@ -71,6 +71,21 @@ test "a trial is over once the real total has met it" {
   })
 }
 
+test "opening the form for the total ends a trial, even if it's canceled" {
+  set_time_limit(2m)
+  (is_scenario, opener, available, left_over) =
+    each((false, "Edit budget", "$1,060", "$160"), (true, "Edit scenario", "$950", "$50"))
+  play(() => {
+    desk = open_desk(is_scenario)
+    if is_scenario { desk.set_total(950) }
+    desk.slide(900)
+    expect desk.trial() is not none
+    desk.tab.click(opener)
+    desk.tab.click("Cancel")
+    expect figures(desk.tab)[..3] == [available, "$900", left_over] and desk.trial() is none
+  })
+}
+
 type Move = slide(Choice) | set_total(Choice)
 type Moves = List<Move> where 8 <= it.size <= 12
 
