@@ -1,5 +1,5 @@
 #!/usr/bin/env python3
-"""Starts the built server on earlier_data.zip, which the release of saved/0002 wrote.
+"""Starts the built server on data_of_0002.zip, which the release of saved/0002 wrote.
 
 Dee and Eve are directors, and Ann heads every department. Under that release:
 - Mowing (Parks), Potholes (Roads) and Pool (Parks) were ranked, and then Dee returned Parks.
