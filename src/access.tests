@@ -5,7 +5,6 @@ import server/scenarios { Reply, TestClient, anonymous }
 import server/two_worlds
 import ../share/funding { Amount }
 import ../share/steps { Step }
-import ./account { joined }
 import ./adoption
 import ./budgets
 import ./comparison
@@ -263,7 +262,7 @@ fn hand_in_about(head: TestClient, id: LadderId, subject: Str) -> Reply {
 // This is called for each of two users, on one server.
 fn set_up_users(name: Str) -> Customer {
   ((head, head_id), signed_out, director) =
-    (invited(name), joined("old-{name}"), signed_in("director"))
+    (invited(name), invited("old-{name}").0, signed_in("director"))
   expect signed_out.post("/_calls/sign_out", "").status() == 204
 
   // A director gets mail about every department, so their address can't have one user's name in it.

@@ -1,9 +1,7 @@
-// Joining, signing in, and a user's own account.
+// Signing in, and a user's own account.
 import calls { Edit }
 import server/backend { Password, Session, User }
-import ../share/joining { anyone_may_join }
 import ./access
-import ./account_mail
 import ./roles
 import ./state { database, Name, State }
 
@@ -28,10 +26,8 @@ export mutation rename(user: User, edit db: State, change: Edit<Name>) -> Name {
   name
 }
 
-// The page calls this twice: the first call mails a code, and the second brings it. Without that, a
-// stranger could take someone's address, and be given their records by a director who goes by it.
-// The function that's passed last runs in the transaction that adds the user. It can refuse them or
-// save rows.
+// Nobody joins without an invitation (people.stet), so this only refuses, and no page calls it. It
+// takes a session and the fields so that a caller is told that, and not to sign in or send less.
 export mutation join(
   edit session: Session,
   name: Name,
@@ -39,13 +35,8 @@ export mutation join(
   password: Password,
   code: Text?,
 ) by anyone {
-  safe to repeat
-
-  if not anyone_may_join { fail calls.forbidden("You need an invitation to join.") }
-  account_mail.check_can_send()
-  backend.sign_up_with_code(edit session, email, password, code, database, (draft, user) => {
-    draft.state.names.insert(user.id, name)
-  })
+  _ = (session, name, email, password, code)
+  fail calls.forbidden("You need an invitation to join.")
 }
 
 export mutation sign_in(edit session: Session, email: Text, password: Password) by anyone {

@@ -14,8 +14,8 @@ import ./departments
 import ./roles { Role }
 import ./state { database, Name, SentInvitation, State }
 
-// If the role went to whoever joined first, a stranger could take over a new server. If no director
-// can sign in, a new ADMIN_EMAIL adds another, who can then disable the old ones.
+// Nobody could invite the first director, so the settings add them. If no director can sign in, a
+// new ADMIN_EMAIL adds another, who can then disable the old ones.
 pub fn add_first_director() {
   members.add_admin_from_env_with(
     "ADMIN_EMAIL",

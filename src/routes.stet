@@ -41,7 +41,6 @@ pub fn add(edit router: backend.Router) {
   reviews.add_routes(edit router)
   scenario.add_routes(edit router)
   backend.add_sign_out(edit router, database)
-  router.background(() => account_mail.send_codes(database))
   router.background(() => account_mail.send_links(database))
   router.background(() => notices.send_all())
   router.background(() => notices.send_handovers())

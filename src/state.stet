@@ -348,7 +348,7 @@ pub State is saved_state.Stored {
   keeps_jobs = true
   staff_role = Role.director.rank()  // The lowest rank for an export that takes `Staff`.
 
-  // This runs after every change, whichever mutation, job or sign-up made it. If a rule is broken,
+  // This runs after every change, whichever mutation or job made it. If a rule is broken,
   // nothing is saved. `proved require` has `stet prove` show that no mutation breaks it.
   fn rules(before: State, after: State, edit tx: saved_state.Tx) {
     // A new table won't compile until it's listed here, as a reminder to give it a rule.

@@ -8,7 +8,7 @@ pub fn mailed_code(name: Str, since: Checkpoint) -> Text {
   to_them: Text = "MAIL {name.lower_ascii()}@example.com"
   expect becomes_true(20s, () => not since.outgoing_calls(to_them).is_empty())
   line = copy last_as_reply(since.outgoing_calls(to_them)).body.lines()[0]
-  Text(line.cut('#').1 else line)
+  Text(line.cut('#').1 else panic("that mail has no link"))
 }
 
 // Returns each mail once they've all had time to come, as "ann < Its text on one line", sorted.
