@@ -1,5 +1,6 @@
 // Mail that tells someone that a ladder needs a look, or that they no longer head a department. It
-// has no amounts or notes.
+// has no amounts or notes. Each is queued in the change that it's about, so neither happens without
+// the other.
 import error
 import json { Json }
 import smtp
@@ -11,30 +12,14 @@ import ./mail_settings { Mailer }
 import ./roles { is_director }
 import ./state { database, Department, LadderId, State }
 
+// ## News of a ladder
+
 pub table News | words: Str {
   handed_in    | "the ladder has been handed in"
-  last_hand_in | "the ladder has been handed in"
   accepted     | "the ladder has been accepted"
   returned     | "the ladder has been returned"
   changed      | "the ladder has changed, and is out of the ranking"
   adopted      | "the budget has been adopted"
-}
-
-data Notice {
-  user_id: Text,
-  subject: Text,
-  budget_id: Text,
-  department_id: Text,
-  is_last: Bool = false,
-}
-
-Notice is Json { is_saved = true }
-
-data Notices {}
-
-Notices is jobs.Queue {
-  name = "notices"
-  Value = Notice
 }
 
 pub fn tell_head(db: State, edit tx: Tx, id: LadderId, news: News) {
@@ -42,56 +27,40 @@ pub fn tell_head(db: State, edit tx: Tx, id: LadderId, news: News) {
   tell(db, edit tx, head_id, id, news)
 }
 
-pub fn tell_directors(db: State, edit tx: Tx, id: LadderId, news: News) {
+pub fn tell_directors(db: State, edit tx: Tx, id: LadderId, news: News, is_last: Bool = false) {
   directors = tx.members.list().items.filter(member => is_director(member.role))
-  for director in directors { tell(db, edit tx, director.id, id, news) }
+  for director in directors { tell(db, edit tx, director.id, id, news, is_last: is_last) }
 }
 
 const most_mailed_hand_ins = 5
-const no_more = "No more mail will come about this ladder until a director has decided on it."
 
 // `count` is how many there have been since the last decision, including this one.
 pub fn tell_of_hand_in(db: State, edit tx: Tx, id: LadderId, count: Size) {
   if count > most_mailed_hand_ins { return }
-  news = if count == most_mailed_hand_ins { News.last_hand_in } else { News.handed_in }
-  tell_directors(db, edit tx, id, news)
+  tell_directors(db, edit tx, id, :handed_in, is_last: count == most_mailed_hand_ins)
 }
 
-// The notice is saved with the change that it's about, so neither happens without the other.
-fn tell(db: State, edit tx: Tx, user_id: Str, id: LadderId, news: News) {
+fn tell(db: State, edit tx: Tx, user_id: Str, id: LadderId, news: News, is_last: Bool = false) {
   if user_id == tx.user_id { return }
   LadderId { budget_id, department_id } = id
   department = db.departments.get(department_id) else panic("a ladder has a department")
   subject = "{department.name}: {news.words}"
-  is_last = news is :last_hand_in
   Notices {}.add(edit tx, user_id, Notice { user_id, subject, budget_id, department_id, is_last })
 }
 
-// Sends the notices until the server stops. `account_mail` logs what's wrong with the settings.
-pub fn send_all() {
-  (mailer, site_url) = (mail_settings.mailer(), mail_settings.site_url()) catch _ { return }
-  Notices {}.run_calls(database, :one_peer, job => {
-    Notice { user_id, subject, budget_id, department_id, is_last } = job.value
-    member = database.members().get(user_id) else return
-    if member.disabled { return }
+const no_more = "No more mail will come about this ladder until a director has decided on it."
 
-    link: Href = "{site_url}/budgets/{budget_id}/ladders/{department_id}"
-    details = if is_last { "{no_more}\n\n{link}" } else { "{link}" }
-    send(mailer, job.idempotency_key, member.name, subject, details)
+// These have a link, so they wait until SITE_URL is set.
+pub fn send_notices() {
+  site_url = mail_settings.site_url() catch _ { return }
+  send_queued(Notices {}, mails_disabled: false, notice => {
+    link: Href = "{site_url}/budgets/{notice.budget_id}/ladders/{notice.department_id}"
+    details = if notice.is_last { "{no_more}\n\n{link}" } else { "{link}" }
+    Letter { user_id: notice.user_id, subject: notice.subject, details }
   })
 }
 
 // ## A head who has been replaced
-
-data Handover { user_id: Text, subject: Text }
-Handover is Json { is_saved = true }
-
-data Handovers {}
-
-Handovers is jobs.Queue {
-  name = "handovers"
-  Value = Handover
-}
 
 // `was` is the department as its outgoing head knew it, since one edit can also rename it.
 pub fn tell_outgoing_head(db: State, edit tx: Tx, was: Department, new_head_id: Text?) {
@@ -104,25 +73,70 @@ pub fn tell_outgoing_head(db: State, edit tx: Tx, was: Department, new_head_id: 
 
 // These go to a disabled account too, or a director could disable a head to keep it from them.
 pub fn send_handovers() {
-  mailer = mail_settings.mailer() catch _ { return }
-  Handovers {}.run_calls(database, :one_peer, job => {
-    member = database.members().get(job.value.user_id) else return
-    details = "You can no longer see or change its ladders as its head."
-    send(mailer, job.idempotency_key, member.name, job.value.subject, details)
+  send_queued(Handovers {}, mails_disabled: true, handover => Letter {
+    user_id: handover.user_id,
+    subject: handover.subject,
+    details: "You can no longer see or change its ladders as its head.",
   })
 }
 
+// ## The queues
+
+// Mail that an earlier release queued may still be waiting, so these keep their names and forms.
+data Notices {}
+data Handovers {}
+
+Notices is jobs.Queue {
+  name = "notices"
+  Value = Notice
+}
+
+Handovers is jobs.Queue {
+  name = "handovers"
+  Value = Handover
+}
+
+data Notice {
+  user_id: Text,
+  subject: Text,
+  budget_id: Text,
+  department_id: Text,
+  is_last: Bool = false,
+}
+
+Notice is Json { is_saved = true }
+
+data Handover { user_id: Text, subject: Text }
+Handover is Json { is_saved = true }
+
 // ## Sending
 
-fn send(mailer: Mailer, key: Str, email: Str, subject: Str, details: Str) {
+data Letter { user_id: Text, subject: Text, details: Text }
+
+// Sends a queue's mail until the server stops. `account_mail` logs what's wrong with the settings.
+fn send_queued<Q: jobs.Queue>(
+  queue: Q,
+  mails_disabled: Bool,
+  letter_for: concurrent fn(Q.Value) -> Letter,
+) {
+  mailer = mail_settings.mailer() catch _ { return }
+  queue.run_calls(database, :one_peer, job => {
+    letter = letter_for(job.value)
+    member = database.members().get(letter.user_id) else return
+    if member.disabled and not mails_disabled { return }
+    send(mailer, job.idempotency_key, member.name, letter)
+  })
+}
+
+fn send(mailer: Mailer, key: Str, email: Str, letter: Letter) {
   address =
     smtp.Address.parse_international(email) else fail jobs.give_up(error.other("bad address"))
-  headline = without_controls(subject)
+  headline = without_controls(letter.subject)
   message = smtp.Mail {
     sender: smtp.Mailbox { name: "", address: mailer.sender },
     to: [smtp.Mailbox { name: "", address }],
     subject: headline,
-    text: "{headline}.\n\n{details}\n",
+    text: "{headline}.\n\n{letter.details}\n",
   }
 
   with mail.Transport = mailer.relay { jobs.require_sent(mail.try_send(key, message)) }

@@ -42,7 +42,7 @@ pub fn add(edit router: backend.Router) {
   scenario.add_routes(edit router)
   backend.add_sign_out(edit router, database)
   router.background(() => account_mail.send_links(database))
-  router.background(() => notices.send_all())
+  router.background(() => notices.send_notices())
   router.background(() => notices.send_handovers())
 }
 
