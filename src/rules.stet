@@ -1,5 +1,6 @@
-// The rules that every change to the saved data has to follow. `State.rules` runs them. All but
-// one look at just the rows that differ between `before` and `after`.
+// The rules that every change to the saved data has to follow, in the order that
+// state/rule_list.stet runs them. All but one look at just the rows that differ between `before`
+// and `after`.
 import unicode
 import server/private_rows { Private }
 import server/saved_state { Tx }
@@ -7,6 +8,8 @@ import ../share/plan_names { live_name, replaced_name }
 import ../share/turns { ranked_count, without }
 import ./roles { is_director }
 import ./state { Ladder, Scenario, State, Status, most_scenarios, replaced_id }
+
+// ## People, departments and budgets
 
 pub fn names_are_own(before: State, after: State, tx: Tx) -> Bool {
   after.names.all_changes(before.names, (id, _, _) => id == tx.user_id or is_director(tx.role))
@@ -45,40 +48,7 @@ pub fn ladders_keep_their_budget(before: State, after: State) -> Bool {
   )
 }
 
-pub fn adopted_budgets_stay(before: State, after: State) -> Bool {
-  after.budgets.all_changes(
-    before.budgets,
-    (id, was, now) => not before.is_adopted(id) or was?.terms == now?.terms,
-  )
-    and after.ladders.all_changes(before.ladders, ((id, _), _, _) => not before.is_adopted(id))
-    and after.rankings.all_changes(before.rankings, (id, _, _) => not before.is_adopted(id))
-    and after.lineups.all_changes(before.lineups, (id, _, _) => not before.is_adopted(id))
-}
-
-// This could be broken by adopting a budget, or by handing in a ladder.
-pub fn adopted_budgets_are_decided(before: State, after: State) -> Bool {
-  adoptions_fit = after.budgets.all_changes(before.budgets, (id, _, _) => {
-    not after.is_adopted(id)
-      or after.ladders.all()
-        .under(id)
-        .keys()
-        .all(key => status_of(after.ladders.get(key)) != :handed_in)
-  })
-
-  adoptions_fit and after.ladders.all_changes(before.ladders, ((id, _), _, now) => {
-    not after.is_adopted(id) or status_of(now) != :handed_in
-  })
-}
-
 // ## Ladders
-
-// A director's screens find the ladders by their departments, so a stray one would go unseen.
-pub fn ladders_have_departments(before: State, after: State) -> Bool {
-  after.departments.all_changes(before.departments, (_, _, now) => now is not none)
-    and after.ladders.all_changes(before.ladders, ((_, id), was, _) => {
-      was is not none or after.departments.has(id)
-    })
-}
 
 pub fn only_heads_write(before: State, after: State, tx: Tx) -> Bool {
   after.ladders.all_changes(before.ladders, ((_, department_id), old_row, new_row) => {
@@ -148,6 +118,10 @@ pub fn revisions_go_up(before: State, after: State) -> Bool {
 
 // ## History
 
+pub fn history_stays(before: State, after: State) -> Bool {
+  after.history.all_old_rows(before.history, _ => false)
+}
+
 // A ladder that's being started counts as a draft already.
 pub fn status_changes_are_recorded(before: State, after: State) -> Bool {
   after.ladders.all_changes(before.ladders, (key, old_row, new_row) => {
@@ -166,18 +140,6 @@ pub fn new_events_are_true(before: State, after: State, tx: Tx) -> Bool {
       and event.at == tx.now
       and (event.status != :returned or event.note is not none)
   })
-}
-
-pub fn history_stays(before: State, after: State) -> Bool {
-  after.history.all_old_rows(before.history, _ => false)
-}
-
-fn status_of(row: Private<Ladder>?) -> Status { opened(row)?.status else :draft }
-
-// The rules look inside every private row, but only ever answer yes or no.
-fn opened<T: Copy + Owned>(row: Private<T>?) -> T? {
-  stored = try row
-  copy try stored.read(private_rows.read_as(stored.owner))
 }
 
 // ## The ranking
@@ -225,30 +187,14 @@ pub fn kept_places_stay(before: State, after: State) -> Bool {
   })
 }
 
-// This could be broken by ranking another step, or by changing a ladder that's ranked.
-pub fn only_accepted_steps_are_ranked(before: State, after: State) -> Bool {
-  new_steps_fit = after.rankings.all_changes(before.rankings, (budget_id, _, _) => {
-    (was, now) = (before.ranking(budget_id), after.ranking(budget_id))
-    now.all(
-      id => ranked_count(now, id) <= ranked_count(was, id)
-        or ranking_fits_ladder(after, budget_id, id)
-    )
-  })
-
-  new_steps_fit
-    and after.ladders.all_changes(before.ladders, ((budget_id, department_id), _, _) => {
-      ranking_fits_ladder(after, budget_id, department_id)
-    })
-}
-
-fn ranking_fits_ladder(db: State, budget_id: Str, department_id: Str) -> Bool {
-  turns_fit_ladder(db.ranking(budget_id), db, budget_id, department_id)
-}
-
-fn turns_fit_ladder(turns: [Text], db: State, budget_id: Str, department_id: Str) -> Bool {
-  count = ranked_count(turns, department_id)
-  ladder = opened(db.ladders.get((budget_id, department_id))) else return count == 0
-  count == 0 or (ladder.status == :accepted and count <= ladder.steps.size)
+pub fn adopted_budgets_stay(before: State, after: State) -> Bool {
+  after.budgets.all_changes(
+    before.budgets,
+    (id, was, now) => not before.is_adopted(id) or was?.terms == now?.terms,
+  )
+    and after.ladders.all_changes(before.ladders, ((id, _), _, _) => not before.is_adopted(id))
+    and after.rankings.all_changes(before.rankings, (id, _, _) => not before.is_adopted(id))
+    and after.lineups.all_changes(before.lineups, (id, _, _) => not before.is_adopted(id))
 }
 
 // ## Scenarios
@@ -328,6 +274,47 @@ pub fn scenarios_are_few(before: State, after: State) -> Bool {
   })
 }
 
+// ## Invariants, which a new release also tests on all the rows
+
+// This could be broken by ranking another step, or by changing a ladder that's ranked.
+pub fn only_accepted_steps_are_ranked(before: State, after: State) -> Bool {
+  new_steps_fit = after.rankings.all_changes(before.rankings, (budget_id, _, _) => {
+    (was, now) = (before.ranking(budget_id), after.ranking(budget_id))
+    now.all(
+      id => ranked_count(now, id) <= ranked_count(was, id)
+        or ranking_fits_ladder(after, budget_id, id)
+    )
+  })
+
+  new_steps_fit
+    and after.ladders.all_changes(before.ladders, ((budget_id, department_id), _, _) => {
+      ranking_fits_ladder(after, budget_id, department_id)
+    })
+}
+
+// This could be broken by adopting a budget, or by handing in a ladder.
+pub fn adopted_budgets_are_decided(before: State, after: State) -> Bool {
+  adoptions_fit = after.budgets.all_changes(before.budgets, (id, _, _) => {
+    not after.is_adopted(id)
+      or after.ladders.all()
+        .under(id)
+        .keys()
+        .all(key => status_of(after.ladders.get(key)) != :handed_in)
+  })
+
+  adoptions_fit and after.ladders.all_changes(before.ladders, ((id, _), _, now) => {
+    not after.is_adopted(id) or status_of(now) != :handed_in
+  })
+}
+
+// A director's screens find the ladders by their departments, so a stray one would go unseen.
+pub fn ladders_have_departments(before: State, after: State) -> Bool {
+  after.departments.all_changes(before.departments, (_, _, now) => now is not none)
+    and after.ladders.all_changes(before.ladders, ((_, id), was, _) => {
+      was is not none or after.departments.has(id)
+    })
+}
+
 // This could be broken by ranking another step, or by changing a ladder that's ranked.
 pub fn scenarios_rank_accepted_steps(before: State, after: State) -> Bool {
   new_steps_fit = after.scenarios.all_changes(before.scenarios, (key, _, _) => {
@@ -355,6 +342,16 @@ pub fn scenarios_have_budgets(before: State, after: State) -> Bool {
       before.budgets,
       (id, _, now) => now is not none or after.scenarios.count_under(id) == 0,
     )
+}
+
+fn ranking_fits_ladder(db: State, budget_id: Str, department_id: Str) -> Bool {
+  turns_fit_ladder(db.ranking(budget_id), db, budget_id, department_id)
+}
+
+fn turns_fit_ladder(turns: [Text], db: State, budget_id: Str, department_id: Str) -> Bool {
+  count = ranked_count(turns, department_id)
+  ladder = opened(db.ladders.get((budget_id, department_id))) else return count == 0
+  count == 0 or (ladder.status == :accepted and count <= ladder.steps.size)
 }
 
 // ## What the invariants add up to
@@ -388,4 +385,14 @@ pub spec fn ladders_are_sound(db: State) -> Bool {
 pub proof fn a_new_server_is_sound() {
   claim rankings_are_sound(State {}) and ladders_are_sound(State {})
   claim scenarios_are_sound(State {})
+}
+
+// ## Looking inside private rows
+
+fn status_of(row: Private<Ladder>?) -> Status { opened(row)?.status else :draft }
+
+// The rules look inside every private row, but only ever answer yes or no.
+fn opened<T: Copy + Owned>(row: Private<T>?) -> T? {
+  stored = try row
+  copy try stored.read(private_rows.read_as(stored.owner))
 }
