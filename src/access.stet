@@ -172,9 +172,7 @@ pub fn decision_refusal(db: State, user: User, id: LadderId, decision: Decision)
   if not is_director(user.role) { return "Only a finance director can decide on a ladder." }
   if db.is_adopted(id.budget_id) { return adopted }
   found = ladder(db, user, id) else return not_handed_in
-  is_own = db.is_head(user.id, id.department_id)
-    or found.has_author(user.id)
-    or db.history_shows_work(user.id, id.budget_id, id.department_id)
+  is_own = db.is_head(user.id, id.department_id) or db.had_a_hand_in(user.id, id, found)
   decision_rules(decision, found.status, is_own)
 }
 

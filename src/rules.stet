@@ -73,6 +73,7 @@ pub fn only_heads_take_back(before: State, after: State, tx: Tx) -> Bool {
   })
 }
 
+// This spells out who has had a hand in a ladder, so that it checks `State.had_a_hand_in`.
 pub fn only_directors_decide(before: State, after: State, tx: Tx) -> Bool {
   after.ladders.all_changes(before.ladders, ((budget_id, department_id), old_row, new_row) => {
     old_status = opened(old_row)?.status

@@ -57,7 +57,7 @@ pub data Ladder {
   revision: Int = 0,                // goes up with every change
   reviewed_steps: List<Step> = [],  // as they were when it was last accepted or returned
 
-  // Whoever changed the steps before that. Changing a draft adds no event, so a history can't tell.
+  // Whoever changed the steps before `author_id` did. state/authors.stet says why that's kept.
   earlier_author_ids: List<Text> = [],
 }
 
