@@ -90,13 +90,25 @@ export mutation arrange(
 
   user = User.of_staff(staff)
   _ = access.open_budget(db, user, budget_id)
-  seen.check_unchanged(board_of(db, user, budget_id).basis(), message: stale_move)
-  check_rankable(db, user, budget_id, turns)
+  check_move(db, user, budget_id, board_of(db, user, budget_id), seen, turns)
   db.rankings.put(budget_id, turns)
 }
 
 pub const stale_move =
   "The ranking, a ladder or the total has just changed, so that wasn't saved. Look again."
+
+// What a move has to pass, whether `board` is live's or a scenario's.
+pub fn check_move(
+  db: State,
+  user: User,
+  budget_id: Str,
+  board: Board,
+  seen: Seen<Basis>,
+  turns: [Text],
+) {
+  seen.check_unchanged(board.basis(), message: stale_move)
+  check_rankable(db, user, budget_id, turns)
+}
 
 pub fn check_rankable(db: State, user: User, budget_id: Str, turns: [Text]) {
   if not turns.all(id => ranked_count(turns, id) <= rankable_count(db, user, budget_id, id)) {

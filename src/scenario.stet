@@ -143,7 +143,7 @@ export mutation update(
   details
 }
 
-// This is for a scenario what `ranking.arrange` is for live.
+// This is for a scenario what `ranking.arrange` is for live, but adopting doesn't stop it.
 export mutation arrange(
   staff: Staff,
   edit db: State,
@@ -163,8 +163,7 @@ export mutation arrange(
 
   (user, saved) = (User.of_staff(staff), find_to_change(db, id))
   board = board_for(ranking.board_of(db, user, id.budget_id), saved.plan)
-  seen.check_unchanged(board.basis(), message: ranking.stale_move)
-  ranking.check_rankable(db, user, id.budget_id, turns)
+  ranking.check_move(db, user, id.budget_id, board, seen, turns)
   db.scenarios.put(id.key(), Scenario { ..saved, plan: Plan { ..saved.plan, turns } })
 }
 

@@ -1,8 +1,22 @@
 // Saving a ladder, and how that makes it leave each ranking.
 part of state
 
-// Every change to a ladder takes its steps out of the ranking, and out of each scenario's. Their
-// lineups keep the places.
+// A ladder leaves live and each scenario in this one way. The lineup keeps its places.
+fn Plan.after_leaving(self, department_id: Str) -> Plan {
+  Plan {
+    total: @total,
+    turns: turns.without(@turns, department_id),
+    lineup: @lineup.fitted_to(@turns).after_leaving(department_id),
+  }
+}
+
+fn Scenario.after_leaving(self, department_id: Str) -> Scenario {
+  claim result.has_lost(self, department_id)
+
+  Scenario { ..self, plan: @plan.after_leaving(department_id) }
+}
+
+// Every change to a ladder takes its steps out of the ranking, and out of each scenario's.
 pub fn State.put_ladder(edit self, id: LadderId, take ladder: Ladder) {
   claim @saved_ladder(id.budget_id, id.department_id) == ladder
   claim @ladders.differs_only_at(old @ladders, id.key())
@@ -19,15 +33,18 @@ pub fn State.put_ladder(edit self, id: LadderId, take ladder: Ladder) {
     }
   }
 
-  ranking = @ranking(id.budget_id)
-  if ranking.has(id.department_id) {
-    lineup = @lineup(id.budget_id).fitted_to(ranking)
-    @lineups.put(id.budget_id, lineup.after_leaving(id.department_id))
-    @rankings.put(id.budget_id, turns.without(ranking, id.department_id))
-  }
-
+  @leave_live(id)
   leave_scenarios(edit @scenarios, id)
   @ladders.put(id.key(), Private(id.department_id, ladder))
+}
+
+// Live's plan is saved in three tables. Its total is in the budget, which a head can't write.
+fn State.leave_live(edit self, id: LadderId) {
+  if not @ranking(id.budget_id).has(id.department_id) { return }
+  live = @live_plan(id.budget_id) else panic("a ranking has a budget")
+  left = live.after_leaving(id.department_id)
+  @lineups.put(id.budget_id, left.lineup)
+  @rankings.put(id.budget_id, left.turns)
 }
 
 fn leave_scenarios(edit scenarios: Scenarios, id: LadderId) {
@@ -55,16 +72,4 @@ fn leave_scenarios(edit scenarios: Scenarios, id: LadderId) {
       scenarios.put(key, scenario.after_leaving(id.department_id))
     }
   }
-}
-
-pub fn Scenario.after_leaving(self, department_id: Str) -> Scenario {
-  claim result.has_lost(self, department_id)
-
-  plan = Plan {
-    total: @plan.total,
-    turns: turns.without(@plan.turns, department_id),
-    lineup: @plan.lineup.fitted_to(@plan.turns).after_leaving(department_id),
-  }
-
-  Scenario { ..self, plan }
 }
