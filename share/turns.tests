@@ -1,5 +1,5 @@
 // Each letter is one turn of a department.
-fn ranking(letters: Str) -> List<Text> {
+pub fn ranking(letters: Str) -> List<Text> {
   List.filled_by(letters.size, i => Text(letters[i..i + 1]))
 }
 

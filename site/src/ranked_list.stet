@@ -5,8 +5,9 @@ import widgets/menus
 import widgets/toasts
 import ../../share/board { Board, Line }
 import ../../share/leftover
+import ../../share/moves { Move }
 import ../../share/steps { level_name }
-import ../../share/turns { cut_at, moved, places_of }
+import ../../share/turns { cut_at }
 import ./labels { DepartmentName, money }
 
 // A change that has `news` is announced, with a chance to undo it.
@@ -41,14 +42,16 @@ pub view RankedList(
   }
 
   fn move(line: Line, to: Size) {
-    change = moving(board, line, to)
-    if to == line.place {
-      // A step only gets here by being dropped on the other side of the line.
-      toasts.show("The funding line falls where the money runs out.")
-    } else if change.turns == board.turns {
-      toasts.show("A department's steps stay in the order of its ladder.", kind: :warning)
-    } else {
-      on.arrange(change)
+    match Move.of(board.turns, line.place, to) {
+      :across_the_line => toasts.show("The funding line falls where the money runs out.")
+      :blocked =>
+        toasts.show("A department's steps stay in the order of its ladder.", kind: :warning)
+      :plain(turns) => on.arrange(Rearrangement { turns })
+      :stopped_short(turns) => on.arrange(keeping_order(turns, "{line.step.title} stopped short"))
+      :pushing(turns, others) => {
+        steps = others.with_noun("other step", "other steps")
+        on.arrange(keeping_order(turns, "{steps} of {line.department} moved too"))
+      }
     }
   }
 
@@ -94,21 +97,7 @@ pub view RankedList(
 
 fn full_name(line: Line) -> Text { "{line.step.title} ({line.department})" }
 
-fn moving(board: Board, line: Line, to: Size) -> Rearrangement {
-  (id, turns) = (line.rung.department_id, moved(board.turns, line.place, to))
-  (was, now) = (places_of(board.turns, id), places_of(turns, id))
-  var pushed = 0
-  for level, place in was {
-    if level != line.rung.level and now[level] != place { pushed += 1 }
-  }
-
-  if now[line.rung.level] == to { return Rearrangement { turns } }
-  effect = if pushed == 0 {
-    "{line.step.title} stopped short"
-  } else {
-    "{pushed.with_noun("other step", "other steps")} of {line.department} moved too"
-  }
-
+fn keeping_order(take turns: List<Text>, effect: Str) -> Rearrangement {
   Rearrangement { turns, news: "{effect}, to keep its ladder in order." }
 }
 
