@@ -1,4 +1,4 @@
-import test_tabs { open_tab }
+import test_tabs { css, open_tab }
 import server/scenarios { TestClient, anonymous, checkpoint, wait }
 import ./main { play }
 import ./people
@@ -57,6 +57,19 @@ test "an invitation that has expired can be sent again" with scenarios, test_tab
     office.click("Invite again")
     expect office.is_visible("A new link is on its way to ann@example.com.")
     anonymous().send(Server.reset.set_password(mailed_code("ann", since), "a-password"))
+  })
+}
+
+test "a badge leaves a gap after the name" with scenarios, test_tabs {
+  play(() => {
+    director = signed_in("director")
+    _ = invite(director, "ann")
+    tab = director.open_tab("/people")
+    for width in [1_280, 390] {
+      tab.resize(width, 800)
+      name = tab.bounding_box(css("td span", text: "ann"))
+      expect tab.bounding_box(css("td .badge")).x >= name.x + name.width + 2.0
+    }
   })
 }
 

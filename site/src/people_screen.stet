@@ -44,7 +44,8 @@ view PeopleScreen() at "/people" in Shell {
       view cell(person, field) {
         match field {
           "name" => {
-            {person.name}
+            // The look pulls back a badge that's a cell's first element, which would cover bare text.
+            <span>{person.name}</span>
             if person.is_invited { " " <span class="badge">"Invited"</span> }
             if person.is_disabled { " " <span class="badge warning">"Disabled"</span> }
           }
