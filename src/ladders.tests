@@ -1,4 +1,4 @@
-import test_tabs { BrowserTab, css }
+import test_tabs { css }
 import time
 import server/scenarios { wait }
 import ./budgets
@@ -6,6 +6,7 @@ import ./main { play }
 import ./state { Terms }
 import ./helpers/accounts { id_of }
 import ./helpers/city { stranded_city }
+import ./helpers/pages { fill_in }
 import ./helpers/town {
   Town, add_budget, address_of, approve, look_at, new_town, parks_steps, reject, roads_steps,
   seen_by, steps_of, submit, write,
@@ -141,12 +142,6 @@ test "the ladder to copy is the latest earlier one in the same currency" {
 }
 
 // ## Through the page
-
-fn fill_in(tab: BrowserTab, level: Str, title: Str, amount: Str) {
-  tab.type("{level}: name", title)
-  tab.type("{level}: amount", amount)
-  tab.type("{level}: what it buys", "{title} for a year.")
-}
 
 test "a head writes a ladder, puts its extras in order and hands it in" with test_tabs {
   play(() => {

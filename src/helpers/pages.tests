@@ -8,6 +8,13 @@ pub fn open_scenario(town: Town, id: ScenarioId) -> BrowserTab {
   town.director.open_tab("/budgets/{id.budget_id}/scenarios/{id.scenario_id}")
 }
 
+// Types one step into the ladder's form.
+pub fn fill_in(tab: BrowserTab, level: Str, title: Str, amount: Str) {
+  tab.type("{level}: name", title)
+  tab.type("{level}: amount", amount)
+  tab.type("{level}: what it buys", "{title} for a year.")
+}
+
 // The large figures at the top of a screen.
 pub fn figures(tab: BrowserTab) -> List<Text> { tab.texts(css(".stats dt + dd")) }
 
