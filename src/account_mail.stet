@@ -35,5 +35,6 @@ pub fn send_links<D: members.Database>(database: D) {
 // A browser doesn't send what follows the # to any server, so the code stays out of access logs.
 fn link_text(site_url: Href, code: Str, limit: Str) -> Text {
   link: Href = "{site_url}/reset#{code}"
-  "{link}\n\nTo choose a password, open that link within {limit}. If you didn't expect this email, ignore it.\n"
+  closing = "If you didn't expect this email, ignore it."
+  "{link}\n\nTo choose a password, open that link within {limit}. {closing}\n"
 }

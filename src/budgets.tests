@@ -1,5 +1,5 @@
 import test_tabs { css }
-import server/scenarios { TestClient, anonymous }
+import server/scenarios { anonymous }
 import ./main { play }
 import ./state { Name }
 import ./helpers/accounts { invited, signed_in }

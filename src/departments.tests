@@ -1,5 +1,5 @@
 import test_tabs { css }
-import server/scenarios { TestClient }
+import server/scenarios
 import ./main { play }
 import ./people
 import ./helpers/accounts { id_of, invite, invited, signed_in }

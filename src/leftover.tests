@@ -1,5 +1,4 @@
 // "Use what's left" is a button on the page, which saves as any other move does.
-import calls { Seen }
 import test_tabs { BrowserTab, css }
 import server/scenarios { becomes_true, checkpoint, wait }
 import ./ladders { LadderPage }

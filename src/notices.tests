@@ -1,6 +1,5 @@
-import calls { Seen }
 import tasks
-import server/scenarios { checkpoint, kill, start, wait }
+import server/scenarios { checkpoint, kill, start }
 import ./ladders
 import ./main { play }
 import ./people

@@ -1,9 +1,9 @@
 // Ladders leave the ranking, and a director puts them back.
-import calls { Edit, Seen }
+import calls { Edit }
 import random
 import tasks
-import test_tabs { BrowserTab, css }
-import server/scenarios { TestClient, becomes_true, kill, start, wait }
+import test_tabs { css }
+import server/scenarios { becomes_true, kill, start, wait }
 import ../share/funding { Amount }
 import ../share/steps { Step }
 import ./ladders

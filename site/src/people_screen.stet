@@ -44,7 +44,7 @@ view PeopleScreen() at "/people" in Shell {
       view cell(person, field) {
         match field {
           "name" => {
-            // The look pulls back a badge that's a cell's first element, which would cover bare text.
+            // Without this span, the look would pull the first badge back over the name.
             <span>{person.name}</span>
             if person.is_invited { " " <span class="badge">"Invited"</span> }
             if person.is_disabled { " " <span class="badge warning">"Disabled"</span> }

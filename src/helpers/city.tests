@@ -1,5 +1,4 @@
 // A town with three ranked departments, for scenes in which ladders leave and come back.
-import calls { Seen }
 import server/scenarios { TestClient }
 import ../../share/steps { Step }
 import ../ladders
